@@ -64,7 +64,9 @@ pub fn Street.other_end(self, corner: CornerId) -> CornerId {
 }
 
 pub fn street_between(a: CornerId, b: CornerId) -> StreetId? {
-  exits[a].first_where(street => streets[street].other_end(a) == b)
+  claim if result is some(street) { streets[street].touches(a) and streets[street].touches(b) }
+
+  exits[a].first_where(street => streets[street].touches(a) and streets[street].other_end(a) == b)
 }
 
 pub fn corner_named(name: Str) -> CornerId {

@@ -1,0 +1,155 @@
+// A tap-tap: its seats, its riders and its place on the road. The rules of riding are kept here,
+// whatever its driver decides.
+import ./city { CornerId, StreetId }
+import ./notebook { Call, Notebook }
+import ./purses { DriverId, Fare, Purses, RiderId }
+import ./ways
+
+pub type Seats = Int where 6 <= it <= 10
+
+// `stop` is where the rider will tap on the side to get off.
+pub data Rider { id: RiderId, stop: CornerId }
+
+// `route` has the corners ahead. The truck is `progress` paces along the street from `corner` to
+// the first of them, so it's standing at `corner` when that's 0.
+pub type Truck {
+  pub readonly driver: DriverId,
+  pub readonly seats: Seats,
+  pub readonly riders: List<Rider> = [],
+  pub readonly corner: CornerId,
+  pub readonly route: List<CornerId> = [],
+  pub readonly progress: Size = 0,
+  pub readonly notebook: Notebook,
+}
+  // No truck carries more than its seats allow.
+  claim @riders.size <= @seats
+  // Nobody is ever carried past their stop, or on a route that doesn't go there.
+  claim every rider in @riders { @route.has(rider.stop) }
+
+pub fn Truck.new(driver: DriverId, seats: Seats, corner: CornerId) -> Truck {
+  claim result.riders.is_empty() and result.notebook.traveled.is_empty()
+
+  Truck { driver, seats, corner, notebook: Notebook.new() }
+}
+
+pub fn Truck.free_seats(self) -> Int { @seats - @riders.size }
+
+pub fn Truck.next_street(self) -> StreetId? {
+  claim if result is some(street) {
+    @route.size > 0
+      and city.streets[street].touches(@corner)
+      and city.streets[street].touches(@route[0])
+  }
+
+  city.street_between(@corner, try @route.first())
+}
+
+// ## Boarding
+
+// A ride heads toward a destination if it ends less than half as far from it, as the crow flies.
+pub fn heads_toward(from: CornerId, stop: CornerId, destination: CornerId) -> Bool {
+  4 * city.squared_distance(stop, destination) < city.squared_distance(from, destination)
+}
+
+// Of the corners ahead that head toward a destination, the one that leaves the shortest walk.
+pub fn Truck.stop_for(self, destination: CornerId) -> CornerId? {
+  claim (result is none) == not @route.any(stop => heads_toward(@corner, stop, destination))
+  claim if result is some(stop) {
+    @route.has(stop) and heads_toward(@corner, stop, destination)
+  }
+
+  @route
+    .filter(stop => heads_toward(@corner, stop, destination))
+    .min_by(stop => ways.walking_distance(stop, destination))
+}
+
+// It's a coin for up to three streets, two for up to six, and three for any more.
+pub fn Truck.fare_to(self, stop: CornerId) -> Fare { min(1 + (@route.find(stop) else 0) / 3, 3) }
+
+// Takes someone aboard for a fare, which it returns. It returns none if they can't ride.
+pub fn Truck.board(edit self, edit money: Purses, id: RiderId, call: Call) -> Fare? {
+  spec before = old self
+  claim (result is not none)
+    == (before.corner == call.corner
+      and before.progress == 0
+      and before.riders.size < before.seats
+      and before.stop_for(call.destination) is some(stop)
+      and old money.riders[id] >= before.fare_to(stop))
+  claim identical(self, Truck { ..before, riders: @riders })
+  claim if result is none { @riders == before.riders and identical(money, old money) }
+  claim if result is some(fare) {
+    purses.is_fare_paid(old money, money, id, @driver, fare) and any stop in @route {
+      @riders == before.riders + [Rider { id, stop }]
+        and heads_toward(call.corner, stop, call.destination)
+        // Nobody pays to be left as far away as they began.
+        and city.squared_distance(stop, call.destination)
+          < city.squared_distance(call.corner, call.destination)
+    }
+  }
+
+  if @corner != call.corner or @progress > 0 or @free_seats() == 0 { return none }
+  stop = try @stop_for(call.destination)
+  fare = @fare_to(stop)
+  if money.riders[id] < fare { return none }
+  money.pay_fare(id, @driver, fare)
+  @riders.push(Rider { id, stop })
+  fare
+}
+
+// ## Driving
+
+// Changes the route of a truck that's standing. Riders whose stops it misses get off, and are
+// returned.
+pub fn Truck.set_route(edit self, take route: List<CornerId>) -> List<Rider> {
+  require @progress == 0
+  claim identical(self, Truck { ..old self, route, riders: @riders })
+  claim @riders == (old @riders).filter(rider => route.has(rider.stop))
+  claim result == (old @riders).filter(rider => not route.has(rider.stop))
+
+  stranded = @riders.filter(rider => not route.has(rider.stop))
+  @riders.retain(rider => route.has(rider.stop))
+  @route = route
+  stranded
+}
+
+pub fn is_open(street: StreetId, closed: Set<StreetId>) -> Bool {
+  claim result == (city.streets[street].surface is :road | :bridge and not closed.has(street))
+
+  city.streets[street].surface != :stairs and not closed.has(street)
+}
+
+// The end of a street, and the riders who get off there.
+pub data Arrival { street: StreetId, set_down: List<Rider> }
+
+// Drives some paces along the route. A truck that's on a street when it closes may finish it.
+pub fn Truck.drive(edit self, paces: u8, closed: Set<StreetId>, calls: [Call]) -> Arrival? {
+  spec before = old self
+  claim @seats == before.seats and @driver == before.driver
+  claim if before.progress == 0 and (@progress > 0 or result is not none) {
+    before.next_street() is some(street) and is_open(street, closed)
+  }
+
+  claim if result is none { identical(self, Truck { ..before, progress: @progress }) }
+
+  // This is the only place where a driver learns anything.
+  claim if result is some(arrival) {
+    before.next_street() == arrival.street
+      and before.progress + paces >= city.streets[arrival.street].length
+      and [@corner] + @route == before.route
+      and notebook.is_noted(before.notebook, @notebook, arrival.street, @corner, calls)
+      and arrival.set_down == before.riders.filter(rider => rider.stop == @corner)
+      and @riders == before.riders.filter(rider => rider.stop != @corner)
+  }
+
+  street = try @next_street()
+  if @progress == 0 and not is_open(street, closed) { return none }
+  @progress += paces
+  if @progress < city.streets[street].length { return none }
+
+  here = @route.remove(0)
+  set_down = @riders.filter(rider => rider.stop == here)
+  @riders.retain(rider => rider.stop != here)
+  (@corner, @progress) = (here, 0)
+  @notebook.note(street, here, calls)
+  Arrival { street, set_down }
+}

@@ -1,0 +1,73 @@
+fn at(name: Str) -> CornerId { city.corner_named(name) }
+
+// A truck of six seats at the west end of the waterfront, which is about to drive along it.
+fn eastbound() -> Truck {
+  var truck = Truck.new(3, 6, at("Lanbi"))
+  _ = truck.set_route(["Pechè", "Kannòt", "Waf", "Anbouchi", "Ladwàn"].map(name => at(name)))
+  truck
+}
+
+fn call(corner: Str, destination: Str) -> Call {
+  Call { corner: at(corner), destination: at(destination) }
+}
+
+fn drive_one_street(edit truck: Truck, calls: [Call] = []) -> Arrival {
+  loop {
+    if truck.drive(9, Set(), calls) is some(arrival) { return arrival }
+  }
+}
+
+test "the seventh rider is refused, and keeps their coins" {
+  var truck = eastbound(), money = Purses.new()
+  for id in 0..6 {
+    expect truck.board(edit money, id, call("Lanbi", "Anbouchi")) == 2
+  }
+
+  expect truck.board(edit money, 6, call("Lanbi", "Anbouchi")) is none
+  expect (money.riders[5], money.riders[6], money.drivers[3]) == (6, 8, 12)
+}
+
+test "nobody boards a truck that's going the wrong way, is elsewhere or is moving" {
+  var truck = eastbound(), money = Purses.new()
+  expect truck.board(edit money, 0, call("Lanbi", "Mapou")) is none
+  expect truck.board(edit money, 0, call("Lanbi", "Lanbi")) is none
+  expect truck.board(edit money, 0, call("Pechè", "Waf")) is none
+  _ = truck.drive(9, Set(), [])
+  expect truck.board(edit money, 0, call("Lanbi", "Waf")) is none
+}
+
+test "a rider gets off at the corner that leaves the shortest walk" {
+  var truck = eastbound(), money = Purses.new()
+  expect truck.board(edit money, 9, call("Lanbi", "Bannann")) == 1
+  expect truck.board(edit money, 4, call("Lanbi", "Lakay")) == 2
+  set_down = List.filled_by(5, _ => drive_one_street(edit truck).set_down.map(rider => rider.id))
+  expect set_down == [[], [9], [], [], [4]]
+}
+
+test "a truck won't enter a closed street, but finishes one that closes under it" {
+  var truck = eastbound()
+  closed = Set.of([truck.next_street() else panic("no street")])
+  expect truck.drive(9, closed, []) is none and truck.progress == 0
+  _ = truck.drive(9, Set(), [])
+  expect truck.drive(250, closed, []) is not none
+}
+
+test "a new route sets down just the riders whose stops it misses" {
+  var truck = eastbound(), money = Purses.new()
+  _ = truck.board(edit money, 1, call("Lanbi", "Pechè"))
+  _ = truck.board(edit money, 2, call("Lanbi", "Waf"))
+  expect truck.set_route([at("Pechè"), at("Kokoye")]).map(rider => rider.id) == [2]
+  expect truck.riders.map(rider => rider.id) == [1]
+}
+
+test "a driver hears only the corner that they reach, and slowly forgets" {
+  var truck = eastbound()
+  calls = [call("Pechè", "Waf"), call("Pechè", "Waf"), call("Kannòt", "Waf"), call("Kafe", "Waf")]
+  _ = drive_one_street(edit truck, calls)
+  expect truck.notebook.pages[at("Pechè")][at("Waf")] == 200
+  expect truck.notebook.pages.sum(page => page.sum()) == 200
+
+  _ = truck.set_route([at("Lanbi"), at("Pechè")])
+  for _ in 0..2 { _ = drive_one_street(edit truck) }
+  expect truck.notebook.demand_at(at("Pechè")) == 133
+}
