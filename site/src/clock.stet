@@ -1,0 +1,21 @@
+// The town moves in ticks, so that it runs the same way on every machine.
+
+pub const ticks_per_second = 10
+pub const ticks_per_day = 300 * ticks_per_second
+
+const first_hour = 7
+
+// The town's first day begins at seven in the morning.
+pub fn minute_of_day(tick: Int) -> Int {
+  (first_hour * 60 + tick * 24 * 60 / ticks_per_day) % (24 * 60)
+}
+
+pub fn is_night(tick: Int) -> Bool { not (5 * 60 <= minute_of_day(tick) < 21 * 60) }
+
+pub fn time_of_day(tick: Int) -> Text {
+  minute = minute_of_day(tick)
+  "{(minute / 60).zero_pad(2)}:{(minute % 60 / 10 * 10).zero_pad(2)}"
+}
+
+expect time_of_day(0) == "07:00" and time_of_day(1525) == "19:10" and time_of_day(2250) == "01:00"
+expect is_night(2250) and not is_night(1525)

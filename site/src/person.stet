@@ -1,0 +1,134 @@
+// A passenger, who goes to market and home again, and learns where to find a ride.
+import random { Rng }
+import ./city { CornerId, StreetId }
+import ./clock { ticks_per_second }
+import ./memories { Memories }
+import ./notebook { Call }
+import ./ways { next_on_foot, walking_distance }
+
+// Nobody waits for a truck to save a walk of fewer paces than this.
+const short_walk = 260
+
+// People glance round for a truck at any corner, and wait far longer at a stop that they've chosen.
+const glance_ticks = 2 * ticks_per_second
+const stop_ticks = 28 * ticks_per_second
+
+pub type Errand = to_market | to_home
+
+pub type Doing =
+  | resting(ticks_left: Int)
+  | walking(street: StreetId, progress: Int)
+  | waving(ticks_left: Int)
+  | riding
+
+// `corner` is the last one that they were at, and `stop` is where they mean to wait for a truck.
+pub type Person {
+  pub readonly home: CornerId,
+  pub readonly market: CornerId,
+  pub readonly pace: Int,
+  pub readonly corner: CornerId,
+  pub readonly errand: Errand = :to_home,
+  pub readonly doing: Doing,
+  pub readonly stop: CornerId? = none,
+  memories: Memories = Memories.new(),
+}
+
+// What anybody in the street can see. `blossom` says how much each corner has flowered, from 0 to
+// 100.
+pub data Surroundings { blossom: [Int], is_night: Bool }
+
+pub fn Person.new(home: CornerId, market: CornerId, edit rng: Rng) -> Person {
+  Person { home, market, pace: rng.between(2, 3), corner: home, doing: :resting(rng.below(300)) }
+}
+
+pub fn Person.destination(self) -> CornerId {
+  if @errand == :to_market { @market } else { @home }
+}
+
+pub fn Person.call(self) -> Call? {
+  if @doing is :waving(_) { Call { corner: @corner, destination: @destination() } } else { none }
+}
+
+pub fn Person.is_at_market(self) -> Bool { @errand == :to_market and @doing is :resting(_) }
+
+pub fn Person.step(edit self, around: Surroundings, edit rng: Rng) {
+  match @doing {
+    :resting(0) => @set_out(around, edit rng)
+    :resting(left) => @doing = :resting(left - 1)
+    :waving(0) => @give_up()
+    :waving(left) => @doing = :waving(left - 1)
+    :walking(street, progress) if progress + @pace < city.streets[street].length =>
+      @doing = :walking(street, progress + @pace)
+    :walking(street, _) => @reach(city.streets[street].other_end(@corner), around, edit rng)
+    :riding => {}
+  }
+}
+
+pub fn Person.get_on(edit self, stop: CornerId) {
+  @memories.picked_up(@corner, stop)
+  (@doing, @stop) = (:riding, none)
+}
+
+// Someone who's still far from where they're going looks for a second ride.
+pub fn Person.get_off(edit self, corner: CornerId, around: Surroundings, edit rng: Rng) {
+  @stop = @memories.best_corner(corner, @destination())
+  @reach(corner, around, edit rng)
+}
+
+// Someone who's on the way to their old market heads for the new one from the next corner, and
+// someone who's there already packs up.
+pub fn Person.change_market(edit self, market: CornerId) {
+  @market = market
+  if @errand == :to_market { @stop = none }
+  if @doing is :resting(left) { @doing = :resting(left / 4) }
+}
+
+fn Person.set_out(edit self, around: Surroundings, edit rng: Rng) {
+  @errand = if @errand == :to_home { :to_market } else { :to_home }
+  @stop = @memories.best_corner(@corner, @destination()) else @brightest_corner(around)
+  @reach(@corner, around, edit rng)
+}
+
+// Someone with no ride to remember tries whichever corner in sight has flowered the most.
+fn Person.brightest_corner(self, around: Surroundings) -> CornerId? {
+  in_sight = city.exits[@corner].map(street => city.streets[street].other_end(@corner)) + [@corner]
+  in_sight
+    .filter(corner => around.blossom[corner] >= 20 and corner != @destination())
+    .max_by(corner => around.blossom[corner])
+}
+
+fn Person.reach(edit self, corner: CornerId, around: Surroundings, edit rng: Rng) {
+  @corner = corner
+  to_go = walking_distance(corner, @destination())
+  if to_go < short_walk { @stop = none }
+
+  if to_go == 0 {
+    @rest(around, edit rng)
+  } else if @stop == corner {
+    @doing = :waving(stop_ticks + rng.below(stop_ticks / 4))
+  } else if @stop is none and to_go >= short_walk {
+    @doing = :waving(glance_ticks + around.blossom[corner] + rng.below(glance_ticks))
+  } else {
+    @walk_on()
+  }
+}
+
+fn Person.rest(edit self, around: Surroundings, edit rng: Rng) {
+  most_seconds = if @errand == :to_home and around.is_night { 70 } else { 26 }
+  @doing = :resting(rng.between(6, most_seconds) * ticks_per_second + rng.below(ticks_per_second))
+}
+
+fn Person.give_up(edit self) {
+  if @stop == @corner { @memories.let_down(@corner) }
+  @stop = none
+  @walk_on()
+}
+
+fn Person.walk_on(edit self) {
+  @doing = match next_on_foot(@corner, @stop else @destination()) {
+    some(next) => :walking(city.street_between(@corner, next) else panic("a walk has a gap"), 0)
+
+    // Their market has moved to the very corner where they were waving.
+    none => :resting(stop_ticks)
+  }
+}

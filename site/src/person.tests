@@ -1,0 +1,70 @@
+fn at(name: Str) -> CornerId { city.corner_named(name) }
+
+const bare: List<Int> = List.filled(city.corner_count, 0)
+
+// Someone who lives at the west end of the waterfront, and sells at the east end.
+fn commuter() -> Person {
+  Person {
+    home: at("Lanbi"),
+    market: at("Limyè"),
+    pace: 3,
+    corner: at("Lanbi"),
+    doing: :resting(0),
+  }
+}
+
+fn step_until(edit person: Person, blossom: [Int], is_done: fn(Person) -> Bool) {
+  var rng = random.new(1)
+  for _ in 0..5000 {
+    person.step(Surroundings { blossom, is_night: false }, edit rng)
+    if is_done(person) { return }
+  }
+
+  panic("it never happened")
+}
+
+fn is_waving(person: Person) -> Bool { person.call() is not none }
+
+test "with no truck to take, someone walks to market and home again" {
+  var person = commuter()
+  step_until(edit person, bare, walker => walker.is_at_market())
+  expect person.corner == at("Limyè")
+  step_until(edit person, bare, walker => walker.errand == :to_home and walker.doing is :resting(_))
+  expect person.corner == at("Lanbi")
+}
+
+test "someone walks to where they were picked up before, even away from their destination" {
+  var person = commuter()
+  person.memories.picked_up(at("Kokoye"), at("Koray"))
+  step_until(edit person, bare, is_waving)
+  expect person.call() == Call { corner: at("Kokoye"), destination: at("Limyè") }
+}
+
+test "a ride that went the other way is no reason to walk to its corner" {
+  var person = commuter()
+  person.memories.picked_up(at("Kannòt"), at("Kajou"))
+  step_until(edit person, bare, is_waving)
+  expect person.corner == at("Lanbi")
+}
+
+test "of two remembered corners, the one that has given more rides is worth a longer walk" {
+  var person = commuter()
+  for name in ["Pechè", "Kannòt"] { person.memories.picked_up(at(name), at("Limyè")) }
+  expect person.memories.best_corner(at("Lanbi"), at("Limyè")) == at("Pechè")
+  for _ in 0..3 { person.memories.picked_up(at("Kannòt"), at("Limyè")) }
+  expect person.memories.best_corner(at("Lanbi"), at("Limyè")) == at("Kannòt")
+}
+
+test "a corner where no truck comes is forgotten" {
+  var person = commuter()
+  person.memories.picked_up(at("Pechè"), at("Limyè"))
+  step_until(edit person, bare, walker => walker.is_at_market())
+  expect person.memories.best_corner(at("Lanbi"), at("Limyè")) is none
+}
+
+test "a newcomer tries a corner in sight that has flowered" {
+  var person = commuter(), blossom = bare
+  blossom[at("Pechè")] = 60
+  step_until(edit person, blossom, is_waving)
+  expect person.corner == at("Pechè")
+}
