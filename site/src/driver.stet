@@ -1,0 +1,163 @@
+// A driver, who chooses rounds, and decides at each corner whether to wait or to go.
+import random { Rng }
+import ./city { CornerId, StreetId }
+import ./notebook { Call, one_rider }
+import ./purses { DriverId, Fare, Purses, RiderId }
+import ./rounds
+import ./truck { Arrival, Rider, Seats, Truck }
+
+// It takes this many ticks for one person to climb on or off.
+const climbing_ticks = 3
+
+const ornament_price = 20
+
+// How many ticks a driver will wait for one more rider.
+pub type Patience = Int where 10 <= it <= 80
+
+// A driver who's `racing` has pulled out early to stay ahead of a rival, and one who's `stuck` has
+// a barrier on every side.
+pub type Doing = driving | racing | loading(ticks_left: Int) | waiting(ticks: Int) | stuck
+
+// `habit` is where this round began, and `ornaments` counts what the driver has bought for the
+// truck.
+pub type Driver {
+  pub readonly truck: Truck,
+  pub readonly doing: Doing = :loading(0),
+  pub readonly patience: Patience,
+  pub readonly ornaments: Int = 0,
+  habit: CornerId? = none,
+}
+
+pub fn Driver.new(id: DriverId, corner: CornerId, edit rng: Rng) -> Driver {
+  seats: Seats = 6 + id % 3 * 2
+  Driver { truck: Truck.new(id, seats, corner), patience: rng.between(15, 60) }
+}
+
+pub fn Driver.is_moving(self) -> Bool { @doing is :driving | :racing }
+
+pub fn Driver.can_pick_up(self) -> Bool { @doing is :loading(0) | :waiting(_) }
+
+// ## On the road
+
+// A truck labors uphill, and more so with a load.
+pub fn Driver.pace(self) -> u8 {
+  next = @truck.route.first() else return 0
+  is_climbing = city.corners[next].y < city.corners[@truck.corner].y - 50
+  usual: u8 = if not is_climbing { 9 } else if @truck.free_seats() > 2 { 8 } else { 7 }
+  if @doing == :racing { usual + 4 } else { usual }
+}
+
+pub fn Driver.drive(edit self, closed: Set<StreetId>, calls: [Call]) -> Arrival? {
+  arrival = @truck.drive(@pace(), closed, calls)
+
+  // A truck that hasn't left its corner has found a new barrier there.
+  if @truck.progress == 0 {
+    @doing = :loading((arrival?.set_down.size else 0) * climbing_ticks)
+  }
+
+  arrival
+}
+
+// ## At a corner
+
+// Finds a route if the truck needs one, and returns any riders whom barriers have cut off from
+// their stops. An empty truck that has just arrived also thinks again if it can't help a crowd.
+pub fn Driver.plan(
+  edit self,
+  closed: Set<StreetId>,
+  has_just_arrived: Bool,
+  edit rng: Rng,
+) -> List<Rider> {
+  var stranded = List<Rider>()
+  if rounds.is_blocked(@truck, closed) {
+    stranded = @truck.set_route(rounds.detour(@truck, closed))
+  }
+
+  if @truck.route.is_empty() or (has_just_arrived and @is_missing_a_crowd()) {
+    _ = @truck.set_route(rounds.choose(@truck, @habit, closed, edit rng))
+    @habit = @truck.corner
+  }
+
+  if @truck.route.is_empty() { @doing = :stuck } else if @doing == :stuck { @doing = :loading(0) }
+  stranded
+}
+
+fn Driver.demand_here(self) -> Int {
+  rounds.demand_served(@truck.notebook, @truck.corner, @truck.route)
+}
+
+fn Driver.is_missing_a_crowd(self) -> Bool {
+  @truck.riders.is_empty()
+    and @truck.notebook.demand_at(@truck.corner) - 2 * @demand_here() >= 2 * one_rider
+}
+
+// A wait that's rewarded makes a driver more patient.
+pub fn Driver.pick_up(edit self, edit money: Purses, id: RiderId, call: Call) -> Fare? {
+  fare = try @truck.board(edit money, id, call)
+  if @doing is :waiting(_) { @patience = min(@patience + 6, 80) }
+  @doing = :loading(climbing_ticks)
+  fare
+}
+
+type Choice = wait | leave | race
+
+// What a driver does when nobody is climbing aboard.
+table choose(
+  is_full: Bool,
+  is_rival_near: Bool,
+  has_more_ahead: Bool,
+  expects_more_here: Bool,
+) -> Choice {
+  true | _    | _    | _    => :leave
+  _    | true | true | true => :race
+  _    | _    | _    | true => :wait
+  _    | _    | _    | _    => :leave
+}
+
+// Spends a tick at the corner, or pulls out. A wait that comes to nothing makes a driver less
+// patient.
+pub fn Driver.linger(edit self, is_rival_near: Bool) {
+  waited = match @doing {
+    :loading(0) => 0
+    :loading(left) => {
+      @doing = :loading(left - 1)
+      return
+    }
+    :waiting(ticks) => ticks
+    else => return
+  }
+
+  if waited >= @patience {
+    (@doing, @patience) = (:driving, max(@patience - 4, 10))
+    return
+  }
+
+  // The fuller the truck, the more riders there are to keep waiting, so the more it takes to stay.
+  here = @demand_here()
+  has_more_ahead = 2 * rounds.demand_along(@truck.notebook, @truck.route) >= here
+  expects_more_here = here >= one_rider / 2 + @truck.riders.size * one_rider / 6
+  @doing = match choose(
+    @truck.free_seats() == 0,
+    is_rival_near,
+    has_more_ahead,
+    expects_more_here,
+  ) {
+    :wait => :waiting(waited + 1)
+    :leave => :driving
+    :race => :racing
+  }
+}
+
+// A rival is near if it's more than halfway down a street to this corner, and isn't coming from
+// the way that this truck is about to go.
+pub fn Driver.is_chased_by(self, rival: Truck) -> Bool {
+  street = rival.next_street() else return false
+  rival.route[0] == @truck.corner
+    and rival.corner != @truck.route.first()
+    and 2 * rival.progress > city.streets[street].length
+}
+
+// At a market, a driver spends the takings on paint and ornaments for the truck.
+pub fn Driver.shop(edit self, edit money: Purses) {
+  while money.spend(@truck.driver, ornament_price) { @ornaments += 1 }
+}
