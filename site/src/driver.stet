@@ -12,18 +12,19 @@ const climbing_ticks = 3
 const ornament_price = 20
 
 // How many ticks a driver will wait for one more rider.
-pub type Patience = Int where 10 <= it <= 80
+pub type Patience = Int where 10 <= it <= 60
 
 // A driver who's `racing` has pulled out early to stay ahead of a rival, and one who's `stuck` has
 // a barrier on every side.
 pub type Doing = driving | racing | loading(ticks_left: Int) | waiting(ticks: Int) | stuck
 
-// `habit` is where this round began, and `ornaments` counts what the driver has bought for the
-// truck.
+// `habit` is where this round began. `takings` is the sum of every fare so far, and `ornaments`
+// counts what they've bought for the truck.
 pub type Driver {
   pub readonly truck: Truck,
   pub readonly doing: Doing = :loading(0),
   pub readonly patience: Patience,
+  pub readonly takings: Int = 0,
   pub readonly ornaments: Int = 0,
   habit: CornerId? = none,
 }
@@ -43,7 +44,7 @@ pub fn Driver.can_pick_up(self) -> Bool { @doing is :loading(0) | :waiting(_) }
 pub fn Driver.pace(self) -> u8 {
   next = @truck.route.first() else return 0
   is_climbing = city.corners[next].y < city.corners[@truck.corner].y - 50
-  usual: u8 = if not is_climbing { 9 } else if @truck.free_seats() > 2 { 8 } else { 7 }
+  usual: u8 = if not is_climbing { 11 } else if @truck.free_seats() > 2 { 10 } else { 8 }
   if @doing == :racing { usual + 4 } else { usual }
 }
 
@@ -94,8 +95,9 @@ fn Driver.is_missing_a_crowd(self) -> Bool {
 // A wait that's rewarded makes a driver more patient.
 pub fn Driver.pick_up(edit self, edit money: Purses, id: RiderId, call: Call) -> Fare? {
   fare = try @truck.board(edit money, id, call)
-  if @doing is :waiting(_) { @patience = min(@patience + 6, 80) }
+  if @doing is :waiting(_) { @patience = min(@patience + 3, 60) }
   @doing = :loading(climbing_ticks)
+  @takings += fare
   fare
 }
 
@@ -128,7 +130,7 @@ pub fn Driver.linger(edit self, is_rival_near: Bool) {
   }
 
   if waited >= @patience {
-    (@doing, @patience) = (:driving, max(@patience - 4, 10))
+    (@doing, @patience) = (:driving, max(@patience - 6, 10))
     return
   }
 
@@ -157,7 +159,7 @@ pub fn Driver.is_chased_by(self, rival: Truck) -> Bool {
     and 2 * rival.progress > city.streets[street].length
 }
 
-// At a market, a driver spends the takings on paint and ornaments for the truck.
+// After each round, a driver spends the takings on ornaments for the truck.
 pub fn Driver.shop(edit self, edit money: Purses) {
   while money.spend(@truck.driver, ornament_price) { @ornaments += 1 }
 }

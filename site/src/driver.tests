@@ -27,14 +27,14 @@ test "a driver waits at a busy corner until patience runs out, and is less patie
   for _ in 0..20 { driver.linger(false) }
   expect driver.doing == :waiting(20)
   driver.linger(false)
-  expect (driver.doing, driver.patience) == (:driving, 16)
+  expect (driver.doing, driver.patience) == (:driving, 14)
 }
 
 test "a wait that brings a rider makes a driver more patient" {
   var driver = driver_who_heard(crowds_here_and_ahead()), money = Purses.new()
   driver.linger(false)
   expect driver.pick_up(edit money, 1, crowd(1, "Pechè", "Anbouchi")[0]) == 1
-  expect driver.patience == 26
+  expect driver.patience == 23
 }
 
 test "a driver races a rival only when there are riders ahead to lose" {

@@ -10,8 +10,8 @@ import ./ways { next_on_foot, walking_distance }
 const short_walk = 260
 
 // People glance round for a truck at any corner, and wait far longer at a stop that they've chosen.
-const glance_ticks = 2 * ticks_per_second
-const stop_ticks = 28 * ticks_per_second
+const glance_ticks = 3 * ticks_per_second
+const stop_ticks = 36 * ticks_per_second
 
 pub type Errand = to_market | to_home
 
