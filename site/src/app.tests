@@ -1,0 +1,33 @@
+import shading { vec2 }
+import test_tabs { open_tab, wait }
+import ./city { corner_named }
+import ./looking { color, is_like, look, open_town }
+import ./scene/land
+import ./scene/roads
+
+with test_tabs
+
+fn road(from: Str, to: Str) -> roads.Road {
+  roads.all[city.street_between(corner_named(from), corner_named(to)) else panic("no such street")]
+}
+
+test "a browser without a GPU is told so" {
+  tab = open_tab("/")
+  wait(100ms)
+  expect tab.is_visible("This page needs WebGPU.")
+}
+
+test "the first screen has sky, hills, streets, a river and a bay" {
+  set_time_limit(120s)
+  tab = open_town()
+  look(tab)
+  expect not tab.is_visible("This page needs WebGPU.")
+  (sky, hill) = (color(tab, vec2(1000, 20)), color(tab, vec2(1560, land.skyline(1560) + 12)))
+  (river, bay) = (color(tab, vec2(land.river_x(560), 560)), color(tab, vec2(100, 950)))
+  expect sky.b > 200 and sky.b > sky.r + 60
+  expect hill.g > hill.r + 20 and hill.g > hill.b + 20
+  expect river.b > 200 and river.g > 180
+  expect bay.b > bay.r + 40 and bay.g > bay.r + 40
+  expect is_like(color(tab, road("Lakansyèl", "Zetwal").point(0.5)), 0xe6d3ab)
+  expect is_like(color(tab, road("Bèl Vi", "Zetwal").point(0.3)), 0xe6d3ab)
+}
