@@ -1,7 +1,8 @@
-import shading { vec2 }
+import shading { Vec2, vec2 }
 import test_tabs { open_tab, wait }
 import ./city { corner_named }
-import ./looking { color, is_like, look, open_town }
+import ./looking { color, is_like, is_pale, is_vivid, look, open_town }
+import ./scene/houses
 import ./scene/land
 import ./scene/roads
 
@@ -22,7 +23,7 @@ test "the first screen has sky, hills, streets, a river and a bay" {
   tab = open_town()
   look(tab)
   expect not tab.is_visible("This page needs WebGPU.")
-  (sky, hill) = (color(tab, vec2(1000, 20)), color(tab, vec2(1560, land.skyline(1560) + 12)))
+  (sky, hill) = (color(tab, vec2(1000, 20)), color(tab, vec2(10, 700)))
   (river, bay) = (color(tab, vec2(land.river_x(560), 560)), color(tab, vec2(100, 950)))
   expect sky.b > 200 and sky.b > sky.r + 60
   expect hill.g > hill.r + 20 and hill.g > hill.b + 20
@@ -30,4 +31,23 @@ test "the first screen has sky, hills, streets, a river and a bay" {
   expect bay.b > bay.r + 40 and bay.g > bay.r + 40
   expect is_like(color(tab, road("Lakansyèl", "Zetwal").point(0.5)), 0xe6d3ab)
   expect is_like(color(tab, road("Bèl Vi", "Zetwal").point(0.3)), 0xe6d3ab)
+}
+
+test "houses are painted round a corner that has flowered, and whitewashed elsewhere" {
+  set_time_limit(120s)
+  tab = open_town()
+  look(tab)
+  blossom = World.new(1).town.marks.blossom().map(percent => F32(percent) / 100)
+  built =
+    houses.plots().map(plot => plot.house(blossom)).filter(house => 0 < wall_of(house).x < 1900)
+  (painted, bare) =
+    (built.filter(house => house.painted == 1), built.filter(house => house.painted == 0))
+
+  // Some walls are behind a neighbor or a tree.
+  expect painted.count(house => is_vivid(color(tab, wall_of(house)))) * 3 > painted.size * 2
+  expect bare.count(house => is_pale(color(tab, wall_of(house)))) * 3 > bare.size * 2
+}
+
+fn wall_of(house: houses.House) -> Vec2 {
+  house.lot.base + vec2(house.lot.size.x / 2 - 3, -house.lot.size.y / 2)
 }

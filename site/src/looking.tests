@@ -34,3 +34,11 @@ pub fn is_like(seen: TestColor, hex: Int) -> Bool {
   differences = [seen.r - (hex >> 16), seen.g - ((hex >> 8) & 255), seen.b - (hex & 255)]
   differences.all(difference => difference.abs() <= 24)
 }
+
+fn spread(seen: TestColor) -> Int {
+  max(seen.r, max(seen.g, seen.b)) - min(seen.r, min(seen.g, seen.b))
+}
+
+pub fn is_vivid(seen: TestColor) -> Bool { spread(seen) > 70 }
+
+pub fn is_pale(seen: TestColor) -> Bool { spread(seen) < 40 and seen.r > 140 }

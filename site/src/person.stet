@@ -37,8 +37,15 @@ pub type Person {
 // 100.
 pub data Surroundings { blossom: [Int], is_night: Bool }
 
+// Some people begin the day at home, and some are at their market already.
 pub fn Person.new(home: CornerId, market: CornerId, edit rng: Rng) -> Person {
-  Person { home, market, pace: rng.between(2, 3), corner: home, doing: :resting(rng.below(300)) }
+  (errand, corner) = if rng.below(3) == 0 {
+    (Errand.to_market, market)
+  } else {
+    (Errand.to_home, home)
+  }
+
+  Person { home, market, pace: rng.between(2, 3), corner, errand, doing: :resting(rng.below(400)) }
 }
 
 pub fn Person.destination(self) -> CornerId {

@@ -19,7 +19,7 @@ pub type World {
 pub fn World.new(seed: Int) -> World {
   var town = Town.new(seed)
   for _ in 0..head_start { town.step() }
-  World { town, scene: Scene.new() }
+  World { scene: Scene.new(town), town }
 }
 
 // `aspect` is the window's width over its height.
@@ -32,7 +32,7 @@ pub fn World.step(edit self, seconds: F32) {
     @lead -= 1
   }
 
-  @scene.step(seconds)
+  @scene.step(@town, seconds)
 }
 
 pub fn World.draw(self, canvas: HTMLCanvasElement) {

@@ -2,7 +2,7 @@
 import shading { Camera2d, Rgb, Vec2, noise, sin, smoothstep, srgb, vec2, white }
 import ./daylight { Daylight }
 import ./land { shore_y }
-import ./sketch { Sketch }
+import ./shapes { Sketch }
 
 const shallows = srgb(0x2cc4c4)
 const deep = srgb(0x0b5a96)
@@ -12,7 +12,7 @@ const deep = srgb(0x0b5a96)
 pub fn reflected(at: Vec2, time: F32) -> Vec2 {
   depth = at.y - shore_y
   sway = noise(vec2(at.x / 40, at.y / 3 - time * 0.7)) - 0.5
-  vec2(at.x + sway * (6 + depth * 0.2), shore_y - 6 - depth * 2)
+  vec2(at.x + sway * (4 + depth * 0.1), shore_y - 6 - depth * 1.5)
 }
 
 // The water over whatever is `behind` it.
@@ -20,7 +20,7 @@ pub fn color_at(at: Vec2, behind: Rgb, reflection: Rgb, light: Daylight) -> Rgb 
   depth = at.y - shore_y - sin(at.x / 23 + light.time * 1.1) * 1.3
   var sketch = Sketch { at, grain: light.grain, color: behind.opaque() }
   water = shallows.mix(deep, smoothstep(-10, 170, depth)) * light.ambient
-  mirror = (0.3 + light.night * 0.35) * smoothstep(240, 0, depth)
+  mirror = (0.17 + light.night * 0.5) * smoothstep(240, 0, depth)
   sketch.fill(-depth, water.mix(reflection, mirror))
 
   glint =

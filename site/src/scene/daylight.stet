@@ -2,7 +2,7 @@
 import graphics { Fragment }
 import math { tau }
 import shading { Rgb, Vec2, direction, rgb, smoothstep, srgb, vec2 }
-import ./sketch { Sketch }
+import ./shapes { Sketch }
 
 // `time` is in seconds, and `grain` is the width of a pixel in paces. `night` runs from 0 to 1.
 // `ambient` is the light that falls everywhere, which the whole scene is multiplied by at the end.

@@ -4,7 +4,7 @@ import shading {
 }
 import ../city
 import ./daylight { Daylight }
-import ./sketch { Sketch, flower, tile }
+import ./shapes { Sketch, flower, tile }
 
 pub const shore_y: F32 = 922
 

@@ -4,7 +4,7 @@ import shading { Quad, Rgba, Vec2, fract, floor, mix, noise, saturate, smoothste
 import ../city { CornerId, StreetId, Surface }
 import ./daylight { Daylight }
 import ./land { river_x }
-import ./sketch { Sketch, box, ellipse, tile }
+import ./shapes { Sketch, box, ellipse, tile }
 
 pub const half_width: F32 = 12
 

@@ -2,18 +2,36 @@
 import browser
 import gpu { Buffer }
 import graphics { Fragment, Frame, RenderPass, Texture }
-import shading { Camera2d, Rgb, black, transparent }
+import shading { Camera2d, Rgb, black, exp, mix, transparent }
+import ../town { Town }
 import ./bay
 import ./daylight { Daylight }
+import ./houses
 import ./land
+import ./lots { Lot }
 import ./roads
+import ./trees
 
-// `time` is in seconds. It runs on while the town is paused.
-pub type Scene { time: F64 = 0.0 }
+// `time` is in seconds, and runs on while the town is paused. `blossom` follows the town's own
+// smoothly, from 0 to 1 at each corner.
+pub type Scene {
+  time: F64 = 0.0,
+  plots: List<houses.Plot> = houses.plots(),
+  mangoes: List<Lot> = trees.mangoes(),
+  palms: List<Lot> = trees.palms(),
+  blossom: List<F32>,
+}
 
-pub fn Scene.new() -> Scene { Scene {} }
+pub fn Scene.new(town: Town) -> Scene {
+  Scene { blossom: town.marks.blossom().map(percent => F32(percent) / 100) }
+}
 
-pub fn Scene.step(edit self, seconds: F32) { @time += seconds }
+pub fn Scene.step(edit self, town: Town, seconds: F32) {
+  @time += seconds
+  for corner, percent in town.marks.blossom() {
+    @blossom[corner] = mix(@blossom[corner], F32(percent) / 100, 1 - exp(-seconds))
+  }
+}
 
 pub fn Scene.draw(self, canvas: HTMLCanvasElement, view: Camera2d, hour: F32) {
   var frame = Frame.new(canvas)
@@ -23,6 +41,7 @@ pub fn Scene.draw(self, canvas: HTMLCanvasElement, view: Camera2d, hour: F32) {
   unlit = frame.render_to_texture(frame.width, frame.height, transparent, (edit pass) => {
     pass.camera = view
     pass.fill(pixel => land.color_at(pixel.position_2d(), light))
+    @draw_hillside(edit pass, light)
     draw_streets(edit pass, light)
   })
 
@@ -36,6 +55,28 @@ pub fn Scene.draw(self, canvas: HTMLCanvasElement, view: Camera2d, hour: F32) {
       bay.color_at(at, lit, unlit.sample(mirrored).rgb() * light.ambient, light)
     })
   })
+}
+
+fn Scene.draw_hillside(self, edit pass: RenderPass, light: Daylight) {
+  built = Buffer.of(@plots.map(plot => plot.house(@blossom)))
+  pass.draw_quads(
+    Buffer.of(@mangoes),
+    :premultiplied,
+    lot => trees.mango_quad(lot),
+    (pixel, lot) => trees.paint_mango(lot, pixel, light),
+  )
+  pass.draw_quads(
+    built,
+    :premultiplied,
+    house => house.quad(),
+    (pixel, house) => house.paint(pixel, light),
+  )
+  pass.draw_quads(
+    Buffer.of(@palms),
+    :premultiplied,
+    lot => trees.palm_quad(lot),
+    (pixel, lot) => trees.paint_palm(lot, pixel, light),
+  )
 }
 
 fn draw_streets(edit pass: RenderPass, light: Daylight) {
