@@ -1,7 +1,8 @@
 import shading { Vec2, vec2 }
 import test_tabs { open_tab, wait }
 import ./city { corner_named }
-import ./looking { color, is_like, is_pale, is_vivid, look, open_town }
+import ./liveries
+import ./looking { is_like, is_pale, is_vivid, open_town }
 import ./scene/houses
 import ./scene/land
 import ./scene/roads
@@ -20,34 +21,57 @@ test "a browser without a GPU is told so" {
 
 test "the first screen has sky, hills, streets, a river and a bay" {
   set_time_limit(120s)
-  tab = open_town()
-  look(tab)
-  expect not tab.is_visible("This page needs WebGPU.")
-  (sky, hill) = (color(tab, vec2(1000, 20)), color(tab, vec2(10, 700)))
-  (river, bay) = (color(tab, vec2(land.river_x(560), 560)), color(tab, vec2(100, 950)))
+  var page = open_town()
+  page.look()
+  expect not page.tab.is_visible("This page needs WebGPU.")
+  (sky, hill) = (page.color(vec2(1000, 20)), page.color(vec2(10, 700)))
+  (river, bay) = (page.color(vec2(land.river_x(560), 560)), page.color(vec2(100, 950)))
   expect sky.b > 200 and sky.b > sky.r + 60
   expect hill.g > hill.r + 20 and hill.g > hill.b + 20
   expect river.b > 200 and river.g > 180
   expect bay.b > bay.r + 40 and bay.g > bay.r + 40
-  expect is_like(color(tab, road("Lakansyèl", "Zetwal").point(0.5)), 0xe6d3ab)
-  expect is_like(color(tab, road("Bèl Vi", "Zetwal").point(0.3)), 0xe6d3ab)
+  expect is_like(page.color(road("Lakansyèl", "Zetwal").point(0.5)), 0xe6d3ab)
+  expect is_like(page.color(road("Bèl Vi", "Zetwal").point(0.3)), 0xe6d3ab)
 }
 
 test "houses are painted round a corner that has flowered, and whitewashed elsewhere" {
   set_time_limit(120s)
-  tab = open_town()
-  look(tab)
-  blossom = World.new(1).town.marks.blossom().map(percent => F32(percent) / 100)
+  var page = open_town()
+  page.look()
+  blossom = page.twin.town.marks.blossom().map(percent => F32(percent) / 100)
   built =
     houses.plots().map(plot => plot.house(blossom)).filter(house => 0 < wall_of(house).x < 1900)
   (painted, bare) =
     (built.filter(house => house.painted == 1), built.filter(house => house.painted == 0))
 
   // Some walls are behind a neighbor or a tree.
-  expect painted.count(house => is_vivid(color(tab, wall_of(house)))) * 3 > painted.size * 2
-  expect bare.count(house => is_pale(color(tab, wall_of(house)))) * 3 > bare.size * 2
+  expect painted.count(house => is_vivid(page.color(wall_of(house)))) * 3 > painted.size * 2
+  expect bare.count(house => is_pale(page.color(wall_of(house)))) * 3 > bare.size * 2
 }
 
 fn wall_of(house: houses.House) -> Vec2 {
   house.lot.base + vec2(house.lot.size.x / 2 - 3, -house.lot.size.y / 2)
+}
+
+test "each truck is drawn where it is, in its own color, with a head for each rider" {
+  set_time_limit(120s)
+  var page = open_town()
+  page.run(100)
+  page.look()
+  trucks = page.twin.scene.trucks(page.twin.town)
+  var heads = 0, empty_seats = 0
+  for id, driver in page.twin.town.drivers {
+    truck = trucks[id]
+    expect (truck.pose.at - roads.place_of(driver.truck.corner)).length() < 240
+    is_alone = trucks.count(other => (other.pose.at - truck.pose.at).length() < 90) == 1
+    if not is_alone or truck.pose.facing.abs() < 0.9 { continue }
+    expect is_like(page.color(truck.place(truck.headlight() + vec2(-6, 0))), liveries.of(id).body)
+    for seat in 0..driver.truck.seats {
+      is_dark = page.color(truck.face(F32(seat))).g < 150
+      expect is_dark == (seat < driver.truck.riders.size)
+      if is_dark { heads += 1 } else { empty_seats += 1 }
+    }
+  }
+
+  expect heads > 3 and empty_seats > 3
 }

@@ -1,37 +1,52 @@
 // Helpers for the tests that open the page with a GPU and look at its picture.
 import shading { Vec2 }
 import test_tabs { BrowserTab, TestColor, css, open_blank_tab, wait }
+import ./world { World }
 
 // At this size the whole city just fits, and a pixel is a pace and a half.
 const window_width = 1280
 const window_height = 720
 const paces_per_pixel = 1.5
 
+const frame_time = 100ms
+
+// The page, and a twin of its world that's kept in step with it. The town runs the same way every
+// time, so the twin says where each thing ought to be in the picture.
+pub data Showing { tab: BrowserTab, twin: World }
+
 // Drawing in software is slow, so it's off until a test asks to `look`.
-pub fn open_town() -> BrowserTab {
+pub fn open_town() -> Showing {
   tab = open_blank_tab()
   tab.add_gpu()
   tab.resize(window_width, window_height)
   tab.set_frame_rate(10)
   tab.visit("/")
   tab.set_gpu_drawing(false)
-  tab
+
+  // This puts each later step of a test just after a frame.
+  wait(10ms)
+  Showing { tab, twin: World.new(1) }
 }
 
-pub fn look(tab: BrowserTab) {
-  tab.set_gpu_drawing(true)
-  wait(200ms)
-  tab.set_gpu_drawing(false)
+pub fn Showing.run(edit self, frames: Int) {
+  wait(frame_time * frames)
+  for _ in 0..frames { @twin.step(0.1) }
+}
+
+pub fn Showing.look(edit self) {
+  @tab.set_gpu_drawing(true)
+  @run(2)
+  @tab.set_gpu_drawing(false)
 }
 
 // The color at a place in the city.
-pub fn color(tab: BrowserTab, at: Vec2) -> TestColor {
-  tab.color_at(css("canvas"), F64(at.x) / paces_per_pixel, F64(at.y) / paces_per_pixel)
+pub fn Showing.color(self, at: Vec2) -> TestColor {
+  @tab.color_at(css("canvas"), F64(at.x) / paces_per_pixel, F64(at.y) / paces_per_pixel)
 }
 
 // Whether a color is close to one that's written as in CSS.
-pub fn is_like(seen: TestColor, hex: Int) -> Bool {
-  differences = [seen.r - (hex >> 16), seen.g - ((hex >> 8) & 255), seen.b - (hex & 255)]
+pub fn is_like(seen: TestColor, hex: u32) -> Bool {
+  differences = [seen.r - Int(hex >> 16), seen.g - Int((hex >> 8) & 255), seen.b - Int(hex & 255)]
   differences.all(difference => difference.abs() <= 24)
 }
 

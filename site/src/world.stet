@@ -11,7 +11,7 @@ const head_start = 35 * clock.ticks_per_second
 // `lead` is how far the picture is into the town's next tick, from 0 to 1.
 pub type World {
   pub readonly town: Town,
-  scene: Scene,
+  pub readonly scene: Scene,
   camera: Camera = Camera.new(),
   lead: F32 = 0,
 }
@@ -32,10 +32,10 @@ pub fn World.step(edit self, seconds: F32) {
     @lead -= 1
   }
 
-  @scene.step(@town, seconds)
+  @scene.step(@town, @lead, seconds)
 }
 
 pub fn World.draw(self, canvas: HTMLCanvasElement) {
   minute = F32(clock.minute_of_day(@town.tick))
-  @scene.draw(canvas, @camera.view(), minute / 60)
+  @scene.draw(canvas, @town, @camera.view(), minute / 60)
 }

@@ -10,6 +10,8 @@ import ./houses
 import ./land
 import ./lots { Lot }
 import ./roads
+import ./taptaps { TapTap }
+import ./traffic { Vehicle }
 import ./trees
 
 // `time` is in seconds, and runs on while the town is paused. `blossom` follows the town's own
@@ -20,20 +22,30 @@ pub type Scene {
   mangoes: List<Lot> = trees.mangoes(),
   palms: List<Lot> = trees.palms(),
   blossom: List<F32>,
+  vehicles: List<Vehicle>,
 }
 
 pub fn Scene.new(town: Town) -> Scene {
-  Scene { blossom: town.marks.blossom().map(percent => F32(percent) / 100) }
+  Scene {
+    blossom: town.marks.blossom().map(percent => F32(percent) / 100),
+    vehicles: town.drivers.map(driver => Vehicle.new(driver)),
+  }
 }
 
-pub fn Scene.step(edit self, town: Town, seconds: F32) {
+// `lead` is how far the picture is into the town's next tick.
+pub fn Scene.step(edit self, town: Town, lead: F32, seconds: F32) {
   @time += seconds
+  traffic.follow(edit @vehicles, town.drivers, lead, seconds)
   for corner, percent in town.marks.blossom() {
     @blossom[corner] = mix(@blossom[corner], F32(percent) / 100, 1 - exp(-seconds))
   }
 }
 
-pub fn Scene.draw(self, canvas: HTMLCanvasElement, view: Camera2d, hour: F32) {
+pub fn Scene.trucks(self, town: Town) -> List<TapTap> {
+  List.filled_by(@vehicles.size, id => TapTap.new(town.drivers[id], @vehicles[id].pose))
+}
+
+pub fn Scene.draw(self, canvas: HTMLCanvasElement, town: Town, view: Camera2d, hour: F32) {
   var frame = Frame.new(canvas)
 
   // Shaders keep time in F32s, which would grow coarse in a page that's left open for days.
@@ -43,6 +55,7 @@ pub fn Scene.draw(self, canvas: HTMLCanvasElement, view: Camera2d, hour: F32) {
     pass.fill(pixel => land.color_at(pixel.position_2d(), light))
     @draw_hillside(edit pass, light)
     draw_streets(edit pass, light)
+    @draw_traffic(edit pass, town, light)
   })
 
   frame.render_to_screen(black, (edit pass) => {
@@ -98,5 +111,15 @@ fn draw_streets(edit pass: RenderPass, light: Daylight) {
     :premultiplied,
     road => road.quad(),
     (pixel, road) => road.paint_surface(pixel, light),
+  )
+}
+
+fn Scene.draw_traffic(self, edit pass: RenderPass, town: Town, light: Daylight) {
+  trucks = Buffer.of(@trucks(town).sorted_by(truck => truck.pose.at.y))
+  pass.draw_quads(
+    trucks,
+    :premultiplied,
+    truck => truck.quad(),
+    (pixel, truck) => truck.paint(pixel, light),
   )
 }
