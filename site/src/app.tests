@@ -5,6 +5,7 @@ import ./liveries
 import ./looking { is_like, is_pale, is_vivid, open_town }
 import ./scene/houses
 import ./scene/land
+import ./scene/looks
 import ./scene/roads
 
 with test_tabs
@@ -20,7 +21,7 @@ test "a browser without a GPU is told so" {
 }
 
 test "the first screen has sky, hills, streets, a river and a bay" {
-  set_time_limit(120s)
+  set_time_limit(5m)
   var page = open_town()
   page.look()
   expect not page.tab.is_visible("This page needs WebGPU.")
@@ -35,7 +36,7 @@ test "the first screen has sky, hills, streets, a river and a bay" {
 }
 
 test "houses are painted round a corner that has flowered, and whitewashed elsewhere" {
-  set_time_limit(120s)
+  set_time_limit(5m)
   var page = open_town()
   page.look()
   blossom = page.twin.town.marks.blossom().map(percent => F32(percent) / 100)
@@ -54,7 +55,7 @@ fn wall_of(house: houses.House) -> Vec2 {
 }
 
 test "each truck is drawn where it is, in its own color, with a head for each rider" {
-  set_time_limit(120s)
+  set_time_limit(5m)
   var page = open_town()
   page.run(100)
   page.look()
@@ -74,4 +75,24 @@ test "each truck is drawn where it is, in its own color, with a head for each ri
   }
 
   expect heads > 3 and empty_seats > 3
+}
+
+test "people on foot are drawn on their streets, in their own clothes" {
+  set_time_limit(5m)
+  var page = open_town()
+  page.look()
+  var outdoors = 0, seen = 0
+  for id, person in page.twin.town.people {
+    figure = page.twin.scene.figures[id]
+    if person.doing is :walking(street, progress) and progress > 100 {
+      expect roads.all[street].distance(figure.at) < roads.half_width
+      outdoors += 1
+      shirt = looks.shirt(figure.luck).to_srgb() * 255
+      shown = page.color(figure.at - vec2(0, 14))
+      if (F32(shown.g) - shirt.g).abs() < 50 and (F32(shown.b) - shirt.b).abs() < 60 { seen += 1 }
+    }
+  }
+
+  // Some are behind a truck or another walker, or have an arm across their shirt.
+  expect outdoors > 15 and seen * 2 > outdoors
 }

@@ -26,6 +26,15 @@ pub fn place_of(corner: CornerId) -> Vec2 {
   vec2(F32(city.corners[corner].x), F32(city.corners[corner].y))
 }
 
+const paved_exits: List<List<StreetId>> =
+  city.exits.map(exits => exits.filter(street => city.streets[street].surface != :stairs))
+
+// One of the roads from a corner, which is picked by a number from 0 to 1.
+pub fn paved_exit(corner: CornerId, choice: F32) -> StreetId {
+  count = paved_exits[corner].size
+  paved_exits[corner][(choice * F32(count)).to_int_clamped(0, count - 1)]
+}
+
 fn slope_of(at: Vec2) -> F32 {
   (city.rise(at.x - 20, at.y) - city.rise(at.x + 20, at.y)) / 40
 }
@@ -96,8 +105,6 @@ fn Road.paint_stairs(self, edit sketch: Sketch) {
 }
 
 fn Road.paint_wall(self, edit sketch: Sketch) {
-  shadow = @distance(sketch.at - vec2(0, 12)) - half_width
-  sketch.fill(shadow, shading.black, 0.25)
   course = (sketch.at.y - @point(@share_at(sketch.at)).y) / 4
   block = vec2(floor(sketch.at.x / 9 + floor(course) * 0.5), floor(course))
   sketch.fill(

@@ -5,6 +5,7 @@ import graphics { Fragment, Frame, RenderPass, Texture }
 import shading { Camera2d, Rgb, black, exp, mix, transparent }
 import ../town { Town }
 import ./bay
+import ./crowd { Figure }
 import ./daylight { Daylight }
 import ./houses
 import ./land
@@ -13,6 +14,7 @@ import ./roads
 import ./taptaps { TapTap }
 import ./traffic { Vehicle }
 import ./trees
+import ./walkers
 
 // `time` is in seconds, and runs on while the town is paused. `blossom` follows the town's own
 // smoothly, from 0 to 1 at each corner.
@@ -23,12 +25,14 @@ pub type Scene {
   palms: List<Lot> = trees.palms(),
   blossom: List<F32>,
   vehicles: List<Vehicle>,
+  pub readonly figures: List<Figure>,
 }
 
 pub fn Scene.new(town: Town) -> Scene {
   Scene {
     blossom: town.marks.blossom().map(percent => F32(percent) / 100),
     vehicles: town.drivers.map(driver => Vehicle.new(driver)),
+    figures: crowd.gather(town),
   }
 }
 
@@ -36,6 +40,7 @@ pub fn Scene.new(town: Town) -> Scene {
 pub fn Scene.step(edit self, town: Town, lead: F32, seconds: F32) {
   @time += seconds
   traffic.follow(edit @vehicles, town.drivers, lead, seconds)
+  crowd.follow(edit @figures, town, @vehicles, lead, seconds)
   for corner, percent in town.marks.blossom() {
     @blossom[corner] = mix(@blossom[corner], F32(percent) / 100, 1 - exp(-seconds))
   }
@@ -115,6 +120,14 @@ fn draw_streets(edit pass: RenderPass, light: Daylight) {
 }
 
 fn Scene.draw_traffic(self, edit pass: RenderPass, town: Town, light: Daylight) {
+  outdoors = @figures.filter(figure => figure.presence > 0).sorted_by(figure => figure.at.y)
+  pass.draw_quads(
+    Buffer.of(outdoors),
+    :premultiplied,
+    figure => walkers.quad(figure),
+    (pixel, figure) => walkers.paint(figure, pixel, light),
+  )
+
   trucks = Buffer.of(@trucks(town).sorted_by(truck => truck.pose.at.y))
   pass.draw_quads(
     trucks,

@@ -14,7 +14,7 @@ pub fn mangoes() -> List<Lot> {
     .filter(lot => fract(lot.luck * 37) < noise(lot.base / 150) * 0.9 + lot.crowding() * 0.6)
 }
 
-pub fn palms() -> List<Lot> { lots.survey(3, vec2(130, 48), vec2(20, 36), vec2(20, 56)) }
+pub fn palms() -> List<Lot> { lots.survey(3, vec2(130, 48), vec2(20, 44), vec2(20, 66)) }
 
 pub fn mango_quad(lot: Lot) -> Quad {
   Quad.square(lot.base - vec2(0, lot.size.y / 2), lot.size.y * 0.62)
@@ -50,21 +50,20 @@ pub fn scalloped(at: Vec2, radius: F32, turn: F32) -> F32 {
 }
 
 pub fn palm_quad(lot: Lot) -> Quad {
-  Quad.rectangle(lot.base - vec2(0, lot.size.y / 2 + 6), vec2(58, lot.size.y + 18), 0)
+  Quad.rectangle(lot.base - vec2(0, lot.size.y / 2 + 2), vec2(58, lot.size.y + 10), 0)
 }
 
 pub fn paint_palm(lot: Lot, pixel: Fragment, light: Daylight) -> Rgba? {
   var sketch = light.sketch(pixel, lot.base)
   lean = (lot.luck - 0.5) * 14 + sin(light.time * 1.1 + lot.base.x / 90) * 1.2
-  up = -sketch.at.y / lot.size.y
-  trunk = max(
-    (sketch.at.x - lean * up * up).abs() - 1.7 + up * 0.7,
-    ((up - 0.5).abs() - 0.5) * lot.size.y,
-  )
+  height = lot.size.y - 12
+  up = -sketch.at.y / height
+  trunk =
+    max((sketch.at.x - lean * up * up).abs() - 1.7 + up * 0.7, ((up - 0.5).abs() - 0.5) * height)
   sketch.fill(trunk, srgb(0xb59a78) * (0.85 + sin(sketch.at.y * 1.6) * 0.15))
 
   // The fronds are the petals of a flower, which droop more the farther out they reach.
-  crown = sketch.at - vec2(lean, -lot.size.y)
+  crown = sketch.at - vec2(lean, -height)
   drooped = vec2(crown.x, crown.y * 1.15 - crown.x * crown.x * 0.03)
   rib = sin(angle_of(drooped) * 4.5 + lot.luck * 9).abs() * drooped.length() / 4.5
   width = 2.3 * smoothstep(20, 10, drooped.length()) - 0.2
