@@ -1,18 +1,13 @@
 import shading { Vec2, vec2 }
 import test_tabs { open_tab, wait }
-import ./city { corner_named }
 import ./liveries
-import ./looking { is_like, is_pale, is_vivid, open_town }
+import ./looking { is_like, is_pale, is_tinted, is_vivid, open_town }
 import ./scene/houses
 import ./scene/land
 import ./scene/looks
 import ./scene/roads
 
 with test_tabs
-
-fn road(from: Str, to: Str) -> roads.Road {
-  roads.all[city.street_between(corner_named(from), corner_named(to)) else panic("no such street")]
-}
 
 test "a browser without a GPU is told so" {
   tab = open_tab("/")
@@ -31,8 +26,15 @@ test "the first screen has sky, hills, streets, a river and a bay" {
   expect hill.g > hill.r + 20 and hill.g > hill.b + 20
   expect river.b > 200 and river.g > 180
   expect bay.b > bay.r + 40 and bay.g > bay.r + 40
-  expect is_like(page.color(road("Lakansyèl", "Zetwal").point(0.5)), 0xe6d3ab)
-  expect is_like(page.color(road("Bèl Vi", "Zetwal").point(0.3)), 0xe6d3ab)
+
+  // A few of the unpainted roads have a truck or a walker in the middle.
+  var bare = List<roads.Road>()
+  for street, coats in page.twin.town.marks.paint {
+    if coats.sum() == 0 and roads.all[street].surface != :stairs { bare.push(roads.all[street]) }
+  }
+
+  expect bare.size > 5
+  expect bare.count(road => is_like(page.color(road.point(0.5)), 0xe6d3ab)) * 3 > bare.size * 2
 }
 
 test "houses are painted round a corner that has flowered, and whitewashed elsewhere" {
@@ -95,4 +97,34 @@ test "people on foot are drawn on their streets, in their own clothes" {
 
   // Some are behind a truck or another walker, or have an arm across their shirt.
   expect outdoors > 15 and seen * 2 > outdoors
+}
+
+test "markets stand at their corners, stops flower, and routes are painted in their trucks' colors" {
+  set_time_limit(5m)
+  var page = open_town()
+  page.run(400)
+  page.look()
+  (town, scene) = (page.twin.town, page.twin.scene)
+  for market in town.markets {
+    expect is_like(page.color(roads.place_of(market) + vec2(-10, -64)), 0xd92b2b)
+  }
+
+  flowering = scene.stops().filter(stop => stop.tree_size() > 0.7)
+  expect flowering.size >= 3
+  for stop in flowering {
+    crown = [-16, -8, 0, 8, 16].map(x => page.color(stop.crown() + vec2(F32(x), -4)))
+    expect crown.count(seen => seen.r > seen.g + 40) >= 3
+  }
+
+  // Where one truck's stripe is much the widest, it covers the middle of the road.
+  var stripes = 0, matches = 0
+  for street, coats in town.marks.paint {
+    heaviest = coats.max() else 0
+    seen = page.color(roads.all[street].point(0.5))
+    if heaviest < 2000 or coats.count(coat => coat > 600) > 1 { continue }
+    stripes += 1
+    if is_tinted(seen, liveries.of(coats.find(heaviest) else 0).body) { matches += 1 }
+  }
+
+  expect stripes >= 4 and matches * 3 >= stripes * 2
 }

@@ -3,9 +3,9 @@
 pub const ticks_per_second = 10
 pub const ticks_per_day = 300 * ticks_per_second
 
-const first_hour = 7
+const first_hour = 5
 
-// The town's first day begins at seven in the morning.
+// The town's first day begins at five in the morning.
 pub fn minute_of_day(tick: Int) -> Int {
   (first_hour * 60 + tick * 24 * 60 / ticks_per_day) % (24 * 60)
 }
@@ -17,5 +17,5 @@ pub fn time_of_day(tick: Int) -> Text {
   "{(minute / 60).zero_pad(2)}:{(minute % 60 / 10 * 10).zero_pad(2)}"
 }
 
-expect time_of_day(0) == "07:00" and time_of_day(1525) == "19:10" and time_of_day(2250) == "01:00"
-expect is_night(2250) and not is_night(1525)
+expect time_of_day(0) == "05:00" and time_of_day(1525) == "17:10" and time_of_day(2500) == "01:00"
+expect is_night(2500) and not is_night(1525)

@@ -45,9 +45,14 @@ pub fn Showing.color(self, at: Vec2) -> TestColor {
 }
 
 // Whether a color is close to one that's written as in CSS.
-pub fn is_like(seen: TestColor, hex: u32) -> Bool {
-  differences = [seen.r - Int(hex >> 16), seen.g - Int((hex >> 8) & 255), seen.b - Int(hex & 255)]
-  differences.all(difference => difference.abs() <= 24)
+pub fn is_like(seen: TestColor, hex: u32) -> Bool { difference(seen, hex) <= 24 }
+
+// The same for paint that lets some of the road show through.
+pub fn is_tinted(seen: TestColor, hex: u32) -> Bool { difference(seen, hex) <= 75 }
+
+fn difference(seen: TestColor, hex: u32) -> Int {
+  (red, green, blue) = (Int(hex >> 16), Int((hex >> 8) & 255), Int(hex & 255))
+  max((seen.r - red).abs(), max((seen.g - green).abs(), (seen.b - blue).abs()))
 }
 
 fn spread(seen: TestColor) -> Int {

@@ -2,11 +2,12 @@
 import browser
 import ./clock
 import ./scene/camera { Camera }
+import ./scene/picture
 import ./scene/scene { Scene }
 import ./town { Town }
 
 // The page opens this many ticks into the first morning, when the streets have filled.
-const head_start = 35 * clock.ticks_per_second
+const head_start = 55 * clock.ticks_per_second
 
 // `lead` is how far the picture is into the town's next tick, from 0 to 1.
 pub type World {
@@ -37,5 +38,5 @@ pub fn World.step(edit self, seconds: F32) {
 
 pub fn World.draw(self, canvas: HTMLCanvasElement) {
   minute = F32(clock.minute_of_day(@town.tick))
-  @scene.draw(canvas, @town, @camera.view(), minute / 60)
+  picture.draw(canvas, @scene, @town, @camera.view(), minute / 60)
 }

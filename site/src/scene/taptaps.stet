@@ -98,6 +98,7 @@ fn TapTap.paint_body(self, edit sketch: Sketch, light: Daylight) {
   hood = box(at - vec2(front - 12, -12.5), vec2(12, 6.5), 3.5)
   roof = box(at - vec2((bulkhead - front) / 2 + 6, -34), vec2((bulkhead + front) / 2 + 8, 2.2), 2.2)
   shell = min(cabin, min(cab, hood))
+  sketch.fill(min(shell, roof) - 3, cream)
   sketch.fill(min(shell, roof) - 1.3, ink)
   sketch.fill(shell, @body)
   sketch.fill(roof, @trim)

@@ -1,0 +1,91 @@
+// Draws a frame, from back to front.
+import browser
+import gpu { Buffer }
+import graphics { Fragment, Frame, RenderPass }
+import shading { Camera2d, Quad, Rgba, black, transparent }
+import ../town { Town }
+import ./bay
+import ./daylight { Daylight }
+import ./houses { House }
+import ./land
+import ./markets
+import ./roads { Road }
+import ./routes { Band }
+import ./scene { Scene }
+import ./stops { Stop }
+import ./taptaps { TapTap }
+import ./trees
+import ./walkers
+
+pub fn draw(canvas: HTMLCanvasElement, scene: Scene, town: Town, view: Camera2d, hour: F32) {
+  var frame = Frame.new(canvas)
+
+  // Shaders keep time in F32s, which would grow coarse in a page that's left open for days.
+  light = Daylight.new(hour, F32(scene.time % 7200.0), view.size.y / F32(frame.height))
+  (corners, trucks) = (scene.stops(), scene.trucks(town))
+  unlit = frame.render_to_texture(frame.width, frame.height, transparent, (edit pass) => {
+    pass.camera = view
+    draw_hillside(edit pass, scene, light)
+    draw_streets(edit pass, corners, routes.bands(town, trucks), light)
+    draw_street_life(edit pass, scene, corners, trucks, light)
+  })
+
+  frame.render_to_screen(black, (edit pass) => {
+    pass.camera = view
+    pass.fill(pixel => {
+      at = pixel.position_2d()
+      lit = unlit.sample(pixel.uv).rgb() * light.ambient
+      if at.y < land.shore_y - 6 { return lit }
+      mirrored = (bay.reflected(at, light.time) - view.top_left) / view.size
+      bay.color_at(at, lit, unlit.sample(mirrored).rgb() * light.ambient, light)
+    })
+  })
+}
+
+fn draw_hillside(edit pass: RenderPass, scene: Scene, light: Daylight) {
+  pass.fill(pixel => land.color_at(pixel.position_2d(), light))
+  layer(edit pass, scene.mangoes, trees.mango_quad, trees.paint_mango, light)
+  layer(edit pass, scene.houses(), House.quad, House.paint, light)
+  layer(edit pass, scene.palms, trees.palm_quad, trees.paint_palm, light)
+}
+
+fn draw_streets(edit pass: RenderPass, corners: [Stop], bands: [Band], light: Daylight) {
+  paved = roads.all.filter(road => road.surface != :stairs)
+  layer(edit pass, roads.all, Road.quad, Road.paint_footing, light)
+  layer(edit pass, paved, Road.quad, Road.paint_curb, light)
+  layer(edit pass, paved, Road.quad, Road.paint_surface, light)
+  layer(edit pass, bands, Band.quad, Band.paint, light)
+  layer(edit pass, corners, Stop.rosette_quad, Stop.paint_rosette, light)
+}
+
+fn draw_street_life(
+  edit pass: RenderPass,
+  scene: Scene,
+  corners: [Stop],
+  trucks: [TapTap],
+  light: Daylight,
+) {
+  flowering = corners.filter(stop => stop.tree_size() > 0)
+  outdoors = scene.figures.filter(figure => figure.presence > 0)
+  layer(edit pass, flowering, Stop.tree_quad, Stop.paint_tree, light)
+  layer(edit pass, flowering, Stop.bunting_quad, Stop.paint_bunting, light)
+  layer(edit pass, corners.filter(stop => stop.market > 0), markets.quad, markets.paint, light)
+  layer(edit pass, outdoors.sorted_by(figure => figure.at.y), walkers.quad, walkers.paint, light)
+  layer(edit pass, trucks.sorted_by(truck => truck.pose.at.y), TapTap.quad, TapTap.paint, light)
+}
+
+// Paints some things of one kind, each inside its own quad.
+inline fn layer<T: Plain>(
+  edit pass: RenderPass,
+  things: [T],
+  quad: pure fn(T) -> Quad,
+  paint: pure fn(T, Fragment, Daylight) -> Rgba?,
+  light: Daylight,
+) {
+  pass.draw_quads(
+    Buffer.of(things),
+    :premultiplied,
+    quad,
+    (pixel, thing) => paint(thing, pixel, light),
+  )
+}
