@@ -2,6 +2,8 @@ import shading { Vec2, vec2 }
 import test_tabs { open_tab, wait }
 import ./liveries
 import ./looking { is_like, is_pale, is_tinted, is_vivid, open_town }
+import ./scene/daylight { Daylight }
+import ./scene/drifters
 import ./scene/houses
 import ./scene/land
 import ./scene/looks
@@ -127,4 +129,24 @@ test "markets stand at their corners, stops flower, and routes are painted in th
   }
 
   expect stripes >= 4 and matches * 3 >= stripes * 2
+}
+
+test "kites fly by day, and at night the sky is dark but stops and trucks are lit" {
+  set_time_limit(5m)
+  var page = open_town()
+  page.look()
+  by_day = Daylight.new(10, F32(page.twin.scene.time), 1)
+  for kite in drifters.kites(by_day) { expect is_like(page.color(kite.at), 0xfff6e0) }
+  boat = drifters.boats(by_day.time).last_where(one => 100 < one.at.x < 1800) else panic("no boat")
+  expect is_like(page.color(boat.at + vec2(11 * boat.size, -17 * boat.size.abs())), 0xfff6e0)
+
+  page.run(1700)
+  page.look()
+  expect page.color(vec2(1000, 20)).g < 60 and page.color(vec2(10, 700)).g < 70
+  for market in page.twin.town.markets {
+    expect page.color(roads.place_of(market) + vec2(-10, -64)).r > 150
+  }
+
+  trucks = page.twin.scene.trucks(page.twin.town)
+  expect trucks.count(truck => page.color(truck.place(truck.headlight())).r > 200) >= 8
 }

@@ -92,14 +92,16 @@ fn paint_clouds(edit sketch: Sketch, light: Daylight) {
   }
 }
 
-// The farther a range is, the more of the horizon's color it takes.
+// The farther a range is, the more of the sky's color it takes.
 fn paint_mountains(edit sketch: Sketch, light: Daylight) {
   for range in 0..3 {
     (x, nearness) = (sketch.at.x + F32(range) * 1300, F32(range) / 2)
     peaks = noise(vec2(x / 260, 3.5)) * 190 + noise(vec2(x / 70, 8.5)) * 30
     ridge = 370 + nearness * 260 - peaks
     haze = 0.33 - nearness * 0.29 + smoothstep(0, 260, sketch.at.y - ridge) * 0.16
-    color = far_blue.mix(forest, nearness * 0.6).mix(light.shining(light.horizon), haze)
+    color = far_blue
+      .mix(forest, nearness * 0.6)
+      .mix(light.shining(light.horizon.mix(light.zenith, 0.6)), haze * 1.2)
     sketch.fill(ridge - sketch.at.y, color)
   }
 }

@@ -1,12 +1,14 @@
 // Draws a frame, from back to front.
 import browser
 import gpu { Buffer }
-import graphics { Fragment, Frame, RenderPass }
-import shading { Camera2d, Quad, Rgba, black, transparent }
+import graphics { Fragment, Frame, RenderPass, Texture }
+import shading { Camera2d, Quad, Rgb, Rgba, Vec2, black, tanh, transparent, white }
 import ../town { Town }
 import ./bay
 import ./daylight { Daylight }
+import ./drifters { Boat, Kite }
 import ./houses { House }
+import ./lamps { Glow }
 import ./land
 import ./markets
 import ./roads { Road }
@@ -30,20 +32,34 @@ pub fn draw(canvas: HTMLCanvasElement, scene: Scene, town: Town, view: Camera2d,
     draw_street_life(edit pass, scene, corners, trucks, light)
   })
 
+  // Pools of light are soft, so a small texture will do for them.
+  glow = frame.render_to_texture(640, 360, transparent, (edit pass) => {
+    pass.camera = view
+    layer(edit pass, lamps.glows(corners, trucks), Glow.quad, Glow.paint, light)
+  })
+
   frame.render_to_screen(black, (edit pass) => {
     pass.camera = view
     pass.fill(pixel => {
-      at = pixel.position_2d()
-      lit = unlit.sample(pixel.uv).rgb() * light.ambient
-      if at.y < land.shore_y - 6 { return lit }
+      (at, land_color) = (pixel.position_2d(), lit(unlit, glow, pixel.uv, light))
+      if at.y < land.shore_y - 6 { return land_color }
       mirrored = (bay.reflected(at, light.time) - view.top_left) / view.size
-      bay.color_at(at, lit, unlit.sample(mirrored).rgb() * light.ambient, light)
+      bay.color_at(at, land_color, lit(unlit, glow, mirrored, light), light)
     })
+
+    layer(edit pass, drifters.boats(light.time), Boat.quad, Boat.paint, light)
   })
+}
+
+// Whatever shines by itself is above 1 in the unlit scene, and the lamps add nothing to that.
+fn lit(unlit: Texture, glow: Texture, uv: Vec2, light: Daylight) -> Rgb {
+  color = unlit.sample(uv).rgb()
+  color * light.ambient + color.min(white) * glow.sample(uv).rgb().map(tanh)
 }
 
 fn draw_hillside(edit pass: RenderPass, scene: Scene, light: Daylight) {
   pass.fill(pixel => land.color_at(pixel.position_2d(), light))
+  layer(edit pass, drifters.kites(light), Kite.quad, Kite.paint, light)
   layer(edit pass, scene.mangoes, trees.mango_quad, trees.paint_mango, light)
   layer(edit pass, scene.houses(), House.quad, House.paint, light)
   layer(edit pass, scene.palms, trees.palm_quad, trees.paint_palm, light)
@@ -67,6 +83,7 @@ fn draw_street_life(
 ) {
   flowering = corners.filter(stop => stop.tree_size() > 0)
   outdoors = scene.figures.filter(figure => figure.presence > 0)
+  layer(edit pass, corners, lamps.post_quad, lamps.paint_post, light)
   layer(edit pass, flowering, Stop.tree_quad, Stop.paint_tree, light)
   layer(edit pass, flowering, Stop.bunting_quad, Stop.paint_bunting, light)
   layer(edit pass, corners.filter(stop => stop.market > 0), markets.quad, markets.paint, light)
