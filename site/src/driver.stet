@@ -12,7 +12,7 @@ const climbing_ticks = 3
 const ornament_price = 20
 
 // How many ticks a driver will wait for one more rider.
-pub type Patience = Int where 10 <= it <= 60
+pub type Patience = Int where 20 <= it <= 60
 
 // A driver who's `racing` has pulled out early to stay ahead of a rival, and one who's `stuck` has
 // a barrier on every side.
@@ -31,7 +31,7 @@ pub type Driver {
 
 pub fn Driver.new(id: DriverId, corner: CornerId, edit rng: Rng) -> Driver {
   seats: Seats = 6 + id % 3 * 2
-  Driver { truck: Truck.new(id, seats, corner), patience: rng.between(15, 60) }
+  Driver { truck: Truck.new(id, seats, corner), patience: rng.between(20, 60) }
 }
 
 pub fn Driver.is_moving(self) -> Bool { @doing is :driving | :racing }
@@ -44,7 +44,7 @@ pub fn Driver.can_pick_up(self) -> Bool { @doing is :loading(0) | :waiting(_) }
 pub fn Driver.pace(self) -> u8 {
   next = @truck.route.first() else return 0
   is_climbing = city.corners[next].y < city.corners[@truck.corner].y - 50
-  usual: u8 = if not is_climbing { 11 } else if @truck.free_seats() > 2 { 10 } else { 8 }
+  usual: u8 = if not is_climbing { 10 } else if @truck.free_seats() > 2 { 9 } else { 7 }
   if @doing == :racing { usual + 4 } else { usual }
 }
 
@@ -111,7 +111,7 @@ table choose(
   expects_more_here: Bool,
 ) -> Choice {
   true | _    | _    | _    => :leave
-  _    | true | true | true => :race
+  _    | true | true | _    => :race
   _    | _    | _    | true => :wait
   _    | _    | _    | _    => :leave
 }
@@ -130,13 +130,13 @@ pub fn Driver.linger(edit self, is_rival_near: Bool) {
   }
 
   if waited >= @patience {
-    (@doing, @patience) = (:driving, max(@patience - 6, 10))
+    (@doing, @patience) = (:driving, max(@patience - 3, 20))
     return
   }
 
   // The fuller the truck, the more riders there are to keep waiting, so the more it takes to stay.
   here = @demand_here()
-  has_more_ahead = 2 * rounds.demand_along(@truck.notebook, @truck.route) >= here
+  has_more_ahead = rounds.demand_along(@truck.notebook, @truck.route) > max(here / 2, one_rider)
   expects_more_here = here >= one_rider / 2 + @truck.riders.size * one_rider / 6
   @doing = match choose(
     @truck.free_seats() == 0,

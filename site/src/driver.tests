@@ -15,7 +15,7 @@ fn driver_who_heard(calls: [Call]) -> Driver {
   _ = truck.set_route([at("Waf"), at("Kannòt"), at("Pechè")])
   while not truck.route.is_empty() { _ = truck.drive(200, Set(), calls) }
   _ = truck.set_route([at("Kannòt"), at("Waf"), at("Anbouchi")])
-  Driver { truck, patience: 20 }
+  Driver { truck, patience: 30 }
 }
 
 fn crowds_here_and_ahead() -> List<Call> {
@@ -24,17 +24,17 @@ fn crowds_here_and_ahead() -> List<Call> {
 
 test "a driver waits at a busy corner until patience runs out, and is less patient next time" {
   var driver = driver_who_heard(crowds_here_and_ahead())
-  for _ in 0..20 { driver.linger(false) }
-  expect driver.doing == :waiting(20)
+  for _ in 0..30 { driver.linger(false) }
+  expect driver.doing == :waiting(30)
   driver.linger(false)
-  expect (driver.doing, driver.patience) == (:driving, 14)
+  expect (driver.doing, driver.patience) == (:driving, 27)
 }
 
 test "a wait that brings a rider makes a driver more patient" {
   var driver = driver_who_heard(crowds_here_and_ahead()), money = Purses.new()
   driver.linger(false)
   expect driver.pick_up(edit money, 1, crowd(1, "Pechè", "Anbouchi")[0]) == 1
-  expect driver.patience == 23
+  expect driver.patience == 33
 }
 
 test "a driver races a rival only when there are riders ahead to lose" {

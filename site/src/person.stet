@@ -13,13 +13,15 @@ const short_walk = 260
 const glance_ticks = 3 * ticks_per_second
 const stop_ticks = 36 * ticks_per_second
 
-pub type Errand = to_market | to_home
+// Only the viewer goes visiting, and only the viewer is ever idle.
+pub type Errand = to_market | to_home | visiting(CornerId)
 
 pub type Doing =
   | resting(ticks_left: Int)
   | walking(street: StreetId, progress: Int)
   | waving(ticks_left: Int)
   | riding
+  | idle
 
 // `corner` is the last one that they were at, and `stop` is where they mean to wait for a truck.
 pub type Person {
@@ -48,8 +50,28 @@ pub fn Person.new(home: CornerId, market: CornerId, edit rng: Rng) -> Person {
   Person { home, market, pace: rng.between(2, 3), corner, errand, doing: :resting(rng.below(400)) }
 }
 
+// The viewer, before they've come out into the street.
+pub fn Person.bystander() -> Person {
+  Person { home: 0, market: 0, pace: 3, corner: 0, doing: :idle }
+}
+
+// The viewer, waving for a ride. If none comes, they set off on foot as anyone would.
+pub fn Person.visitor(corner: CornerId, destination: CornerId) -> Person {
+  Person {
+    ..Person.bystander(),
+    corner,
+    errand: :visiting(destination),
+    doing: :waving(stop_ticks),
+    stop: corner,
+  }
+}
+
 pub fn Person.destination(self) -> CornerId {
-  if @errand == :to_market { @market } else { @home }
+  match @errand {
+    :to_market => @market
+    :to_home => @home
+    :visiting(place) => place
+  }
 }
 
 pub fn Person.call(self) -> Call? {
@@ -67,7 +89,7 @@ pub fn Person.step(edit self, around: Surroundings, edit rng: Rng) {
     :walking(street, progress) if progress + @pace < city.streets[street].length =>
       @doing = :walking(street, progress + @pace)
     :walking(street, _) => @reach(city.streets[street].other_end(@corner), around, edit rng)
-    :riding => {}
+    :riding | :idle => {}
   }
 }
 
@@ -90,9 +112,14 @@ pub fn Person.change_market(edit self, market: CornerId) {
   if @doing is :resting(left) { @doing = :resting(left / 4) }
 }
 
+// A market is a natural place to wait, even for someone who's never had a ride from it.
 fn Person.set_out(edit self, around: Surroundings, edit rng: Rng) {
   @errand = if @errand == :to_home { :to_market } else { :to_home }
-  @stop = @memories.best_corner(@corner, @destination()) else @brightest_corner(around)
+  @stop = @memories.best_corner(@corner, @destination())
+  if @stop is none {
+    @stop = if @corner == @market { @market } else { @brightest_corner(around) }
+  }
+
   @reach(@corner, around, edit rng)
 }
 
@@ -121,6 +148,11 @@ fn Person.reach(edit self, corner: CornerId, around: Surroundings, edit rng: Rng
 }
 
 fn Person.rest(edit self, around: Surroundings, edit rng: Rng) {
+  if @errand is :visiting(_) {
+    @doing = :idle
+    return
+  }
+
   most_seconds = if @errand == :to_home and around.is_night { 70 } else { 26 }
   @doing = :resting(rng.between(6, most_seconds) * ticks_per_second + rng.below(ticks_per_second))
 }

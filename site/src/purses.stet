@@ -1,7 +1,7 @@
 // All of the city's money. Riders pay drivers, drivers spend at the markets, and the markets' till
 // pays the riders who come to sell there. Other modules can only move coins by these methods.
 
-pub const rider_count = 260
+pub const rider_count = 360
 pub const driver_count = 12
 
 const rider_savings = 8

@@ -16,6 +16,15 @@ const neighborhoods: List<CornerId> = [
   "Lakwa", "Tèt Mòn", "Jalouzi", "Ti Zwazo", "Mapou", "Koray", "Kaskad",
 ].map(name => corner_named(name))
 
+pub const most_markets = 6
+
+// The viewer is the first of the people, and waves as hard as this many of the others.
+pub const viewer: RiderId = 0
+const viewer_voices = 7
+
+// Why the town won't do what the viewer has asked.
+pub type Refusal = too_many_markets | last_market | stairs | already_riding | already_there
+
 // Something that happened in the last tick, for whoever is watching.
 pub type Event =
   | boarded(rider: RiderId, driver: DriverId, fare: Fare)
@@ -35,8 +44,8 @@ pub type Town {
 } where people.size == purses.rider_count and drivers.size == purses.driver_count
 
 pub fn Town.new(seed: Int) -> Town {
-  var rng = random.new(seed), people = List<Person>(), drivers = List<Driver>()
-  for id in 0..purses.rider_count {
+  var rng = random.new(seed), people: List<Person> = [Person.bystander()], drivers = List<Driver>()
+  for id in 1..purses.rider_count {
     home = choose_home(edit rng)
     people.push(Person.new(home, first_markets[id % first_markets.size], edit rng))
   }
@@ -59,6 +68,55 @@ fn choose_home(edit rng: Rng) -> CornerId {
   home
 }
 
+// ## What the viewer can do
+
+// Opens a market, or closes the one that's there. Returns whether there's one there now.
+pub fn Town.toggle_market(edit self, corner: CornerId) -> Bool {
+  if @markets.has(corner) { @close_market(corner) } else { @open_market(corner) }
+  @markets.has(corner)
+}
+
+// A new market is the talk of the town, and takes a little more than its share of the sellers.
+fn Town.open_market(edit self, corner: CornerId) {
+  if @markets.size == most_markets { fail Refusal.too_many_markets }
+  @markets.push(corner)
+  for id in 1..purses.rider_count {
+    if @rng.below(4 * @markets.size) < 5 { @people[id].change_market(corner) }
+  }
+}
+
+fn Town.close_market(edit self, corner: CornerId) {
+  if @markets.size == 1 { fail Refusal.last_market }
+  @markets.retain(market => market != corner)
+  for id in 1..purses.rider_count {
+    if @people[id].market == corner {
+      @people[id].change_market(@markets[@rng.below(@markets.size)])
+    }
+  }
+}
+
+// Closes a street to trucks, or opens it again. Returns whether it's closed now.
+pub fn Town.toggle_street(edit self, street: StreetId) -> Bool {
+  if city.streets[street].surface == :stairs { fail Refusal.stairs }
+  if @closed.has(street) { _ = @closed.swap_remove(street) } else { @closed.add(street) }
+  @closed.has(street)
+}
+
+// Puts the viewer at a corner, waving. Drivers learn of it only by coming past.
+pub fn Town.wave_down(edit self, corner: CornerId, destination: CornerId) {
+  if @people[viewer].doing == :riding { fail Refusal.already_riding }
+  if corner == destination { fail Refusal.already_there }
+  @people[viewer] = Person.visitor(corner, destination)
+  if @markets.has(corner) { @money.earn(viewer) }
+}
+
+// The driver whose truck someone is in.
+pub fn Town.driver_of(self, id: RiderId) -> DriverId? {
+  DriverId.of(try @drivers.find_where(driver => driver.truck.riders.any(rider => rider.id == id)))
+}
+
+// ## Moving
+
 pub fn Town.step(edit self) {
   @events.clear()
   @tick += 1
@@ -68,13 +126,23 @@ pub fn Town.step(edit self) {
   around = Surroundings { blossom, is_night: clock.is_night(@tick) }
   for id in 0..purses.rider_count {
     @people[id].step(around, edit @rng)
-    if @people[id].is_at_market() { @money.earn(id) }
+    if @is_selling(@people[id]) { @money.earn(id) }
   }
 
-  calls = @people.filter_map(person => person.call())
+  calls = @calls()
   for id in 0..purses.driver_count {
     if @drivers[id].is_moving() { @drive(id, calls, around) } else { @stand(id, around) }
   }
+}
+
+fn Town.is_selling(self, person: Person) -> Bool {
+  (person.is_at_market() or person.doing == :idle) and @markets.has(person.corner)
+}
+
+fn Town.calls(self) -> List<Call> {
+  var calls = @people.filter_map(person => person.call())
+  if @people[viewer].call() is some(call) { calls.grow_by(viewer_voices - 1, call) }
+  calls
 }
 
 fn Town.drive(edit self, id: DriverId, calls: [Call], around: Surroundings) {

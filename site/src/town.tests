@@ -82,14 +82,20 @@ test "stops emerge: most pickups come to be at a few corners" {
   expect pickups.sum() > 300 and busiest * 3 > pickups.sum() * 2
 }
 
-test "the town learns, and gives more rides on its second morning than on its first" {
-  var town = Town.new(1)
-  run(edit town, 100)
-  first_morning = town.rides
-  run(edit town, 200)
-  before = town.rides
-  run(edit town, 100)
-  expect (town.rides - before) * 5 > first_morning * 6
+// One town's count is noisy, so this adds up several.
+test "towns learn, and give more rides on their second morning than on their first" {
+  var first_morning = 0, second_morning = 0
+  for seed in 1..=5 {
+    var town = Town.new(seed)
+    run(edit town, 100)
+    first_morning += town.rides
+    run(edit town, 200)
+    before = town.rides
+    run(edit town, 100)
+    second_morning += town.rides - before
+  }
+
+  expect second_morning * 5 > first_morning * 6
 }
 
 test "after a week the coins are still going round, and drivers still wait and race" {
@@ -105,4 +111,106 @@ test "after a week the coins are still going round, and drivers still wait and r
 
   expect has_waited and has_raced and town.rides - before > 700
   expect town.money.riders.count(coins => coins == 0) < 10
+}
+
+// ## The viewer
+
+type Meddling = market(CornerId) | street(StreetId) | shut_in(CornerId) | wave(CornerId, CornerId)
+
+fn meddle(edit town: Town, meddling: Meddling) {
+  match meddling {
+    :market(corner) => _ = town.toggle_market(corner)
+    :street(street) => _ = town.toggle_street(street)
+    :wave(corner, destination) => town.wave_down(corner, destination)
+    :shut_in(corner) => for street in city.exits[corner] {
+      if city.streets[street].surface != :stairs { _ = town.toggle_street(street) }
+    }
+  }
+}
+
+test "the rules hold whatever the viewer does" (seed: u8, meddlings: List<Meddling>) {
+  set_time_limit(2m)
+  var town = Town.new(seed)
+  run(edit town, 15)
+  for meddling in meddlings[..min(meddlings.size, 12)] {
+    meddle(edit town, meddling) catch Refusal(_) {}
+    expect 1 <= town.markets.size <= most_markets
+    expect town.people[1..].all(person => town.markets.has(person.market))
+    for _ in 0..10 { step_and_check(edit town) }
+  }
+}
+
+test "with every street closed, the trucks stop and let everybody off, and later they go on" {
+  var town = Town.new(1)
+  run(edit town, 60)
+  expect town.people.any(person => person.doing == :riding)
+  for street in 0..city.street_count {
+    _ = town.toggle_street(street) catch Refusal(_) { false }
+  }
+
+  for _ in 0..50 { step_and_check(edit town) }
+  expect town.drivers.all(driver => driver.doing == :stuck and driver.truck.riders.is_empty())
+
+  rides = town.rides
+  for street in town.closed.keys() { expect not town.toggle_street(street) }
+  run(edit town, 30)
+  expect town.rides > rides + 20
+}
+
+test "a new market draws a crowd and comes into flower, and fades once it's closed" {
+  var town = Town.new(1)
+  corner = corner_named("Choublak")
+  run(edit town, 60)
+  expect town.marks.blossom()[corner] < 30
+  expect town.toggle_market(corner)
+  run(edit town, 200)
+  in_season = town.marks.blossom()[corner]
+  expect in_season > 60
+
+  // It needn't die, since people remember being picked up there, and may keep it as a stop.
+  expect not town.toggle_market(corner)
+  run(edit town, 500)
+  expect town.marks.blossom()[corner] < in_season - 20
+}
+
+test "when the busiest bridge closes, its paint fades and the routes cross by the others" {
+  var town = Town.new(1)
+  run(edit town, 300)
+  var bridges = List<StreetId>()
+  for id, street in city.streets {
+    if street.surface == :bridge { bridges.push(id) }
+  }
+
+  bridges.sort_by(bridge => -town.marks.paint[bridge].sum())
+  before = bridges.map(bridge => town.marks.paint[bridge].sum())
+  expect town.toggle_street(bridges[0])
+  run(edit town, 300)
+  after = bridges.map(bridge => town.marks.paint[bridge].sum())
+  expect after[0] * 5 < before[0] and after[1..].sum() > before[1..].sum()
+}
+
+test "the viewer waves down a ride from a busy stop, pays for it and gets there" {
+  var town = Town.new(1)
+  run(edit town, 60)
+  (start, destination) = (corner_named("Kaskad"), corner_named("Bèlè"))
+  town.wave_down(start, destination)
+  while town.people[viewer].doing is :waving(_) { town.step() }
+  expect town.driver_of(viewer) is not none and town.money.riders[viewer] < 8
+  expect town.wave_down(start, destination) fails Refusal.already_riding
+  run(edit town, 60)
+  expect town.people[viewer].doing == :idle and town.people[viewer].corner == destination
+
+  // It's a market, so the viewer has earned the fare back.
+  expect town.money.riders[viewer] == 8
+}
+
+test "there are always from one to six markets, and stairs can't be closed" {
+  var town = Town.new(1)
+  for corner in 0..4 { expect town.toggle_market(corner) }
+  expect town.toggle_market(4) fails Refusal.too_many_markets
+  while town.markets.size > 1 { expect not town.toggle_market(town.markets[0]) }
+  expect town.toggle_market(town.markets[0]) fails Refusal.last_market
+  stairs = city.streets.find_where(street => street.surface == :stairs) else panic("no stairs")
+  expect town.toggle_street(stairs) fails Refusal.stairs
+  expect town.wave_down(3, 3) fails Refusal.already_there
 }
