@@ -1,5 +1,6 @@
 import shading { Vec2, vec2 }
-import test_tabs { open_tab, wait }
+import test_tabs { css, open_tab, wait }
+import ./city { corner_named }
 import ./liveries
 import ./looking { is_like, is_pale, is_tinted, is_vivid, open_town }
 import ./scene/daylight { Daylight }
@@ -104,7 +105,7 @@ test "people on foot are drawn on their streets, in their own clothes" {
 test "markets stand at their corners, stops flower, and routes are painted in their trucks' colors" {
   set_time_limit(5m)
   var page = open_town()
-  page.run(400)
+  page.hurry(40)
   page.look()
   (town, scene) = (page.twin.town, page.twin.scene)
   for market in town.markets {
@@ -140,7 +141,7 @@ test "kites fly by day, and at night the sky is dark but stops and trucks are li
   boat = drifters.boats(by_day.time).last_where(one => 100 < one.at.x < 1800) else panic("no boat")
   expect is_like(page.color(boat.at + vec2(11 * boat.size, -17 * boat.size.abs())), 0xfff6e0)
 
-  page.run(1700)
+  page.hurry(170)
   page.look()
   expect page.color(vec2(1000, 20)).g < 60 and page.color(vec2(10, 700)).g < 70
   for market in page.twin.town.markets {
@@ -149,4 +150,43 @@ test "kites fly by day, and at night the sky is dark but stops and trucks are li
 
   trucks = page.twin.scene.trucks(page.twin.town)
   expect trucks.count(truck => page.color(truck.place(truck.headlight())).r > 200) >= 8
+}
+
+test "the signboard counts the town, which can be paused and hurried" {
+  set_time_limit(5m)
+  var page = open_town()
+  page.run(10)
+  town = page.twin.town
+  riding = town.drivers.sum(driver => driver.truck.riders.size)
+  walking = town.people.count(person => person.doing is :walking(_, _))
+  waiting = town.people.count(person => person.call() is not none)
+  expect page.tab.texts(css(".signboard dt")) == ["Day 1", "Walking", "Waiting", "Riding", "Fares"]
+  expect page.tab.texts(css(".signboard dd"))
+    == ["09:20", "{walking}", "{waiting}", "{riding}", "{town.rides}"]
+
+  page.tab.press("p")
+  wait(5s)
+  expect page.tab.texts(css(".signboard dd"))[0] == "09:20"
+  page.tab.press("f")
+  wait(5s)
+  expect page.tab.texts(css(".signboard dd"))[0] == "11:00"
+}
+
+test "zooming in magnifies the middle, and the town outlives its GPU" {
+  set_time_limit(5m)
+  var page = open_town()
+  page.tab.press("p")
+  page.speed = 0
+  page.tab.click("Zoom in")
+  page.twin.apply(:drag(vec2(0.5, 0.5), vec2(0.5, 0.5), 2))
+  page.run(1)
+  figures = page.tab.texts(css(".signboard dd"))
+  page.tab.lose_gpu(missing_for: 1s)
+  wait(5s)
+  page.look()
+  expect page.tab.texts(css(".signboard dd")) == figures
+  for y in [560, 600, 740] {
+    river = page.color(vec2(land.river_x(F32(y)), F32(y)))
+    expect river.b > 200 and river.g > 180
+  }
 }

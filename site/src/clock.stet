@@ -10,6 +10,14 @@ pub fn minute_of_day(tick: Int) -> Int {
   (first_hour * 60 + tick * 24 * 60 / ticks_per_day) % (24 * 60)
 }
 
+// The hour of the day, `lead` of the way from this tick to the next, so that the sun moves
+// smoothly.
+pub fn hour(tick: Int, lead: F32) -> F32 {
+  F32(first_hour) + (F32(tick % ticks_per_day) + lead) * 24 / F32(ticks_per_day)
+}
+
+pub fn day(tick: Int) -> Int { 1 + (tick + ticks_per_day * first_hour / 24) / ticks_per_day }
+
 pub fn is_night(tick: Int) -> Bool { not (5 * 60 <= minute_of_day(tick) < 21 * 60) }
 
 pub fn time_of_day(tick: Int) -> Text {
@@ -19,3 +27,4 @@ pub fn time_of_day(tick: Int) -> Text {
 
 expect time_of_day(0) == "05:00" and time_of_day(1525) == "17:10" and time_of_day(2500) == "01:00"
 expect is_night(2500) and not is_night(1525)
+expect day(2374) == 1 and day(2375) == 2 and time_of_day(2375) == "00:00"

@@ -6,13 +6,12 @@ import ./world { World }
 // At this size the whole city just fits, and a pixel is a pace and a half.
 const window_width = 1280
 const window_height = 720
-const paces_per_pixel = 1.5
 
 const frame_time = 100ms
 
 // The page, and a twin of its world that's kept in step with it. The town runs the same way every
 // time, so the twin says where each thing ought to be in the picture.
-pub data Showing { tab: BrowserTab, twin: World }
+pub data Showing { tab: BrowserTab, twin: World, speed: F32 = 1 }
 
 // Drawing in software is slow, so it's off until a test asks to `look`.
 pub fn open_town() -> Showing {
@@ -25,12 +24,12 @@ pub fn open_town() -> Showing {
 
   // This puts each later step of a test just after a frame.
   wait(10ms)
-  Showing { tab, twin: World.new(1) }
+  Showing { tab, twin: World.new(1, 16.0 / 9.0) }
 }
 
 pub fn Showing.run(edit self, frames: Int) {
   wait(frame_time * frames)
-  for _ in 0..frames { @twin.step(0.1) }
+  for _ in 0..frames { @twin.step(0.1, @speed) }
 }
 
 pub fn Showing.look(edit self) {
@@ -41,7 +40,26 @@ pub fn Showing.look(edit self) {
 
 // The color at a place in the city.
 pub fn Showing.color(self, at: Vec2) -> TestColor {
-  @tab.color_at(css("canvas"), F64(at.x) / paces_per_pixel, F64(at.y) / paces_per_pixel)
+  (x, y) = @pixel_of(at)
+  @tab.color_at(css("canvas"), x, y)
+}
+
+fn Showing.in_window(self, at: Vec2) -> Vec2 {
+  view = @twin.camera.view()
+  (at - view.top_left) / view.size
+}
+
+fn Showing.pixel_of(self, at: Vec2) -> (F64, F64) {
+  (F64(@in_window(at).x) * F64(window_width), F64(@in_window(at).y) * F64(window_height))
+}
+
+// Presses Fast forward, and runs the town on by about this many seconds.
+pub fn Showing.hurry(edit self, seconds: Int) {
+  @tab.click("Fast forward")
+  @speed = 4
+  @run(seconds * 10 / 4)
+  @tab.click("Fast forward")
+  @speed = 1
 }
 
 // Whether a color is close to one that's written as in CSS.

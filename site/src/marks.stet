@@ -5,9 +5,9 @@ import ./purses { DriverId, driver_count }
 
 pub const full_paint = 10_000
 
-// A corner is half in flower when it has had about ten recent pickups.
+// A corner is half in flower when it has had about seven recent pickups.
 const sap_per_pickup = 1000
-const sap_for_half_flower = 10 * sap_per_pickup
+const sap_for_half_flower = 7 * sap_per_pickup
 
 // `paint` has a row for each street, with a coat for each driver.
 pub type Marks { sap: List<Int>, pub readonly paint: List<List<Int>> }

@@ -161,11 +161,11 @@ test "a new market draws a crowd and comes into flower, and fades once it's clos
   var town = Town.new(1)
   corner = corner_named("Choublak")
   run(edit town, 60)
-  expect town.marks.blossom()[corner] < 30
+  expect town.marks.blossom()[corner] < 38
   expect town.toggle_market(corner)
   run(edit town, 200)
   in_season = town.marks.blossom()[corner]
-  expect in_season > 60
+  expect in_season > 68
 
   // It needn't die, since people remember being picked up there, and may keep it as a stop.
   expect not town.toggle_market(corner)

@@ -1,5 +1,6 @@
-// The town, its picture and the camera, which app.stet moves on together at each frame.
+// The town, its picture and the camera, which the page moves on together at each frame.
 import browser
+import shading { Vec2 }
 import ./clock
 import ./scene/camera { Camera }
 import ./scene/picture
@@ -9,34 +10,44 @@ import ./town { Town }
 // The page opens this many ticks into the first morning, when the streets have filled.
 const head_start = 55 * clock.ticks_per_second
 
+// What the viewer has done since the last frame. Places run from (0, 0) to (1, 1) in the window.
+pub type Input = drag(from: Vec2, to: Vec2, scale: F32)
+
 // `lead` is how far the picture is into the town's next tick, from 0 to 1.
 pub type World {
   pub readonly town: Town,
   pub readonly scene: Scene,
-  camera: Camera = Camera.new(),
+  pub readonly camera: Camera,
   lead: F32 = 0,
 }
 
-pub fn World.new(seed: Int) -> World {
+// `aspect` is the window's width over its height.
+pub fn World.new(seed: Int, aspect: F32) -> World {
   var town = Town.new(seed)
   for _ in 0..head_start { town.step() }
-  World { scene: Scene.new(town), town }
+  World { scene: Scene.new(town), town, camera: Camera.new(aspect) }
 }
 
-// `aspect` is the window's width over its height.
 pub fn World.resize(edit self, aspect: F32) { @camera.resize(aspect) }
 
-pub fn World.step(edit self, seconds: F32) {
-  @lead += seconds * F32(clock.ticks_per_second)
+pub fn World.apply(edit self, input: Input) {
+  match input {
+    :drag(from, to, scale) => @camera.drag(from, to, scale)
+  }
+}
+
+// `speed` is how many of the town's seconds pass in each of the viewer's.
+pub fn World.step(edit self, seconds: F32, speed: F32) {
+  @lead += seconds * speed * F32(clock.ticks_per_second)
   while @lead >= 1 {
     @town.step()
     @lead -= 1
   }
 
-  @scene.step(@town, @lead, seconds)
+  // While the town is paused, the picture still settles, and the water and the trees still move.
+  @scene.step(@town, @lead, seconds * max(speed, 1))
 }
 
 pub fn World.draw(self, canvas: HTMLCanvasElement) {
-  minute = F32(clock.minute_of_day(@town.tick))
-  picture.draw(canvas, @scene, @town, @camera.view(), minute / 60)
+  picture.draw(canvas, @scene, @town, @camera.view(), clock.hour(@town.tick, @lead))
 }

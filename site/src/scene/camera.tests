@@ -1,0 +1,26 @@
+fn is_near(a: Vec2, b: Vec2) -> Bool { (a - b).length() < 1 }
+
+test "zooming keeps what's under the pointer there, and dragging carries it along" {
+  var camera = Camera.new(16.0 / 9.0)
+  held = camera.place_at(vec2(0.3, 0.6))
+  camera.drag(vec2(0.3, 0.6), vec2(0.3, 0.6), 3)
+  expect is_near(camera.place_at(vec2(0.3, 0.6)), held) and is_near(camera.size(), vec2(640, 360))
+  camera.drag(vec2(0.3, 0.6), vec2(0.5, 0.4), 1)
+  expect is_near(camera.place_at(vec2(0.5, 0.4)), held)
+}
+
+test "the city can't be lost, and zooming out shows all of it" (
+  shape: u8,
+  moves: List<(i8, i8, u8)>,
+) {
+  var camera = Camera.new(0.3 + F32(shape) / 64)
+  for (x, y, scale) in moves {
+    camera.drag(vec2(0.5, 0.5), vec2(F32(x), F32(y)) / 20, F32(scale) / 32)
+    middle = camera.place_at(vec2(0.5, 0.5))
+    expect 0 < middle.x < whole.x and -200 < middle.y < whole.y
+  }
+
+  camera.drag(vec2(0.5, 0.5), vec2(0.5, 0.5), 0)
+  (first, last) = (camera.place_at(vec2(0, 0)), camera.place_at(vec2(1, 1)))
+  expect first.x < 1 and first.y < 1 and last.x > whole.x - 1 and last.y > whole.y - 1
+}
