@@ -45,3 +45,16 @@ main > footer {
 .toolbar { display: flex; align-items: center; gap: 2px; padding: 5px 6px 9px; pointer-events: auto; }
 .toolbar button { color: var(--ink); font-weight: 600; }
 .toolbar button[aria-pressed="true"] { color: white; background: var(--red); }
+.toolbar hr { align-self: stretch; margin: 4px 6px; border: 0; border-left: 1px solid #d9c9a8; }
+
+.prompt {
+  margin: 0;
+  padding: 2px 12px;
+  border-radius: 12px;
+  font-size: 0.9rem;
+  text-align: center;
+  color: var(--cream);
+  background: rgb(42 28 51 / 82%);
+}
+
+.toasts { --toasts-inset: auto auto 1rem 1rem; }

@@ -3,6 +3,7 @@ import browser
 import extra/gestures
 import extra/zoomable/buttons as zoom
 import widgets/shortcuts
+import widgets/toasts { ToastList }
 import widgets/tooltips { Tooltips }
 import ./commands
 import ./panels { Signboard, Toolbar }
@@ -33,6 +34,7 @@ view Page() {
         on.zoom={session.zoom(value)}
       />
     }
+    <ToastList/>
     <Tooltips/>
   </main>
 }
@@ -41,6 +43,7 @@ view City() {
   var pointers = gestures.Pointers.new()
 
   fn move(event: PointerEvent) {
+    session.point(event)
     if @pointers.move(event) is some(motion) {
       session.move_view(motion, event.width, event.height)
     }
@@ -50,9 +53,10 @@ view City() {
     role="img"
     aria-label="A hillside city above a bay, where painted trucks pick up people on foot."
     on.mount={session.attach(element)}
-    on.pointerdown={@pointers.press(event)}
+    on.pointerdown={if event.button == 0 { @pointers.press(event) }}
     on.pointermove={move(event)}
-    on.pointerup={@pointers.lift(event)}
+    on.pointerup={if @pointers.lift(event) { session.tap(event) }}
+    on.pointerleave={session.stop_pointing()}
     on.pointercancel={@pointers.cancel(event)}
     on.wheel.prevent={session.move_view(
       gestures.wheel(event, always_zooms: true),

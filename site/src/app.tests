@@ -2,7 +2,7 @@ import shading { Vec2, vec2 }
 import test_tabs { css, open_tab, wait }
 import ./city { corner_named }
 import ./liveries
-import ./looking { is_like, is_pale, is_tinted, is_vivid, open_town }
+import ./looking { Showing, is_like, is_pale, is_tinted, is_vivid, open_town }
 import ./scene/daylight { Daylight }
 import ./scene/drifters
 import ./scene/houses
@@ -189,4 +189,40 @@ test "zooming in magnifies the middle, and the town outlives its GPU" {
     river = page.color(vec2(land.river_x(F32(y)), F32(y)))
     expect river.b > 200 and river.g > 180
   }
+}
+
+test "the viewer opens a market and closes a bridge, and then undoes both" {
+  set_time_limit(5m)
+  var page = open_town()
+  (corner, sous) = (roads.place_of(corner_named("Lapè")), corner_named("Sous"))
+  bridge = roads.all[city.street_between(corner_named("Kaskad"), sous) else panic("no bridge")]
+  hall = corner + vec2(-10, -64)
+
+  page.take_up(:market)
+  page.point(corner)
+  expect page.prompt() == "Open a market at Lapè"
+  page.tap(corner)
+  expect page.tab.is_visible("A market has opened at Lapè.")
+  page.take_up(:barrier)
+  page.tap(bridge.point(0.5))
+  expect page.prompt() == "Open the bridge from Kaskad to Sous"
+  page.run(40)
+  page.look()
+  expect is_like(page.color(hall), 0xd92b2b)
+  expect is_barrier(page, bridge)
+  expect is_like(page.color(bridge.point(0.3) + vec2(0, 12)), 0xffffff)
+
+  page.tap(bridge.point(0.5))
+  page.take_up(:market)
+  page.tap(corner)
+  expect page.tab.is_visible("The market at Lapè has packed up.")
+  page.run(10)
+  page.look()
+  expect not is_like(page.color(hall), 0xd92b2b) and not is_barrier(page, bridge)
+}
+
+fn is_barrier(page: Showing, road: roads.Road) -> Bool {
+  plank = List.filled_by(24, k => page.color(road.point(0.5) + vec2(F32(k) * 1.6 - 19, -17)))
+  plank.count(seen => is_like(seen, 0xff5a14)) >= 3
+    and plank.count(seen => is_like(seen, 0xffffff)) >= 3
 }

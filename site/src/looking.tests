@@ -1,6 +1,7 @@
 // Helpers for the tests that open the page with a GPU and look at its picture.
 import shading { Vec2 }
 import test_tabs { BrowserTab, TestColor, css, open_blank_tab, wait }
+import ./tools { Tool }
 import ./world { World }
 
 // At this size the whole city just fits, and a pixel is a pace and a half.
@@ -80,3 +81,28 @@ fn spread(seen: TestColor) -> Int {
 pub fn is_vivid(seen: TestColor) -> Bool { spread(seen) > 70 }
 
 pub fn is_pale(seen: TestColor) -> Bool { spread(seen) < 40 and seen.r > 140 }
+
+// ## Using the tools
+
+pub fn Showing.take_up(edit self, tool: Tool) {
+  @tab.click(tool.label)
+  @twin.apply(:take_up(tool))
+  @run(1)
+}
+
+pub fn Showing.point(edit self, at: Vec2) {
+  (x, y) = @pixel_of(at)
+  @tab.point_at(css("canvas"), x, y)
+  @twin.apply(:point(@in_window(at)))
+  @run(1)
+}
+
+pub fn Showing.tap(edit self, at: Vec2) {
+  @point(at)
+  @tab.pointer_down()
+  @tab.pointer_up()
+  @twin.apply(:tap(@in_window(at)))
+  @run(1)
+}
+
+pub fn Showing.prompt(self) -> Text { @tab.texts(css(".prompt")).join("") }

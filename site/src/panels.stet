@@ -1,6 +1,7 @@
 // The panels that are always over the picture.
 import icons { Icon }
 import ./session
+import ./tools { Tool }
 
 pub view Signboard() {
   <header class="panel signboard">
@@ -17,29 +18,42 @@ pub view Signboard() {
   </header>
 }
 
+table icon_of(tool: Tool) -> icons.Drawing {
+  :market  => icons.store
+  :barrier => icons.construction
+}
+
 pub view Toolbar() {
   <footer>
+    <p class="prompt">{session.prompt}</p>
     <div class="panel toolbar">
-      <button
-        class="ghost icon"
-        aria-label="Pause"
-        data-tip="Pause"
-        data-tip-keys="P"
+      for tool in Tool.all {
+        <button class="ghost" aria-pressed={session.tool == tool} on.click={session.take_up(tool)}>
+          <Icon name={icon_of(tool)}/>
+          {tool.label}
+        </button>
+      }
+      <hr/>
+      <IconButton
+        label="Pause"
+        keys="P"
+        icon={icons.pause}
         aria-pressed={session.is_paused}
         on.click={session.toggle_pause()}
-      >
-        <Icon name={icons.pause}/>
-      </button>
-      <button
-        class="ghost icon"
-        aria-label="Fast forward"
-        data-tip="Fast forward"
-        data-tip-keys="F"
+      />
+      <IconButton
+        label="Fast forward"
+        keys="F"
+        icon={icons.fast_forward}
         aria-pressed={session.is_fast}
         on.click={session.toggle_fast()}
-      >
-        <Icon name={icons.fast_forward}/>
-      </button>
+      />
     </div>
   </footer>
+}
+
+view IconButton(label: Str, keys: Str, icon: icons.Drawing, ...button) {
+  <button class="ghost icon" aria-label={label} data-tip={label} data-tip-keys={keys} ...>
+    <Icon name={icon}/>
+  </button>
 }

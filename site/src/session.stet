@@ -5,7 +5,9 @@ import gpu
 import graphics
 import shading { Vec2, vec2 }
 import extra/gestures { Motion }
+import widgets/toasts
 import ./report { Census }
+import ./tools { Tool }
 import ./world { Input, World }
 
 // A hidden tab gets no frames, and the town doesn't try to make up the time.
@@ -15,6 +17,8 @@ const fast_speed: F32 = 4
 pub var has_gpu: Bool? = none
 pub var is_paused = false
 pub var is_fast = false
+pub var tool = Tool.market
+pub var prompt = ""
 pub var census: Census? = none
 pub var can_zoom_in = true
 pub var can_zoom_out = false
@@ -36,6 +40,21 @@ pub fn move_view(motion: Motion, width: F64, height: F64) {
 
 pub fn zoom(scale: F64) {
   @inputs.push(:drag(vec2(0.5, 0.5), vec2(0.5, 0.5), F32(scale)))
+}
+
+pub fn take_up(tool: Tool) { @inputs.push(:take_up(tool)) }
+
+// A finger has no place between its taps, so only a mouse or a pen points.
+pub fn point(event: PointerEvent) {
+  if not event.touch {
+    @inputs.push(:point(in_window(event.x, event.y, event.width, event.height)))
+  }
+}
+
+pub fn stop_pointing() { @inputs.push(:point(none)) }
+
+pub fn tap(event: PointerEvent) {
+  @inputs.push(:tap(in_window(event.x, event.y, event.width, event.height)))
 }
 
 fn in_window(x: F64, y: F64, width: F64, height: F64) -> Vec2 {
@@ -68,7 +87,10 @@ task play {
     if @has_gpu != true { continue }
 
     world.resize(fit(canvas))
-    for input in replace(edit @inputs, []) { world.apply(input) }
+    for input in replace(edit @inputs, []) {
+      if world.apply(input) is some(news) { toasts.show(news, duration: 4s) }
+    }
+
     world.step(F32(seconds), if @is_paused { 0 } else if @is_fast { fast_speed } else { 1 })
     world.draw(canvas)
     publish(world)
@@ -83,5 +105,6 @@ fn fit(canvas: HTMLCanvasElement) -> F32 {
 
 fn publish(world: World) {
   @census = report.census(world.town)
+  (@tool, @prompt) = (world.hand.tool, world.hand.prompt(world.town))
   (@can_zoom_in, @can_zoom_out) = (world.camera.can_zoom_in(), world.camera.can_zoom_out())
 }

@@ -5,19 +5,22 @@ import ./clock
 import ./scene/camera { Camera }
 import ./scene/picture
 import ./scene/scene { Scene }
+import ./tools { Hand, Tool }
 import ./town { Town }
 
 // The page opens this many ticks into the first morning, when the streets have filled.
 const head_start = 55 * clock.ticks_per_second
 
 // What the viewer has done since the last frame. Places run from (0, 0) to (1, 1) in the window.
-pub type Input = drag(from: Vec2, to: Vec2, scale: F32)
+pub type Input = drag(from: Vec2, to: Vec2, scale: F32) | point(Vec2?) | tap(Vec2) | take_up(Tool)
 
 // `lead` is how far the picture is into the town's next tick, from 0 to 1.
 pub type World {
   pub readonly town: Town,
   pub readonly scene: Scene,
   pub readonly camera: Camera,
+  pub readonly hand: Hand = Hand.new(),
+  pointer: Vec2? = none,
   lead: F32 = 0,
 }
 
@@ -30,11 +33,22 @@ pub fn World.new(seed: Int, aspect: F32) -> World {
 
 pub fn World.resize(edit self, aspect: F32) { @camera.resize(aspect) }
 
-pub fn World.apply(edit self, input: Input) {
+// Returns any news that the viewer should be told.
+pub fn World.apply(edit self, input: Input) -> ignorable Text? {
   match input {
     :drag(from, to, scale) => @camera.drag(from, to, scale)
+    :point(at) => @pointer = at
+    :take_up(tool) => @hand.take_up(tool)
+    :tap(at) => {
+      @aim(at)
+      return @hand.tap(edit @town)
+    }
   }
+
+  none
 }
+
+fn World.aim(edit self, in_window: Vec2?) { @hand.point(in_window.map(at => @camera.place_at(at))) }
 
 // `speed` is how many of the town's seconds pass in each of the viewer's.
 pub fn World.step(edit self, seconds: F32, speed: F32) {
@@ -46,8 +60,9 @@ pub fn World.step(edit self, seconds: F32, speed: F32) {
 
   // While the town is paused, the picture still settles, and the water and the trees still move.
   @scene.step(@town, @lead, seconds * max(speed, 1))
+  @aim(@pointer)
 }
 
 pub fn World.draw(self, canvas: HTMLCanvasElement) {
-  picture.draw(canvas, @scene, @town, @camera.view(), clock.hour(@town.tick, @lead))
+  picture.draw(canvas, @scene, @town, @hand, @camera.view(), clock.hour(@town.tick, @lead))
 }

@@ -3,7 +3,9 @@ import browser
 import gpu { Buffer }
 import graphics { Fragment, Frame, RenderPass, Texture }
 import shading { Camera2d, Quad, Rgb, Rgba, Vec2, black, tanh, transparent, white }
+import ../tools { Hand }
 import ../town { Town }
+import ./barriers
 import ./bay
 import ./daylight { Daylight }
 import ./drifters { Boat, Kite }
@@ -11,6 +13,7 @@ import ./houses { House }
 import ./lamps { Glow }
 import ./land
 import ./markets
+import ./pointers { Ring }
 import ./roads { Road }
 import ./routes { Band }
 import ./scene { Scene }
@@ -19,17 +22,29 @@ import ./taptaps { TapTap }
 import ./trees
 import ./walkers
 
-pub fn draw(canvas: HTMLCanvasElement, scene: Scene, town: Town, view: Camera2d, hour: F32) {
+pub fn draw(
+  canvas: HTMLCanvasElement,
+  scene: Scene,
+  town: Town,
+  hand: Hand,
+  view: Camera2d,
+  hour: F32,
+) {
   var frame = Frame.new(canvas)
 
   // Shaders keep time in F32s, which would grow coarse in a page that's left open for days.
   light = Daylight.new(hour, F32(scene.time % 7200.0), view.size.y / F32(frame.height))
   (corners, trucks) = (scene.stops(), scene.trucks(town))
+  closed = town.closed.keys().map(street => roads.all[street])
   unlit = frame.render_to_texture(frame.width, frame.height, transparent, (edit pass) => {
     pass.camera = view
     draw_hillside(edit pass, scene, light)
     draw_streets(edit pass, corners, routes.bands(town, trucks), light)
-    draw_street_life(edit pass, scene, corners, trucks, light)
+    layer(edit pass, closed, Road.quad, barriers.paint_hatching, light)
+    draw_corners(edit pass, corners, light)
+    layer(edit pass, scene.people_outdoors(), walkers.quad, walkers.paint, light)
+    layer(edit pass, closed, barriers.quad, barriers.paint, light)
+    layer(edit pass, trucks.sorted_by(truck => truck.pose.at.y), TapTap.quad, TapTap.paint, light)
   })
 
   // Pools of light are soft, so a small texture will do for them.
@@ -48,6 +63,7 @@ pub fn draw(canvas: HTMLCanvasElement, scene: Scene, town: Town, view: Camera2d,
     })
 
     layer(edit pass, drifters.boats(light.time), Boat.quad, Boat.paint, light)
+    draw_hand(edit pass, hand, light)
   })
 }
 
@@ -74,21 +90,24 @@ fn draw_streets(edit pass: RenderPass, corners: [Stop], bands: [Band], light: Da
   layer(edit pass, corners, Stop.rosette_quad, Stop.paint_rosette, light)
 }
 
-fn draw_street_life(
-  edit pass: RenderPass,
-  scene: Scene,
-  corners: [Stop],
-  trucks: [TapTap],
-  light: Daylight,
-) {
+fn draw_corners(edit pass: RenderPass, corners: [Stop], light: Daylight) {
   flowering = corners.filter(stop => stop.tree_size() > 0)
-  outdoors = scene.figures.filter(figure => figure.presence > 0)
   layer(edit pass, corners, lamps.post_quad, lamps.paint_post, light)
   layer(edit pass, flowering, Stop.tree_quad, Stop.paint_tree, light)
   layer(edit pass, flowering, Stop.bunting_quad, Stop.paint_bunting, light)
   layer(edit pass, corners.filter(stop => stop.market > 0), markets.quad, markets.paint, light)
-  layer(edit pass, outdoors.sorted_by(figure => figure.at.y), walkers.quad, walkers.paint, light)
-  layer(edit pass, trucks.sorted_by(truck => truck.pose.at.y), TapTap.quad, TapTap.paint, light)
+}
+
+fn draw_hand(edit pass: RenderPass, hand: Hand, light: Daylight) {
+  var rings = List<Ring>(), outlined = List<Road>()
+  match hand.target {
+    some(:corner(corner)) => rings.push(Ring { at: roads.place_of(corner), radius: 36 })
+    some(:street(street)) => outlined.push(roads.all[street])
+    none => {}
+  }
+
+  layer(edit pass, rings, Ring.quad, Ring.paint, light)
+  layer(edit pass, outlined, Road.quad, pointers.paint_road, light)
 }
 
 // Paints some things of one kind, each inside its own quad.

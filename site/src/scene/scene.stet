@@ -52,6 +52,11 @@ pub fn Scene.houses(self) -> List<House> { @plots.map(plot => plot.house(@blosso
 
 pub fn Scene.stops(self) -> List<Stop> { stops.all(@blossom, @markets) }
 
+// From the farthest to the nearest.
+pub fn Scene.people_outdoors(self) -> List<Figure> {
+  @figures.filter(figure => figure.presence > 0).sorted_by(figure => figure.at.y)
+}
+
 pub fn Scene.trucks(self, town: Town) -> List<TapTap> {
   List.filled_by(@vehicles.size, id => TapTap.new(town.drivers[id], @vehicles[id].pose))
 }

@@ -1,0 +1,43 @@
+// A closed street is hatched from end to end, and has a striped barrier across its middle.
+import graphics { Fragment }
+import shading { Quad, Rgba, Vec2, black, sin, srgb, vec2, white }
+import ./daylight { Daylight }
+import ./palette { gold, ink }
+import ./roads { Road }
+import ./shapes { Sketch, box, mirrored, tile }
+
+const warning = srgb(0xff5a14)
+
+pub fn paint_hatching(road: Road, pixel: Fragment, light: Daylight) -> Rgba? {
+  var sketch = light.sketch(pixel, Vec2.zero())
+  from_middle = (sketch.at.x - road.point(0.5).x).abs()
+  edge = max(
+    road.distance(sketch.at) - roads.half_width,
+    from_middle - (road.to.x - road.from.x) / 2 + 30,
+  )
+  sketch.fill(edge, ink, 0.75)
+  sketch.fill(max(edge + 1.5, tile(sketch.at.x + sketch.at.y * 0.3, 18).abs() - 3), gold, 0.8)
+  sketch.finish()
+}
+
+pub fn quad(road: Road) -> Quad { Quad.square(road.point(0.5) - vec2(0, 12), 32) }
+
+pub fn paint(road: Road, pixel: Fragment, light: Daylight) -> Rgba? {
+  var sketch = light.sketch(pixel, road.point(0.5) + vec2(0, 6))
+  at = sketch.at
+  sketch.at = mirrored(at)
+  sketch.line(vec2(17, -28), vec2(17, 0), 2.6, ink)
+  sketch.line(vec2(17, -28), vec2(17, 0), 1.4, white)
+  stripe = warning.mix(white, sketch.cover(tile(at.x + at.y, 14).abs() - 3.5))
+  for plank in 0..2 {
+    board = box(at + vec2(0, 11 + F32(plank) * 12), vec2(25, 4.2), 1)
+    sketch.fill(board - 1.3, ink)
+    sketch.fill(board, stripe.mix(light.shining(stripe), 0.6))
+  }
+
+  // The two lanterns on top blink in turn.
+  blink = shading.smoothstep(-0.3, 0.3, sin(light.time * 4) * shading.sign(at.x))
+  sketch.disc(vec2(17, -33), 4.4, ink)
+  sketch.disc(vec2(17, -33), 3.2, (warning * 0.4).mix(light.shining(gold), blink))
+  sketch.finish()
+}

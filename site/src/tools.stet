@@ -1,0 +1,102 @@
+// What a tap on the city does. The viewer holds one tool at a time.
+import shading { Vec2, vec2 }
+import ./city { CornerId, StreetId }
+import ./scene/roads
+import ./town { Refusal, Town }
+
+pub table Tool | label: Str | key: Str | hint: Str {
+  market       | "Market"   | "1"      | "Pick a corner to open a market there, or a market to close it."
+  barrier      | "Barrier"  | "2"      | "Pick a street to close it to trucks, or a closed one to open it."
+}
+
+pub type Target = corner(CornerId) | street(StreetId)
+
+// How many paces a tap may miss by.
+const corner_reach: F32 = 85
+const street_reach: F32 = 40
+
+// `target` is what the tool would act on, where the pointer is now.
+pub type Hand { pub readonly tool: Tool = :market, pub readonly target: Target? = none }
+
+pub fn Hand.new() -> Hand { Hand {} }
+
+pub fn Hand.take_up(edit self, tool: Tool) { (@tool, @target) = (tool, none) }
+
+pub fn Hand.point(edit self, place: Vec2?) {
+  @target = none
+  at = place else return
+  @target = match @tool {
+    :market => corner_near(at).map(corner => Target.corner(corner))
+    :barrier => street_near(at).map(street => Target.street(street))
+  }
+}
+
+// Markets and trees stand above their corners, so this aims a little high.
+fn corner_near(at: Vec2) -> CornerId? {
+  nearest(
+    city.corner_count,
+    corner_reach,
+    corner => (roads.place_of(corner) - vec2(0, 18) - at).length(),
+  )
+}
+
+fn street_near(at: Vec2) -> StreetId? {
+  nearest(city.street_count, street_reach, street => {
+    road = roads.all[street]
+    if road.surface == :stairs { street_reach } else { road.distance(at) }
+  })
+}
+
+fn nearest(count: Size, reach: F32, distance_to: fn(Int) -> F32) -> Int? {
+  var best: Int? = none, least = reach
+  for id in 0..count {
+    distance = distance_to(id)
+    if distance < least { (best, least) = (id, distance) }
+  }
+
+  best
+}
+
+// What a tap would do now.
+pub fn Hand.prompt(self, town: Town) -> Text {
+  match @target else return @tool.hint {
+    :corner(corner) if town.markets.has(corner) => "Close the market at {name_of(corner)}"
+    :corner(corner) => "Open a market at {name_of(corner)}"
+    :street(street) if town.closed.has(street) => "Open {street_name(street)}"
+    :street(street) => "Close {street_name(street)}"
+  }
+}
+
+// Uses the tool on its target, and returns any news of that.
+pub fn Hand.tap(edit self, edit town: Town) -> Text? {
+  @act(try @target, edit town) catch refusal { explain(refusal) }
+}
+
+fn Hand.act(edit self, target: Target, edit town: Town) -> Text? {
+  match target {
+    :corner(corner) => if town.toggle_market(corner) {
+      "A market has opened at {name_of(corner)}."
+    } else {
+      "The market at {name_of(corner)} has packed up."
+    }
+    :street(street) => {
+      _ = town.toggle_street(street)
+      none
+    }
+  }
+}
+
+table explain(refusal: Refusal) -> Text {
+  :too_many_markets => "There are only sellers enough for six markets. Close one first."
+  :last_market      => "The city needs one market. Open another first."
+  :stairs           => "No truck takes the stairs."
+  :already_riding   => "You're still on board. Wait for your stop."
+  :already_there    => "You're there already. Pick another corner."
+}
+
+fn name_of(corner: CornerId) -> Str { city.corners[corner].name }
+
+fn street_name(id: StreetId) -> Text {
+  street = city.streets[id]
+  "the {street.surface.name} from {name_of(street.from)} to {name_of(street.to)}"
+}
