@@ -58,3 +58,9 @@ main > footer {
 }
 
 .toasts { --toasts-inset: auto auto 1rem 1rem; }
+
+main > aside { position: absolute; top: 12px; right: 12px; display: grid; gap: 8px; width: 17rem; }
+aside .panel { padding: 8px 12px 14px; }
+aside h2 { display: flex; align-items: center; gap: 8px; margin: 0; font-size: 1.05rem; }
+aside h2 > :last-child { margin-left: auto; }
+aside p { margin: 2px 0 0; font-size: 0.88rem; line-height: 1.3; }

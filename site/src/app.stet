@@ -6,7 +6,7 @@ import widgets/shortcuts
 import widgets/toasts { ToastList }
 import widgets/tooltips { Tooltips }
 import ./commands
-import ./panels { Signboard, Toolbar }
+import ./panels { Signboard, Toolbar, TripCard }
 import ./session
 
 view Page() {
@@ -27,6 +27,9 @@ view Page() {
     if session.has_gpu == false {
       <p class="panel notice">"This page needs WebGPU."</p>
     } else {
+      <aside>
+        if session.trip is some(trip) { <TripCard trip={trip}/> }
+      </aside>
       <Toolbar/>
       <zoom.Buttons
         can_zoom_in={session.can_zoom_in}

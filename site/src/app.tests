@@ -9,6 +9,7 @@ import ./scene/houses
 import ./scene/land
 import ./scene/looks
 import ./scene/roads
+import ./town { viewer }
 
 with test_tabs
 
@@ -225,4 +226,40 @@ fn is_barrier(page: Showing, road: roads.Road) -> Bool {
   plank = List.filled_by(24, k => page.color(road.point(0.5) + vec2(F32(k) * 1.6 - 19, -17)))
   plank.count(seen => is_like(seen, 0xff5a14)) >= 3
     and plank.count(seen => is_like(seen, 0xffffff)) >= 3
+}
+
+test "the viewer waves down a ride, and is marked by a parasol all the way" {
+  set_time_limit(5m)
+  var page = open_town()
+  (start, end) = (roads.place_of(corner_named("Kaskad")), roads.place_of(corner_named("Lekòl")))
+  page.tap(start)
+  expect page.prompt() == "Now pick where to go from Kaskad."
+  page.point(end)
+  expect page.prompt() == "Ride from Kaskad to Lekòl"
+  page.tap(end)
+  expect page.tab.texts(css(".trip p"))
+    == ["You're waving at Kaskad, for a truck with room that's heading toward Lekòl."]
+  expect page.tab.texts(css(".trip small")) == ["8 coins"]
+  page.run(4)
+  page.look()
+  expect is_parasol(page, start + vec2(0, -2))
+  expect is_like(page.color(end + vec2(9, -46)), 0xe8243f)
+
+  for _ in 0..400 {
+    if page.twin.town.driver_of(viewer) is none { page.run(1) }
+  }
+
+  driver = page.twin.town.driver_of(viewer) else panic("no truck came")
+  expect page.tab.has_text(css(".trip p"), "You're aboard {liveries.of(driver).motto}, as far as")
+  expect page.tab.texts(css(".trip small")) == ["7 coins"]
+  page.hurry(40)
+  expect page.tab.texts(css(".trip p")) == ["You've arrived at Lekòl."]
+  page.look()
+  expect is_parasol(page, end + vec2(0, -2)) and not is_parasol(page, start + vec2(0, -2))
+}
+
+fn is_parasol(page: Showing, hand: Vec2) -> Bool {
+  canopy = List.filled_by(20, k => page.color(hand + vec2(F32(k) * 1.6 - 16, -27)))
+  canopy.count(seen => is_like(seen, 0xffd23c)) >= 3
+    and canopy.count(seen => is_like(seen, 0xe8243f)) >= 3
 }

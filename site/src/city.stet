@@ -69,6 +69,8 @@ pub fn street_between(a: CornerId, b: CornerId) -> StreetId? {
   exits[a].first_where(street => streets[street].touches(a) and streets[street].other_end(a) == b)
 }
 
+pub fn name_of(corner: CornerId) -> Str { corners[corner].name }
+
 pub fn corner_named(name: Str) -> CornerId {
   corners.find_where(corner => corner.name == name) else panic("no corner is called {name}")
 }

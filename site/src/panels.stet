@@ -1,5 +1,6 @@
 // The panels that are always over the picture.
 import icons { Icon }
+import ./report { Trip }
 import ./session
 import ./tools { Tool }
 
@@ -19,6 +20,7 @@ pub view Signboard() {
 }
 
 table icon_of(tool: Tool) -> icons.Drawing {
+  :wave    => icons.hand
   :market  => icons.store
   :barrier => icons.construction
 }
@@ -56,4 +58,11 @@ view IconButton(label: Str, keys: Str, icon: icons.Drawing, ...button) {
   <button class="ghost icon" aria-label={label} data-tip={label} data-tip-keys={keys} ...>
     <Icon name={icon}/>
   </button>
+}
+
+pub view TripCard(trip: Trip) {
+  <section class="panel trip" aria-label="Your trip">
+    <h2>"Your trip" <small>{trip.coins.with_noun("coin", "coins")}</small></h2>
+    <p role="status">{trip.news}</p>
+  </section>
 }

@@ -1,6 +1,8 @@
 // What the page says about the town in words and figures.
+import ./city { name_of }
 import ./clock
-import ./town { Town }
+import ./liveries
+import ./town { Town, viewer }
 
 pub data Census { day: Int, time: Text, walking: Int, waiting: Int, riding: Int, fares: Int }
 
@@ -13,4 +15,32 @@ pub fn census(town: Town) -> Census {
     riding: town.people.count(person => person.doing == :riding),
     fares: town.rides,
   }
+}
+
+// How the viewer's own journey is going.
+pub data Trip { news: Text, coins: Int }
+
+pub fn trip(town: Town) -> Trip? {
+  (you, coins) = (town.people[viewer], town.money.riders[viewer])
+  if you.errand is not :visiting(_) { return none }
+  (here, there) = (name_of(you.corner), name_of(you.destination()))
+  news = match you.doing {
+    :waving(_) if coins < 3 =>
+      "You're waving at {here}, but may be short of the fare. Any market will pay you."
+    :waving(_) => "You're waving at {here}, for a truck with room that's heading toward {there}."
+    :riding => riding_news(town)
+    :walking(_, _) => "You're walking on toward {there}."
+    :resting(_) | :idle => "You've arrived at {there}."
+  }
+
+  Trip { news, coins }
+}
+
+fn riding_news(town: Town) -> Text {
+  for id, driver in town.drivers {
+    seat = driver.truck.riders.first_where(rider => rider.id == viewer) else continue
+    return "You're aboard {liveries.of(id).motto}, as far as {name_of(seat.stop)}."
+  }
+
+  panic("the viewer is riding, and has no seat")
 }

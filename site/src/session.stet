@@ -6,7 +6,7 @@ import graphics
 import shading { Vec2, vec2 }
 import extra/gestures { Motion }
 import widgets/toasts
-import ./report { Census }
+import ./report { Census, Trip }
 import ./tools { Tool }
 import ./world { Input, World }
 
@@ -17,9 +17,10 @@ const fast_speed: F32 = 4
 pub var has_gpu: Bool? = none
 pub var is_paused = false
 pub var is_fast = false
-pub var tool = Tool.market
+pub var tool = Tool.wave
 pub var prompt = ""
 pub var census: Census? = none
+pub var trip: Trip? = none
 pub var can_zoom_in = true
 pub var can_zoom_out = false
 
@@ -105,6 +106,7 @@ fn fit(canvas: HTMLCanvasElement) -> F32 {
 
 fn publish(world: World) {
   @census = report.census(world.town)
+  @trip = report.trip(world.town)
   (@tool, @prompt) = (world.hand.tool, world.hand.prompt(world.town))
   (@can_zoom_in, @can_zoom_out) = (world.camera.can_zoom_in(), world.camera.can_zoom_out())
 }

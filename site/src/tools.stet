@@ -1,12 +1,13 @@
 // What a tap on the city does. The viewer holds one tool at a time.
 import shading { Vec2, vec2 }
-import ./city { CornerId, StreetId }
+import ./city { CornerId, StreetId, name_of }
 import ./scene/roads
 import ./town { Refusal, Town }
 
 pub table Tool | label: Str | key: Str | hint: Str {
-  market       | "Market"   | "1"      | "Pick a corner to open a market there, or a market to close it."
-  barrier      | "Barrier"  | "2"      | "Pick a street to close it to trucks, or a closed one to open it."
+  wave         | "Wave"     | "1"      | "Pick a corner to stand at. One on a painted route is the best bet."
+  market       | "Market"   | "2"      | "Pick a corner to open a market there, or a market to close it."
+  barrier      | "Barrier"  | "3"      | "Pick a street to close it to trucks, or a closed one to open it."
 }
 
 pub type Target = corner(CornerId) | street(StreetId)
@@ -15,18 +16,23 @@ pub type Target = corner(CornerId) | street(StreetId)
 const corner_reach: F32 = 85
 const street_reach: F32 = 40
 
-// `target` is what the tool would act on, where the pointer is now.
-pub type Hand { pub readonly tool: Tool = :market, pub readonly target: Target? = none }
+// `target` is what the tool would act on, where the pointer is now. Waving takes two taps, and
+// `start` is the corner from the first.
+pub type Hand {
+  pub readonly tool: Tool = :wave,
+  pub readonly target: Target? = none,
+  pub readonly start: CornerId? = none,
+}
 
 pub fn Hand.new() -> Hand { Hand {} }
 
-pub fn Hand.take_up(edit self, tool: Tool) { (@tool, @target) = (tool, none) }
+pub fn Hand.take_up(edit self, tool: Tool) { (@tool, @target, @start) = (tool, none, none) }
 
 pub fn Hand.point(edit self, place: Vec2?) {
   @target = none
   at = place else return
   @target = match @tool {
-    :market => corner_near(at).map(corner => Target.corner(corner))
+    :wave | :market => corner_near(at).map(corner => Target.corner(corner))
     :barrier => street_near(at).map(street => Target.street(street))
   }
 }
@@ -59,7 +65,15 @@ fn nearest(count: Size, reach: F32, distance_to: fn(Int) -> F32) -> Int? {
 
 // What a tap would do now.
 pub fn Hand.prompt(self, town: Town) -> Text {
+  if @start is some(start) {
+    return match @target {
+      some(:corner(end)) if end != start => "Ride from {name_of(start)} to {name_of(end)}"
+      else => "Now pick where to go from {name_of(start)}."
+    }
+  }
+
   match @target else return @tool.hint {
+    :corner(corner) if @tool == :wave => "Wave down a ride at {name_of(corner)}"
     :corner(corner) if town.markets.has(corner) => "Close the market at {name_of(corner)}"
     :corner(corner) => "Open a market at {name_of(corner)}"
     :street(street) if town.closed.has(street) => "Open {street_name(street)}"
@@ -74,6 +88,10 @@ pub fn Hand.tap(edit self, edit town: Town) -> Text? {
 
 fn Hand.act(edit self, target: Target, edit town: Town) -> Text? {
   match target {
+    :corner(corner) if @tool == :wave => {
+      if @start.take() is some(start) { town.wave_down(start, corner) } else { @start = corner }
+      none
+    }
     :corner(corner) => if town.toggle_market(corner) {
       "A market has opened at {name_of(corner)}."
     } else {
@@ -91,10 +109,8 @@ table explain(refusal: Refusal) -> Text {
   :last_market      => "The city needs one market. Open another first."
   :stairs           => "No truck takes the stairs."
   :already_riding   => "You're still on board. Wait for your stop."
-  :already_there    => "You're there already. Pick another corner."
+  :already_there    => "You'd be there already. Pick two different corners."
 }
-
-fn name_of(corner: CornerId) -> Str { city.corners[corner].name }
 
 fn street_name(id: StreetId) -> Text {
   street = city.streets[id]

@@ -56,7 +56,9 @@ pub fn follow(
 }
 
 fn is_outdoors(person: Person) -> Bool {
-  person.doing is :walking(_, _) | :waving(_) or person.is_at_market()
+  person.doing is :walking(_, _) | :waving(_)
+    or person.is_at_market()
+    or (person.errand is :visiting(_) and person.doing == :idle)
 }
 
 fn place_for(person: Person, luck: F32, lead: F32) -> Vec2 {
@@ -69,6 +71,7 @@ fn place_for(person: Person, luck: F32, lead: F32) -> Vec2 {
     ) + lane
   }
 
+  if person.errand is :visiting(_) { return roads.place_of(person.corner) + vec2(0, 10) }
   if person.doing is :waving(_) {
     return curbside(person.corner, luck, 52) + vec2(0, across * 17 - 7)
   }
@@ -87,12 +90,17 @@ fn curbside(corner: CornerId, luck: F32, farthest: F32) -> Vec2 {
 }
 
 fn Figure.approach(edit self, goal: Vec2, person: Person, seconds: F32) {
-  // People hurry to a truck, and once they're out of sight they can be anywhere at once.
+  // People hurry to a truck. They can be anywhere at once when they're out of sight, and so can
+  // the viewer, who's put down wherever they like.
   is_riding = person.doing == :riding
   gap = goal - @at
   top_speed: F32 = if is_riding { 160 } else { 44 + max(gap.length() - 70, 0) * 4 }
   distance = min(gap.length() * (1 - exp(seconds * -7)), top_speed * seconds)
-  @at = if @presence == 0 { goal } else { @at + gap.normalize_or_zero() * distance }
+  @at = if @presence == 0 or gap.length() > 150 {
+    goal
+  } else {
+    @at + gap.normalize_or_zero() * distance
+  }
 
   ease = 1 - exp(seconds * -8)
   @stride = (@stride + distance * 0.42) % (math.tau * 100)

@@ -4,7 +4,7 @@ import gpu { Buffer }
 import graphics { Fragment, Frame, RenderPass, Texture }
 import shading { Camera2d, Quad, Rgb, Rgba, Vec2, black, tanh, transparent, white }
 import ../tools { Hand }
-import ../town { Town }
+import ../town { Town, viewer }
 import ./barriers
 import ./bay
 import ./daylight { Daylight }
@@ -13,6 +13,7 @@ import ./houses { House }
 import ./lamps { Glow }
 import ./land
 import ./markets
+import ./palette { gold }
 import ./pointers { Ring }
 import ./roads { Road }
 import ./routes { Band }
@@ -20,6 +21,7 @@ import ./scene { Scene }
 import ./stops { Stop }
 import ./taptaps { TapTap }
 import ./trees
+import ./visitor
 import ./walkers
 
 pub fn draw(
@@ -64,6 +66,7 @@ pub fn draw(
 
     layer(edit pass, drifters.boats(light.time), Boat.quad, Boat.paint, light)
     draw_hand(edit pass, hand, light)
+    draw_viewer(edit pass, scene, town, light)
   })
 }
 
@@ -106,8 +109,21 @@ fn draw_hand(edit pass: RenderPass, hand: Hand, light: Daylight) {
     none => {}
   }
 
+  if hand.start is some(start) {
+    rings.push(Ring { at: roads.place_of(start), radius: 30, color: gold })
+  }
+
   layer(edit pass, rings, Ring.quad, Ring.paint, light)
   layer(edit pass, outlined, Road.quad, pointers.paint_road, light)
+}
+
+fn draw_viewer(edit pass: RenderPass, scene: Scene, town: Town, light: Daylight) {
+  (you, parasol) = (town.people[viewer], scene.parasol(town) else return)
+  if you.doing != :idle {
+    layer(edit pass, [roads.place_of(you.destination())], visitor.quad, visitor.paint_flag, light)
+  }
+
+  layer(edit pass, [parasol], visitor.quad, visitor.paint_parasol, light)
 }
 
 // Paints some things of one kind, each inside its own quad.

@@ -1,7 +1,7 @@
 // All that the picture has to remember between frames. It follows the town, and never changes it.
-import shading { exp, mix, saturate }
+import shading { Vec2, exp, mix, saturate, vec2 }
 import ../city { CornerId }
-import ../town { Town }
+import ../town { Town, viewer }
 import ./crowd { Figure }
 import ./houses { House }
 import ./lots { Lot }
@@ -55,6 +55,13 @@ pub fn Scene.stops(self) -> List<Stop> { stops.all(@blossom, @markets) }
 // From the farthest to the nearest.
 pub fn Scene.people_outdoors(self) -> List<Figure> {
   @figures.filter(figure => figure.presence > 0).sorted_by(figure => figure.at.y)
+}
+
+// Where the viewer's parasol is held: in their hand, or out of their truck's window.
+pub fn Scene.parasol(self, town: Town) -> Vec2? {
+  if town.people[viewer].errand is not :visiting(_) { return none }
+  figure = @figures[viewer]
+  figure.at - vec2(0, mix(36, 12, figure.presence))
 }
 
 pub fn Scene.trucks(self, town: Town) -> List<TapTap> {
