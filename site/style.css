@@ -64,3 +64,13 @@ aside .panel { padding: 8px 12px 14px; }
 aside h2 { display: flex; align-items: center; gap: 8px; margin: 0; font-size: 1.05rem; }
 aside h2 > :last-child { margin-left: auto; }
 aside p { margin: 2px 0 0; font-size: 0.88rem; line-height: 1.3; }
+.driver p { min-height: 2.6em; }
+
+.swatch { display: inline-block; flex: none; width: 1.1em; height: 0.8em; border: 1.5px solid var(--ink); border-radius: 3px; }
+
+dialog { border: 2px solid var(--ink); color: var(--ink); background: var(--cream); }
+dialog h2 { color: var(--red); }
+.fleet { width: min(36rem, 100vw - 1rem); }
+.fleet .link { display: inline-flex; align-items: center; gap: 8px; white-space: nowrap; color: var(--ink); }
+.fleet :is(table, th, td) { background: none; }
+.fleet td { padding-block: 5px; }

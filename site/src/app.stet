@@ -6,6 +6,7 @@ import widgets/shortcuts
 import widgets/toasts { ToastList }
 import widgets/tooltips { Tooltips }
 import ./commands
+import ./drivers { DriverCard, DriverTable }
 import ./panels { Signboard, Toolbar, TripCard }
 import ./session
 
@@ -29,6 +30,7 @@ view Page() {
     } else {
       <aside>
         if session.trip is some(trip) { <TripCard trip={trip}/> }
+        if session.followed is some(id) { <DriverCard driver={session.drivers[id]}/> }
       </aside>
       <Toolbar/>
       <zoom.Buttons
@@ -37,6 +39,7 @@ view Page() {
         on.zoom={session.zoom(value)}
       />
     }
+    if session.sheet == :drivers { <DriverTable on.close={session.open(none)}/> }
     <ToastList/>
     <Tooltips/>
   </main>

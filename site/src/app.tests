@@ -6,6 +6,7 @@ import ./looking { Showing, is_like, is_pale, is_tinted, is_vivid, open_town }
 import ./scene/daylight { Daylight }
 import ./scene/drifters
 import ./scene/houses
+import ./scene/knowledge
 import ./scene/land
 import ./scene/looks
 import ./scene/roads
@@ -262,4 +263,61 @@ fn is_parasol(page: Showing, hand: Vec2) -> Bool {
   canopy = List.filled_by(20, k => page.color(hand + vec2(F32(k) * 1.6 - 16, -27)))
   canopy.count(seen => is_like(seen, 0xffd23c)) >= 3
     and canopy.count(seen => is_like(seen, 0xe8243f)) >= 3
+}
+
+test "following a driver mists over the streets that they've never traveled" {
+  set_time_limit(5m)
+  var page = open_town()
+  page.tab.press("p")
+  page.speed = 0
+  page.take_up(:follow)
+  page.tap(page.twin.scene.truck_places()[3])
+  page.run(10)
+  page.look()
+  driver = page.twin.town.drivers[3]
+  expect page.tab.texts(css(".driver h2")) == ["Lespwa Fè Viv"]
+  expect page.tab.texts(css(".driver dd")) == [
+    "{driver.truck.riders.size} of 6",
+    "{driver.takings}",
+    "{driver.truck.notebook.traveled.size}",
+  ]
+
+  known = knowledge.known_roads(driver.truck)
+  unknown = roads.all.filter(road => known.all(other => other.distance(road.point(0.5)) > 80))
+  ahead = knowledge.legs(driver.truck, 0).map(leg => leg.road)
+  expect known.count(road => page.color(road.point(0.5) + vec2(0, 11)).r > 170) * 3 > known.size * 2
+  expect unknown.size > 10
+  expect unknown
+    .filter(road => not ahead.has(road))
+    .all(road => page.color(road.point(0.5)).r < 160)
+  for ring in knowledge.demand_rings(driver.truck) {
+    rim = List.filled_by(7, k => page.color(ring.at - vec2(0, ring.radius * 0.6 + F32(k) - 3)))
+    is_hidden = (ring.at - page.twin.scene.truck_places()[3]).length() < 90
+    expect is_hidden or rim.any(seen => seen.g > seen.r + 40)
+  }
+
+  page.tab.press("escape")
+  page.run(10)
+  page.look()
+  expect not page.tab.is_visible("Stop following")
+  expect unknown.count(road => page.color(road.point(0.5)).r > 170) * 2 > unknown.size
+}
+
+test "the table lists every driver, and picking one follows them" {
+  set_time_limit(5m)
+  var page = open_town()
+  page.run(1)
+  page.tab.click("Drivers")
+  driver = page.twin.town.drivers[1]
+  expect page.tab.count(css(".fleet tbody .link")) == 12
+  expect page.tab.texts(css(".fleet tbody tr:has(.link) td"))[5..10] == [
+    "Pasyans",
+    "{driver.truck.riders.size}",
+    "8",
+    "{driver.truck.notebook.traveled.size}",
+    "{driver.takings}",
+  ]
+  page.tab.click("Pasyans")
+  page.run(1)
+  expect page.tab.texts(css(".driver h2")) == ["Pasyans"] and page.tab.count(css("dialog")) == 0
 }

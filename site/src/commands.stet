@@ -3,7 +3,7 @@ import widgets/shortcuts { Command }
 import ./session
 import ./tools { Tool }
 
-pub type Action = take_up(Tool) | pause | hurry
+pub type Action = take_up(Tool) | pause | hurry | list_drivers | let_go
 
 pub const all: List<Command<Action>> = Tool.all.map(tool => Command {
   id: Action.take_up(tool),
@@ -13,6 +13,8 @@ pub const all: List<Command<Action>> = Tool.all.map(tool => Command {
   + [
     Command { id: :pause, label: "Pause", keys: "p" },
     Command { id: :hurry, label: "Fast forward", keys: "f" },
+    Command { id: :list_drivers, label: "Drivers", keys: "d" },
+    Command { id: :let_go, label: "Stop following", keys: "escape" },
   ]
 
 pub fn run(command: Action) {
@@ -20,5 +22,10 @@ pub fn run(command: Action) {
     :take_up(tool) => session.take_up(tool)
     :pause => session.toggle_pause()
     :hurry => session.toggle_fast()
+    :list_drivers => session.open(:drivers)
+    :let_go => {
+      session.follow(none)
+      session.take_up(session.tool)
+    }
   }
 }

@@ -23,6 +23,7 @@ table icon_of(tool: Tool) -> icons.Drawing {
   :wave    => icons.hand
   :market  => icons.store
   :barrier => icons.construction
+  :follow  => icons.eye
 }
 
 pub view Toolbar() {
@@ -50,6 +51,7 @@ pub view Toolbar() {
         aria-pressed={session.is_fast}
         on.click={session.toggle_fast()}
       />
+      <IconButton label="Drivers" keys="D" icon={icons.bus} on.click={session.open(:drivers)}/>
     </div>
   </footer>
 }

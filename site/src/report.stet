@@ -1,7 +1,10 @@
 // What the page says about the town in words and figures.
+import fields
 import ./city { name_of }
 import ./clock
+import ./driver { Driver }
 import ./liveries
+import ./purses { DriverId }
 import ./town { Town, viewer }
 
 pub data Census { day: Int, time: Text, walking: Int, waiting: Int, riding: Int, fares: Int }
@@ -43,4 +46,43 @@ fn riding_news(town: Town) -> Text {
   }
 
   panic("the viewer is riding, and has no seat")
+}
+
+// `streets` counts those that the driver has traveled.
+pub data Profile {
+  id: DriverId,
+  motto: Text,
+  riders: Int,
+  seats: Int,
+  streets: Int,
+  takings: Int,
+  thought: Text,
+}
+
+pub Profile is fields.Fields
+
+pub fn profile(driver: Driver) -> Profile {
+  truck = driver.truck
+  Profile {
+    id: truck.driver,
+    motto: liveries.of(truck.driver).motto,
+    riders: truck.riders.size,
+    seats: truck.seats,
+    streets: truck.notebook.traveled.size,
+    takings: driver.takings,
+    thought: thought_of(driver),
+  }
+}
+
+fn thought_of(driver: Driver) -> Text {
+  truck = driver.truck
+  (here, end) = (name_of(truck.corner), name_of(truck.route.last() else truck.corner))
+  match driver.doing {
+    :stuck => "Shut in at {here}, with a barrier on every side."
+    :racing => "Racing a rival to the next corner, bound for {end}."
+    :waiting(_) if truck.free_seats() == 1 => "Room for one more! Waiting at {here}."
+    :waiting(_) => "Waiting at {here}, with room for {truck.free_seats()} more."
+    :loading(_) | :driving if truck.free_seats() == 0 => "Full, and bound for {end}."
+    :loading(_) | :driving => "Bound for {end}, and looking for riders."
+  }
 }

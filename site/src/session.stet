@@ -6,7 +6,8 @@ import graphics
 import shading { Vec2, vec2 }
 import extra/gestures { Motion }
 import widgets/toasts
-import ./report { Census, Trip }
+import ./purses { DriverId }
+import ./report { Census, Profile, Trip }
 import ./tools { Tool }
 import ./world { Input, World }
 
@@ -14,6 +15,9 @@ import ./world { Input, World }
 const longest_frame_seconds = 0.25
 const fast_speed: F32 = 4
 
+pub type Sheet = drivers
+
+pub var sheet: Sheet? = none
 pub var has_gpu: Bool? = none
 pub var is_paused = false
 pub var is_fast = false
@@ -21,6 +25,8 @@ pub var tool = Tool.wave
 pub var prompt = ""
 pub var census: Census? = none
 pub var trip: Trip? = none
+pub var drivers: List<Profile> = []
+pub var followed: DriverId? = none
 pub var can_zoom_in = true
 pub var can_zoom_out = false
 
@@ -44,6 +50,10 @@ pub fn zoom(scale: F64) {
 }
 
 pub fn take_up(tool: Tool) { @inputs.push(:take_up(tool)) }
+
+pub fn follow(driver: DriverId?) { @inputs.push(:follow(driver)) }
+
+pub fn open(sheet: Sheet?) { @sheet = sheet }
 
 // A finger has no place between its taps, so only a mouse or a pen points.
 pub fn point(event: PointerEvent) {
@@ -107,6 +117,8 @@ fn fit(canvas: HTMLCanvasElement) -> F32 {
 fn publish(world: World) {
   @census = report.census(world.town)
   @trip = report.trip(world.town)
+  (@drivers, @followed) =
+    (world.town.drivers.map(driver => report.profile(driver)), world.hand.followed)
   (@tool, @prompt) = (world.hand.tool, world.hand.prompt(world.town))
   (@can_zoom_in, @can_zoom_out) = (world.camera.can_zoom_in(), world.camera.can_zoom_out())
 }

@@ -1,6 +1,8 @@
 // What a tap on the city does. The viewer holds one tool at a time.
 import shading { Vec2, vec2 }
 import ./city { CornerId, StreetId, name_of }
+import ./liveries
+import ./purses { DriverId }
 import ./scene/roads
 import ./town { Refusal, Town }
 
@@ -8,12 +10,14 @@ pub table Tool | label: Str | key: Str | hint: Str {
   wave         | "Wave"     | "1"      | "Pick a corner to stand at. One on a painted route is the best bet."
   market       | "Market"   | "2"      | "Pick a corner to open a market there, or a market to close it."
   barrier      | "Barrier"  | "3"      | "Pick a street to close it to trucks, or a closed one to open it."
+  follow       | "Follow"   | "4"      | "Pick a truck to see the city as its driver knows it."
 }
 
-pub type Target = corner(CornerId) | street(StreetId)
+pub type Target = corner(CornerId) | street(StreetId) | truck(DriverId)
 
 // How many paces a tap may miss by.
 const corner_reach: F32 = 85
+const truck_reach: F32 = 70
 const street_reach: F32 = 40
 
 // `target` is what the tool would act on, where the pointer is now. Waving takes two taps, and
@@ -22,18 +26,22 @@ pub type Hand {
   pub readonly tool: Tool = :wave,
   pub readonly target: Target? = none,
   pub readonly start: CornerId? = none,
+  pub followed: DriverId? = none,
 }
 
 pub fn Hand.new() -> Hand { Hand {} }
 
 pub fn Hand.take_up(edit self, tool: Tool) { (@tool, @target, @start) = (tool, none, none) }
 
-pub fn Hand.point(edit self, place: Vec2?) {
+// `trucks` has the middle of each truck in the picture.
+pub fn Hand.point(edit self, place: Vec2?, trucks: [Vec2]) {
   @target = none
   at = place else return
   @target = match @tool {
     :wave | :market => corner_near(at).map(corner => Target.corner(corner))
     :barrier => street_near(at).map(street => Target.street(street))
+    :follow => nearest(trucks.size, truck_reach, id => (trucks[id] - at).length())
+      .map(id => Target.truck(id))
   }
 }
 
@@ -78,11 +86,13 @@ pub fn Hand.prompt(self, town: Town) -> Text {
     :corner(corner) => "Open a market at {name_of(corner)}"
     :street(street) if town.closed.has(street) => "Open {street_name(street)}"
     :street(street) => "Close {street_name(street)}"
+    :truck(id) => "Follow {liveries.of(id).motto}"
   }
 }
 
 // Uses the tool on its target, and returns any news of that.
 pub fn Hand.tap(edit self, edit town: Town) -> Text? {
+  if @tool == :follow { @followed = none }
   @act(try @target, edit town) catch refusal { explain(refusal) }
 }
 
@@ -96,6 +106,10 @@ fn Hand.act(edit self, target: Target, edit town: Town) -> Text? {
       "A market has opened at {name_of(corner)}."
     } else {
       "The market at {name_of(corner)} has packed up."
+    }
+    :truck(id) => {
+      @followed = id
+      none
     }
     :street(street) => {
       _ = town.toggle_street(street)

@@ -2,25 +2,33 @@
 import browser
 import shading { Vec2 }
 import ./clock
+import ./purses { DriverId }
 import ./scene/camera { Camera }
 import ./scene/picture
 import ./scene/scene { Scene }
 import ./tools { Hand, Tool }
-import ./town { Town }
+import ./town { Town, viewer }
 
 // The page opens this many ticks into the first morning, when the streets have filled.
 const head_start = 55 * clock.ticks_per_second
 
 // What the viewer has done since the last frame. Places run from (0, 0) to (1, 1) in the window.
-pub type Input = drag(from: Vec2, to: Vec2, scale: F32) | point(Vec2?) | tap(Vec2) | take_up(Tool)
+pub type Input =
+  | drag(from: Vec2, to: Vec2, scale: F32)
+  | point(Vec2?)
+  | tap(Vec2)
+  | take_up(Tool)
+  | follow(DriverId?)
 
-// `lead` is how far the picture is into the town's next tick, from 0 to 1.
+// `lead` is how far the picture is into the town's next tick, from 0 to 1. The camera `is_tracking`
+// the viewer's truck until they drag it away.
 pub type World {
   pub readonly town: Town,
   pub readonly scene: Scene,
   pub readonly camera: Camera,
   pub readonly hand: Hand = Hand.new(),
   pointer: Vec2? = none,
+  is_tracking: Bool = true,
   lead: F32 = 0,
 }
 
@@ -36,11 +44,16 @@ pub fn World.resize(edit self, aspect: F32) { @camera.resize(aspect) }
 // Returns any news that the viewer should be told.
 pub fn World.apply(edit self, input: Input) -> ignorable Text? {
   match input {
-    :drag(from, to, scale) => @camera.drag(from, to, scale)
+    :drag(from, to, scale) => {
+      @camera.drag(from, to, scale)
+      if from != to { @is_tracking = false }
+    }
+    :follow(driver) => (@hand.followed, @is_tracking) = (driver, true)
     :point(at) => @pointer = at
     :take_up(tool) => @hand.take_up(tool)
     :tap(at) => {
       @aim(at)
+      if @hand.tool is :wave | :follow { @is_tracking = true }
       return @hand.tap(edit @town)
     }
   }
@@ -48,7 +61,9 @@ pub fn World.apply(edit self, input: Input) -> ignorable Text? {
   none
 }
 
-fn World.aim(edit self, in_window: Vec2?) { @hand.point(in_window.map(at => @camera.place_at(at))) }
+fn World.aim(edit self, in_window: Vec2?) {
+  @hand.point(in_window.map(at => @camera.place_at(at)), @scene.truck_places())
+}
 
 // `speed` is how many of the town's seconds pass in each of the viewer's.
 pub fn World.step(edit self, seconds: F32, speed: F32) {
@@ -59,7 +74,12 @@ pub fn World.step(edit self, seconds: F32, speed: F32) {
   }
 
   // While the town is paused, the picture still settles, and the water and the trees still move.
-  @scene.step(@town, @lead, seconds * max(speed, 1))
+  @scene.step(@town, @hand.followed is not none, @lead, seconds * max(speed, 1))
+  watched = if @hand.followed is none { @town.driver_of(viewer) } else { @hand.followed }
+  if @is_tracking and watched is some(id) {
+    @camera.drift_toward(@scene.truck_places()[id], seconds)
+  }
+
   @aim(@pointer)
 }
 

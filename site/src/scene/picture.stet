@@ -2,14 +2,16 @@
 import browser
 import gpu { Buffer }
 import graphics { Fragment, Frame, RenderPass, Texture }
-import shading { Camera2d, Quad, Rgb, Rgba, Vec2, black, tanh, transparent, white }
+import shading { Camera2d, Quad, Rgb, Rgba, Vec2, black, tanh, transparent, vec2, white }
 import ../tools { Hand }
 import ../town { Town, viewer }
+import ../truck { Truck }
 import ./barriers
 import ./bay
 import ./daylight { Daylight }
 import ./drifters { Boat, Kite }
 import ./houses { House }
+import ./knowledge { Leg }
 import ./lamps { Glow }
 import ./land
 import ./markets
@@ -50,22 +52,31 @@ pub fn draw(
   })
 
   // Pools of light are soft, so a small texture will do for them.
+  known = hand.followed.map(id => knowledge.known_roads(town.drivers[id].truck)) else []
+  mist = scene.mist
   glow = frame.render_to_texture(640, 360, transparent, (edit pass) => {
     pass.camera = view
+    layer(edit pass, known, knowledge.clearing_quad, knowledge.paint_clearing, light)
     layer(edit pass, lamps.glows(corners, trucks), Glow.quad, Glow.paint, light)
   })
 
   frame.render_to_screen(black, (edit pass) => {
     pass.camera = view
     pass.fill(pixel => {
-      (at, land_color) = (pixel.position_2d(), lit(unlit, glow, pixel.uv, light))
-      if at.y < land.shore_y - 6 { return land_color }
+      at = pixel.position_2d()
+      ashore = lit(unlit, glow, pixel.uv, light)
+      thickness = mist * (1 - glow.sample(pixel.uv).a)
+      if at.y < land.shore_y - 6 { return knowledge.misted(ashore, at, thickness, light) }
       mirrored = (bay.reflected(at, light.time) - view.top_left) / view.size
-      bay.color_at(at, land_color, lit(unlit, glow, mirrored, light), light)
+      bay.color_at(at, ashore, lit(unlit, glow, mirrored, light), light)
     })
 
     layer(edit pass, drifters.boats(light.time), Boat.quad, Boat.paint, light)
-    draw_hand(edit pass, hand, light)
+    if hand.followed is some(id) {
+      draw_plans(edit pass, town.drivers[id].truck, trucks[id], light)
+    }
+
+    draw_hand(edit pass, hand, trucks, light)
     draw_viewer(edit pass, scene, town, light)
   })
 }
@@ -101,11 +112,19 @@ fn draw_corners(edit pass: RenderPass, corners: [Stop], light: Daylight) {
   layer(edit pass, corners.filter(stop => stop.market > 0), markets.quad, markets.paint, light)
 }
 
-fn draw_hand(edit pass: RenderPass, hand: Hand, light: Daylight) {
+// The followed truck is painted again, so that it's over the mist and the rings.
+fn draw_plans(edit pass: RenderPass, truck: Truck, painted: TapTap, light: Daylight) {
+  layer(edit pass, knowledge.demand_rings(truck), Ring.quad, Ring.paint, light)
+  layer(edit pass, knowledge.legs(truck, painted.pose.at.x), Leg.quad, Leg.paint, light)
+  layer(edit pass, [painted], TapTap.quad, TapTap.paint, Daylight { ..light, ambient: white })
+}
+
+fn draw_hand(edit pass: RenderPass, hand: Hand, trucks: [TapTap], light: Daylight) {
   var rings = List<Ring>(), outlined = List<Road>()
   match hand.target {
     some(:corner(corner)) => rings.push(Ring { at: roads.place_of(corner), radius: 36 })
     some(:street(street)) => outlined.push(roads.all[street])
+    some(:truck(id)) => rings.push(Ring { at: trucks[id].place(vec2(0, -18)), radius: 62 })
     none => {}
   }
 

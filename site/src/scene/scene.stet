@@ -10,10 +10,11 @@ import ./taptaps { TapTap }
 import ./traffic { Vehicle }
 import ./trees
 
-// `time` is in seconds. `blossom` and `markets` run from 0 to 1 at each corner, and follow the
-// town's own smoothly.
+// `time` is in seconds, and `mist` rises to 1 while the viewer follows a driver. `blossom` and
+// `markets` run from 0 to 1 at each corner, and follow the town's own smoothly.
 pub type Scene {
   pub readonly time: F64 = 0.0,
+  pub readonly mist: F32 = 0,
   pub readonly mangoes: List<Lot> = trees.mangoes(),
   pub readonly palms: List<Lot> = trees.palms(),
   pub readonly figures: List<Figure>,
@@ -37,8 +38,9 @@ pub fn Scene.new(town: Town) -> Scene {
 }
 
 // `lead` is how far the picture is into the town's next tick.
-pub fn Scene.step(edit self, town: Town, lead: F32, seconds: F32) {
+pub fn Scene.step(edit self, town: Town, is_misty: Bool, lead: F32, seconds: F32) {
   @time += seconds
+  @mist = saturate(@mist + (if is_misty { 2.5 * seconds } else { -2.5 * seconds }))
   traffic.follow(edit @vehicles, town.drivers, lead, seconds)
   crowd.follow(edit @figures, town, @vehicles, lead, seconds)
   for corner, percent in town.marks.blossom() {
@@ -66,4 +68,8 @@ pub fn Scene.parasol(self, town: Town) -> Vec2? {
 
 pub fn Scene.trucks(self, town: Town) -> List<TapTap> {
   List.filled_by(@vehicles.size, id => TapTap.new(town.drivers[id], @vehicles[id].pose))
+}
+
+pub fn Scene.truck_places(self) -> List<Vec2> {
+  @vehicles.map(vehicle => vehicle.pose.at - vec2(0, 20))
 }
