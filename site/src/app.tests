@@ -10,6 +10,7 @@ import ./scene/knowledge
 import ./scene/land
 import ./scene/looks
 import ./scene/roads
+import ./scene/signals { Bubble, Coin }
 import ./town { viewer }
 
 with test_tabs
@@ -321,3 +322,29 @@ test "the table lists every driver, and picking one follows them" {
   page.run(1)
   expect page.tab.texts(css(".driver h2")) == ["Pasyans"] and page.tab.count(css("dialog")) == 0
 }
+
+test "a waiting driver shows the empty seats, a racing one honks, and fares fly as coins" {
+  set_time_limit(5m)
+  var page = open_town()
+  page.look_when(world => world.scene.bubbles.any(is_calling))
+  id = page.twin.scene.bubbles.find_where(is_calling) else panic("nobody is waiting")
+  (bubble, seats) = (page.twin.scene.bubbles[id], page.twin.town.drivers[id].truck.free_seats())
+  for seat in 0..seats {
+    x = (F32(seat) - F32(seats - 1) / 2) * 11
+    expect is_like(page.color(bubble.at + vec2(x, -20)), 0x17a558)
+  }
+
+  expect is_like(page.color(bubble.at + vec2(F32(seats) * 5.5 + 2.5, -21)), 0xffffff)
+
+  page.look_when(world => world.scene.bubbles.any(one => one.honking == 1))
+  horn = page.twin.scene.bubbles.first_where(one => one.honking == 1) else panic("no race")
+  expect is_like(page.color(horn.at + vec2(0, -24)), 0xf0283c)
+
+  page.look_when(world => world.scene.coins.any(is_high))
+  coin = page.twin.scene.coins.last_where(is_high) else panic("no fare")
+  expect is_tinted(page.color(coin.at() + vec2(0, 3)), 0xffd23c)
+}
+
+fn is_calling(bubble: Bubble) -> Bool { bubble.calling == 1 and bubble.patience < 0.8 }
+
+fn is_high(coin: Coin) -> Bool { 0.3 < coin.age < 0.42 }

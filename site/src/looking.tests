@@ -106,3 +106,17 @@ pub fn Showing.tap(edit self, at: Vec2) {
 }
 
 pub fn Showing.prompt(self) -> Text { @tab.texts(css(".prompt")).join("") }
+
+// Runs the town until a condition will hold by the end of a `look`, and then looks.
+pub fn Showing.look_when(edit self, condition: fn(World) -> Bool) {
+  var ahead = copy @twin, frames = 0
+  for _ in 0..2 { ahead.step(0.1, @speed) }
+  while not condition(ahead) {
+    ahead.step(0.1, @speed)
+    frames += 1
+    expect frames < 1200
+  }
+
+  @run(frames)
+  @look()
+}

@@ -25,11 +25,9 @@ const viewer_voices = 7
 // Why the town won't do what the viewer has asked.
 pub type Refusal = too_many_markets | last_market | stairs | already_riding | already_there
 
-// Something that happened in the last tick, for whoever is watching.
-pub type Event =
-  | boarded(rider: RiderId, driver: DriverId, fare: Fare)
-  | set_down(rider: RiderId, driver: DriverId)
+pub data Payment { rider: RiderId, driver: DriverId, fare: Fare }
 
+// `rides` counts every ride so far, and `payments` has the fares of the last tick.
 pub type Town {
   pub readonly tick: Int = 0,
   pub readonly people: List<Person>,
@@ -39,7 +37,7 @@ pub type Town {
   pub readonly closed: Set<StreetId> = Set(),
   pub readonly marks: Marks = Marks.new(),
   pub readonly rides: Int = 0,
-  pub readonly events: List<Event> = [],
+  pub readonly payments: List<Payment> = [],
   rng: Rng,
 } where people.size == purses.rider_count and drivers.size == purses.driver_count
 
@@ -118,7 +116,7 @@ pub fn Town.driver_of(self, id: RiderId) -> DriverId? {
 // ## Moving
 
 pub fn Town.step(edit self) {
-  @events.clear()
+  @payments.clear()
   @tick += 1
   if @tick % ticks_per_second == 0 { @marks.fade() }
 
@@ -171,7 +169,7 @@ fn Town.pick_up(edit self, id: DriverId) -> Bool {
     @people[rider].get_on(riders[riders.size - 1].stop)
     @marks.water(corner)
     @rides += 1
-    @events.push(:boarded(rider, id, fare))
+    @payments.push(Payment { rider, driver: id, fare })
     return true
   }
 
@@ -181,6 +179,5 @@ fn Town.pick_up(edit self, id: DriverId) -> Bool {
 fn Town.set_down(edit self, id: DriverId, riders: [Rider], around: Surroundings) {
   for rider in riders {
     @people[rider.id].get_off(@drivers[id].truck.corner, around, edit @rng)
-    @events.push(:set_down(rider.id, id))
   }
 }

@@ -26,7 +26,7 @@ fn check_fares(before: Town, after: Town) {
   for id, person in before.people {
     paid = before.money.riders[id] - after.money.riders[id]
     if person.doing == :riding or after.people[id].doing != :riding {
-      expect paid <= 0 or after.events.any(event => event is :boarded(rider, _, _) and rider == id)
+      expect paid <= 0 or after.payments.any(payment => payment.rider == id)
       continue
     }
 
@@ -73,9 +73,7 @@ test "stops emerge: most pickups come to be at a few corners" {
   run(edit town, 240)
   for _ in 0..120 * ticks_per_second {
     town.step()
-    for event in town.events {
-      if event is :boarded(rider, _, _) { pickups[town.people[rider].corner] += 1 }
-    }
+    for paid in town.payments { pickups[town.people[paid.rider].corner] += 1 }
   }
 
   busiest = pickups.sorted().reversed()[..12].sum()

@@ -70,6 +70,7 @@ pub fn World.step(edit self, seconds: F32, speed: F32) {
   @lead += seconds * speed * F32(clock.ticks_per_second)
   while @lead >= 1 {
     @town.step()
+    @scene.witness(@town.payments)
     @lead -= 1
   }
 

@@ -35,7 +35,8 @@ pub fn paint_clearing(road: Road, pixel: Fragment, _: Daylight) -> Rgba? {
 // The mist lies on the hills, and leaves the sky and the beach clear.
 pub fn misted(color: Rgb, at: Vec2, thickness: F32, light: Daylight) -> Rgb {
   faded = mist * ((color.r + color.g + color.b) * 0.2 + 0.16 - light.night * 0.13)
-  on_hill = smoothstep(-110, -15, at.y - land.skyline(at.x)) * smoothstep(-6, -24, at.y - land.shore_y)
+  on_hill =
+    smoothstep(-110, -15, at.y - land.skyline(at.x)) * smoothstep(-6, -24, at.y - land.shore_y)
   color.mix(faded, thickness * on_hill * 0.94)
 }
 

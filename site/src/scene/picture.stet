@@ -20,6 +20,7 @@ import ./pointers { Ring }
 import ./roads { Road }
 import ./routes { Band }
 import ./scene { Scene }
+import ./signals { Bubble, Coin }
 import ./stops { Stop }
 import ./taptaps { TapTap }
 import ./trees
@@ -76,6 +77,7 @@ pub fn draw(
       draw_plans(edit pass, town.drivers[id].truck, trucks[id], light)
     }
 
+    draw_signals(edit pass, scene, light)
     draw_hand(edit pass, hand, trucks, light)
     draw_viewer(edit pass, scene, town, light)
   })
@@ -117,6 +119,12 @@ fn draw_plans(edit pass: RenderPass, truck: Truck, painted: TapTap, light: Dayli
   layer(edit pass, knowledge.demand_rings(truck), Ring.quad, Ring.paint, light)
   layer(edit pass, knowledge.legs(truck, painted.pose.at.x), Leg.quad, Leg.paint, light)
   layer(edit pass, [painted], TapTap.quad, TapTap.paint, Daylight { ..light, ambient: white })
+}
+
+fn draw_signals(edit pass: RenderPass, scene: Scene, light: Daylight) {
+  raised = scene.bubbles.filter(bubble => bubble.calling + bubble.honking > 0)
+  layer(edit pass, raised, Bubble.quad, Bubble.paint, light)
+  layer(edit pass, scene.coins, Coin.quad, Coin.paint, light)
 }
 
 fn draw_hand(edit pass: RenderPass, hand: Hand, trucks: [TapTap], light: Daylight) {

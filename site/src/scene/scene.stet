@@ -1,10 +1,11 @@
 // All that the picture has to remember between frames. It follows the town, and never changes it.
 import shading { Vec2, exp, mix, saturate, vec2 }
 import ../city { CornerId }
-import ../town { Town, viewer }
+import ../town { Payment, Town, viewer }
 import ./crowd { Figure }
 import ./houses { House }
 import ./lots { Lot }
+import ./signals { Bubble, Coin }
 import ./stops { Stop }
 import ./taptaps { TapTap }
 import ./traffic { Vehicle }
@@ -18,6 +19,8 @@ pub type Scene {
   pub readonly mangoes: List<Lot> = trees.mangoes(),
   pub readonly palms: List<Lot> = trees.palms(),
   pub readonly figures: List<Figure>,
+  pub readonly bubbles: List<Bubble>,
+  pub readonly coins: List<Coin> = [],
   plots: List<houses.Plot> = houses.plots(),
   blossom: List<F32>,
   markets: List<F32>,
@@ -27,6 +30,7 @@ pub type Scene {
 pub fn Scene.new(town: Town) -> Scene {
   Scene {
     figures: crowd.gather(town),
+    bubbles: town.drivers.map(_ => Bubble { at: Vec2.zero() }),
     blossom: town.marks.blossom().map(percent => F32(percent) / 100),
     markets: List.filled_by(city.corner_count, corner => if town.markets.has(corner) {
       1
@@ -37,12 +41,41 @@ pub fn Scene.new(town: Town) -> Scene {
   }
 }
 
+// Call this after each of the town's ticks.
+pub fn Scene.witness(edit self, fares: [Payment]) {
+  for paid in fares {
+    from = @figures[paid.rider].at - vec2(0, 14)
+    for coin in 0..paid.fare {
+      @coins.push(Coin { from, to: from, driver: paid.driver, age: F32(coin) * -0.16 })
+    }
+  }
+}
+
 // `lead` is how far the picture is into the town's next tick.
 pub fn Scene.step(edit self, town: Town, is_misty: Bool, lead: F32, seconds: F32) {
   @time += seconds
   @mist = saturate(@mist + (if is_misty { 2.5 * seconds } else { -2.5 * seconds }))
   traffic.follow(edit @vehicles, town.drivers, lead, seconds)
   crowd.follow(edit @figures, town, @vehicles, lead, seconds)
+  @follow_signals(town, seconds)
+  @follow_corners(town, seconds)
+}
+
+fn Scene.follow_signals(edit self, town: Town, seconds: F32) {
+  for id, driver in town.drivers {
+    @bubbles[id].follow(driver, @vehicles[id].pose.at - vec2(0, 46), seconds)
+  }
+
+  for edit coin in @coins {
+    pose = @vehicles[coin.driver].pose
+    coin.to = pose.at + vec2(1, pose.slope) * pose.facing * 20 - vec2(0, 26)
+    coin.age += seconds * 1.3
+  }
+
+  @coins.retain(coin => coin.age < 1)
+}
+
+fn Scene.follow_corners(edit self, town: Town, seconds: F32) {
   for corner, percent in town.marks.blossom() {
     @blossom[corner] = mix(@blossom[corner], F32(percent) / 100, 1 - exp(-seconds))
     growth: F32 = if town.markets.has(CornerId(corner)) { 1.6 } else { -1.6 }
