@@ -75,7 +75,7 @@ pub fn World.step(edit self, seconds: F32, speed: F32) {
   }
 
   // While the town is paused, the picture still settles, and the water and the trees still move.
-  @scene.step(@town, @hand.followed is not none, @lead, seconds * max(speed, 1))
+  @scene.step(@town, @hand.followed, @lead, seconds * max(speed, 1))
   watched = if @hand.followed is none { @town.driver_of(viewer) } else { @hand.followed }
   if @is_tracking and watched is some(id) {
     @camera.drift_toward(@scene.truck_places()[id], seconds)

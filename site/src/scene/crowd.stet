@@ -73,11 +73,11 @@ fn place_for(person: Person, luck: F32, lead: F32) -> Vec2 {
 
   if person.errand is :visiting(_) { return roads.place_of(person.corner) + vec2(0, 10) }
   if person.doing is :waving(_) {
-    return curbside(person.corner, luck, 52) + vec2(0, across * 17 - 7)
+    return curbside(person.corner, luck, 60) + vec2(0, across * 17 - 7)
   }
 
   if person.is_at_market() {
-    return curbside(person.corner, luck, 66) - vec2(0, 9 + across * 5)
+    return curbside(person.corner, luck, 86) - vec2(0, 9 + across * 5)
   }
 
   curbside(person.corner, luck, 60) - vec2(0, 16)

@@ -8,13 +8,12 @@ import ../notebook { one_rider }
 import ../rounds
 import ../truck { Truck }
 import ./daylight { Daylight }
-import ./land
 import ./palette { ink }
 import ./pointers { Ring }
 import ./roads { Road }
 import ./shapes { tile }
 
-const mist = srgb(0x93a8dc)
+const mist = srgb(0x8aa8ee)
 
 // The streets that the driver has traveled, and the one that they're on.
 pub fn known_roads(truck: Truck) -> List<Road> {
@@ -32,12 +31,10 @@ pub fn paint_clearing(road: Road, pixel: Fragment, _: Daylight) -> Rgba? {
   black.with_alpha(smoothstep(58, 30, road.distance(pixel.position_2d() + vec2(0, 14))))
 }
 
-// The mist lies on the hills, and leaves the sky and the beach clear.
-pub fn misted(color: Rgb, at: Vec2, thickness: F32, light: Daylight) -> Rgb {
-  faded = mist * ((color.r + color.g + color.b) * 0.2 + 0.16 - light.night * 0.13)
-  on_hill =
-    smoothstep(-110, -15, at.y - land.skyline(at.x)) * smoothstep(-6, -24, at.y - land.shore_y)
-  color.mix(faded, thickness * on_hill * 0.94)
+// Mist takes the color out of things, and leaves their shapes in shades of blue.
+pub fn misted(color: Rgb, thickness: F32, light: Daylight) -> Rgb {
+  faded = mist * ((color.r + color.g + color.b) * 0.22 + 0.13 - light.night * 0.11)
+  color.mix(faded, thickness * 0.92)
 }
 
 // A ring at each corner, whose area is the demand that the driver expects there.

@@ -7,7 +7,7 @@ import ./palette { cream, ink, lamplight }
 import ./stops { Stop }
 import ./taptaps { TapTap }
 
-const bulb = vec2(-20, -44)
+const bulb = vec2(-7, -44)
 
 // A pool of light, which is brightest in the middle of its quad.
 pub data Glow { area: Quad, color: Rgb }
@@ -43,12 +43,12 @@ pub fn Glow.paint(self, pixel: Fragment, light: Daylight) -> Rgba? {
   (@color * strength * light.night).with_alpha(0)
 }
 
-pub fn post_quad(stop: Stop) -> Quad { Quad.rectangle(stop.at + vec2(-22, -30), vec2(18, 44), 0) }
+pub fn post_quad(stop: Stop) -> Quad { Quad.rectangle(stop.at + vec2(-9, -28), vec2(18, 44), 0) }
 
 pub fn paint_post(stop: Stop, pixel: Fragment, light: Daylight) -> Rgba? {
   var sketch = light.sketch(pixel, stop.at)
-  sketch.line(vec2(-25, -12), vec2(-25, -44), 0.7, ink * 2)
-  sketch.line(vec2(-25, -44), bulb - vec2(0, 3), 0.7, ink * 2)
+  sketch.line(vec2(-12, -8), vec2(-12, -44), 0.7, ink * 2)
+  sketch.line(vec2(-12, -44), bulb - vec2(0, 3), 0.7, ink * 2)
   sketch.disc(bulb, 2.4, cream.mix(light.shining(lamplight * 1.6), light.night))
   sketch.finish()
 }

@@ -1,6 +1,7 @@
 // All that the picture has to remember between frames. It follows the town, and never changes it.
 import shading { Vec2, exp, mix, saturate, vec2 }
 import ../city { CornerId }
+import ../purses { DriverId }
 import ../town { Payment, Town, viewer }
 import ./crowd { Figure }
 import ./houses { House }
@@ -16,6 +17,7 @@ import ./trees
 pub type Scene {
   pub readonly time: F64 = 0.0,
   pub readonly mist: F32 = 0,
+  pub readonly last_followed: DriverId = 0,
   pub readonly mangoes: List<Lot> = trees.mangoes(),
   pub readonly palms: List<Lot> = trees.palms(),
   pub readonly figures: List<Figure>,
@@ -52,9 +54,10 @@ pub fn Scene.witness(edit self, fares: [Payment]) {
 }
 
 // `lead` is how far the picture is into the town's next tick.
-pub fn Scene.step(edit self, town: Town, is_misty: Bool, lead: F32, seconds: F32) {
+pub fn Scene.step(edit self, town: Town, followed: DriverId?, lead: F32, seconds: F32) {
   @time += seconds
-  @mist = saturate(@mist + (if is_misty { 2.5 * seconds } else { -2.5 * seconds }))
+  @mist = saturate(@mist + seconds * (if followed is none { -2.5 } else { 2.5 }))
+  @last_followed = followed else @last_followed
   traffic.follow(edit @vehicles, town.drivers, lead, seconds)
   crowd.follow(edit @figures, town, @vehicles, lead, seconds)
   @follow_signals(town, seconds)

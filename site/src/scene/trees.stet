@@ -66,7 +66,7 @@ pub fn paint_palm(lot: Lot, pixel: Fragment, light: Daylight) -> Rgba? {
   crown = sketch.at - vec2(lean, -height)
   drooped = vec2(crown.x, crown.y * 1.15 - crown.x * crown.x * 0.03)
   rib = sin(angle_of(drooped) * 4.5 + lot.luck * 9).abs() * drooped.length() / 4.5
-  width = 2.3 * smoothstep(20, 10, drooped.length()) - 0.2
+  width = 1.9 * smoothstep(21, 11, drooped.length()) * smoothstep(-3, 11, drooped.length())
   fronds = max(rib - width, max(drooped.length() - 19, drooped.y - 8))
   sketch.fill(fronds, dark_leaf.mix(light_leaf, smoothstep(12, -14, drooped.y)))
   sketch.finish()
