@@ -29,6 +29,7 @@ canvas { position: absolute; inset: 0; width: 100%; height: 100%; touch-action: 
 
 .signboard { position: absolute; top: 12px; left: 12px; padding: 8px 14px 12px; }
 .signboard h1 { margin: 0 0 2px; font-size: 1.45rem; font-weight: 800; color: var(--red); }
+.signboard p { margin: -2px 0 4px; font-size: 0.78rem; }
 .panel dl { display: flex; justify-content: space-between; gap: 16px; margin: 0; }
 .panel dt { font-size: 0.72rem; color: #6b5a66; white-space: nowrap; }
 .panel dd { margin: 0; font-weight: 700; line-height: 1.1; font-variant-numeric: tabular-nums; }
@@ -74,3 +75,29 @@ dialog h2 { color: var(--red); }
 .fleet .link { display: inline-flex; align-items: center; gap: 8px; white-space: nowrap; color: var(--ink); }
 .fleet :is(table, th, td) { background: none; }
 .fleet td { padding-block: 5px; }
+
+.guide { width: min(40rem, 100vw - 1rem); }
+.sights { display: grid; grid-template-columns: repeat(auto-fit, minmax(15rem, 1fr)); gap: 10px 20px; }
+.sights > div { display: block; }
+.sights dt { font-weight: 700; color: var(--ink); }
+.sights dd { margin: 0; }
+.guide dl.shortcuts { display: grid; grid-template-columns: repeat(3, 1fr auto); gap: 4px 14px; }
+.guide dl.shortcuts dd { margin-right: 2rem; }
+.guide dl.shortcuts > div { display: contents; }
+
+@media (width < 720px) {
+  .signboard { inset: 8px 8px auto; }
+  .signboard p { display: none; }
+  main > aside { inset: 96px 8px auto; width: auto; }
+  .driver p { min-height: 0; }
+  .toolbar { gap: 0; padding-inline: 3px; }
+  .toolbar hr { margin-inline: 2px; }
+  .toolbar .tool { flex-direction: column; gap: 0; height: auto; padding: 3px 6px; font-size: 0.7rem; }
+  .toolbar .icon { width: 34px; min-width: 0; }
+  .toasts { --toasts-inset: auto 1rem 8rem 1rem; }
+  .guide dl.shortcuts { display: none; }
+}
+
+@media (width < 860px) {
+  .zoomable-buttons { display: none; }
+}

@@ -7,6 +7,7 @@ import widgets/toasts { ToastList }
 import widgets/tooltips { Tooltips }
 import ./commands
 import ./drivers { DriverCard, DriverTable }
+import ./guide { Guide }
 import ./panels { Signboard, Toolbar, TripCard }
 import ./session
 
@@ -40,6 +41,7 @@ view Page() {
       />
     }
     if session.sheet == :drivers { <DriverTable on.close={session.open(none)}/> }
+    if session.sheet == :guide { <Guide on.close={session.open(none)}/> }
     <ToastList/>
     <Tooltips/>
   </main>

@@ -348,3 +348,24 @@ test "a waiting driver shows the empty seats, a racing one honks, and fares fly 
 fn is_calling(bubble: Bubble) -> Bool { bubble.calling == 1 and bubble.patience < 0.8 }
 
 fn is_high(coin: Coin) -> Bool { 0.3 < coin.age < 0.42 }
+
+test "the guide opens from its key, and the panels fit a phone" {
+  set_time_limit(5m)
+  var page = open_town()
+  page.tab.press("?")
+  expect page.tab.is_visible("Flowering corners") and page.tab.count(css(".sights dt")) == 6
+  page.tab.click("Close")
+  expect not page.tab.is_visible("Flowering corners")
+
+  page.tab.resize(360, 700)
+  page.tab.press("d")
+  page.run(1)
+  page.tab.click("Lanmou")
+  page.run(1)
+  boxes = page.tab.bounding_boxes(css(".panel, .prompt"))
+  expect boxes.size == 4 and not page.tab.is_visible("Zoom in")
+  for k, box in boxes {
+    expect box.x >= 0 and box.x + box.width <= 360 and box.y + box.height <= 700
+    expect boxes[..k].all(other => not other.overlaps(box))
+  }
+}

@@ -3,7 +3,7 @@ import widgets/shortcuts { Command }
 import ./session
 import ./tools { Tool }
 
-pub type Action = take_up(Tool) | pause | hurry | list_drivers | let_go
+pub type Action = take_up(Tool) | pause | hurry | list_drivers | let_go | explain
 
 pub const all: List<Command<Action>> = Tool.all.map(tool => Command {
   id: Action.take_up(tool),
@@ -15,6 +15,7 @@ pub const all: List<Command<Action>> = Tool.all.map(tool => Command {
     Command { id: :hurry, label: "Fast forward", keys: "f" },
     Command { id: :list_drivers, label: "Drivers", keys: "d" },
     Command { id: :let_go, label: "Stop following", keys: "escape" },
+    Command { id: :explain, label: "This guide", keys: "?" },
   ]
 
 pub fn run(command: Action) {
@@ -23,6 +24,7 @@ pub fn run(command: Action) {
     :pause => session.toggle_pause()
     :hurry => session.toggle_fast()
     :list_drivers => session.open(:drivers)
+    :explain => session.open(:guide)
     :let_go => {
       session.follow(none)
       session.take_up(session.tool)

@@ -7,6 +7,7 @@ import ./tools { Tool }
 pub view Signboard() {
   <header class="panel signboard">
     <h1>"Room for One More"</h1>
+    <p>"No timetable. Riders and drivers find each other."</p>
     if session.census is some(census) {
       <dl>
         <div><dt>"Day {census.day}"</dt><dd>{census.time}</dd></div>
@@ -31,9 +32,13 @@ pub view Toolbar() {
     <p class="prompt">{session.prompt}</p>
     <div class="panel toolbar">
       for tool in Tool.all {
-        <button class="ghost" aria-pressed={session.tool == tool} on.click={session.take_up(tool)}>
+        <button
+          class="ghost tool"
+          aria-pressed={session.tool == tool}
+          on.click={session.take_up(tool)}
+        >
           <Icon name={icon_of(tool)}/>
-          {tool.label}
+          <span>{tool.label}</span>
         </button>
       }
       <hr/>
@@ -52,6 +57,7 @@ pub view Toolbar() {
         on.click={session.toggle_fast()}
       />
       <IconButton label="Drivers" keys="D" icon={icons.bus} on.click={session.open(:drivers)}/>
+      <IconButton label="Guide" keys="?" icon={icons.info} on.click={session.open(:guide)}/>
     </div>
   </footer>
 }

@@ -15,7 +15,7 @@ import ./world { Input, World }
 const longest_frame_seconds = 0.25
 const fast_speed: F32 = 4
 
-pub type Sheet = drivers
+pub type Sheet = drivers | guide
 
 pub var sheet: Sheet? = none
 pub var has_gpu: Bool? = none

@@ -29,7 +29,7 @@ pub fn Daylight.new(hour: F32, time: F32, grain: F32) -> Daylight {
     ambient: rgb(1, 0.7, 0.58).mix(rgb(1, 1, 1), day).mix(rgb(0.075, 0.095, 0.24), night),
     zenith: srgb(0x6a63b8).mix(srgb(0x2f9be0), day).mix(srgb(0x0a0e33), night),
     horizon: srgb(0xffa564).mix(srgb(0xd4f1ee), day).mix(srgb(0x3a3574), night),
-    sun: vec2(960 + orbit.y * 900, 480 - height.tanh() * 450),
+    sun: vec2(1080 + orbit.y * 780, 480 - height.tanh() * 450),
     moon: vec2(900 - orbit.y * 700, 480 + (orbit.x + 0.1).tanh() * 560),
   }
 }
