@@ -33,6 +33,9 @@ test "the first screen has sky, hills, streets, a river and a bay" {
   expect river.b > 200 and river.g > 180
   expect bay.b > bay.r + 40 and bay.g > bay.r + 40
 
+  stairs = roads.all.filter(road => road.surface == :stairs)
+  expect stairs.count(flight => page.color(flight.point(0.4)).r > 150) * 4 > stairs.size * 3
+
   // A few of the unpainted roads have a truck or a walker in the middle.
   var bare = List<roads.Road>()
   for street, coats in page.twin.town.marks.paint {
@@ -121,6 +124,11 @@ test "markets stand at their corners, stops flower, and routes are painted in th
     crown = [-16, -8, 0, 8, 16].map(x => page.color(stop.crown() + vec2(F32(x), -4)))
     expect crown.count(seen => seen.r > seen.g + 40) >= 3
   }
+
+  // A rosette's near petals lie over the wall that holds up the road.
+  rosettes =
+    flowering.filter(stop => [-6, 0, 6].any(x => is_vivid(page.color(stop.at + vec2(F32(x), 15)))))
+  expect rosettes.size * 3 >= flowering.size * 2
 
   // Where one truck's stripe is much the widest, it covers the middle of the road.
   var stripes = 0, matches = 0
@@ -215,6 +223,12 @@ test "the viewer opens a market and closes a bridge, and then undoes both" {
   expect is_barrier(page, bridge)
   expect is_like(page.color(bridge.point(0.3) + vec2(0, 12)), 0xffffff)
 
+  // The outline lightens the street, so the hatching is looked for once the pointer has left.
+  page.point(vec2(900, 60))
+  page.look()
+  hatching = List.filled_by(24, k => page.color(bridge.point(0.5) + vec2(F32(k) * 1.5 - 18, 9)))
+  expect hatching.count(seen => seen.r < 150 and seen.g < 150) >= 8
+
   page.tap(bridge.point(0.5))
   page.take_up(:market)
   page.tap(corner)
@@ -291,6 +305,9 @@ test "following a driver mists over the streets that they've never traveled" {
   expect unknown
     .filter(road => not ahead.has(road))
     .all(road => page.color(road.point(0.5)).r < 160)
+  last_leg = ahead.last() else panic("the truck has no route")
+  marks = List.filled_by(30, k => page.color(last_leg.point(0.5 + F32(k) / 150)))
+  expect marks.count(seen => seen.b > 240) >= 2 and marks.count(seen => seen.r < 120) >= 2
   for ring in knowledge.demand_rings(driver.truck) {
     rim = List.filled_by(7, k => page.color(ring.at - vec2(0, ring.radius * 0.6 + F32(k) - 3)))
     is_hidden = (ring.at - page.twin.scene.truck_places()[3]).length() < 90

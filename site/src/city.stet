@@ -77,6 +77,8 @@ pub fn corner_named(name: Str) -> CornerId {
 
 // The square of the distance as the crow flies, which stays a whole number.
 pub fn squared_distance(a: CornerId, b: CornerId) -> Int {
+  claim result == (corners[a].x - corners[b].x).pow(2) + (corners[a].y - corners[b].y).pow(2)
+
   (across, down) = (corners[a].x - corners[b].x, corners[a].y - corners[b].y)
   across * across + down * down
 }

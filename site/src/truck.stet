@@ -78,13 +78,15 @@ pub fn Truck.board(edit self, edit money: Purses, id: RiderId, call: Call) -> Fa
   claim identical(self, Truck { ..before, riders: @riders })
   claim if result is none { @riders == before.riders and identical(money, old money) }
   claim if result is some(fare) {
-    purses.is_fare_paid(old money, money, id, @driver, fare) and any stop in @route {
-      @riders == before.riders + [Rider { id, stop }]
-        and heads_toward(call.corner, stop, call.destination)
-        // Nobody pays to be left as far away as they began.
-        and city.squared_distance(stop, call.destination)
-          < city.squared_distance(call.corner, call.destination)
-    }
+    purses.is_fare_paid(old money, money, id, @driver, fare)
+      and any stop in @route { @riders == before.riders + [Rider { id, stop }] }
+  }
+
+  // Nobody pays for a ride that leaves them even half as far away as they began.
+  spec to_go = city.squared_distance(call.corner, call.destination)
+  claim if result is not none {
+    @riders.last() is some(rider)
+      and 4 * city.squared_distance(rider.stop, call.destination) < to_go
   }
 
   if @corner != call.corner or @progress > 0 or @free_seats() == 0 { return none }

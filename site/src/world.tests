@@ -1,0 +1,123 @@
+// The page's tests trust the scene to say where things are. These hold the scene to the town.
+import shading { vec2 }
+import ./city { corner_named }
+import ./report
+import ./scene/roads { place_of }
+
+fn widescreen() -> World { World.new(1, 16.0 / 9.0) }
+
+// Stops the town, and lets the picture catch up with it.
+fn settle(edit world: World) {
+  for _ in 0..40 { world.step(0.1, 0) }
+}
+
+fn tap(edit world: World, place: Vec2) -> Text? {
+  view = world.camera.view()
+  world.apply(:tap((place - view.top_left) / view.size))
+}
+
+test "each truck is on its own street, no farther back than it has driven, and faces its way" {
+  var world = widescreen()
+  for _ in 0..each(0, 70, 200) { world.step(0.1, 1) }
+  settle(edit world)
+  for id, painted in world.scene.trucks(world.town) {
+    truck = world.town.drivers[id].truck
+    street = truck.next_street() else panic("a truck has no route")
+    (from, to, at) = (place_of(truck.corner), place_of(truck.route[0]), painted.pose.at)
+    expect roads.all[street].distance(at) < roads.half_width
+    driven = F32(truck.progress) / F32(city.streets[street].length)
+    expect (at.x - from.x) / (to.x - from.x) > driven - 0.01
+    expect (painted.place(painted.headlight()).x - at.x) * (to.x - from.x) > 0
+  }
+}
+
+test "walkers are as far along their streets as they've come, and riders are out of sight" {
+  var world = widescreen()
+  for _ in 0..100 { world.step(0.1, 1) }
+  settle(edit world)
+  for id, person in world.town.people {
+    figure = world.scene.figures[id]
+    match person.doing {
+      :walking(street, progress) => {
+        (from, to) =
+          (place_of(person.corner), place_of(city.streets[street].other_end(person.corner)))
+        expected = from.mix(to, F32(progress) / F32(city.streets[street].length))
+        expect figure.presence == 1 and (figure.at - expected).length() < 28
+      }
+      :waving(_) =>
+        expect figure.waving > 0.9 and (figure.at - place_of(person.corner)).length() < 75
+      :riding | :idle => expect figure.presence == 0
+      :resting(_) => expect (figure.presence == 1) == person.is_at_market()
+    }
+  }
+}
+
+test "a fare is shown as that many coins" {
+  var world = widescreen()
+  world.step(0.1, 1)
+  while world.town.payments.sum(paid => paid.fare) < 2 {
+    settle(edit world)
+    world.step(0.1, 1)
+  }
+
+  expect world.scene.coins.size == world.town.payments.sum(paid => paid.fare)
+}
+
+test "a tap on the sky does nothing, and one that's refused is explained" {
+  var world = widescreen()
+  world.apply(:take_up(:market))
+  expect tap(edit world, vec2(900, 40)) is none and world.town.markets.size == 2
+  expect tap(edit world, place_of(corner_named("Bèlè"))) == "The market at Bèlè has packed up."
+  expect tap(edit world, place_of(corner_named("Kannòt")))
+    == "The city needs one market. Open another first."
+
+  world.apply(:take_up(:wave))
+  expect tap(edit world, place_of(0)) is none
+  expect tap(edit world, place_of(0)) == "You'd be there already. Pick two different corners."
+  expect world.hand.start is none and report.trip(world.town) is none
+}
+
+test "a close camera keeps up with a followed truck, until the viewer drags it away" {
+  var world = widescreen()
+  world.apply(:drag(vec2(0.5, 0.5), vec2(0.5, 0.5), 4))
+  world.apply(:follow(4))
+  for _ in 0..100 { world.step(0.1, 1) }
+  middle = vec2(0.5, 0.5)
+  expect (world.camera.place_at(middle) - world.scene.truck_places()[4]).length() < 160
+
+  world.apply(:drag(middle, vec2(0.6, 0.5), 1))
+  left_at = world.camera.place_at(middle)
+  for _ in 0..100 { world.step(0.1, 1) }
+  expect world.camera.place_at(middle) == left_at
+}
+
+test "the driver's card says what the driver is doing" {
+  var world = widescreen(), has_called = false
+  for _ in 0..3000 {
+    world.step(0.1, 1)
+    for driver in world.town.drivers {
+      thought = report.profile(driver).thought
+      is_one_short =
+        driver.doing is :waiting(_) and driver.truck.riders.size + 1 == driver.truck.seats
+      expect thought.starts_with("Room for one more!") == is_one_short
+      expect thought.starts_with("Racing") == (driver.doing == :racing)
+      has_called = has_called or is_one_short
+    }
+  }
+
+  expect has_called
+}
+
+test "the scene and the reports keep up with any taps" (taps: List<(Tool, u8, u8)>) {
+  set_time_limit(2m)
+  var world = widescreen()
+  for (tool, x, y) in taps[..min(taps.size, 20)] {
+    if tool != world.hand.tool { world.apply(:take_up(tool)) }
+    world.apply(:tap(vec2(F32(x), F32(y)) / 255))
+    for _ in 0..2 { world.step(0.25, 4) }
+    expect world.scene.trucks(world.town).all(truck => truck.pose.at.is_finite())
+    expect world.scene.figures.all(figure => figure.at.is_finite())
+    expect not world.hand.prompt(world.town).is_empty()
+    expect (report.trip(world.town) is none) == (world.scene.parasol(world.town) is none)
+  }
+}
