@@ -95,10 +95,13 @@ task play {
     now = await Window.next_frame()
     seconds = min((now - last_frame) / 1000.0, longest_frame_seconds)
     last_frame = now
+
+    // With no GPU the town stands still, and what's done to a blank canvas is dropped.
+    done = replace(edit @inputs, [])
     if @has_gpu != true { continue }
 
     world.resize(fit(canvas))
-    for input in replace(edit @inputs, []) {
+    for input in done {
       if world.apply(input) is some(news) { toasts.show(news, duration: 4s) }
     }
 

@@ -7,7 +7,7 @@ import ./scene/roads
 import ./town { Refusal, Town }
 
 pub table Tool | label: Str | key: Str | hint: Str {
-  wave         | "Wave"     | "1"      | "Pick a corner to stand at. One on a painted route is the best bet."
+  wave         | "Wave"     | "1"      | "Pick a corner to wave down a ride. A painted route is the best bet."
   market       | "Market"   | "2"      | "Pick a corner to open a market there, or a market to close it."
   barrier      | "Barrier"  | "3"      | "Pick a street to close it to trucks, or a closed one to open it."
   follow       | "Follow"   | "4"      | "Pick a truck to see the city as its driver knows it."
