@@ -274,6 +274,25 @@ test "the viewer waves down a ride, and is marked by a parasol all the way" {
   expect is_parasol(page, end + vec2(0, -2)) and not is_parasol(page, start + vec2(0, -2))
 }
 
+test "a wave at Ti Zwazo for Vaniy gets there, and never by way of the dead end at Kolibri" {
+  set_time_limit(5m)
+  var page = open_town()
+  page.tap(roads.place_of(corner_named("Ti Zwazo")))
+  page.run(240)
+  page.tap(roads.place_of(corner_named("Vaniy")))
+  expect page.tab.texts(css(".signboard dt"))[0] == "Day 1"
+  expect page.tab.texts(css(".signboard dd"))[0] == "11:20"
+  expect page.tab.has_text(css(".trip p"), "You're waving at Ti Zwazo")
+
+  for _ in 0..150 {
+    if page.twin.town.people[viewer].doing == :idle { break }
+    page.run(5)
+    expect not page.tab.has_text(css(".trip p"), "Kolibri")
+  }
+
+  expect page.tab.texts(css(".trip p")) == ["You've arrived at Vaniy."]
+}
+
 fn is_parasol(page: Showing, hand: Vec2) -> Bool {
   canopy = List.filled_by(20, k => page.color(hand + vec2(F32(k) * 1.6 - 16, -27)))
   canopy.count(seen => is_like(seen, 0xffd23c)) >= 3

@@ -76,6 +76,13 @@ test "an empty truck turns to take a crowd where it wants to go" (seed: u8) {
   expect driver.truck.stop_for(at("Lakwa")) is not none
 }
 
+test "a driver doesn't count a crowd that the round would leave with a longer walk" {
+  var known = notebook.Notebook.new()
+  known.note(street("Kanèl", "Ti Zwazo"), at("Ti Zwazo"), crowd(3, "Ti Zwazo", "Vaniy"))
+  expect rounds.demand_served(known, at("Ti Zwazo"), [at("Toutrèl"), at("Kolibri")]) == 0
+  expect rounds.demand_served(known, at("Ti Zwazo"), [at("Kanèl")]) == 300
+}
+
 test "a crowd on streets that a driver hasn't traveled makes no difference to the round" (
   seed: u8,
 ) {

@@ -1,3 +1,5 @@
+import ./ways { walking_distance }
+
 fn run(edit town: Town, seconds: Int) {
   for _ in 0..seconds * ticks_per_second { town.step() }
 }
@@ -66,6 +68,37 @@ test "the rules hold at every tick of a morning" {
   var town = Town.new(1)
   for _ in 0..90 * ticks_per_second { step_and_check(edit town) }
   expect town.rides > 150
+}
+
+// A ride that has ended.
+data Leg { from: CornerId, to: CornerId, destination: CornerId }
+
+fn first_two_days() -> List<Leg> {
+  var town = Town.new(1), legs = List<Leg>(), boarded = Map<RiderId, CornerId>()
+  for _ in 0..2 * clock.ticks_per_day {
+    town.step()
+    for id in boarded.keys() {
+      // Someone can get off one truck and onto another in a single tick.
+      person = town.people[id]
+      if person.doing == :riding and town.payments.all(paid => paid.rider != id) { continue }
+      from = boarded.swap_remove(id) else panic("a ride has no start")
+      legs.push(Leg { from, to: person.corner, destination: person.destination() })
+    }
+
+    for paid in town.payments { boarded[paid.rider] = town.people[paid.rider].corner }
+  }
+
+  expect legs.size > 1500 and legs.size + boarded.size == town.rides
+  legs
+}
+
+test "in the first two days, every ride ends a shorter walk from its destination than it began" {
+  set_time_limit(2m)
+  wasted = first_two_days().count(leg => {
+    walking_distance(leg.to, leg.destination) >= walking_distance(leg.from, leg.destination)
+  })
+
+  expect wasted == 0
 }
 
 test "stops emerge: most pickups come to be at a few corners" {

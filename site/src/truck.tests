@@ -44,6 +44,32 @@ test "a rider gets off at the corner that leaves the shortest walk" {
   expect set_down == [[], [9], [], [], [4]]
 }
 
+// Someone with 8 coins hails an empty truck at its corner. Returns their stop if they board, and
+// the coins that they have left.
+fn hail(corner: Str, destination: Str, route: [Str]) -> (CornerId?, Int) {
+  var truck = Truck.new(0, 6, at(corner)), money = Purses.new()
+  _ = truck.set_route(route.map(name => at(name)))
+  _ = truck.board(edit money, 1, call(corner, destination))
+  (truck.riders.first()?.stop, money.riders[1])
+}
+
+test "nobody boards for a stop that's near as the crow flies, but a longer walk" {
+  expect hail("Ti Zwazo", "Vaniy", ["Toutrèl", "Kolibri"]) == (none, 8)
+  expect hail("Larivyè", "Jalouzi", ["Legliz"]) == (none, 8)
+  expect hail("Ti Zwazo", "Vaniy", ["Kanèl"]) == (at("Kanèl"), 7)
+}
+
+test "an equal walk isn't enough" {
+  expect ways.walking_distance(at("Zaboka"), at("Sitwon")) == 382
+  expect ways.walking_distance(at("Papay"), at("Sitwon")) == 382
+  expect hail("Zaboka", "Sitwon", ["Mango", "Papay"]) == (none, 8)
+}
+
+test "a shorter walk isn't enough, unless it's also less than half as far as the crow flies" {
+  expect hail("Kaskad", "Bèlè", ["Sous", "Jalouzi"]) == (none, 8)
+  expect hail("Kaskad", "Bèlè", ["Sous", "Jalouzi", "Lekòl"]) == (at("Lekòl"), 7)
+}
+
 test "a truck won't enter a closed street, but finishes one that closes under it" {
   var truck = eastbound()
   closed = Set.of([truck.next_street() else panic("no street")])
