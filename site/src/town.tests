@@ -38,6 +38,7 @@ fn check_fares(before: Town, after: Town) {
     (corner, destination) = (after.people[id].corner, after.people[id].destination())
     expect driver.truck.corner == corner
     expect city.squared_distance(stop, destination) < city.squared_distance(corner, destination)
+    expect walking_distance(stop, destination) < walking_distance(corner, destination)
     expect 1 <= paid <= 3
     expect after.money.drivers[driver.truck.driver]
       == before.money.drivers[driver.truck.driver] + paid

@@ -89,6 +89,12 @@ pub fn Truck.board(edit self, edit money: Purses, id: RiderId, call: Call) -> Fa
       and 4 * city.squared_distance(rider.stop, call.destination) < to_go
   }
 
+  // Nobody pays for a ride that doesn't shorten their walk.
+  spec to_walk = ways.walking_distance(call.corner, call.destination)
+  claim if result is not none {
+    @riders.last() is some(rider) and ways.walking_distance(rider.stop, call.destination) < to_walk
+  }
+
   if @corner != call.corner or @progress > 0 or @free_seats() == 0 { return none }
   stop = try @stop_for(call.destination)
   fare = @fare_to(stop)
