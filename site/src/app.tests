@@ -12,6 +12,7 @@ import ./scene/looks
 import ./scene/roads
 import ./scene/signals { Bubble, Coin }
 import ./town { viewer }
+import ./world { World }
 
 with test_tabs
 
@@ -153,14 +154,21 @@ test "kites fly by day, and at night the sky is dark but stops and trucks are li
   expect is_like(page.color(boat.at + vec2(11 * boat.size, -17 * boat.size.abs())), 0xfff6e0)
 
   page.hurry(170)
-  page.look()
+  halls = page.twin.town.markets.map(market => roads.place_of(market) + vec2(-10, -64))
+  page.look_when(world => not halls.any(hall => is_behind_bubble(world, hall)))
   expect page.color(vec2(1000, 20)).g < 60 and page.color(vec2(10, 700)).g < 70
-  for market in page.twin.town.markets {
-    expect page.color(roads.place_of(market) + vec2(-10, -64)).r > 150
-  }
+  for hall in halls { expect page.color(hall).r > 150 }
 
   trucks = page.twin.scene.trucks(page.twin.town)
   expect trucks.count(truck => page.color(truck.place(truck.headlight())).r > 200) >= 8
+}
+
+// A driver's bubble is drawn over everything else, even the night and the mist.
+fn is_behind_bubble(world: World, place: Vec2) -> Bool {
+  world.scene.bubbles.any(bubble => {
+    offset = bubble.at - place
+    bubble.calling + bubble.honking > 0 and offset.x.abs() < 68 and 0 < offset.y < 50
+  })
 }
 
 test "the signboard counts the town, which can be paused and hurried" {
@@ -319,10 +327,10 @@ test "following a driver mists over the streets that they've never traveled" {
   known = knowledge.known_roads(driver.truck)
   unknown = roads.all.filter(road => known.all(other => other.distance(road.point(0.5)) > 80))
   ahead = knowledge.legs(driver.truck, 0).map(leg => leg.road)
-  expect known.count(road => page.color(road.point(0.5) + vec2(0, 11)).r > 170) * 3 > known.size * 2
+  expect known.count(road => page.color(curb_of(road)).r > 170) * 3 > known.size * 2
   expect unknown.size > 10
   expect unknown
-    .filter(road => not ahead.has(road))
+    .filter(road => not ahead.has(road) and not is_behind_bubble(page.twin, road.point(0.5)))
     .all(road => page.color(road.point(0.5)).r < 160)
   last_leg = ahead.last() else panic("the truck has no route")
   marks = List.filled_by(30, k => page.color(last_leg.point(0.5 + F32(k) / 150)))
@@ -338,6 +346,12 @@ test "following a driver mists over the streets that they've never traveled" {
   page.look()
   expect not page.tab.is_visible("Stop following")
   expect unknown.count(road => page.color(road.point(0.5)).r > 170) * 2 > unknown.size
+}
+
+// The near edge of a road, halfway along it, where no route's paint reaches.
+fn curb_of(road: roads.Road) -> Vec2 {
+  along = road.direction(0.5)
+  road.point(0.5) + vec2(-along.y, along.x) * roads.half_width
 }
 
 test "the table lists every driver, and picking one follows them" {

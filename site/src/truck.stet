@@ -46,9 +46,11 @@ pub fn Truck.next_street(self) -> StreetId? {
 
 // ## Boarding
 
-// A ride heads toward a destination if it ends less than half as far from it, as the crow flies.
+// A ride heads toward a destination if it ends less than half as far from it, as the crow flies,
+// and leaves a shorter walk. On these hills, a corner that looks near can be a long way round.
 pub fn heads_toward(from: CornerId, stop: CornerId, destination: CornerId) -> Bool {
   4 * city.squared_distance(stop, destination) < city.squared_distance(from, destination)
+    and ways.walking_distance(stop, destination) < ways.walking_distance(from, destination)
 }
 
 // Of the corners ahead that head toward a destination, the one that leaves the shortest walk.
