@@ -68,3 +68,36 @@ test "a newcomer tries a corner in sight that has flowered" {
   step_until(edit person, blossom, is_waving)
   expect person.corner == at("Pechè")
 }
+
+// Someone who's about to set out for Kafe, and remembers just one ride, from Bèlè to there.
+fn bound_for_kafe(home: Str) -> Person {
+  var person = Person { ..commuter(), home: at(home), market: at("Kafe"), corner: at(home) }
+  person.memories.picked_up(at("Bèlè"), at("Kafe"))
+  person
+}
+
+fn ride_to(edit person: Person, stop: Str) {
+  var rng = random.new(1)
+  person.get_on(at(stop))
+  person.get_off(at(stop), Surroundings { blossom: bare, is_night: false }, edit rng)
+}
+
+test "someone who's set down on the way goes on from there, and not back for the same ride" {
+  var person = bound_for_kafe("Bèlè")
+  step_until(edit person, bare, is_waving)
+  expect person.corner == at("Bèlè")
+  ride_to(edit person, "Lekòl")
+  for next in ["Kakawo", "Kafe"] {
+    last = person.corner
+    step_until(edit person, bare, walker => walker.corner != last)
+    expect city.name_of(person.corner) == next
+  }
+
+  expect person.is_at_market()
+}
+
+test "someone who hasn't ridden yet still walks back to a corner that they remember" {
+  var person = bound_for_kafe("Lekòl")
+  step_until(edit person, bare, is_waving)
+  expect person.corner == at("Bèlè") and person.stop == at("Bèlè")
+}

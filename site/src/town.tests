@@ -71,11 +71,12 @@ test "the rules hold at every tick of a morning" {
   expect town.rides > 150
 }
 
-// A ride that has ended.
-data Leg { from: CornerId, to: CornerId, destination: CornerId }
+// A ride that has ended. A journey is known by its rider, and the last tick before they set out.
+data Leg { journey: (RiderId, Int), from: CornerId, to: CornerId, destination: CornerId }
 
 fn first_two_days() -> List<Leg> {
   var town = Town.new(1), legs = List<Leg>(), boarded = Map<RiderId, CornerId>()
+  var last_rested = List.filled(purses.rider_count, 0)
   for _ in 0..2 * clock.ticks_per_day {
     town.step()
     for id in boarded.keys() {
@@ -83,10 +84,14 @@ fn first_two_days() -> List<Leg> {
       person = town.people[id]
       if person.doing == :riding and town.payments.all(paid => paid.rider != id) { continue }
       from = boarded.swap_remove(id) else panic("a ride has no start")
-      legs.push(Leg { from, to: person.corner, destination: person.destination() })
+      journey = (id, last_rested[id])
+      legs.push(Leg { journey, from, to: person.corner, destination: person.destination() })
     }
 
     for paid in town.payments { boarded[paid.rider] = town.people[paid.rider].corner }
+    for id, person in town.people {
+      if person.doing is :resting(_) { last_rested[id] = town.tick }
+    }
   }
 
   expect legs.size > 1500 and legs.size + boarded.size == town.rides
@@ -100,6 +105,12 @@ test "in the first two days, every ride ends a shorter walk from its destination
   })
 
   expect wasted == 0
+}
+
+test "in the first two days, nobody boards twice at one corner on one journey" {
+  set_time_limit(2m)
+  boardings = first_two_days().map(leg => (leg.journey, leg.from))
+  expect boardings.size - Set.of(boardings).size == 0
 }
 
 test "stops emerge: most pickups come to be at a few corners" {
