@@ -100,6 +100,11 @@ pub fn Person.get_on(edit self, stop: CornerId) {
 
 // Someone who's still far from where they're going looks for a second ride.
 pub fn Person.get_off(edit self, corner: CornerId, around: Surroundings, edit rng: Rng) {
+  // Nobody doubles back for it, to a corner that's a longer walk from their destination.
+  claim if @stop is some(next) {
+    walking_distance(next, @destination()) <= walking_distance(corner, @destination())
+  }
+
   @stop = @memories.best_corner(corner, @destination())
   @reach(corner, around, edit rng)
 }

@@ -101,3 +101,39 @@ test "someone who hasn't ridden yet still walks back to a corner that they remem
   step_until(edit person, bare, is_waving)
   expect person.corner == at("Bèlè") and person.stop == at("Bèlè")
 }
+
+test "once set down, nobody waves at a corner that's a longer walk from their destination" (
+  home: CornerId,
+  market: CornerId,
+  remembered: List<CornerId>,
+  seed: u8,
+) {
+  var rng = random.new(seed)
+  var person = Person.new(home, market, edit rng)
+  for corner in remembered {
+    person.memories.picked_up(corner, [home, market][rng.below(2)])
+  }
+
+  blossom = List.filled_by(city.corner_count, _ => rng.below(101))
+  around = Surroundings { blossom, is_night: false }
+
+  // The walk that was left when they were last set down on this journey.
+  var walk_left: Int? = none
+  for _ in 0..2 * clock.ticks_per_day {
+    (destination, anywhere) = (person.destination(), rng.below(city.corner_count))
+    if rng.below(1000) == 0 and anywhere != person.market { person.change_market(anywhere) }
+    person.step(around, edit rng)
+    if person.doing is :resting(_) or person.destination() != destination { walk_left = none }
+
+    call = person.call() else continue
+    if walk_left is some(most) {
+      expect walking_distance(call.corner, call.destination) <= most
+    }
+
+    // A ride may end at any corner, since barriers can cut off its stop.
+    if rng.below(100) == 0 {
+      ride_to(edit person, city.name_of(anywhere))
+      walk_left = walking_distance(anywhere, call.destination)
+    }
+  }
+}
