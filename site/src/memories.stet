@@ -36,10 +36,20 @@ pub fn Memories.let_down(edit self, corner: CornerId) {
 }
 
 // The remembered corner that's most worth walking to, if a ride from any of them would help.
-pub fn Memories.best_corner(self, here: CornerId, destination: CornerId) -> CornerId? {
+// With `is_onward_only`, it's no longer a walk from the destination than `here` is.
+pub fn Memories.best_corner(
+  self,
+  here: CornerId,
+  destination: CornerId,
+  is_onward_only: Bool = false,
+) -> CornerId? {
   claim if result is some(corner) { @rides.any(ride => ride.corner == corner) }
 
-  helpful = @rides.filter(ride => ride.helps(here, destination))
+  helpful = @rides.filter(ride => {
+    is_onward = walking_distance(ride.corner, destination) <= walking_distance(here, destination)
+    ride.helps(here, destination) and (is_onward or not is_onward_only)
+  })
+
   best = try helpful.min_by(ride => ride.walk(here, destination) - ride.trust * paces_per_trust)
   best.corner
 }

@@ -105,7 +105,7 @@ pub fn Person.get_off(edit self, corner: CornerId, around: Surroundings, edit rn
     walking_distance(next, @destination()) <= walking_distance(corner, @destination())
   }
 
-  @stop = @memories.best_corner(corner, @destination())
+  @stop = @memories.best_corner(corner, @destination(), is_onward_only: true)
   @reach(corner, around, edit rng)
 }
 

@@ -102,6 +102,43 @@ test "someone who hasn't ridden yet still walks back to a corner that they remem
   expect person.corner == at("Bèlè") and person.stop == at("Bèlè")
 }
 
+test "someone who's set down passes over a favorite corner behind them, for one that's ahead" {
+  var person = bound_for_kafe("Bèlè")
+  for _ in 0..3 { person.memories.picked_up(at("Bèlè"), at("Kafe")) }
+  person.memories.picked_up(at("Kakawo"), at("Kafe"))
+  step_until(edit person, bare, is_waving)
+  expect person.memories.best_corner(at("Lekòl"), at("Kafe")) == at("Bèlè")
+  ride_to(edit person, "Lekòl")
+  expect person.stop == at("Kakawo")
+}
+
+test "someone who's set down at a corner that they remember waits there" {
+  var person = bound_for_kafe("Bèlè")
+  person.memories.picked_up(at("Lekòl"), at("Kafe"))
+  step_until(edit person, bare, is_waving)
+  ride_to(edit person, "Lekòl")
+  expect is_waving(person) and person.stop == at("Lekòl")
+}
+
+test "someone who's set down may go on to a corner that's an equal walk from their destination" {
+  var person = Person.visitor(at("Tèt Mòn"), at("Bèlè"))
+  expect walking_distance(at("Kafe"), at("Bèlè")) == walking_distance(at("Vaniy"), at("Bèlè"))
+  person.memories.picked_up(at("Vaniy"), at("Bèlè"))
+  ride_to(edit person, "Kafe")
+  step_until(edit person, bare, is_waving)
+  expect person.corner == at("Vaniy")
+}
+
+test "someone who has ridden and arrived may walk the wrong way again on their next journey" {
+  var person = bound_for_kafe("Lekòl")
+  step_until(edit person, bare, is_waving)
+  ride_to(edit person, "Kafe")
+  step_until(edit person, bare, is_waving)
+  ride_to(edit person, "Lekòl")
+  step_until(edit person, bare, is_waving)
+  expect person.call() == Call { corner: at("Bèlè"), destination: at("Kafe") }
+}
+
 test "once set down, nobody waves at a corner that's a longer walk from their destination" (
   home: CornerId,
   market: CornerId,
