@@ -12,6 +12,7 @@ import ./scene/looks
 import ./scene/roads
 import ./scene/signals { Bubble, Coin }
 import ./town { viewer }
+import ./truck { Truck }
 import ./world { World }
 
 with test_tabs
@@ -310,12 +311,11 @@ fn is_parasol(page: Showing, hand: Vec2) -> Bool {
 test "following a driver mists over the streets that they've never traveled" {
   set_time_limit(5m)
   var page = open_town()
-  page.tab.press("p")
-  page.speed = 0
   page.take_up(:follow)
   page.tap(page.twin.scene.truck_places()[3])
+  page.point(vec2(900, 60))
   page.run(10)
-  page.look()
+  page.look_when(world => is_in_full_view(world, world.town.drivers[3].truck))
   driver = page.twin.town.drivers[3]
   expect page.tab.texts(css(".driver h2")) == ["Lespwa Fè Viv"]
   expect page.tab.texts(css(".driver dd")) == [
@@ -324,14 +324,15 @@ test "following a driver mists over the streets that they've never traveled" {
     "{driver.truck.notebook.traveled.size}",
   ]
 
-  known = knowledge.known_roads(driver.truck)
-  unknown = roads.all.filter(road => known.all(other => other.distance(road.point(0.5)) > 80))
+  (known, unknown) = (traveled_roads(driver.truck), unknown_roads(driver.truck))
   ahead = knowledge.legs(driver.truck, 0).map(leg => leg.road)
   expect known.count(road => page.color(curb_of(road)).r > 170) * 3 > known.size * 2
   expect unknown.size > 10
-  expect unknown
-    .filter(road => not ahead.has(road) and not is_behind_bubble(page.twin, road.point(0.5)))
-    .all(road => page.color(road.point(0.5)).r < 160)
+  for road in unknown {
+    // The round's arrows run down the middle of its roads, over the mist.
+    expect page.color(if ahead.has(road) { curb_of(road) } else { road.point(0.5) }).r < 160
+  }
+
   last_leg = ahead.last() else panic("the truck has no route")
   marks = List.filled_by(30, k => page.color(last_leg.point(0.5 + F32(k) / 150)))
   expect marks.count(seen => seen.b > 240) >= 2 and marks.count(seen => seen.r < 120) >= 2
@@ -346,6 +347,28 @@ test "following a driver mists over the streets that they've never traveled" {
   page.look()
   expect not page.tab.is_visible("Stop following")
   expect unknown.count(road => page.color(road.point(0.5)).r > 170) * 2 > unknown.size
+}
+
+// No bubble hides an unknown road, and the truck is well short of the end of its round.
+fn is_in_full_view(world: World, truck: Truck) -> Bool {
+  truck.route.size > 2
+    and unknown_roads(truck).all(road => not is_behind_bubble(world, road.point(0.5)))
+}
+
+// This goes by the truck itself, and not by the list that the mist is drawn from.
+fn traveled_roads(truck: Truck) -> List<roads.Road> {
+  var streets = truck.notebook.traveled.keys()
+  if truck.progress > 0 {
+    streets.push(truck.next_street() else panic("a truck is off the road"))
+  }
+
+  streets.map(street => roads.all[street])
+}
+
+// The roads whose middles are well outside the clearing round any traveled one.
+fn unknown_roads(truck: Truck) -> List<roads.Road> {
+  traveled = traveled_roads(truck)
+  roads.all.filter(road => traveled.all(other => other.distance(road.point(0.5)) > 80))
 }
 
 // The near edge of a road, halfway along it, where no route's paint reaches.
