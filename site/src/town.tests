@@ -1,74 +1,14 @@
+import ./inspector { Inspector }
 import ./ways { walking_distance }
 
 fn run(edit town: Town, seconds: Int) {
   for _ in 0..seconds * ticks_per_second { town.step() }
 }
 
-// Steps the town, and holds what happened to the rules, without using the trucks' own account of
-// it.
-fn step_and_check(edit town: Town) {
-  before = town
-  town.step()
-  check_seats(town)
-  check_fares(before, town)
-  for id, driver in town.drivers { check_driving(before.drivers[id], driver, before.closed) }
-}
-
-// Those who are riding are just those who have a seat, and nobody has two.
-fn check_seats(town: Town) {
-  seated = town.drivers.flat_map(driver => driver.truck.riders.map(rider => rider.id))
-  expect Set.of(seated).size == seated.size
-  expect seated.all(id => town.people[id].doing == :riding)
-  expect town.people.count(person => person.doing == :riding) == seated.size
-}
-
-// Whoever has started riding was waving at the truck's corner, has paid its driver, and is being
-// taken nearer to where they were going. Nobody else has lost a coin.
-fn check_fares(before: Town, after: Town) {
-  for id, person in before.people {
-    paid = before.money.riders[id] - after.money.riders[id]
-    if person.doing == :riding or after.people[id].doing != :riding {
-      expect paid <= 0 or after.payments.any(payment => payment.rider == id)
-      continue
-    }
-
-    driver = after.drivers.first_where(one => one.truck.riders.any(rider => rider.id == id))
-      else panic("a rider has no seat")
-    stop = driver.truck.riders[driver.truck.riders.size - 1].stop
-    (corner, destination) = (after.people[id].corner, after.people[id].destination())
-    expect driver.truck.corner == corner
-    expect city.squared_distance(stop, destination) < city.squared_distance(corner, destination)
-    expect walking_distance(stop, destination) < walking_distance(corner, destination)
-    expect 1 <= paid <= 3
-    expect after.money.drivers[driver.truck.driver]
-      == before.money.drivers[driver.truck.driver] + paid
-  }
-}
-
-// A truck sets off only along an open road, and its notebook changes only for a corner that it has
-// just driven to.
-fn check_driving(before: Driver, after: Driver, closed: Set<StreetId>) {
-  (was, now) = (before.truck, after.truck)
-  if was.progress == 0 and now.progress > 0 {
-    street = city.street_between(now.corner, now.route[0]) else panic("a truck has left the road")
-    expect city.streets[street].surface != :stairs and not closed.has(street)
-  }
-
-  if was.corner == now.corner {
-    expect was.notebook == now.notebook
-    return
-  }
-
-  expect was.route[0] == now.corner
-  for corner, page in now.notebook.pages {
-    expect corner == now.corner or page == was.notebook.pages[corner]
-  }
-}
-
 test "the rules hold at every tick of a morning" {
-  var town = Town.new(1)
-  for _ in 0..90 * ticks_per_second { step_and_check(edit town) }
-  expect town.rides > 150
+  var inspector = Inspector.new(1)
+  inspector.watch(90 * ticks_per_second)
+  expect inspector.town.rides > 150
 }
 
 // A ride that has ended. A journey is known by its rider, and the last tick before they set out.
@@ -173,31 +113,34 @@ fn meddle(edit town: Town, meddling: Meddling) {
 
 test "the rules hold whatever the viewer does" (seed: u8, meddlings: List<Meddling>) {
   set_time_limit(2m)
-  var town = Town.new(seed)
-  run(edit town, 15)
+  var inspector = Inspector.new(seed)
+  run(edit inspector.town, 15)
   for meddling in meddlings[..min(meddlings.size, 12)] {
-    meddle(edit town, meddling) catch Refusal(_) {}
+    meddle(edit inspector.town, meddling) catch Refusal(_) {}
+    town = inspector.town
     expect 1 <= town.markets.size <= most_markets
     expect town.people[1..].all(person => town.markets.has(person.market))
-    for _ in 0..10 { step_and_check(edit town) }
+    inspector.watch(10)
   }
 }
 
 test "with every street closed, the trucks stop and let everybody off, and later they go on" {
-  var town = Town.new(1)
-  run(edit town, 60)
-  expect town.people.any(person => person.doing == :riding)
+  var inspector = Inspector.new(1)
+  inspector.watch(60 * ticks_per_second)
+  expect inspector.town.people.any(person => person.doing == :riding)
   for street in 0..city.street_count {
-    _ = town.toggle_street(street) catch Refusal(_) { false }
+    _ = inspector.town.toggle_street(street) catch Refusal(_) { false }
   }
 
-  for _ in 0..50 { step_and_check(edit town) }
-  expect town.drivers.all(driver => driver.doing == :stuck and driver.truck.riders.is_empty())
+  inspector.watch(50)
+  expect inspector.town.drivers.all(
+    driver => driver.doing == :stuck and driver.truck.riders.is_empty()
+  )
 
-  rides = town.rides
-  for street in town.closed.keys() { expect not town.toggle_street(street) }
-  run(edit town, 30)
-  expect town.rides > rides + 20
+  rides = inspector.town.rides
+  for street in inspector.town.closed.keys() { expect not inspector.town.toggle_street(street) }
+  inspector.watch(30 * ticks_per_second)
+  expect inspector.town.rides > rides + 20
 }
 
 test "a new market draws a crowd and comes into flower, and fades once it's closed" {
