@@ -2,8 +2,10 @@
 // happened by comparing the town before and after, and takes nobody's own account of it on trust.
 import ./city { CornerId, StreetId }
 import ./notebook { Call }
-import ./town { Town, viewer }
-import ./truck { Truck }
+import ./person { Person }
+import ./purses { DriverId, Fare }
+import ./town { Payment, Town, viewer }
+import ./truck { Rider, Truck }
 import ./ways { walking_distance }
 
 // A driver who's racing on the level covers this many paces in a tick.
@@ -11,6 +13,10 @@ const top_speed = 14
 
 // The viewer is heard as this many people.
 const viewer_voices = 7
+
+// A market makes a seller's purse up to `savings`.
+const savings = 8
+const ornament_price = 20
 
 pub data Inspector { town: Town }
 
@@ -21,17 +27,24 @@ pub fn Inspector.new(seed: Int) -> Inspector {
 }
 
 pub fn Inspector.watch(edit self, ticks: Int) {
-  for _ in 0..ticks {
-    before = @town
-    @town.step()
-    check_seats(@town)
-    check_fares(before, @town)
-    calls = calls_between(before, @town)
-    for id, driver in @town.drivers {
-      check_driving(before.drivers[id].truck, driver.truck, before.closed)
-      check_notebook(before.drivers[id].truck, driver.truck, calls)
-    }
+  for _ in 0..ticks { @watch_tick() }
+}
+
+fn Inspector.watch_tick(edit self) {
+  before = @town
+  @town.step()
+  check_seats(@town)
+  calls = calls_between(before, @town)
+  var fares = List<Payment>()
+  for id in 0..purses.driver_count {
+    (was, now) = (before.drivers[id].truck, @town.drivers[id].truck)
+    check_driving(was, now, before.closed)
+    check_notebook(was, now, calls)
+    check_alighting(before, @town, id)
+    fares.append(check_boarding(before, @town, id))
   }
+
+  check_purses(before, @town, fares)
 }
 
 // ## Riding
@@ -44,27 +57,122 @@ fn check_seats(town: Town) {
   expect town.people.count(person => person.doing == :riding) == seated.size
 }
 
-// Whoever has started riding was waving at the truck's corner, has paid its driver, and is being
-// taken nearer to where they were going. Nobody else has lost a coin.
-fn check_fares(before: Town, after: Town) {
-  for id, person in before.people {
-    paid = before.money.riders[id] - after.money.riders[id]
-    if person.doing == :riding or after.people[id].doing != :riding {
-      expect paid <= 0 or after.payments.any(payment => payment.rider == id)
-      continue
+// Whoever has a seat in `truck` that they don't have in `other`. Someone who's put off at a barrier
+// can board the same truck in the same tick, but then it's for another stop.
+fn riders_only_in(truck: Truck, other: Truck) -> List<Rider> {
+  truck.riders.filter(rider => not other.riders.has(rider))
+}
+
+// Riders get off at their stop, or else where barriers have left no way to it, and are then at the
+// truck's corner.
+fn check_alighting(before: Town, after: Town, id: DriverId) {
+  (was, now) = (before.drivers[id].truck, after.drivers[id].truck)
+  expect was.corner == now.corner or now.riders.all(rider => rider.stop != now.corner)
+  for rider in riders_only_in(was, now) {
+    expect now.progress == 0 and after.people[rider.id].corner == now.corner
+    expect rider.stop == now.corner or not within_reach(now.corner, before.closed).has(rider.stop)
+  }
+}
+
+fn within_reach(start: CornerId, closed: Set<StreetId>) -> List<CornerId> {
+  var reached: List<CornerId> = [start], done = 0
+  while reached.get(done) is some(corner) {
+    for id in city.exits[corner] {
+      street = city.streets[id]
+      next = street.other_end(corner)
+      if street.surface != :stairs and not closed.has(id) and not reached.has(next) {
+        reached.push(next)
+      }
     }
 
-    driver = after.drivers.first_where(one => one.truck.riders.any(rider => rider.id == id))
-      else panic("a rider has no seat")
-    stop = driver.truck.riders[driver.truck.riders.size - 1].stop
-    (corner, destination) = (after.people[id].corner, after.people[id].destination())
-    expect driver.truck.corner == corner
-    expect city.squared_distance(stop, destination) < city.squared_distance(corner, destination)
-    expect walking_distance(stop, destination) < walking_distance(corner, destination)
-    expect 1 <= paid <= 3
-    expect after.money.drivers[driver.truck.driver]
-      == before.money.drivers[driver.truck.driver] + paid
+    done += 1
   }
+
+  reached
+}
+
+// Every new rider boarded a truck that stood at their corner, with an open road to a stop that's
+// toward their own destination. Returns the fares that they owe.
+fn check_boarding(before: Town, after: Town, id: DriverId) -> List<Payment> {
+  (was, now) = (before.drivers[id].truck, after.drivers[id].truck)
+  riders_only_in(now, was).map(rider => {
+    person = after.people[rider.id]
+    (corner, destination) = (person.corner, person.destination())
+    expect is_free_to_wave(before.people[rider.id], corner)
+    expect (was.corner, was.progress, now.corner, now.progress) == (corner, 0, corner, 0)
+    expect roads_ahead(now).all(street => not before.closed.has(street))
+    expect 2.0 * crow_flight(rider.stop, destination) < crow_flight(corner, destination)
+    expect walking_distance(rider.stop, destination) < walking_distance(corner, destination)
+
+    streets = 1 + (now.route.find(rider.stop) else panic("a stop isn't on the route"))
+    fare: Fare = if streets <= 3 { 1 } else if streets <= 6 { 2 } else { 3 }
+    Payment { rider: rider.id, driver: id, fare }
+  })
+}
+
+// Whether someone can be waving at this corner by the end of the next tick.
+fn is_free_to_wave(person: Person, corner: CornerId) -> Bool {
+  match person.doing {
+    :waving(ticks_left) => ticks_left > 0 and person.corner == corner
+    :resting(ticks_left) => ticks_left == 0 and person.corner == corner
+    :walking(id, progress) => {
+      street = city.streets[id]
+      progress + person.pace >= street.length and street.other_end(person.corner) == corner
+    }
+
+    // They've changed trucks, and `check_alighting` has seen where they got off.
+    :riding => true
+    :idle => false
+  }
+}
+
+fn crow_flight(from: CornerId, to: CornerId) -> F64 {
+  (across, down) =
+    (city.corners[from].x - city.corners[to].x, city.corners[from].y - city.corners[to].y)
+  F64(across * across + down * down).sqrt()
+}
+
+// ## Money
+
+// Every purse is just as the sales at market, these fares and the new ornaments should leave it.
+fn check_purses(before: Town, after: Town, fares: [Payment]) {
+  var riders: List<Int> = before.money.riders.map(coins => Int(coins))
+  var drivers: List<Int> = before.money.drivers.map(coins => Int(coins))
+  var till: Int = before.money.till
+  for id, person in after.people {
+    if before.people[id].doing == :riding or not is_selling(person, after.markets) { continue }
+    sales = min(savings - riders[id], till)
+    riders[id] += sales
+    till -= sales
+  }
+
+  for paid in fares {
+    riders[paid.rider] -= paid.fare
+    drivers[paid.driver] += paid.fare
+  }
+
+  for id, driver in after.drivers {
+    spent = (driver.ornaments - before.drivers[id].ornaments) * ornament_price
+    expect spent >= 0
+    drivers[id] -= spent
+    till += spent
+  }
+
+  expect riders == after.money.riders.map(coins => Int(coins))
+  expect drivers == after.money.drivers.map(coins => Int(coins)) and till == after.money.till
+
+  // The picture's coins and the signboard's count are drawn from these.
+  expect after.payments == fares and after.rides == before.rides + fares.size
+}
+
+fn is_selling(person: Person, markets: [CornerId]) -> Bool {
+  is_there = match person.doing {
+    :resting(_) => person.errand == :to_market
+    :idle => true
+    else => false
+  }
+
+  is_there and markets.has(person.corner)
 }
 
 // ## Driving
@@ -99,7 +207,8 @@ fn check_driving(was: Truck, now: Truck, closed: Set<StreetId>) {
 // ## Learning
 
 // People move first in a tick, and then the trucks all move at once. So someone who has just
-// boarded was still waving for the trucks of this tick, and someone who has just got off wasn't yet.
+// boarded was still waving for the trucks of this tick, and someone who has just got off wasn't
+// yet.
 fn calls_between(before: Town, after: Town) -> List<Call> {
   var calls = List<Call>()
   for id, person in after.people {
