@@ -4,7 +4,7 @@ import ./city { CornerId, StreetId }
 import ./notebook { Call }
 import ./person { Person }
 import ./purses { DriverId, Fare }
-import ./town { Payment, Town, viewer }
+import ./town { Payment, Refusal, Town, most_markets, viewer }
 import ./truck { Rider, Truck }
 import ./ways { walking_distance }
 
@@ -18,12 +18,36 @@ const viewer_voices = 7
 const savings = 8
 const ornament_price = 20
 
-pub data Inspector { town: Town }
+pub type Inspector { pub readonly town: Town, journeys: List<Journey> }
 
 pub fn Inspector.new(seed: Int) -> Inspector {
   town = Town.new(seed)
   expect town.drivers.all(driver => driver.truck.notebook.traveled.is_empty())
-  Inspector { town }
+  Inspector { journeys: town.people.map(person => Journey.new(person)), town }
+}
+
+// What the viewer can do. `wave` is from a corner to a destination.
+pub type Meddling = market(CornerId) | street(StreetId) | wave(CornerId, CornerId)
+
+// The town may refuse, and then goes on as it was.
+pub fn Inspector.meddle(edit self, meddling: Meddling) {
+  match meddling {
+    :market(corner) => _ = @town.toggle_market(corner) catch Refusal(_) { return }
+    :street(street) => {
+      was_closed = @town.closed.has(street)
+      is_closed = @town.toggle_street(street) catch Refusal(_) { return }
+      expect is_closed != was_closed and @town.closed.has(street) == is_closed
+    }
+    :wave(corner, destination) => {
+      @town.wave_down(corner, destination) catch Refusal(_) { return }
+      @journeys[viewer] = Journey.new(@town.people[viewer])
+    }
+  }
+
+  expect 1 <= @town.markets.size <= most_markets
+  expect @town.people[1..].all(person => @town.markets.has(person.market))
+  check_seats(@town)
+  @follow_journeys()
 }
 
 pub fn Inspector.watch(edit self, ticks: Int) {
@@ -42,9 +66,48 @@ fn Inspector.watch_tick(edit self) {
     check_notebook(was, now, calls)
     check_alighting(before, @town, id)
     fares.append(check_boarding(before, @town, id))
+    for rider in riders_only_in(was, now) { @journeys[rider.id].get_off(now.corner, rider.stop) }
   }
 
   check_purses(before, @town, fares)
+  @follow_journeys()
+  for paid in fares { @journeys[paid.rider].board(@town.people[paid.rider].corner) }
+}
+
+// ## Journeys
+
+// `boarded` has the corners where they've boarded since a barrier last put them off, and
+// `walk_left` is the walk from where they were last set down.
+type Journey { destination: CornerId, boarded: List<CornerId> = [], walk_left: Int? = none }
+
+fn Journey.new(person: Person) -> Journey { Journey { destination: person.destination() } }
+
+// A journey ends when someone arrives, or when their destination changes.
+fn Inspector.follow_journeys(edit self) {
+  for id, person in @town.people {
+    if person.doing is :resting(_) | :idle or person.destination() != @journeys[id].destination {
+      @journeys[id] = Journey.new(person)
+    }
+
+    if person.doing is :waving(_) { @journeys[id].look_for_ride(person.corner) }
+  }
+}
+
+// Nobody who has been set down doubles back for another ride.
+fn Journey.look_for_ride(self, corner: CornerId) {
+  if @walk_left is some(most) { expect walking_distance(corner, @destination) <= most }
+}
+
+// Nobody boards twice at one corner, unless a barrier has put them off in between.
+fn Journey.board(edit self, corner: CornerId) {
+  @look_for_ride(corner)
+  expect not @boarded.has(corner)
+  @boarded.push(corner)
+}
+
+fn Journey.get_off(edit self, corner: CornerId, stop: CornerId) {
+  @walk_left = walking_distance(corner, @destination)
+  if corner != stop { @boarded.clear() }
 }
 
 // ## Riding

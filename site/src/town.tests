@@ -1,4 +1,4 @@
-import ./inspector { Inspector }
+import ./inspector { Inspector, Meddling }
 import ./ways { walking_distance }
 
 fn run(edit town: Town, seconds: Int) {
@@ -98,47 +98,51 @@ test "after a week the coins are still going round, and drivers still wait and r
 
 // ## The viewer
 
-type Meddling = market(CornerId) | street(StreetId) | shut_in(CornerId) | wave(CornerId, CornerId)
+type Mischief = once(Meddling) | shut_in(CornerId)
 
-fn meddle(edit town: Town, meddling: Meddling) {
-  match meddling {
-    :market(corner) => _ = town.toggle_market(corner)
-    :street(street) => _ = town.toggle_street(street)
-    :wave(corner, destination) => town.wave_down(corner, destination)
-    :shut_in(corner) => for street in city.exits[corner] {
-      if city.streets[street].surface != :stairs { _ = town.toggle_street(street) }
+test "the rules hold whatever the viewer does" (seed: u8, mischief: List<Mischief>) {
+  set_time_limit(2m)
+  var inspector = Inspector.new(seed)
+  inspector.watch(15 * ticks_per_second)
+  for one in mischief[..min(mischief.size, 12)] {
+    match one {
+      :once(meddling) => inspector.meddle(meddling)
+      :shut_in(corner) => for street in city.exits[corner] { inspector.meddle(:street(street)) }
     }
+
+    inspector.watch(10)
   }
 }
 
-test "the rules hold whatever the viewer does" (seed: u8, meddlings: List<Meddling>) {
+test "nobody doubles back or boards twice at a corner, as markets move and the viewer waves" {
   set_time_limit(2m)
-  var inspector = Inspector.new(seed)
-  run(edit inspector.town, 15)
-  for meddling in meddlings[..min(meddlings.size, 12)] {
-    meddle(edit inspector.town, meddling) catch Refusal(_) {}
-    town = inspector.town
-    expect 1 <= town.markets.size <= most_markets
-    expect town.people[1..].all(person => town.markets.has(person.market))
-    inspector.watch(10)
+  seed = each(1..=3)
+  var inspector = Inspector.new(seed), rng = random.new(seed)
+  for _ in 0..40 {
+    markets = inspector.town.markets
+    is_closing = rng.below(most_markets) < markets.size
+    anywhere = rng.below(city.corner_count)
+    inspector.meddle(:market(if is_closing { markets[rng.below(markets.size)] } else { anywhere }))
+    inspector.meddle(:wave(rng.below(city.corner_count), rng.below(city.corner_count)))
+    inspector.watch(15 * ticks_per_second)
   }
+
+  expect inspector.town.rides > 1000
 }
 
 test "with every street closed, the trucks stop and let everybody off, and later they go on" {
   var inspector = Inspector.new(1)
   inspector.watch(60 * ticks_per_second)
   expect inspector.town.people.any(person => person.doing == :riding)
-  for street in 0..city.street_count {
-    _ = inspector.town.toggle_street(street) catch Refusal(_) { false }
-  }
-
+  for street in 0..city.street_count { inspector.meddle(:street(street)) }
   inspector.watch(50)
   expect inspector.town.drivers.all(
     driver => driver.doing == :stuck and driver.truck.riders.is_empty()
   )
 
   rides = inspector.town.rides
-  for street in inspector.town.closed.keys() { expect not inspector.town.toggle_street(street) }
+  for street in inspector.town.closed.keys() { inspector.meddle(:street(street)) }
+  expect inspector.town.closed.is_empty()
   inspector.watch(30 * ticks_per_second)
   expect inspector.town.rides > rides + 20
 }
