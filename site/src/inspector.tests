@@ -18,7 +18,21 @@ const viewer_voices = 7
 const savings = 8
 const ornament_price = 20
 
-pub type Inspector { pub readonly town: Town, journeys: List<Journey> }
+// How often the rarer things have happened, so that a test can tell that it has really tried them.
+pub data Tally {
+  detours: Int = 0,
+  put_off: Int = 0,
+  second_rides: Int = 0,
+  changes_in_one_tick: Int = 0,
+  markets_moved_while_aboard: Int = 0,
+  viewer_rides: Int = 0,
+}
+
+pub type Inspector {
+  pub readonly town: Town,
+  pub readonly tally: Tally = Tally {},
+  journeys: List<Journey>,
+}
 
 pub fn Inspector.new(seed: Int) -> Inspector {
   town = Town.new(seed)
@@ -66,12 +80,22 @@ fn Inspector.watch_tick(edit self) {
     check_notebook(was, now, calls)
     check_alighting(before, @town, id)
     fares.append(check_boarding(before, @town, id))
-    for rider in riders_only_in(was, now) { @journeys[rider.id].get_off(now.corner, rider.stop) }
+    for rider in riders_only_in(was, now) {
+      @journeys[rider.id].get_off(now.corner, rider.stop)
+      if rider.stop != now.corner { @tally.put_off += 1 }
+    }
+
+    if is_detour(was, now) { @tally.detours += 1 }
   }
 
   check_purses(before, @town, fares)
   @follow_journeys()
-  for paid in fares { @journeys[paid.rider].board(@town.people[paid.rider].corner) }
+  for paid in fares {
+    @journeys[paid.rider].board(@town.people[paid.rider].corner)
+    if @journeys[paid.rider].walk_left is not none { @tally.second_rides += 1 }
+    if before.people[paid.rider].doing == :riding { @tally.changes_in_one_tick += 1 }
+    if paid.rider == viewer { @tally.viewer_rides += 1 }
+  }
 }
 
 // ## Journeys
@@ -87,6 +111,7 @@ fn Inspector.follow_journeys(edit self) {
   for id, person in @town.people {
     if person.doing is :resting(_) | :idle or person.destination() != @journeys[id].destination {
       @journeys[id] = Journey.new(person)
+      if person.doing == :riding { @tally.markets_moved_while_aboard += 1 }
     }
 
     if person.doing is :waving(_) { @journeys[id].look_for_ride(person.corner) }
@@ -249,6 +274,12 @@ fn road_between(from: CornerId, to: CornerId) -> StreetId {
 fn roads_ahead(truck: Truck) -> List<StreetId> {
   corners = [truck.corner] + truck.route
   List.filled_by(truck.route.size, k => road_between(corners[k], corners[k + 1]))
+}
+
+// Whether a rider has stayed aboard through a change of route.
+fn is_detour(was: Truck, now: Truck) -> Bool {
+  kept = if was.corner == now.corner { was.route[..] } else { was.route[1..] }
+  now.route != kept and now.riders.any(rider => was.riders.has(rider))
 }
 
 // A truck's round is a real way along the roads. It sets off only along an open one, and gets to

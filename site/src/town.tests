@@ -1,4 +1,4 @@
-import ./inspector { Inspector, Meddling }
+import ./inspector { Inspector }
 import ./ways { walking_distance }
 
 fn run(edit town: Town, seconds: Int) {
@@ -97,38 +97,6 @@ test "after a week the coins are still going round, and drivers still wait and r
 }
 
 // ## The viewer
-
-type Mischief = once(Meddling) | shut_in(CornerId)
-
-test "the rules hold whatever the viewer does" (seed: u8, mischief: List<Mischief>) {
-  set_time_limit(2m)
-  var inspector = Inspector.new(seed)
-  inspector.watch(15 * ticks_per_second)
-  for one in mischief[..min(mischief.size, 12)] {
-    match one {
-      :once(meddling) => inspector.meddle(meddling)
-      :shut_in(corner) => for street in city.exits[corner] { inspector.meddle(:street(street)) }
-    }
-
-    inspector.watch(10)
-  }
-}
-
-test "nobody doubles back or boards twice at a corner, as markets move and the viewer waves" {
-  set_time_limit(2m)
-  seed = each(1..=3)
-  var inspector = Inspector.new(seed), rng = random.new(seed)
-  for _ in 0..40 {
-    markets = inspector.town.markets
-    is_closing = rng.below(most_markets) < markets.size
-    anywhere = rng.below(city.corner_count)
-    inspector.meddle(:market(if is_closing { markets[rng.below(markets.size)] } else { anywhere }))
-    inspector.meddle(:wave(rng.below(city.corner_count), rng.below(city.corner_count)))
-    inspector.watch(15 * ticks_per_second)
-  }
-
-  expect inspector.town.rides > 1000
-}
 
 test "with every street closed, the trucks stop and let everybody off, and later they go on" {
   var inspector = Inspector.new(1)
