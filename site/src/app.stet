@@ -8,8 +8,23 @@ import widgets/tooltips { Tooltips }
 import ./commands
 import ./drivers { DriverCard, DriverTable }
 import ./guide { Guide }
+import ./notebook { Notebook }
 import ./panels { Signboard, Toolbar, TripCard }
+import ./purses { Purses }
 import ./session
+import ./town { Town }
+import ./truck { Truck }
+import ./world { World }
+
+// Nothing on the page pays a fare but by taking a seat, or learns but by driving a street.
+claim never uses Purses.pay_fare except [Truck.board]
+claim never uses Notebook.note except [Truck.drive]
+
+// Nothing puts fresh purses, a fresh truck or a blank notebook in place of the old.
+claim never uses Purses.new except [Town.new]
+claim never uses Truck.new except [Town.new]
+claim never uses Notebook.new except [Town.new]
+claim never uses Town.new except [World.new]
 
 view Page() {
   var keys = shortcuts.Listener()

@@ -24,6 +24,11 @@ pub type Purses {
   pub readonly till: Coins,
 } where riders.size == rider_count and drivers.size == driver_count
   claim @riders.sum() + @drivers.sum() + @till == supply
+  // A fare is the only way for a rider to lose a coin, or for a driver to gain one.
+  claim every method except [pay_fare] {
+    (every id: RiderId { @riders[id] >= (old @riders)[id] })
+      and every id: DriverId { @drivers[id] <= (old @drivers)[id] }
+  }
 
 pub fn Purses.new() -> Purses {
   Purses {

@@ -25,6 +25,15 @@ pub type Truck {
   claim @riders.size <= @seats
   // Nobody is ever carried past their stop, or on a route that doesn't go there.
   claim every rider in @riders { @route.has(rider.stop) }
+  claim every method { @driver == old @driver and @seats == old @seats }
+  // Boarding is the only way into a seat.
+  claim every method except [board] {
+    every rider in @riders { (old @riders).has(rider) }
+  }
+  // Driving is the only way to move, or to learn.
+  claim every method except [drive] {
+    @corner == old @corner and @progress == old @progress and identical(@notebook, old @notebook)
+  }
 
 pub fn Truck.new(driver: DriverId, seats: Seats, corner: CornerId) -> Truck {
   claim result.riders.is_empty() and result.notebook.traveled.is_empty()
@@ -134,7 +143,6 @@ pub data Arrival { street: StreetId, set_down: List<Rider> }
 // Drives some paces along the route. A truck that's on a street when it closes may finish it.
 pub fn Truck.drive(edit self, paces: u8, closed: Set<StreetId>, calls: [Call]) -> Arrival? {
   spec before = old self
-  claim @seats == before.seats and @driver == before.driver
   claim if before.progress == 0 and (@progress > 0 or result is not none) {
     before.next_street() is some(street) and is_open(street, closed)
   }
