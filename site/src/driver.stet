@@ -28,8 +28,23 @@ pub type Driver {
   pub readonly ornaments: Int = 0,
   habit: CornerId? = none,
 }
+  // A truck stands only at a corner.
+  claim @doing is :driving | :racing or @truck.progress == 0
+  // A driver keeps the same truck, and can't go round its rules by swapping in a copy.
+  claim every method {
+    @truck.driver == old @truck.driver and @truck.seats == old @truck.seats
+  }
+  claim every method except [drive] { truck.is_unmoved(old @truck, @truck) }
+  claim every method except [pick_up] {
+    @takings == old @takings and every rider in @truck.riders { (old @truck.riders).has(rider) }
+  }
+  claim every method except [drive, plan, pick_up] { identical(@truck, old @truck) }
+  claim every method except [shop] { @ornaments == old @ornaments }
 
 pub fn Driver.new(id: DriverId, corner: CornerId, edit rng: Rng) -> Driver {
+  claim result.truck.driver == id and result.truck.riders.is_empty() and result.savings() == 0
+  claim result.truck.notebook.traveled.is_empty()
+
   seats: Seats = 6 + id % 3 * 2
   Driver { truck: Truck.new(id, seats, corner), patience: rng.between(20, 60) }
 }
@@ -37,6 +52,9 @@ pub fn Driver.new(id: DriverId, corner: CornerId, edit rng: Rng) -> Driver {
 pub fn Driver.is_moving(self) -> Bool { @doing is :driving | :racing }
 
 pub fn Driver.can_pick_up(self) -> Bool { @doing is :loading(0) | :waiting(_) }
+
+// What ought to be in the driver's purse.
+pub spec fn Driver.savings(self) -> Int { @takings - @ornaments * ornament_price }
 
 // ## On the road
 
@@ -49,6 +67,13 @@ pub fn Driver.pace(self) -> u8 {
 }
 
 pub fn Driver.drive(edit self, closed: Set<StreetId>, calls: [Call]) -> Arrival? {
+  proved require @is_moving()
+  claim truck.has_only_driven(old @truck, @truck, closed, calls)
+  claim if result is none { @truck.riders == old @truck.riders }
+  claim if result is some(arrival) {
+    @truck.progress == 0 and truck.are_set_down(old @truck, @truck, arrival.set_down)
+  }
+
   arrival = @truck.drive(@pace(), closed, calls)
 
   // A truck that hasn't left its corner has found a new barrier there.
@@ -69,6 +94,9 @@ pub fn Driver.plan(
   has_just_arrived: Bool,
   edit rng: Rng,
 ) -> List<Rider> {
+  proved require @truck.progress == 0
+  claim truck.are_set_down(old @truck, @truck, result)
+
   var stranded = List<Rider>()
   if rounds.is_blocked(@truck, closed) {
     stranded = @truck.set_route(rounds.detour(@truck, closed))
@@ -94,6 +122,16 @@ fn Driver.is_missing_a_crowd(self) -> Bool {
 
 // A wait that's rewarded makes a driver more patient.
 pub fn Driver.pick_up(edit self, edit money: Purses, id: RiderId, call: Call) -> Fare? {
+  claim if result is none { identical(self, old self) and identical(money, old money) }
+  claim if result is some(fare) {
+    purses.is_fare_paid(old money, money, id, @truck.driver, fare)
+      and @takings == old @takings + fare
+      and call.corner == @truck.corner
+      and @truck.riders.last() is some(rider)
+      and @truck.riders == old @truck.riders + [Rider { id, stop: rider.stop }]
+      and truck.heads_toward(call.corner, rider.stop, call.destination)
+  }
+
   fare = try @truck.board(edit money, id, call)
   if @doing is :waiting(_) { @patience = min(@patience + 3, 60) }
   @doing = :loading(climbing_ticks)
@@ -161,5 +199,11 @@ pub fn Driver.is_chased_by(self, rival: Truck) -> Bool {
 
 // After each round, a driver spends the takings on ornaments for the truck.
 pub fn Driver.shop(edit self, edit money: Purses) {
+  claim money.riders == old money.riders and @doing == old @doing
+  claim every id: DriverId {
+    money.drivers[id] - (old money.drivers)[id]
+      == if id == @truck.driver { @savings() - old @savings() } else { 0 }
+  }
+
   while money.spend(@truck.driver, ornament_price) { @ornaments += 1 }
 }

@@ -144,6 +144,8 @@ fn Town.calls(self) -> List<Call> {
 }
 
 fn Town.drive(edit self, id: DriverId, calls: [Call], around: Surroundings) {
+  proved require @drivers[id].is_moving()
+
   arrival = @drivers[id].drive(@closed, calls) else return
   @marks.brush(arrival.street, id, @drivers[id].truck.riders.size + arrival.set_down.size)
   @set_down(id, arrival.set_down, around)
@@ -152,6 +154,8 @@ fn Town.drive(edit self, id: DriverId, calls: [Call], around: Surroundings) {
 }
 
 fn Town.stand(edit self, id: DriverId, around: Surroundings) {
+  proved require not @drivers[id].is_moving()
+
   @set_down(id, @drivers[id].plan(@closed, false, edit @rng), around)
   if @drivers[id].can_pick_up() and @pick_up(id) { return }
   is_rival_near = @drivers.any(rival => @drivers[id].is_chased_by(rival.truck))

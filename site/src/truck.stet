@@ -31,9 +31,25 @@ pub type Truck {
     every rider in @riders { (old @riders).has(rider) }
   }
   // Driving is the only way to move, or to learn.
-  claim every method except [drive] {
-    @corner == old @corner and @progress == old @progress and identical(@notebook, old @notebook)
+  claim every method except [drive] { is_unmoved(old self, self) }
+
+// Whether a truck is where it was, and its driver knows no more.
+pub spec fn is_unmoved(before: Truck, after: Truck) -> Bool {
+  after.corner == before.corner
+    and after.progress == before.progress
+    and identical(after.notebook, before.notebook)
+}
+
+pub spec fn seats_held(riders: [Rider], id: RiderId) -> Int {
+  riders.count(rider => rider.id == id)
+}
+
+// Whether the riders who have left a truck are just these.
+pub spec fn are_set_down(before: Truck, after: Truck, set_down: [Rider]) -> Bool {
+  every id: RiderId {
+    seats_held(before.riders, id) == seats_held(after.riders, id) + seats_held(set_down, id)
   }
+}
 
 pub fn Truck.new(driver: DriverId, seats: Seats, corner: CornerId) -> Truck {
   claim result.riders.is_empty() and result.notebook.traveled.is_empty()
@@ -120,7 +136,7 @@ pub fn Truck.board(edit self, edit money: Purses, id: RiderId, call: Call) -> Fa
 // Changes the route of a truck that's standing. Riders whose stops it misses get off, and are
 // returned.
 pub fn Truck.set_route(edit self, take route: List<CornerId>) -> List<Rider> {
-  require @progress == 0
+  proved require @progress == 0
   claim identical(self, Truck { ..old self, route, riders: @riders })
   claim @riders == (old @riders).filter(rider => route.has(rider.stop))
   claim result == (old @riders).filter(rider => not route.has(rider.stop))
@@ -139,6 +155,25 @@ pub fn is_open(street: StreetId, closed: Set<StreetId>) -> Bool {
 
 // The end of a street, and the riders who get off there.
 pub data Arrival { street: StreetId, set_down: List<Rider> }
+
+// Whether a truck has set off only along an open street, and has learned nothing unless it has come
+// to the end of one, and then only the calls at that corner.
+pub spec fn has_only_driven(
+  before: Truck,
+  after: Truck,
+  closed: Set<StreetId>,
+  calls: [Call],
+) -> Bool {
+  if is_unmoved(before, after) { return true }
+  street = before.next_street() else return false
+  if before.progress == 0 and not is_open(street, closed) { return false }
+  if after.progress > 0 {
+    after.corner == before.corner and identical(after.notebook, before.notebook)
+  } else {
+    after.corner == before.route[0]
+      and notebook.is_noted(before.notebook, after.notebook, street, after.corner, calls)
+  }
+}
 
 // Drives some paces along the route. A truck that's on a street when it closes may finish it.
 pub fn Truck.drive(edit self, paces: u8, closed: Set<StreetId>, calls: [Call]) -> Arrival? {
