@@ -34,6 +34,8 @@ pub type Person {
   pub readonly stop: CornerId? = none,
   memories: Memories = Memories.new(),
 }
+  // Nobody starts or stops riding but by getting on or off.
+  claim every pub method except [get_on, get_off] { (@doing == :riding) == (old @doing == :riding) }
 
 // What anybody in the street can see. `blossom` says how much each corner has flowered, from 0 to
 // 100.
@@ -100,6 +102,8 @@ pub fn Person.get_on(edit self, stop: CornerId) {
 
 // Someone who's still far from where they're going looks for a second ride.
 pub fn Person.get_off(edit self, corner: CornerId, around: Surroundings, edit rng: Rng) {
+  claim @doing != :riding and @corner == corner
+
   // Nobody doubles back for it, to a corner that's a longer walk from their destination.
   claim if @stop is some(next) {
     walking_distance(next, @destination()) <= walking_distance(corner, @destination())

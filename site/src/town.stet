@@ -40,6 +40,18 @@ pub type Town {
   pub readonly payments: List<Payment> = [],
   rng: Rng,
 } where people.size == purses.rider_count and drivers.size == purses.driver_count
+  // A driver's purse holds the fares of their own truck, less what they've spent on ornaments.
+  claim every id: DriverId {
+    @drivers[id].truck.driver == id and @money.drivers[id] == @drivers[id].savings()
+  }
+  // Whoever is riding has just one seat, and nobody else has any.
+  claim every id: RiderId {
+    seats_held(@drivers, id) == if @people[id].doing == :riding { 1 } else { 0 }
+  }
+
+spec fn seats_held(drivers: [Driver], id: RiderId) -> Int {
+  drivers.sum(driver => truck.seats_held(driver.truck.riders, id))
+}
 
 pub fn Town.new(seed: Int) -> Town {
   var rng = random.new(seed), people: List<Person> = [Person.bystander()], drivers = List<Driver>()
@@ -148,15 +160,22 @@ fn Town.drive(edit self, id: DriverId, calls: [Call], around: Surroundings) {
 
   arrival = @drivers[id].drive(@closed, calls) else return
   @marks.brush(arrival.street, id, @drivers[id].truck.riders.size + arrival.set_down.size)
-  @set_down(id, arrival.set_down, around)
+  set_down(edit @people, arrival.set_down, @drivers[id].truck.corner, around, edit @rng)
   if @drivers[id].truck.route.is_empty() { @drivers[id].shop(edit @money) }
-  @set_down(id, @drivers[id].plan(@closed, true, edit @rng), around)
+  @plan(id, true, around)
+}
+
+fn Town.plan(edit self, id: DriverId, has_just_arrived: Bool, around: Surroundings) {
+  proved require @drivers[id].truck.progress == 0
+
+  stranded = @drivers[id].plan(@closed, has_just_arrived, edit @rng)
+  set_down(edit @people, stranded, @drivers[id].truck.corner, around, edit @rng)
 }
 
 fn Town.stand(edit self, id: DriverId, around: Surroundings) {
   proved require not @drivers[id].is_moving()
 
-  @set_down(id, @drivers[id].plan(@closed, false, edit @rng), around)
+  @plan(id, false, around)
   if @drivers[id].can_pick_up() and @pick_up(id) { return }
   is_rival_near = @drivers.any(rival => @drivers[id].is_chased_by(rival.truck))
   @drivers[id].linger(is_rival_near)
@@ -180,8 +199,22 @@ fn Town.pick_up(edit self, id: DriverId) -> Bool {
   false
 }
 
-fn Town.set_down(edit self, id: DriverId, riders: [Rider], around: Surroundings) {
-  for rider in riders {
-    @people[rider.id].get_off(@drivers[id].truck.corner, around, edit @rng)
+// The town as a whole is out of step until this is done, so it takes just the parts that it needs.
+fn set_down(
+  edit people: [Person],
+  riders: [Rider],
+  corner: CornerId,
+  around: Surroundings,
+  edit rng: Rng,
+) {
+  proved require people.size == purses.rider_count
+  claim every id: RiderId {
+    if truck.seats_held(riders, id) == 0 {
+      identical(people[id], (old people)[id])
+    } else {
+      people[id].doing != :riding
+    }
   }
+
+  for rider in riders { people[rider.id].get_off(corner, around, edit rng) }
 }
