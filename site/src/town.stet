@@ -3,6 +3,7 @@ import random { Rng }
 import ./city { CornerId, StreetId, corner_named }
 import ./clock { ticks_per_second }
 import ./driver { Driver }
+import ./fares
 import ./marks { Marks }
 import ./notebook { Call }
 import ./person { Person, Surroundings }
@@ -48,9 +49,26 @@ pub type Town {
   claim every id: RiderId {
     seats_held(@drivers, id) == if @people[id].doing == :riding { 1 } else { 0 }
   }
+  // Nothing that the viewer does touches a truck, or costs anyone a coin.
+  claim every pub method except [step] {
+    identical(@drivers, old @drivers) and is_nobody_poorer(old @money, @money)
+  }
+
+spec fn is_nobody_poorer(before: Purses, after: Purses) -> Bool {
+  every id: RiderId { after.riders[id] >= before.riders[id] }
+}
 
 spec fn seats_held(drivers: [Driver], id: RiderId) -> Int {
   drivers.sum(driver => truck.seats_held(driver.truck.riders, id))
+}
+
+proof fn no_second_truck(town: Town, id: RiderId, own: DriverId, other: DriverId) {
+  require own != other and truck.seats_held(town.drivers[own].truck.riders, id) > 0
+  claim truck.seats_held(town.drivers[other].truck.riders, id) == 0
+
+  sum_without(town.drivers, own, driver => truck.seats_held(driver.truck.riders, id))
+  prove town.drivers.without(own)[if other < own { other } else { other - 1 }]
+    == town.drivers[other]
 }
 
 pub fn Town.new(seed: Int) -> Town {
@@ -127,22 +145,115 @@ pub fn Town.driver_of(self, id: RiderId) -> DriverId? {
 
 // ## Moving
 
+// People move first, and then each truck has a turn.
 pub fn Town.step(edit self) {
-  @payments.clear()
+  spec before = old self
+  claim fares.are_rides_paid_for(before.drivers, self)
+  claim every id: RiderId {
+    @money.riders[id] >= before.money.riders[id] - fares.paid_by(@payments, id)
+  }
+
+  // Trucks go by the town's own barriers, and hear just those who are waving once people have
+  // moved.
+  claim any Town.move_people(moved, _) returned _ {
+    every id: DriverId {
+      truck.has_only_driven(
+        before.drivers[id].truck,
+        @drivers[id].truck,
+        before.closed,
+        moved.calls(),
+      )
+    }
+  }
+
   @tick += 1
   if @tick % ticks_per_second == 0 { @marks.fade() }
 
   blossom = @marks.blossom()
   around = Surroundings { blossom, is_night: clock.is_night(@tick) }
+  @move_people(around)
+  @move_trucks(around)
+}
+
+fn Town.move_people(edit self, around: Surroundings) {
+  claim identical(@drivers, old @drivers) and is_nobody_poorer(old @money, @money)
+
   for id in 0..purses.rider_count {
     @people[id].step(around, edit @rng)
     if @is_selling(@people[id]) { @money.earn(id) }
   }
+}
 
+fn Town.move_trucks(edit self, around: Surroundings) {
+  spec before = old self
+  claim fares.are_rides_paid_for(before.drivers, self)
+  claim every id: RiderId {
+    @money.riders[id] == before.money.riders[id] - fares.paid_by(@payments, id)
+  }
+
+  claim every id: DriverId {
+    truck.has_only_driven(
+      before.drivers[id].truck,
+      @drivers[id].truck,
+      before.closed,
+      before.calls(),
+    )
+  }
+
+  @payments.clear()
   calls = @calls()
   for id in 0..purses.driver_count {
-    if @drivers[id].is_moving() { @drive(id, calls, around) } else { @stand(id, around) }
+    invariant fares.are_rides_paid_for(before.drivers, self)
+    invariant every paid in @payments { paid.driver < id }
+    invariant every rider: RiderId {
+      @money.riders[rider] == before.money.riders[rider] - fares.paid_by(@payments, rider)
+    }
+
+    invariant every other: DriverId {
+      if other < id {
+        truck.has_only_driven(
+          before.drivers[other].truck,
+          @drivers[other].truck,
+          before.closed,
+          calls,
+        )
+      } else {
+        identical(@drivers[other], before.drivers[other])
+      }
+    }
+
+    // Those who have boarded other trucks aren't in this one, so its turn leaves them alone.
+    prove every earlier in @payments {
+      truck.seats_held(@drivers[id].truck.riders, earlier.rider) == 0
+    } by {
+      no_second_truck(self, earlier.rider, earlier.driver, id)
+    }
+
+    paid = @take_turn(id, calls, around) else continue
+    @payments.push(paid)
+    @rides += 1
   }
+}
+
+// Returns the fare of anyone who boards.
+fn Town.take_turn(edit self, id: DriverId, calls: [Call], around: Surroundings) -> Payment? {
+  spec before = old self
+  claim truck.has_only_driven(before.drivers[id].truck, @drivers[id].truck, before.closed, calls)
+  claim fares.is_turn_paid_for(before, self, id, result)
+  claim every other: DriverId {
+    other == id or identical(@drivers[other], before.drivers[other])
+  }
+
+  claim every rider: RiderId {
+    if before.people[rider].doing == :riding
+        and truck.seats_held(before.drivers[id].truck.riders, rider) == 0 {
+      identical(@people[rider], before.people[rider])
+    }
+  }
+
+  if not @drivers[id].is_moving() { return @stand(id, around) }
+  @drive(id, calls, around)
+  none
 }
 
 fn Town.is_selling(self, person: Person) -> Bool {
@@ -150,6 +261,12 @@ fn Town.is_selling(self, person: Person) -> Bool {
 }
 
 fn Town.calls(self) -> List<Call> {
+  claim every call: Call {
+    result.count(heard => heard == call)
+      == @people.count(person => person.call() == call)
+        + (if @people[viewer].call() == call { viewer_voices - 1 } else { 0 })
+  }
+
   var calls = @people.filter_map(person => person.call())
   if @people[viewer].call() is some(call) { calls.grow_by(viewer_voices - 1, call) }
   calls
@@ -172,31 +289,32 @@ fn Town.plan(edit self, id: DriverId, has_just_arrived: Bool, around: Surroundin
   set_down(edit @people, stranded, @drivers[id].truck.corner, around, edit @rng)
 }
 
-fn Town.stand(edit self, id: DriverId, around: Surroundings) {
+fn Town.stand(edit self, id: DriverId, around: Surroundings) -> Payment? {
   proved require not @drivers[id].is_moving()
 
   @plan(id, false, around)
-  if @drivers[id].can_pick_up() and @pick_up(id) { return }
+  if @drivers[id].can_pick_up() and @pick_up(id) is some(paid) { return paid }
   is_rival_near = @drivers.any(rival => @drivers[id].is_chased_by(rival.truck))
   @drivers[id].linger(is_rival_near)
+  none
 }
 
 // Takes aboard one of the people who are waving at this truck's corner, if any of them can ride.
-fn Town.pick_up(edit self, id: DriverId) -> Bool {
+fn Town.pick_up(edit self, id: DriverId) -> Payment? {
   corner = @drivers[id].truck.corner
   for rider in 0..purses.rider_count {
+    invariant identical(self, old self)
+
     if @people[rider].corner != corner { continue }
     call = @people[rider].call() else continue
     fare = @drivers[id].pick_up(edit @money, rider, call) else continue
     riders = @drivers[id].truck.riders
     @people[rider].get_on(riders[riders.size - 1].stop)
     @marks.water(corner)
-    @rides += 1
-    @payments.push(Payment { rider, driver: id, fare })
-    return true
+    return Payment { rider, driver: id, fare }
   }
 
-  false
+  none
 }
 
 // The town as a whole is out of step until this is done, so it takes just the parts that it needs.

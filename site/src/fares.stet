@@ -1,0 +1,52 @@
+// What it means for the town's fares to match its rides. Only the town's claims use this.
+import ./driver { Driver }
+import ./purses { DriverId, RiderId }
+import ./town { Payment, Town }
+import ./truck { heads_toward }
+
+pub spec fn paid_by(payments: [Payment], id: RiderId) -> Int {
+  payments.sum(paid => if paid.rider == id { paid.fare } else { 0 })
+}
+
+spec fn paid_to(payments: [Payment], id: DriverId) -> Int {
+  payments.sum(paid => if paid.driver == id { paid.fare } else { 0 })
+}
+
+// Whether whoever paid has the newest seat in that driver's truck, which is at their corner, for a
+// stop that's toward their own destination.
+spec fn has_bought_a_ride(town: Town, paid: Payment) -> Bool {
+  (person, truck) = (town.people[paid.rider], town.drivers[paid.driver].truck)
+  person.doing == :riding
+    and truck.corner == person.corner
+    and truck.riders.last() is some(rider)
+    and rider.id == paid.rider
+    and heads_toward(person.corner, rider.stop, person.destination())
+}
+
+// Whether a driver has taken just these payments, and has seated nobody who isn't among them.
+spec fn has_taken(before: Driver, after: Driver, payments: [Payment]) -> Bool {
+  id = after.truck.driver
+  after.takings == before.takings + paid_to(payments, id) and every rider in after.truck.riders {
+    before.truck.riders.has(rider)
+      or any paid in payments { paid.rider == rider.id and paid.driver == id }
+  }
+}
+
+// Whether each of the last tick's payments bought a ride, and each new ride has a payment.
+pub spec fn are_rides_paid_for(before: [Driver], town: Town) -> Bool {
+  require before.size == purses.driver_count
+
+  (every paid in town.payments { has_bought_a_ride(town, paid) })
+    and every id: DriverId { has_taken(before[id], town.drivers[id], town.payments) }
+}
+
+// The same for one driver's turn, in which at most one person boards.
+pub spec fn is_turn_paid_for(before: Town, after: Town, id: DriverId, payment: Payment?) -> Bool {
+  (was, now) = (before.drivers[id], after.drivers[id])
+  paid = payment else return after.money.riders == before.money.riders and has_taken(was, now, [])
+
+  paid.driver == id
+    and has_bought_a_ride(after, paid)
+    and has_taken(was, now, [paid])
+    and purses.is_fare_paid(before.money, after.money, paid.rider, id, paid.fare)
+}
