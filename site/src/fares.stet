@@ -14,7 +14,7 @@ spec fn paid_to(payments: [Payment], id: DriverId) -> Int {
 
 // Whether whoever paid has the newest seat in that driver's truck, which is at their corner, for a
 // stop that's toward their own destination.
-spec fn has_bought_a_ride(town: Town, paid: Payment) -> Bool {
+pub spec fn has_bought_a_ride(town: Town, paid: Payment) -> Bool {
   (person, truck) = (town.people[paid.rider], town.drivers[paid.driver].truck)
   person.doing == :riding
     and truck.corner == person.corner
@@ -24,7 +24,7 @@ spec fn has_bought_a_ride(town: Town, paid: Payment) -> Bool {
 }
 
 // Whether a driver has taken just these payments, and has seated nobody who isn't among them.
-spec fn has_taken(before: Driver, after: Driver, payments: [Payment]) -> Bool {
+pub spec fn has_taken(before: Driver, after: Driver, payments: [Payment]) -> Bool {
   id = after.truck.driver
   after.takings == before.takings + paid_to(payments, id) and every rider in after.truck.riders {
     before.truck.riders.has(rider)

@@ -82,7 +82,29 @@ pub fn Person.call(self) -> Call? {
 
 pub fn Person.is_at_market(self) -> Bool { @errand == :to_market and @doing is :resting(_) }
 
+// Whether the next corner where someone may wave is at most this long a walk from their
+// destination. They wave at their stop, or with none, wherever there's more than a short walk left.
+spec fn Person.looks_within(self, paces: Int) -> Bool {
+  match @doing {
+    :waving(_) => walking_distance(@corner, @destination()) <= paces
+    :walking(street, _) => if @stop is some(stop) {
+      walking_distance(stop, @destination()) <= paces
+    } else {
+      to_go = walking_distance(city.streets[street].other_end(@corner), @destination())
+      to_go <= paces or to_go < short_walk
+    }
+    :resting(_) | :riding | :idle => true
+  }
+}
+
 pub fn Person.step(edit self, around: Surroundings, edit rng: Rng) {
+  // Until they've arrived, nobody comes to look for a ride any farther back than they meant to.
+  claim if old @doing is not :resting(_) {
+    @destination() == old @destination() and every paces: Int {
+      if (old self).looks_within(paces) { @looks_within(paces) }
+    }
+  }
+
   match @doing {
     :resting(0) => @set_out(around, edit rng)
     :resting(left) => @doing = :resting(left - 1)
@@ -105,6 +127,7 @@ pub fn Person.get_off(edit self, corner: CornerId, around: Surroundings, edit rn
   claim @doing != :riding and @corner == corner
 
   // Nobody doubles back for it, to a corner that's a longer walk from their destination.
+  claim @looks_within(walking_distance(corner, @destination()))
   claim if @stop is some(next) {
     walking_distance(next, @destination()) <= walking_distance(corner, @destination())
   }
@@ -116,6 +139,12 @@ pub fn Person.get_off(edit self, corner: CornerId, around: Surroundings, edit rn
 // Someone who's on the way to their old market heads for the new one from the next corner, and
 // someone who's there already packs up.
 pub fn Person.change_market(edit self, market: CornerId) {
+  claim if market != old @market and @destination() == old @destination() {
+    every paces: Int {
+      if (old self).looks_within(paces) { @looks_within(paces) }
+    }
+  }
+
   @market = market
   if @errand == :to_market { @stop = none }
   if @doing is :resting(left) { @doing = :resting(left / 4) }

@@ -203,8 +203,11 @@ fn Town.move_trucks(edit self, around: Surroundings) {
   @payments.clear()
   calls = @calls()
   for id in 0..purses.driver_count {
-    invariant fares.are_rides_paid_for(before.drivers, self)
-    invariant every paid in @payments { paid.driver < id }
+    invariant every paid in @payments { paid.driver < id and fares.has_bought_a_ride(self, paid) }
+    invariant every other: DriverId {
+      fares.has_taken(before.drivers[other], @drivers[other], @payments)
+    }
+
     invariant every rider: RiderId {
       @money.riders[rider] == before.money.riders[rider] - fares.paid_by(@payments, rider)
     }
@@ -229,7 +232,9 @@ fn Town.move_trucks(edit self, around: Surroundings) {
       no_second_truck(self, earlier.rider, earlier.driver, id)
     }
 
-    paid = @take_turn(id, calls, around) else continue
+    payment = @take_turn(id, calls, around)
+    prove every earlier in @payments { fares.has_bought_a_ride(self, earlier) }
+    paid = payment else continue
     @payments.push(paid)
     @rides += 1
   }

@@ -36,8 +36,18 @@ pub fn Ways.route_to(self, end: CornerId) -> List<CornerId> {
   route.reversed()
 }
 
+// Ways that reach every corner, and on which each step toward the start leaves less to go. The
+// build checks this of `walks`.
+type Walks = Ways
+  where it.previous.size == city.corner_count
+    and it.costs.size == city.corner_count
+    and every corner in 0..city.corner_count {
+      it.costs[corner] is some(cost)
+        and if it.previous[corner] is some(next) { (it.costs[next] else 0) < cost }
+    }
+
 // People on foot can take the stairs, and can squeeze past a barrier, so their ways never change.
-const walks: List<Ways> =
+const walks: List<Walks> =
   List.filled_by(city.corner_count, start => search(start, street => city.streets[street].length))
 
 pub fn walking_distance(from: CornerId, to: CornerId) -> Int {
@@ -45,4 +55,8 @@ pub fn walking_distance(from: CornerId, to: CornerId) -> Int {
 }
 
 // The next corner on the shortest walk, or none for someone who's there already.
-pub fn next_on_foot(from: CornerId, to: CornerId) -> CornerId? { walks[to].previous[from] }
+pub fn next_on_foot(from: CornerId, to: CornerId) -> CornerId? {
+  claim if result is some(next) { walking_distance(next, to) < walking_distance(from, to) }
+
+  walks[to].previous[from]
+}
