@@ -97,6 +97,9 @@ pub fn Driver.plan(
   proved require @truck.progress == 0
   claim truck.are_set_down(old @truck, @truck, result)
 
+  // A driver never puts anyone off just to take a better round.
+  claim result.is_empty() or rounds.is_blocked(old @truck, closed)
+
   var stranded = List<Rider>()
   if rounds.is_blocked(@truck, closed) {
     stranded = @truck.set_route(rounds.detour(@truck, closed))

@@ -77,6 +77,11 @@ pub fn Person.destination(self) -> CornerId {
 }
 
 pub fn Person.call(self) -> Call? {
+  claim (result is not none) == (@doing is :waving(_))
+  claim if result is some(call) {
+    call.corner == @corner and call.destination == @destination()
+  }
+
   if @doing is :waving(_) { Call { corner: @corner, destination: @destination() } } else { none }
 }
 

@@ -49,6 +49,13 @@ pub type Town {
   claim every id: RiderId {
     seats_held(@drivers, id) == if @people[id].doing == :riding { 1 } else { 0 }
   }
+  // There are from one to six markets, each at its own corner.
+  claim 1 <= @markets.size <= most_markets
+  claim every later in 0..@markets.size {
+    every earlier in 0..later { @markets[earlier] != @markets[later] }
+  }
+  // Only the viewer puts a barrier up or takes it down.
+  claim every method except [toggle_street] { identical(@closed, old @closed) }
   // Nothing that the viewer does touches a truck, or costs anyone a coin.
   claim every pub method except [step] {
     identical(@drivers, old @drivers) and is_nobody_poorer(old @money, @money)
@@ -106,6 +113,8 @@ pub fn Town.toggle_market(edit self, corner: CornerId) -> Bool {
 
 // A new market is the talk of the town, and takes a little more than its share of the sellers.
 fn Town.open_market(edit self, corner: CornerId) {
+  proved require not @markets.has(corner)
+
   if @markets.size == most_markets { fail Refusal.too_many_markets }
   @markets.push(corner)
   for id in 1..purses.rider_count {
@@ -125,6 +134,12 @@ fn Town.close_market(edit self, corner: CornerId) {
 
 // Closes a street to trucks, or opens it again. Returns whether it's closed now.
 pub fn Town.toggle_street(edit self, street: StreetId) -> Bool {
+  claim fails == (city.streets[street].surface == :stairs)
+  claim if succeeds { result == @closed.has(street) }
+  claim every id: StreetId {
+    (@closed.has(id) != (old @closed).has(id)) == (succeeds and id == street)
+  }
+
   if city.streets[street].surface == :stairs { fail Refusal.stairs }
   if @closed.has(street) { _ = @closed.swap_remove(street) } else { @closed.add(street) }
   @closed.has(street)

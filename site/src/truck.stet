@@ -74,6 +74,13 @@ pub fn Truck.next_street(self) -> StreetId? {
 // A ride heads toward a destination if it ends less than half as far from it, as the crow flies,
 // and leaves a shorter walk. On these hills, a corner that looks near can be a long way round.
 pub fn heads_toward(from: CornerId, stop: CornerId, destination: CornerId) -> Bool {
+  // The code and the other claims all go by this, so it's spelled out here too.
+  spec is_near =
+    4 * city.squared_distance(stop, destination) < city.squared_distance(from, destination)
+  spec is_shorter =
+    ways.walking_distance(stop, destination) < ways.walking_distance(from, destination)
+  claim result == (is_near and is_shorter)
+
   4 * city.squared_distance(stop, destination) < city.squared_distance(from, destination)
     and ways.walking_distance(stop, destination) < ways.walking_distance(from, destination)
 }

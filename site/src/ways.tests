@@ -18,10 +18,13 @@ test "there's no route when every street is barred" {
   expect search(0, _ => none).route_to(1).is_empty()
 }
 
-test "a walk is as long as its streets, and no first step makes it shorter" (
-  from: CornerId,
-  to: CornerId,
-) {
+test "every walk is as long as its streets, and no first step makes it shorter" {
+  for from in 0..city.corner_count {
+    for to in 0..city.corner_count { check_walk(from, to) }
+  }
+}
+
+fn check_walk(from: CornerId, to: CornerId) {
   var here = from, walked = 0
   while next_on_foot(here, to) is some(next) {
     walked += city.streets[city.street_between(here, next) else panic("no such street")].length
