@@ -69,13 +69,10 @@ spec fn seats_held(drivers: [Driver], id: RiderId) -> Int {
   drivers.sum(driver => truck.seats_held(driver.truck.riders, id))
 }
 
+// Someone who has a seat in one truck has none in any other.
 proof fn no_second_truck(town: Town, id: RiderId, own: DriverId, other: DriverId) {
   require own != other and truck.seats_held(town.drivers[own].truck.riders, id) > 0
   claim truck.seats_held(town.drivers[other].truck.riders, id) == 0
-
-  sum_without(town.drivers, own, driver => truck.seats_held(driver.truck.riders, id))
-  prove town.drivers.without(own)[if other < own { other } else { other - 1 }]
-    == town.drivers[other]
 }
 
 pub fn Town.new(seed: Int) -> Town {
