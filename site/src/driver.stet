@@ -71,7 +71,9 @@ pub fn Driver.drive(edit self, closed: Set<StreetId>, calls: [Call]) -> Arrival?
   claim truck.has_only_driven(old @truck, @truck, closed, calls)
   claim if result is none { @truck.riders == old @truck.riders }
   claim if result is some(arrival) {
-    @truck.progress == 0 and truck.are_set_down(old @truck, @truck, arrival.set_down)
+    @truck.progress == 0
+      and truck.are_set_down(old @truck, @truck, arrival.set_down)
+      and arrival.set_down == (old @truck.riders).filter(rider => rider.stop == @truck.corner)
   }
 
   arrival = @truck.drive(@pace(), closed, calls)
