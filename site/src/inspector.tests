@@ -79,6 +79,7 @@ fn Inspector.watch_tick(edit self) {
     check_driving(was, now, before.closed)
     check_notebook(was, now, calls)
     check_alighting(before, @town, id)
+    check_nobody_ignored(before, @town, id)
     fares.append(check_boarding(before, @town, id))
     for rider in riders_only_in(was, now) {
       @journeys[rider.id].get_off(now.corner, rider.stop)
@@ -189,13 +190,30 @@ fn check_boarding(before: Town, after: Town, id: DriverId) -> List<Payment> {
     expect is_free_to_wave(before.people[rider.id], corner)
     expect (was.corner, was.progress, now.corner, now.progress) == (corner, 0, corner, 0)
     expect roads_ahead(now).all(street => not before.closed.has(street))
-    expect 2.0 * crow_flight(rider.stop, destination) < crow_flight(corner, destination)
-    expect walking_distance(rider.stop, destination) < walking_distance(corner, destination)
+    expect is_toward(corner, rider.stop, destination)
 
     streets = 1 + (now.route.find(rider.stop) else panic("a stop isn't on the route"))
     fare: Fare = if streets <= 3 { 1 } else if streets <= 6 { 2 } else { 3 }
     Payment { rider: rider.id, driver: id, fare }
   })
+}
+
+// A driver who's ready for another rider takes one, if anybody there is going their way and can
+// pay the highest fare.
+fn check_nobody_ignored(before: Town, after: Town, id: DriverId) {
+  (was, now) = (before.drivers[id], after.drivers[id].truck)
+  is_ready = was.doing is :loading(0) | :waiting(_) and now.riders.size < now.seats
+  if not is_ready or not riders_only_in(now, was.truck).is_empty() { return }
+  for rider, person in after.people {
+    if person.corner != now.corner or person.doing is not :waving(_) { continue }
+    if before.people[rider].doing == :riding or after.money.riders[rider] < 3 { continue }
+    expect not now.route.any(stop => is_toward(now.corner, stop, person.destination()))
+  }
+}
+
+fn is_toward(corner: CornerId, stop: CornerId, destination: CornerId) -> Bool {
+  2.0 * crow_flight(stop, destination) < crow_flight(corner, destination)
+    and walking_distance(stop, destination) < walking_distance(corner, destination)
 }
 
 // Whether someone can be waving at this corner by the end of the next tick.
