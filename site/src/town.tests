@@ -131,6 +131,19 @@ test "a new market draws a crowd and comes into flower, and fades once it's clos
   expect town.marks.blossom()[corner] < in_season - 20
 }
 
+test "when a market opens at a busy stop, nobody there goes on waving for a ride to it" {
+  var town = Town.new(1)
+  stop = corner_named("Kaskad")
+  run(edit town, 55)
+  expect town.people.count(person => person.call()?.corner == stop) > 15
+  expect town.toggle_market(stop)
+  expect town.people.count(person => person.call() == Call { corner: stop, destination: stop }) == 0
+  expect town.people.count(person => person.is_at_market() and person.corner == stop) > 10
+
+  run(edit town, 30)
+  expect town.drivers.sum(driver => driver.truck.notebook.pages[stop][stop]) == 0
+}
+
 test "when the busiest bridge closes, its paint fades and the routes cross by the others" {
   var town = Town.new(1)
   run(edit town, 300)
