@@ -34,6 +34,10 @@ pub type Person {
   pub readonly stop: CornerId? = none,
   memories: Memories = Memories.new(),
 }
+  // Only the viewer waves for a ride to somewhere that's a short walk away, or no walk at all.
+  claim if @doing is :waving(_) and @errand is not :visiting(_) {
+    walking_distance(@corner, if @errand == :to_market { @market } else { @home }) >= short_walk
+  }
   // Nobody starts or stops riding but by getting on or off.
   claim every pub method except [get_on, get_off] { (@doing == :riding) == (old @doing == :riding) }
 
@@ -157,6 +161,8 @@ pub fn Person.change_market(edit self, market: CornerId) {
 
 // A market is a natural place to wait, even for someone who's never had a ride from it.
 fn Person.set_out(edit self, around: Surroundings, edit rng: Rng) {
+  proved require @doing is :resting(_)
+
   @errand = if @errand == :to_home { :to_market } else { :to_home }
   @stop = @memories.best_corner(@corner, @destination())
   if @stop is none {
@@ -175,40 +181,37 @@ fn Person.brightest_corner(self, around: Surroundings) -> CornerId? {
 }
 
 fn Person.reach(edit self, corner: CornerId, around: Surroundings, edit rng: Rng) {
-  @corner = corner
   to_go = walking_distance(corner, @destination())
   if to_go < short_walk { @stop = none }
 
-  if to_go == 0 {
+  doing: Doing = if to_go == 0 {
     @rest(around, edit rng)
   } else if @stop == corner {
-    @doing = :waving(stop_ticks + rng.below(stop_ticks / 4))
+    :waving(stop_ticks + rng.below(stop_ticks / 4))
   } else if @stop is none and to_go >= short_walk {
-    @doing = :waving(glance_ticks + around.blossom[corner] + rng.below(glance_ticks))
+    :waving(glance_ticks + around.blossom[corner] + rng.below(glance_ticks))
   } else {
-    @walk_on()
+    walk(corner, @stop else @destination())
   }
+
+  (@corner, @doing) = (corner, doing)
 }
 
-fn Person.rest(edit self, around: Surroundings, edit rng: Rng) {
-  if @errand is :visiting(_) {
-    @doing = :idle
-    return
-  }
+fn Person.rest(self, around: Surroundings, edit rng: Rng) -> Doing {
+  if @errand is :visiting(_) { return :idle }
 
   most_seconds = if @errand == :to_home and around.is_night { 70 } else { 26 }
-  @doing = :resting(rng.between(6, most_seconds) * ticks_per_second + rng.below(ticks_per_second))
+  :resting(rng.between(6, most_seconds) * ticks_per_second + rng.below(ticks_per_second))
 }
 
 fn Person.give_up(edit self) {
   if @stop == @corner { @memories.let_down(@corner) }
-  @stop = none
-  @walk_on()
+  (@stop, @doing) = (none, walk(@corner, @destination()))
 }
 
-fn Person.walk_on(edit self) {
-  @doing = match next_on_foot(@corner, @stop else @destination()) {
-    some(next) => :walking(city.street_between(@corner, next) else panic("a walk has a gap"), 0)
+fn walk(from: CornerId, to: CornerId) -> Doing {
+  match next_on_foot(from, to) {
+    some(next) => :walking(city.street_between(from, next) else panic("a walk has a gap"), 0)
 
     // Their market has moved to the very corner where they were waving.
     none => :resting(stop_ticks)
