@@ -145,8 +145,8 @@ pub fn Person.get_off(edit self, corner: CornerId, around: Surroundings, edit rn
   @reach(corner, around, edit rng)
 }
 
-// Someone who's on the way to their old market heads for the new one from the next corner, and
-// someone who's there already packs up.
+// Someone who's on the way to their old market heads for the new one from the next corner, or stops
+// waving if it's too near to be worth a ride. Someone who's at the old one already packs up.
 pub fn Person.change_market(edit self, market: CornerId) {
   claim if market != old @market and @destination() == old @destination() {
     every paces: Int {
@@ -154,9 +154,14 @@ pub fn Person.change_market(edit self, market: CornerId) {
     }
   }
 
-  @market = market
-  if @errand == :to_market { @stop = none }
   if @doing is :resting(left) { @doing = :resting(left / 4) }
+  if @errand == :to_market {
+    @stop = none
+    is_near = walking_distance(@corner, market) < short_walk
+    if @doing is :waving(_) and is_near { @doing = walk(@corner, market) }
+  }
+
+  @market = market
 }
 
 // A market is a natural place to wait, even for someone who's never had a ride from it.
