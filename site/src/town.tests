@@ -175,6 +175,18 @@ test "the viewer waves down a ride from a busy stop, pays for it and gets there"
   expect town.money.riders[viewer] == 8
 }
 
+test "a viewer with no fare is paid by a market where they stop to wave on the way" {
+  var town = Town.new(1)
+  while town.money.riders[viewer] > 0 {
+    town.wave_down(corner_named("Kaskad"), corner_named("Lekòl"))
+    while town.people[viewer].doing != :idle { town.step() }
+  }
+
+  town.wave_down(corner_named("Pechè"), corner_named("Limyè"))
+  while town.people[viewer].call()?.corner != corner_named("Kannòt") { town.step() }
+  expect town.money.riders[viewer] == 8
+}
+
 test "there are always from one to six markets, and stairs can't be closed" {
   var town = Town.new(1)
   for corner in 0..4 { expect town.toggle_market(corner) }
