@@ -246,7 +246,7 @@ fn check_purses(before: Town, after: Town, fares: [Payment]) {
   var drivers: List<Int> = before.money.drivers.map(coins => Int(coins))
   var till: Int = before.money.till
   for id, person in after.people {
-    if before.people[id].doing == :riding or not is_selling(person, after.markets) { continue }
+    if before.people[id].doing == :riding or not is_selling(id, person, after.markets) { continue }
     sales = min(savings - riders[id], till)
     riders[id] += sales
     till -= sales
@@ -271,11 +271,12 @@ fn check_purses(before: Town, after: Town, fares: [Payment]) {
   expect after.payments == fares and after.rides == before.rides + fares.size
 }
 
-fn is_selling(person: Person, markets: [CornerId]) -> Bool {
+// The viewer sells wherever they stand at a market, even if they board in that same tick.
+fn is_selling(id: Int, person: Person, markets: [CornerId]) -> Bool {
   is_there = match person.doing {
     :resting(_) => person.errand == :to_market
-    :idle => true
-    else => false
+    :idle | :waving(_) | :riding => id == viewer
+    :walking(_, _) => false
   }
 
   is_there and markets.has(person.corner)

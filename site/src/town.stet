@@ -65,6 +65,15 @@ spec fn is_nobody_poorer(before: Purses, after: Purses) -> Bool {
   every id: RiderId { after.riders[id] >= before.riders[id] }
 }
 
+// The viewer is told that any market will pay them. So if they're standing at one, they have enough
+// for any ride, unless the till is empty.
+spec fn is_viewer_paid(town: Town) -> Bool {
+  you = town.people[viewer]
+  if you.doing is :waving(_) | :idle and town.markets.has(you.corner) and town.money.till > 0 {
+    every fare: Fare { town.money.riders[viewer] >= fare }
+  }
+}
+
 spec fn seats_held(drivers: [Driver], id: RiderId) -> Int {
   drivers.sum(driver => truck.seats_held(driver.truck.riders, id))
 }
@@ -189,8 +198,11 @@ pub fn Town.step(edit self) {
 
 fn Town.move_people(edit self, around: Surroundings) {
   claim identical(@drivers, old @drivers) and is_nobody_poorer(old @money, @money)
+  claim is_viewer_paid(self)
 
   for id in 0..purses.rider_count {
+    invariant id == viewer or is_viewer_paid(self)
+
     @people[id].step(around, edit @rng)
     if @is_selling(@people[id]) { @money.earn(id) }
   }
