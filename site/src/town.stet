@@ -156,7 +156,7 @@ pub fn Town.wave_down(edit self, corner: CornerId, destination: CornerId) {
   if @people[viewer].doing == :riding { fail Refusal.already_riding }
   if corner == destination { fail Refusal.already_there }
   @people[viewer] = Person.visitor(corner, destination)
-  if @markets.has(corner) { @money.earn(viewer) }
+  if @is_selling(viewer) { @money.earn(viewer) }
 }
 
 // The driver whose truck someone is in.
@@ -204,7 +204,7 @@ fn Town.move_people(edit self, around: Surroundings) {
     invariant id == viewer or is_viewer_paid(self)
 
     @people[id].step(around, edit @rng)
-    if @is_selling(@people[id]) { @money.earn(id) }
+    if @is_selling(id) { @money.earn(id) }
   }
 }
 
@@ -285,8 +285,11 @@ fn Town.take_turn(edit self, id: DriverId, calls: [Call], around: Surroundings) 
   none
 }
 
-fn Town.is_selling(self, person: Person) -> Bool {
-  (person.is_at_market() or person.doing == :idle) and @markets.has(person.corner)
+// The viewer has no market of their own, and sells at any where they stop.
+fn Town.is_selling(self, id: RiderId) -> Bool {
+  person = @people[id]
+  has_stall = if id == viewer { person.doing is :waving(_) | :idle } else { person.is_at_market() }
+  has_stall and @markets.has(person.corner)
 }
 
 fn Town.calls(self) -> List<Call> {
