@@ -77,6 +77,24 @@ test "a tap on the sky does nothing, and one that's refused is explained" {
   expect world.hand.start is none and report.trip(world.town) is none
 }
 
+test "a tap on a barrier's plank takes it down, and doesn't close the road behind it" {
+  var world = widescreen()
+  street = city.street_between(corner_named("Tanbou"), corner_named("Moulen")) else panic("no road")
+  middle = roads.all[street].point(0.5)
+  world.apply(:take_up(:barrier))
+  _ = tap(edit world, middle)
+  expect world.town.closed.keys() == [street]
+  _ = tap(edit world, middle - vec2(0, 17))
+  expect world.town.closed.is_empty()
+}
+
+test "a tap on a market's dome closes it, and doesn't open one at the corner behind it" {
+  var world = widescreen()
+  world.apply(:take_up(:market))
+  dome = place_of(corner_named("Kannòt")) + vec2(19, -79)
+  expect tap(edit world, dome) == "The market at Kannòt has packed up."
+}
+
 test "a close camera keeps up with a followed truck, until the viewer drags it away" {
   var world = widescreen()
   world.apply(:drag(vec2(0.5, 0.5), vec2(0.5, 0.5), 4))
