@@ -1,8 +1,9 @@
 // The page's tests trust the scene to say where things are. These hold the scene to the town.
-import shading { vec2 }
+import shading { Vec2, vec2 }
 import ./city { corner_named }
 import ./report
 import ./scene/roads { place_of }
+import ./tools { Target }
 
 fn widescreen() -> World { World.new(1, 16.0 / 9.0) }
 
@@ -93,6 +94,70 @@ test "a tap on a market's dome closes it, and doesn't open one at the corner beh
   world.apply(:take_up(:market))
   dome = place_of(corner_named("Kannòt")) + vec2(19, -79)
   expect tap(edit world, dome) == "The market at Kannòt has packed up."
+}
+
+// The edges of each part of a drawing, from the ground that it stands on. Both are the same in a
+// mirror, so these are on the right.
+const barrier_edges: List<Vec2> = [
+  vec2(0, -21), vec2(24, -21), vec2(24, -1),  // The planks.
+  vec2(17, 5), vec2(17, -31), vec2(21, -27),  // A post and its lantern.
+]
+
+const market_edges: List<Vec2> = [
+  vec2(0, -12), vec2(0, -66), vec2(39, -57),    // The hall and its clock.
+  vec2(13, -75), vec2(19, -84), vec2(25, -75),  // A dome.
+  vec2(58, -49), vec2(77, -37), vec2(70, -12),  // A stall.
+]
+
+fn both_sides(ground: Vec2, edges: [Vec2]) -> List<Vec2> {
+  edges.flat_map(edge => [ground + edge, ground + edge * vec2(-1, 1)])
+}
+
+fn target_at(edit world: World, place: Vec2) -> Target? {
+  view = world.camera.view()
+  world.apply(:point((place - view.top_left) / view.size))
+  world.step(0, 0)
+  world.hand.target
+}
+
+test "every barrier can be picked by any part of it, and leaves every road to be picked" {
+  var world = widescreen()
+  world.apply(:take_up(:barrier))
+  for street, road in roads.all {
+    if road.surface == :stairs { continue }
+    _ = tap(edit world, road.point(0.5))
+    for place in both_sides(road.point(0.5), barrier_edges) {
+      expect target_at(edit world, place) == Target.street(street)
+    }
+
+    for other, beside in roads.all {
+      if beside.surface == :stairs { continue }
+      expect target_at(edit world, beside.point(0.5)) == Target.street(other)
+    }
+
+    _ = tap(edit world, road.point(0.5))
+    expect world.town.closed.is_empty()
+  }
+}
+
+test "every market can be picked by any part of it, and leaves every corner to be picked" {
+  var world = widescreen()
+  world.apply(:take_up(:market))
+  _ = tap(edit world, place_of(corner_named("Kannòt")))
+  for corner in 0..city.corner_count {
+    // The city's one market moves here.
+    last = world.town.markets[0]
+    for toggled in [corner, last] { _ = tap(edit world, place_of(toggled)) }
+    expect world.town.markets == [corner]
+
+    for place in both_sides(place_of(corner), market_edges) {
+      expect target_at(edit world, place) == Target.corner(corner)
+    }
+
+    for other in 0..city.corner_count {
+      expect target_at(edit world, place_of(other)) == Target.corner(other)
+    }
+  }
 }
 
 test "a close camera keeps up with a followed truck, until the viewer drags it away" {
