@@ -3,6 +3,8 @@ import shading { Vec2, vec2 }
 import ./city { CornerId, StreetId, name_of }
 import ./liveries
 import ./purses { DriverId }
+import ./scene/barriers
+import ./scene/markets
 import ./scene/roads
 import ./town { Refusal, Town }
 
@@ -34,19 +36,23 @@ pub fn Hand.new() -> Hand { Hand {} }
 pub fn Hand.take_up(edit self, tool: Tool) { (@tool, @target, @start) = (tool, none, none) }
 
 // `trucks` has the middle of each truck in the picture.
-pub fn Hand.point(edit self, place: Vec2?, trucks: [Vec2]) {
+pub fn Hand.point(edit self, place: Vec2?, town: Town, trucks: [Vec2]) {
   @target = none
   at = place else return
   @target = match @tool {
-    :wave | :market => corner_near(at).map(corner => Target.corner(corner))
-    :barrier => street_near(at).map(street => Target.street(street))
+    :wave | :market => corner_near(at, town).map(corner => Target.corner(corner))
+    :barrier => street_near(at, town).map(street => Target.street(street))
     :follow => nearest(trucks.size, truck_reach, id => (trucks[id] - at).length())
       .map(id => Target.truck(id))
   }
 }
 
-// Markets and trees stand above their corners, so this aims a little high.
-fn corner_near(at: Vec2) -> CornerId? {
+// A market is picked before whatever is behind it. Trees stand above their corners too, so this
+// aims a little high.
+fn corner_near(at: Vec2, town: Town) -> CornerId? {
+  market = town.markets.first_where(corner => markets.covers(roads.place_of(corner), at))
+  if market is not none { return market }
+
   nearest(
     city.corner_count,
     corner_reach,
@@ -54,7 +60,11 @@ fn corner_near(at: Vec2) -> CornerId? {
   )
 }
 
-fn street_near(at: Vec2) -> StreetId? {
+// A barrier is picked before the road behind it.
+fn street_near(at: Vec2, town: Town) -> StreetId? {
+  barred = town.closed.keys().first_where(street => barriers.covers(roads.all[street], at))
+  if barred is not none { return barred }
+
   nearest(city.street_count, street_reach, street => {
     road = roads.all[street]
     if road.surface == :stairs { street_reach } else { road.distance(at) }

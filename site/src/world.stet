@@ -62,7 +62,7 @@ pub fn World.apply(edit self, input: Input) -> ignorable Text? {
 }
 
 fn World.aim(edit self, in_window: Vec2?) {
-  @hand.point(in_window.map(at => @camera.place_at(at)), @scene.truck_places())
+  @hand.point(in_window.map(at => @camera.place_at(at)), @town, @scene.truck_places())
 }
 
 // `speed` is how many of the town's seconds pass in each of the viewer's.

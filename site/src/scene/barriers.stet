@@ -22,6 +22,11 @@ pub fn paint_hatching(road: Road, pixel: Fragment, light: Daylight) -> Rgba? {
 
 pub fn quad(road: Road) -> Quad { Quad.square(road.point(0.5) - vec2(0, 12), 32) }
 
+// Whether a place is on the barrier, or in the gaps between its planks.
+pub fn covers(road: Road, at: Vec2) -> Bool {
+  box(at - road.point(0.5) + vec2(0, 13), vec2(26, 19)) <= 0
+}
+
 pub fn paint(road: Road, pixel: Fragment, light: Daylight) -> Rgba? {
   var sketch = light.sketch(pixel, road.point(0.5) + vec2(0, 6))
   at = sketch.at

@@ -1,6 +1,6 @@
 // A market is a little red iron hall with two towers, and a stall under a parasol on each side.
 import graphics { Fragment }
-import shading { Quad, Rgba, floor, sin, srgb, vec2 }
+import shading { Quad, Rgba, Vec2, floor, sin, srgb, vec2 }
 import ./daylight { Daylight }
 import ./palette { bright, cream, gold, ink, lamplight, wood }
 import ./shapes { Sketch, box, ellipse, mirrored, tile }
@@ -10,6 +10,17 @@ const iron = srgb(0xd92b2b)
 const copper = srgb(0x11876b)
 
 pub fn quad(stop: Stop) -> Quad { Quad.rectangle(stop.at + vec2(0, -52), vec2(170, 104), 0) }
+
+// Whether a place is on a market that stands at `ground`. The pennants don't count, since they can
+// reach the corner behind.
+pub fn covers(ground: Vec2, place: Vec2) -> Bool {
+  at = mirrored(place - ground + vec2(0, 11))
+  stalls = box(at + vec2(0, 20), vec2(79, 20))
+  hall = box(at + vec2(0, 24), vec2(46, 24))
+  clock = box(at + vec2(0, 46), vec2(17, 10))
+  tower = box(at - vec2(19, -53), vec2(8, 21))
+  min(min(stalls, hall), min(clock, tower)) <= 0
+}
 
 pub fn paint(stop: Stop, pixel: Fragment, light: Daylight) -> Rgba? {
   // It springs up a little too far, and settles.
