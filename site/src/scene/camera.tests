@@ -24,3 +24,10 @@ test "the city can't be lost, and zooming out shows all of it" (
   (first, last) = (camera.place_at(vec2(0, 0)), camera.place_at(vec2(1, 1)))
   expect first.x < 1 and first.y < 1 and last.x > whole.x - 1 and last.y > whole.y - 1
 }
+
+test "a phone that's zoomed out to the whole city stays there when its address bar comes in" {
+  var camera = Camera.new(390.0 / 800.0)
+  camera.drag(vec2(0.5, 0.5), vec2(0.5, 0.5), 0)
+  camera.resize(390.0 / 744.0)
+  expect is_near(camera.size(), vec2(1920, 1920.0 * 744 / 390))
+}
