@@ -31,3 +31,22 @@ test "a phone that's zoomed out to the whole city stays there when its address b
   camera.resize(390.0 / 744.0)
   expect is_near(camera.size(), vec2(1920, 1920.0 * 744 / 390))
 }
+
+test "a zoom that the viewer has chosen outlasts any change in the window's shape" (
+  shape: u8,
+  new_shape: u8,
+  scale: u8,
+) {
+  var camera = Camera.new(0.3 + F32(shape) / 64)
+  opening = camera.height
+  camera.drag(vec2(0.5, 0.5), vec2(0.5, 0.5), F32(scale) / 32)
+  (chosen, was_whole) = (camera.height, not camera.can_zoom_out())
+  if chosen == opening { return }
+
+  camera.resize(0.3 + F32(new_shape) / 64)
+  if was_whole {
+    expect not camera.can_zoom_out()
+  } else {
+    expect camera.height == min(chosen, camera.most_height())
+  }
+}
