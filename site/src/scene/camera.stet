@@ -18,11 +18,16 @@ pub fn Camera.new(aspect: F32) -> Camera {
   camera
 }
 
+// A view of the whole city stays whole. But if it's only the view that the page opens with, it
+// becomes the one that the page would open with now.
 pub fn Camera.resize(edit self, aspect: F32) {
   if aspect == @aspect { return }
-  was_whole = not @can_zoom_out()
+  (was_whole, was_opening) = (not @can_zoom_out(), @height == Camera.new(@aspect).height)
   @aspect = aspect
-  if was_whole { @height = Camera.new(aspect).height }
+  if was_whole {
+    @height = if was_opening { Camera.new(aspect).height } else { @most_height() }
+  }
+
   @settle()
 }
 
