@@ -192,6 +192,20 @@ test "the signboard counts the town, which can be paused and hurried" {
   expect page.tab.texts(css(".signboard dd"))[0] == "11:00"
 }
 
+test "a key that's held down acts once" {
+  set_time_limit(5m)
+  var page = open_town()
+  for (key, button) in [("f", "Fast forward"), ("p", "Pause")] {
+    page.tab.key_down(key)
+    for _ in 0..3 {
+      page.tab.key_repeat(key)
+      expect page.tab.attribute(button, "aria-pressed") == "true"
+    }
+
+    page.tab.key_up(key)
+  }
+}
+
 test "zooming in magnifies the middle, and the town outlives its GPU" {
   set_time_limit(5m)
   var page = open_town()
