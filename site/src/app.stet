@@ -32,7 +32,7 @@ view Page() {
   fn press(event: KeyEvent) {
     (width, height) = (F64(window.inner_width), F64(window.inner_height))
     if @keys.press(event, commands.all) is some(command) {
-      commands.run(command)
+      if not event.repeat { commands.run(command) }
     } else if gestures.key(event, width, height) is some(motion) {
       session.move_view(motion, width, height)
     }
