@@ -1,5 +1,5 @@
 import shading { Vec2, vec2 }
-import test_tabs { css, open_tab, wait }
+import test_tabs { BoundingBox, css, open_tab, wait }
 import ./city { corner_named }
 import ./liveries
 import ./looking { Showing, is_like, is_pale, is_tinted, is_vivid, open_town }
@@ -455,4 +455,34 @@ test "the guide opens from its key, and the panels fit a phone" {
     expect box.x >= 0 and box.x + box.width <= 360 and box.y + box.height <= 700
     expect boxes[..k].all(other => not other.overlaps(box))
   }
+}
+
+// The viewer waves, and follows a driver, which puts up every panel that there is.
+fn with_both_cards() -> Showing {
+  var page = open_town()
+  for name in ["Flanbwayan", "Lakansyèl"] { page.tap(roads.place_of(corner_named(name))) }
+  page.tab.press("d")
+  page.tab.click("Pa Gen Pwoblèm")
+  page.run(1)
+  page
+}
+
+// The camera keeps a followed truck in the middle of the window, so that has to be left clear.
+fn check_panels(edit page: Showing, width: Int, height: Int) {
+  page.tab.resize(width, height)
+  page.run(1)
+  boxes = page.tab.bounding_boxes(css(".panel, .prompt"))
+  middle = BoundingBox { x: F64(width / 2 - 20), y: F64(height / 2 - 20), width: 40, height: 40 }
+  expect boxes.size == 5
+  for k, box in boxes {
+    expect box.x >= 0 and box.x + box.width <= F64(width)
+    expect box.y >= 0 and box.y + box.height <= F64(height)
+    expect not box.overlaps(middle) and boxes[..k].all(other => not other.overlaps(box))
+  }
+}
+
+test "on a phone that's held sideways, the cards leave the city in sight" {
+  set_time_limit(5m)
+  var page = with_both_cards()
+  check_panels(edit page, 667, 375)
 }
