@@ -486,3 +486,13 @@ test "on a phone that's held sideways, the cards leave the city in sight" {
   var page = with_both_cards()
   check_panels(edit page, 667, 375)
 }
+
+test "in any window from a small phone's up, the panels are apart and leave the middle clear" {
+  set_time_limit(5m)
+  var page = with_both_cards()
+  for width in [360, 412, 639, 640, 719, 720, 859, 860, 1280] {
+    for height in [320, 400, 479, 480, 550, 640, 719, 720, 900] {
+      if width >= 640 or height >= 550 { check_panels(edit page, width, height) }
+    }
+  }
+}
