@@ -85,16 +85,37 @@ dialog h2 { color: var(--red); }
 .guide dl.shortcuts dd { margin-right: 2rem; }
 .guide dl.shortcuts > div { display: contents; }
 
-@media (width < 720px) {
-  .signboard { inset: 8px 8px auto; }
+/* A phone, held either way. */
+@media (width < 720px), (height < 480px) {
   .signboard p { display: none; }
-  main > aside { inset: 96px 8px auto; width: auto; }
   .driver p { min-height: 0; }
   .toolbar { gap: 0; padding-inline: 3px; }
   .toolbar hr { margin-inline: 2px; }
   .toolbar .tool { flex-direction: column; gap: 0; height: auto; padding: 3px 6px; font-size: 0.7rem; }
   .toolbar .icon { width: 34px; min-width: 0; }
   .toasts { --toasts-inset: auto 1rem 8rem 1rem; }
+}
+
+/* Upright, the cards go under the signboard. */
+@media (width < 640px) {
+  .signboard { inset: 8px 8px auto; }
+  main > aside { inset: 96px 8px auto; width: auto; }
+}
+
+/* If that would take them down to the middle, the title and the motto's meaning give way. */
+@media (width < 640px) and (height < 720px) {
+  .signboard { padding-block: 3px 9px; }
+  .signboard h1, .driver > small { position: absolute; clip-path: inset(50%); }
+  main > aside { top: 60px; gap: 4px; }
+  aside .panel { padding-block: 2px 9px; }
+}
+
+/* Sideways, the cards have the right side to themselves. */
+@media (width >= 640px) and (height < 480px) {
+  main > footer { right: calc(17rem + 20px); }
+}
+
+@media (width < 720px) {
   .guide dl.shortcuts { display: none; }
 }
 
