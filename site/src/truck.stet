@@ -175,7 +175,9 @@ pub spec fn has_only_driven(
   street = before.next_street() else return false
   if before.progress == 0 and not is_open(street, closed) { return false }
   if after.progress > 0 {
-    after.corner == before.corner and identical(after.notebook, before.notebook)
+    after.corner == before.corner
+      and after.route == before.route
+      and identical(after.notebook, before.notebook)
   } else {
     after.corner == before.route[0]
       and notebook.is_noted(before.notebook, after.notebook, street, after.corner, calls)
