@@ -282,6 +282,7 @@ fn Town.take_turn(edit self, id: DriverId, calls: [Call], around: Surroundings) 
 
   if not @drivers[id].is_moving() { return @stand(id, around) }
   @drive(id, calls, around)
+  prove fares.has_taken(before.drivers[id], @drivers[id], [])
   none
 }
 
