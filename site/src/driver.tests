@@ -83,6 +83,18 @@ test "a driver doesn't count a crowd that the round would leave with a longer wa
   expect rounds.demand_served(known, at("Ti Zwazo"), [at("Kanèl")]) == 300
 }
 
+test "a driver doesn't count a crowd that the round would take a long way round, or in a loop" {
+  var known = notebook.Notebook.new()
+  known.note(street("Sous", "Kaskad"), at("Kaskad"), crowd(3, "Kaskad", "Kajou"))
+  known.note(street("Sous", "Jalouzi"), at("Jalouzi"), crowd(3, "Jalouzi", "Bèlè"))
+  long_way = ["Papay", "Gwayav", "Tanbou", "Grenadya", "Kenèp"].map(name => at(name))
+  expect rounds.demand_served(known, at("Kaskad"), long_way) == 0
+
+  looping = ["Banbou", "Jalouzi", "Lekòl", "Bèlè"].map(name => at(name))
+  expect rounds.demand_served(known, at("Jalouzi"), looping) == 0
+  expect rounds.demand_along(known, looping) == 300
+}
+
 test "a crowd on streets that a driver hasn't traveled makes no difference to the round" (
   seed: u8,
 ) {

@@ -70,6 +70,35 @@ test "a shorter walk isn't enough, unless it's also less than half as far as the
   expect hail("Kaskad", "Bèlè", ["Sous", "Jalouzi", "Lekòl"]) == (at("Lekòl"), 7)
 }
 
+test "nobody boards for a long ride that saves a few steps" {
+  expect hail("Kaskad", "Kajou", ["Papay", "Gwayav", "Tanbou", "Grenadya", "Kenèp"]) == (none, 8)
+  over_the_ravine_and_back = [
+    "Sous", "Kaskad", "Papay", "Gwayav", "Tanbou", "Moulen", "Larivyè", "Legliz", "Klòch",
+  ]
+  expect hail("Jalouzi", "Bèlè", over_the_ravine_and_back) == (none, 8)
+}
+
+// The first is 1,047 paces to save 349, and the second is 695 to save 231.
+test "a ride may be just three times as long as the walk that it saves, and no more" {
+  expect hail("Sab Blan", "Choublak", ["Koray", "Kalbas", "Lakou", "Lespwa", "Lapè", "Flanbwayan"])
+    == (at("Flanbwayan"), 6)
+  expect hail("Lalin", "Jalouzi", ["Ti Zwazo", "Kanèl", "Vaniy", "Kakawo"]) == (none, 8)
+}
+
+// Mango is 713 paces to save 212, and Papay is 537 to save 187.
+test "a rider takes an earlier stop if the nearest is too long a ride" {
+  expect hail("Jalouzi", "Lakwa", ["Sous", "Kaskad", "Papay", "Mango"]) == (at("Papay"), 7)
+}
+
+test "someone lets a truck go round a loop, and boards when it's back at their corner" {
+  var truck = Truck.new(0, 6, at("Jalouzi")), money = Purses.new()
+  _ = truck.set_route(["Banbou", "Jalouzi", "Lekòl", "Bèlè"].map(name => at(name)))
+  expect truck.board(edit money, 1, call("Jalouzi", "Bèlè")) is none
+  for _ in 0..2 { _ = drive_one_street(edit truck) }
+  expect truck.board(edit money, 1, call("Jalouzi", "Bèlè")) == 1
+  expect truck.riders.map(rider => rider.stop) == [at("Bèlè")] and money.riders[1] == 7
+}
+
 test "a truck won't enter a closed street, but finishes one that closes under it" {
   var truck = eastbound()
   closed = Set.of([truck.next_street() else panic("no street")])
