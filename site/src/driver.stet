@@ -135,6 +135,7 @@ pub fn Driver.pick_up(edit self, edit money: Purses, id: RiderId, call: Call) ->
       and @truck.riders.last() is some(rider)
       and @truck.riders == old @truck.riders + [Rider { id, stop: rider.stop }]
       and truck.heads_toward(call.corner, rider.stop, call.destination)
+      and truck.is_worth_riding(call.corner, @truck.route, rider.stop, call.destination)
   }
 
   fare = try @truck.board(edit money, id, call)

@@ -2,7 +2,7 @@
 import ./driver { Driver }
 import ./purses { DriverId, RiderId }
 import ./town { Payment, Town }
-import ./truck { heads_toward }
+import ./truck { heads_toward, is_worth_riding }
 
 pub spec fn paid_by(payments: [Payment], id: RiderId) -> Int {
   payments.sum(paid => if paid.rider == id { paid.fare } else { 0 })
@@ -13,7 +13,7 @@ spec fn paid_to(payments: [Payment], id: DriverId) -> Int {
 }
 
 // Whether whoever paid has the newest seat in that driver's truck, which is at their corner, for a
-// stop that's toward their own destination.
+// stop that's toward their own destination, and not too long a way round.
 pub spec fn has_bought_a_ride(town: Town, paid: Payment) -> Bool {
   (person, truck) = (town.people[paid.rider], town.drivers[paid.driver].truck)
   person.doing == :riding
@@ -21,6 +21,7 @@ pub spec fn has_bought_a_ride(town: Town, paid: Payment) -> Bool {
     and truck.riders.last() is some(rider)
     and rider.id == paid.rider
     and heads_toward(person.corner, rider.stop, person.destination())
+    and is_worth_riding(person.corner, truck.route, rider.stop, person.destination())
 }
 
 // Whether a driver has taken just these payments, and has seated nobody who isn't among them.

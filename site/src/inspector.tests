@@ -180,8 +180,8 @@ fn within_reach(start: CornerId, closed: Set<StreetId>) -> List<CornerId> {
   reached
 }
 
-// Every new rider boarded a truck that stood at their corner, with an open road to a stop that's
-// toward their own destination. Returns the fares that they owe.
+// Every new rider boarded a truck that stood at their corner, with an open road to the right stop for
+// their own destination. Returns the fares that they owe.
 fn check_boarding(before: Town, after: Town, id: DriverId) -> List<Payment> {
   (was, now) = (before.drivers[id].truck, after.drivers[id].truck)
   riders_only_in(now, was).map(rider => {
@@ -190,7 +190,7 @@ fn check_boarding(before: Town, after: Town, id: DriverId) -> List<Payment> {
     expect is_free_to_wave(before.people[rider.id], corner)
     expect (was.corner, was.progress, now.corner, now.progress) == (corner, 0, corner, 0)
     expect roads_ahead(now).all(street => not before.closed.has(street))
-    expect is_toward(corner, rider.stop, destination)
+    expect rider.stop == right_stop(corner, now.route, destination)
 
     streets = 1 + (now.route.find(rider.stop) else panic("a stop isn't on the route"))
     fare: Fare = if streets <= 3 { 1 } else if streets <= 6 { 2 } else { 3 }
@@ -207,8 +207,25 @@ fn check_nobody_ignored(before: Town, after: Town, id: DriverId) {
   for rider, person in after.people {
     if person.corner != now.corner or person.doing is not :waving(_) { continue }
     if before.people[rider].doing == :riding or after.money.riders[rider] < 3 { continue }
-    expect not now.route.any(stop => is_toward(now.corner, stop, person.destination()))
+    expect right_stop(now.corner, now.route, person.destination()) is none
   }
+}
+
+// Goes along the route until it's back at `corner`, and keeps the first stop that leaves the
+// shortest walk.
+pub fn right_stop(corner: CornerId, route: [CornerId], destination: CornerId) -> CornerId? {
+  var best: CornerId? = none, most_saved = 0, here = corner, paces = 0
+  for next in route {
+    if next == corner { break }
+    paces += city.streets[road_between(here, next)].length
+    here = next
+    saved = walking_distance(corner, destination) - walking_distance(here, destination)
+    if is_toward(corner, here, destination) and paces <= 3 * saved and saved > most_saved {
+      (best, most_saved) = (here, saved)
+    }
+  }
+
+  best
 }
 
 fn is_toward(corner: CornerId, stop: CornerId, destination: CornerId) -> Bool {

@@ -5,8 +5,8 @@ import ./city { CornerId, StreetId }
 import ./clock { ticks_per_day, ticks_per_second }
 import ./inspector { Inspector, Meddling }
 import ./purses { DriverId, driver_count }
-import ./rounds
 import ./town { Town }
+import ./ways
 
 type Mischief =
   | once(Meddling)
@@ -27,7 +27,7 @@ fn meddlings_for(mischief: Mischief, town: Town) -> List<Meddling> {
     :shut_in(corner) => barriers(city.exits[corner], town)
     :bar_round(id, streets_ahead) => {
       truck = town.drivers[id].truck
-      round = rounds.streets_along(truck.corner, truck.route)
+      round = ways.streets_along(truck.corner, truck.route)
       if round.is_empty() { [] } else { barriers([round[streets_ahead % round.size]], town) }
     }
     :cut_off_stop(id) => {

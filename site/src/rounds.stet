@@ -4,7 +4,7 @@ import random { Rng }
 import ./city { CornerId, StreetId }
 import ./notebook { Notebook, one_rider }
 import ./truck { Truck, heads_toward, is_open }
-import ./ways { Ways }
+import ./ways { Ways, length_of, streets_along }
 
 // One round in this many is driven on a whim, which is how new demand comes to be found.
 const whim = 12
@@ -71,13 +71,6 @@ pub fn demand_along(known: Notebook, route: [CornerId]) -> Int {
   total
 }
 
-pub fn streets_along(start: CornerId, route: [CornerId]) -> List<StreetId> {
-  List.filled_by(route.size, k => {
-    city.street_between(if k == 0 { start } else { route[k - 1] }, route[k])
-      else panic("a route has a gap")
-  })
-}
-
 // A street between busy corners seems as little as half its length, so rounds bend toward them.
 fn search(start: CornerId, known: Notebook, closed: Set<StreetId>) -> Ways {
   ways.search(start, id => {
@@ -95,8 +88,4 @@ fn promise_of(truck: Truck, route: [CornerId]) -> Int {
   homeward = known.demand_at(route[route.size - 1])
   unseen = streets_along(truck.corner, route).count(street => not known.traveled.has(street))
   min(outward, 2 * full_load) + min(homeward, full_load) / 2 + unseen * one_rider / 8 + 1
-}
-
-fn length_of(start: CornerId, route: [CornerId]) -> Int {
-  streets_along(start, route).sum(street => city.streets[street].length)
 }

@@ -85,6 +85,19 @@ pub fn heads_toward(from: CornerId, stop: CornerId, destination: CornerId) -> Bo
     and ways.walking_distance(stop, destination) < ways.walking_distance(from, destination)
 }
 
+// Whether the route reaches `stop` without coming back through `from`, and in at most three paces
+// for each that it takes off the walk to `destination`.
+pub spec fn is_worth_riding(
+  from: CornerId,
+  route: [CornerId],
+  stop: CornerId,
+  destination: CornerId,
+) -> Bool {
+  last = route.find(stop) else return false
+  saved = ways.walking_distance(from, destination) - ways.walking_distance(stop, destination)
+  not route[..last].has(from) and ways.length_of(from, route[..=last]) <= 3 * saved
+}
+
 // Of the corners ahead that head toward a destination, the one that leaves the shortest walk.
 pub fn Truck.stop_for(self, destination: CornerId) -> CornerId? {
   claim (result is none) == not @route.any(stop => heads_toward(@corner, stop, destination))
@@ -127,6 +140,13 @@ pub fn Truck.board(edit self, edit money: Purses, id: RiderId, call: Call) -> Fa
   spec to_walk = ways.walking_distance(call.corner, call.destination)
   claim if result is not none {
     @riders.last() is some(rider) and ways.walking_distance(rider.stop, call.destination) < to_walk
+  }
+
+  // Nobody pays for a ride that's over three times as long as the walk that it saves, or for a
+  // loop.
+  claim if result is not none {
+    @riders.last() is some(rider)
+      and is_worth_riding(call.corner, @route, rider.stop, call.destination)
   }
 
   if @corner != call.corner or @progress > 0 or @free_seats() == 0 { return none }

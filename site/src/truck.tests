@@ -1,3 +1,6 @@
+import ./inspector { right_stop }
+import ./rounds
+
 fn at(name: Str) -> CornerId { city.corner_named(name) }
 
 // A truck of six seats at the west end of the waterfront, which is about to drive along it.
@@ -97,6 +100,40 @@ test "someone lets a truck go round a loop, and boards when it's back at their c
   for _ in 0..2 { _ = drive_one_street(edit truck) }
   expect truck.board(edit money, 1, call("Jalouzi", "Bèlè")) == 1
   expect truck.riders.map(rider => rider.stop) == [at("Bèlè")] and money.riders[1] == 7
+}
+
+test "of two stops that leave an equal walk, a rider takes the first" {
+  route = ["Sous", "Bwa Pen", "Nwaj", "Vaniy", "Kanèl"]
+  for stop in ["Bwa Pen", "Kanèl"] { expect ways.walking_distance(at(stop), at("Bèl Vi")) == 362 }
+  expect hail("Kaskad", "Bèl Vi", route) == (at("Bwa Pen"), 7)
+}
+
+// A route that wanders along the roads, and may loop or double back as a detour can.
+fn wander(start: CornerId, turns: [u8]) -> List<CornerId> {
+  var route = List<CornerId>()
+  for turn in turns {
+    here = route.last() else start
+    roads = city.exits[here].filter(street => is_open(street, Set()))
+    route.push(city.streets[roads[turn % roads.size]].other_end(here))
+  }
+
+  route
+}
+
+test "on any route, riders take the right stop, and drivers count just those who have one" (
+  start: CornerId,
+  turns: List<u8>,
+) {
+  var truck = Truck.new(0, 6, start)
+  _ = truck.set_route(wander(start, turns))
+  for destination in 0..city.corner_count {
+    stop = right_stop(start, truck.route, destination)
+    expect truck.stop_for(destination) == stop
+
+    var known = Notebook.new()
+    known.note(city.exits[start][0], start, [Call { corner: start, destination }])
+    expect rounds.demand_served(known, start, truck.route) == if stop is none { 0 } else { 100 }
+  }
 }
 
 test "a truck won't enter a closed street, but finishes one that closes under it" {

@@ -36,6 +36,17 @@ pub fn Ways.route_to(self, end: CornerId) -> List<CornerId> {
   route.reversed()
 }
 
+pub fn streets_along(start: CornerId, route: [CornerId]) -> List<StreetId> {
+  List.filled_by(route.size, k => {
+    city.street_between(if k == 0 { start } else { route[k - 1] }, route[k])
+      else panic("a route has a gap")
+  })
+}
+
+pub fn length_of(start: CornerId, route: [CornerId]) -> Int {
+  streets_along(start, route).sum(street => city.streets[street].length)
+}
+
 // Ways that reach every corner, and on which each step toward the start leaves less to go. The
 // build checks this of `walks`.
 type Walks = Ways

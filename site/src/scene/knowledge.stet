@@ -5,8 +5,8 @@ import shading { Quad, Rgb, Rgba, Vec2, black, gray, smoothstep, srgb, vec2, whi
 import ../city
 import ../liveries
 import ../notebook { one_rider }
-import ../rounds
 import ../truck { Truck }
+import ../ways
 import ./daylight { Daylight }
 import ./palette { ink }
 import ./pointers { Ring }
@@ -55,7 +55,7 @@ pub fn demand_rings(truck: Truck) -> List<Ring> {
 pub data Leg { road: Road, start_x: F32, facing: F32 }
 
 pub fn legs(truck: Truck, truck_x: F32) -> List<Leg> {
-  streets = rounds.streets_along(truck.corner, truck.route)
+  streets = ways.streets_along(truck.corner, truck.route)
   List.filled_by(streets.size, k => {
     road = roads.all[streets[k]]
     is_rightward = city.streets[streets[k]].to == truck.route[k]
