@@ -114,11 +114,10 @@ test "markets stand at their corners, stops flower, and routes are painted in th
   set_time_limit(5m)
   var page = open_town()
   page.hurry(40)
-  page.look()
+  halls = page.twin.town.markets.map(market => roads.place_of(market) + vec2(-10, -64))
+  page.look_when(world => not halls.any(hall => is_behind_bubble(world, hall)))
   (town, scene) = (page.twin.town, page.twin.scene)
-  for market in town.markets {
-    expect is_like(page.color(roads.place_of(market) + vec2(-10, -64)), 0xd92b2b)
-  }
+  for hall in halls { expect is_like(page.color(hall), 0xd92b2b) }
 
   flowering = scene.stops().filter(stop => stop.tree_size() > 0.7)
   expect flowering.size >= 3

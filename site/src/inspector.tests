@@ -180,8 +180,8 @@ fn within_reach(start: CornerId, closed: Set<StreetId>) -> List<CornerId> {
   reached
 }
 
-// Every new rider boarded a truck that stood at their corner, with an open road to the right stop for
-// their own destination. Returns the fares that they owe.
+// Every new rider boarded a truck that stood at their corner, with an open road to the right stop
+// for their own destination. Returns the fares that they owe.
 fn check_boarding(before: Town, after: Town, id: DriverId) -> List<Payment> {
   (was, now) = (before.drivers[id].truck, after.drivers[id].truck)
   riders_only_in(now, was).map(rider => {

@@ -3,7 +3,7 @@
 import random { Rng }
 import ./city { CornerId, StreetId }
 import ./notebook { Notebook, one_rider }
-import ./truck { Truck, heads_toward, is_open }
+import ./truck { Truck, can_be_stop, is_open }
 import ./ways { Ways, length_of, streets_along }
 
 // One round in this many is driven on a whim, which is how new demand comes to be found.
@@ -56,7 +56,7 @@ pub fn is_blocked(truck: Truck, closed: Set<StreetId>) -> Bool {
 pub fn demand_served(known: Notebook, corner: CornerId, onward: [CornerId]) -> Int {
   var total = 0
   for destination, demand in known.pages[corner] {
-    if demand > 0 and onward.any(stop => heads_toward(corner, stop, destination)) {
+    if demand > 0 and onward.any(stop => can_be_stop(corner, onward, stop, destination)) {
       total += demand
     }
   }

@@ -135,10 +135,20 @@ test "when a market opens at a busy stop, nobody there goes on waving for a ride
   var town = Town.new(1)
   stop = corner_named("Kaskad")
   run(edit town, 55)
-  expect town.people.count(person => person.call()?.corner == stop) > 15
+  before = town.people
+  expect before.count(person => person.call()?.corner == stop) > 15
   expect town.toggle_market(stop)
   expect town.people.count(person => person.call() == Call { corner: stop, destination: stop }) == 0
-  expect town.people.count(person => person.is_at_market() and person.corner == stop) > 10
+
+  // It's by chance that a seller is drawn to the new market, and all who are there start selling.
+  var drawn = 0
+  for id, person in town.people {
+    is_drawn = before[id].call()?.corner == stop and person.destination() == stop
+    expect (person.is_at_market() and person.corner == stop) == is_drawn
+    if is_drawn { drawn += 1 }
+  }
+
+  expect drawn > 5
 
   run(edit town, 30)
   expect town.drivers.sum(driver => driver.truck.notebook.pages[stop][stop]) == 0

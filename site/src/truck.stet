@@ -98,15 +98,39 @@ pub spec fn is_worth_riding(
   not route[..last].has(from) and ways.length_of(from, route[..=last]) <= 3 * saved
 }
 
-// Of the corners ahead that head toward a destination, the one that leaves the shortest walk.
+// Whether someone who's waiting at `from` would ride this route as far as `stop`.
+pub fn can_be_stop(
+  from: CornerId,
+  route: [CornerId],
+  stop: CornerId,
+  destination: CornerId,
+) -> Bool {
+  claim result
+    == (heads_toward(from, stop, destination) and is_worth_riding(from, route, stop, destination))
+
+  if not heads_toward(from, stop, destination) { return false }
+  way = route[..=(route.find(stop) else return false)]
+  saved = ways.walking_distance(from, destination) - ways.walking_distance(stop, destination)
+  not way.has(from) and ways.length_of(from, way) <= 3 * saved
+}
+
+// Of the corners ahead that can be someone's stop, the first that leaves the shortest walk.
 pub fn Truck.stop_for(self, destination: CornerId) -> CornerId? {
-  claim (result is none) == not @route.any(stop => heads_toward(@corner, stop, destination))
+  claim (result is none) == not @route.any(stop => can_be_stop(@corner, @route, stop, destination))
   claim if result is some(stop) {
-    @route.has(stop) and heads_toward(@corner, stop, destination)
+    @route.has(stop) and can_be_stop(@corner, @route, stop, destination)
+  }
+
+  claim if result is some(stop) {
+    every other in @route {
+      if can_be_stop(@corner, @route, other, destination) {
+        ways.walking_distance(stop, destination) <= ways.walking_distance(other, destination)
+      }
+    }
   }
 
   @route
-    .filter(stop => heads_toward(@corner, stop, destination))
+    .filter(stop => can_be_stop(@corner, @route, stop, destination))
     .min_by(stop => ways.walking_distance(stop, destination))
 }
 
