@@ -18,6 +18,13 @@ fn driver_who_heard(calls: [Call]) -> Driver {
   Driver { truck, patience: 30 }
 }
 
+// A driver who's standing at a corner, and has chosen this round.
+pub fn driver_on_round(id: DriverId, corner: Str, route: [Str]) -> Driver {
+  var truck = Truck.new(id, 6, at(corner))
+  _ = truck.set_route(route.map(name => at(name)))
+  Driver { truck, patience: 30 }
+}
+
 fn crowds_here_and_ahead() -> List<Call> {
   crowd(4, "Pechè", "Anbouchi") + crowd(4, "Kannòt", "Anbouchi")
 }

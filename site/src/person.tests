@@ -25,6 +25,12 @@ fn step_until(edit person: Person, blossom: [Int], is_done: fn(Person) -> Bool) 
 
 fn is_waving(person: Person) -> Bool { person.call() is not none }
 
+pub fn waving_for_market(corner: Str, market: Str) -> Person {
+  var person = Person { ..commuter(), home: at(corner), market: at(market), corner: at(corner) }
+  step_until(edit person, bare, is_waving)
+  person
+}
+
 test "with no truck to take, someone walks to market and home again" {
   var person = commuter()
   step_until(edit person, bare, walker => walker.is_at_market())

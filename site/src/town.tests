@@ -1,4 +1,6 @@
+import ./driver { driver_on_round }
 import ./inspector { Inspector }
+import ./person { waving_for_market }
 import ./ways { walking_distance }
 
 fn run(edit town: Town, seconds: Int) {
@@ -94,6 +96,89 @@ test "after a week the coins are still going round, and drivers still wait and r
 
   expect has_waited and has_raced and town.rides - before > 700
   expect town.money.riders.count(coins => coins == 0) < 10
+}
+
+// ## One ride
+
+const seller: RiderId = 1
+const lasiren: DriverId = 7
+
+// A town with one seller, who has 8 coins and has just paid Lasirèn for a ride toward the market at
+// Bèlè. The other trucks are at Tèt Mòn, well out of the way.
+fn just_boarded(corner: Str, route: [Str]) -> Town {
+  var town = Town.new(1)
+  for edit person in town.people { person = Person.bystander() }
+  for id in 0..purses.driver_count { town.drivers[id] = driver_on_round(id, "Tèt Mòn", []) }
+  town.drivers[lasiren] = driver_on_round(lasiren, corner, route)
+  town.people[seller] = waving_for_market(corner, "Bèlè")
+  town.step()
+  expect town.driver_of(seller) == lasiren
+  town
+}
+
+// The fare is 3 coins.
+fn bound_for_kloch() -> Town {
+  just_boarded("Kannòt", ["Waf", "Anbouchi", "Ladwàn", "Bòdmè", "Choublak", "Legliz", "Klòch"])
+}
+
+fn close_road(edit town: Town, from: Str, to: Str) {
+  street = city.street_between(corner_named(from), corner_named(to)) else panic("no such road")
+  expect town.toggle_street(street)
+}
+
+// This becomes the town's only market, so it's the seller's.
+fn move_market(edit town: Town, corner: Str) {
+  others = copy town.markets
+  expect town.toggle_market(corner_named(corner))
+  for other in others { expect not town.toggle_market(other) }
+}
+
+fn drive_to(edit town: Town, corner: Str) {
+  for _ in 0..60 * ticks_per_second {
+    town.step()
+    if town.drivers[lasiren].truck.corner == corner_named(corner) { return }
+  }
+
+  panic("the truck never reached {corner}")
+}
+
+fn is_selling_at(town: Town, corner: Str) -> Bool {
+  town.people[seller].is_at_market() and town.people[seller].corner == corner_named(corner)
+}
+
+// The seller's coins, and the driver's purse and takings.
+fn accounts(town: Town) -> (Int, Int, Int) {
+  (town.money.riders[seller], town.money.drivers[lasiren], town.drivers[lasiren].takings)
+}
+
+test "a rider gets off when a detour reaches their destination, and the driver keeps the fare" {
+  var town = just_boarded("Kaskad", ["Sous", "Jalouzi", "Lekòl"])
+  expect town.drivers[lasiren].truck.riders[0].stop == corner_named("Lekòl")
+  close_road(edit town, "Kaskad", "Sous")
+  drive_to(edit town, "Bèlè")
+  expect is_selling_at(town, "Bèlè") and accounts(town) == (7, 1, 1)
+}
+
+test "a rider gets off where their market has moved to, farther along the route" {
+  var town = bound_for_kloch()
+  drive_to(edit town, "Waf")
+  move_market(edit town, "Ladwàn")
+  drive_to(edit town, "Ladwàn")
+  expect is_selling_at(town, "Ladwàn") and accounts(town) == (5, 3, 3)
+}
+
+// A driver decides to pull out one tick before the truck moves.
+test "a rider gets off if their market moves to where the truck is, even as it's about to leave" {
+  var town = bound_for_kloch()
+  drive_to(edit town, "Waf")
+  if each(false, true) {
+    while not town.drivers[lasiren].is_moving() { town.step() }
+  }
+
+  expect town.drivers[lasiren].truck.progress == 0
+  move_market(edit town, "Waf")
+  town.step()
+  expect is_selling_at(town, "Waf") and accounts(town) == (5, 3, 3)
 }
 
 // ## The viewer
