@@ -1,8 +1,9 @@
 // What it means for the town's fares to match its rides. Only the town's claims use this.
 import ./driver { Driver }
+import ./person { Person }
 import ./purses { DriverId, RiderId }
 import ./town { Payment, Town }
-import ./truck { heads_toward, is_worth_riding }
+import ./truck { Truck, heads_toward, is_worth_riding }
 
 pub spec fn paid_by(payments: [Payment], id: RiderId) -> Int {
   payments.sum(paid => if paid.rider == id { paid.fare } else { 0 })
@@ -50,4 +51,15 @@ pub spec fn is_turn_paid_for(before: Town, after: Town, id: DriverId, payment: P
     and has_bought_a_ride(after, paid)
     and has_taken(was, now, [paid])
     and purses.is_fare_paid(before.money, after.money, paid.rider, id, paid.fare)
+}
+
+// Whether a truck has nobody aboard whose destination is a corner where it began or ended its turn.
+pub spec fn has_let_off_arrivals(before: Truck, after: Truck, people: [Person]) -> Bool {
+  require people.size == purses.rider_count
+
+  every rider in after.riders {
+    destination = people[rider.id].destination()
+    (before.progress > 0 or destination != before.corner)
+      and (after.progress > 0 or destination != after.corner)
+  }
 }

@@ -22,6 +22,8 @@ const ornament_price = 20
 pub data Tally {
   detours: Int = 0,
   put_off: Int = 0,
+  arrived_before_stop: Int = 0,
+  arrived_while_standing: Int = 0,
   second_rides: Int = 0,
   changes_in_one_tick: Int = 0,
   markets_moved_while_aboard: Int = 0,
@@ -83,7 +85,14 @@ fn Inspector.watch_tick(edit self) {
     fares.append(check_boarding(before, @town, id))
     for rider in riders_only_in(was, now) {
       @journeys[rider.id].get_off(now.corner, rider.stop)
-      if rider.stop != now.corner { @tally.put_off += 1 }
+      if rider.stop == now.corner { continue }
+      if not is_bound_for(@town, rider, now.corner) {
+        @tally.put_off += 1
+      } else if was.progress == 0 {
+        @tally.arrived_while_standing += 1
+      } else {
+        @tally.arrived_before_stop += 1
+      }
     }
 
     if is_detour(was, now) { @tally.detours += 1 }
@@ -152,14 +161,27 @@ fn riders_only_in(truck: Truck, other: Truck) -> List<Rider> {
   truck.riders.filter(rider => not other.riders.has(rider))
 }
 
-// Riders get off at their stop, or else where barriers have left no way to it, and are then at the
-// truck's corner.
+fn is_bound_for(town: Town, rider: Rider, corner: CornerId) -> Bool {
+  town.people[rider.id].destination() == corner
+}
+
+// Riders get off at their stop or their destination, or else where barriers have left no way to
+// their stop, and are then at the truck's corner.
 fn check_alighting(before: Town, after: Town, id: DriverId) {
   (was, now) = (before.drivers[id].truck, after.drivers[id].truck)
   expect was.corner == now.corner or now.riders.all(rider => rider.stop != now.corner)
+  if was.progress == 0 or now.progress == 0 {
+    expect not now.riders.any(rider => is_bound_for(after, rider, now.corner))
+  }
+
   for rider in riders_only_in(was, now) {
-    expect now.progress == 0 and after.people[rider.id].corner == now.corner
-    expect rider.stop == now.corner or not within_reach(now.corner, before.closed).has(rider.stop)
+    person = after.people[rider.id]
+    expect now.progress == 0 and person.corner == now.corner
+    if is_bound_for(before, rider, now.corner) {
+      expect person.doing is :resting(_) | :idle
+    } else {
+      expect rider.stop == now.corner or not within_reach(now.corner, before.closed).has(rider.stop)
+    }
   }
 }
 

@@ -15,6 +15,7 @@ type Mischief =
   | cut_off_stop(DriverId)
   | clear_barriers
   | close_market(u8)
+  | market_on_round(DriverId, streets_ahead: u8)
   | hail(DriverId)
 
 fn make(edit inspector: Inspector, mischief: Mischief) {
@@ -36,6 +37,11 @@ fn meddlings_for(mischief: Mischief, town: Town) -> List<Meddling> {
     }
     :clear_barriers => town.closed.keys().map(street => Meddling.street(street))
     :close_market(k) => [:market(town.markets[k % town.markets.size])]
+    :market_on_round(id, streets_ahead) => {
+      truck = town.drivers[id].truck
+      round = [truck.corner] + truck.route
+      [:market(round[streets_ahead % round.size])]
+    }
     :hail(id) => {
       route = town.drivers[id].truck.route
       if route.is_empty() { [] } else { [:wave(route[0], route[route.size - 1])] }
@@ -67,10 +73,11 @@ test "the rules hold whatever the viewer does" (seed: u8, doings: List<(Mischief
 fn any_corner(edit rng: Rng) -> CornerId { rng.below(city.corner_count) }
 
 fn with_markets_and_waves(edit rng: Rng) -> Mischief {
-  match rng.below(6) {
+  match rng.below(9) {
     0 => :once(:market(any_corner(edit rng)))
-    1 => :close_market(u8(rng.below(256)))
-    2 => :once(:wave(any_corner(edit rng), any_corner(edit rng)))
+    1 | 2 => :market_on_round(rng.below(driver_count), u8(rng.below(3)))
+    3 | 4 => :close_market(u8(rng.below(256)))
+    5 => :once(:wave(any_corner(edit rng), any_corner(edit rng)))
     else => :hail(rng.below(driver_count))
   }
 }
@@ -103,6 +110,7 @@ test "the rules hold through two days of barriers, markets and waves" {
   tally = inspector.tally
   expect tally.detours > 100 and tally.put_off > 200 and tally.second_rides > 200
   expect tally.changes_in_one_tick > 3 and tally.viewer_rides > 3
+  expect tally.arrived_before_stop > 10 and tally.arrived_while_standing > 0
 }
 
 // With no barriers, there's never an excuse for boarding twice at a corner.

@@ -174,6 +174,11 @@ pub fn Town.step(edit self) {
     @money.riders[id] >= before.money.riders[id] - fares.paid_by(@payments, id)
   }
 
+  // No truck leaves a corner with someone aboard whose destination it is.
+  claim every id: DriverId {
+    fares.has_let_off_arrivals(before.drivers[id].truck, @drivers[id].truck, @people)
+  }
+
   // Trucks go by the town's own barriers, and hear just those who are waving once people have
   // moved.
   claim any Town.move_people(moved, _) returned _ {
