@@ -38,7 +38,7 @@ pub type Driver {
   claim every method except [pick_up] {
     @takings == old @takings and every rider in @truck.riders { (old @truck.riders).has(rider) }
   }
-  claim every method except [drive, plan, pick_up] { identical(@truck, old @truck) }
+  claim every method except [drive, let_off, plan, pick_up] { identical(@truck, old @truck) }
   claim every method except [shop] { @ornaments == old @ornaments }
 
 pub fn Driver.new(id: DriverId, corner: CornerId, edit rng: Rng) -> Driver {
@@ -87,6 +87,23 @@ pub fn Driver.drive(edit self, closed: Set<StreetId>, calls: [Call]) -> Arrival?
 }
 
 // ## At a corner
+
+// The truck waits while they climb down, even if it was about to pull out.
+pub fn Driver.let_off(edit self, arrived: [RiderId]) -> List<Rider> {
+  proved require @truck.progress == 0
+  claim truck.are_set_down(old @truck, @truck, result)
+  claim @truck.route == old @truck.route
+  claim if result.is_empty() { @doing == old @doing } else { not @is_moving() }
+  claim @truck.riders == (old @truck.riders).filter(rider => not arrived.has(rider.id))
+
+  leaving = @truck.let_off(arrived)
+  still_climbing = if @doing is :loading(ticks) { ticks } else { 0 }
+  if not leaving.is_empty() {
+    @doing = :loading(still_climbing + leaving.size * climbing_ticks)
+  }
+
+  leaving
+}
 
 // Finds a route if the truck needs one, and returns any riders whom barriers have cut off from
 // their stops. An empty truck that has just arrived also thinks again if it can't help a crowd.

@@ -221,11 +221,12 @@ fn check_boarding(before: Town, after: Town, id: DriverId) -> List<Payment> {
 }
 
 // A driver who's ready for another rider takes one, if anybody there is going their way and can
-// pay the highest fare.
+// pay the highest fare. They aren't ready while someone who has arrived is climbing down.
 fn check_nobody_ignored(before: Town, after: Town, id: DriverId) {
   (was, now) = (before.drivers[id], after.drivers[id].truck)
   is_ready = was.doing is :loading(0) | :waiting(_) and now.riders.size < now.seats
   if not is_ready or not riders_only_in(now, was.truck).is_empty() { return }
+  if was.truck.riders.any(rider => is_bound_for(before, rider, now.corner)) { return }
   for rider, person in after.people {
     if person.corner != now.corner or person.doing is not :waving(_) { continue }
     if before.people[rider].doing == :riding or after.money.riders[rider] < 3 { continue }

@@ -16,6 +16,7 @@ type Mischief =
   | clear_barriers
   | close_market(u8)
   | market_on_round(DriverId, streets_ahead: u8)
+  | market_under_truck
   | hail(DriverId)
 
 fn make(edit inspector: Inspector, mischief: Mischief) {
@@ -38,9 +39,13 @@ fn meddlings_for(mischief: Mischief, town: Town) -> List<Meddling> {
     :clear_barriers => town.closed.keys().map(street => Meddling.street(street))
     :close_market(k) => [:market(town.markets[k % town.markets.size])]
     :market_on_round(id, streets_ahead) => {
-      truck = town.drivers[id].truck
-      round = [truck.corner] + truck.route
-      [:market(round[streets_ahead % round.size])]
+      route = town.drivers[id].truck.route
+      if route.is_empty() { [] } else { [:market(route[streets_ahead % route.size])] }
+    }
+    :market_under_truck => {
+      standing = town.drivers.filter(driver => driver.truck.progress == 0)
+      fullest = standing.max_by(driver => driver.truck.riders.size) else return []
+      [:market(fullest.truck.corner)]
     }
     :hail(id) => {
       route = town.drivers[id].truck.route
@@ -75,7 +80,8 @@ fn any_corner(edit rng: Rng) -> CornerId { rng.below(city.corner_count) }
 fn with_markets_and_waves(edit rng: Rng) -> Mischief {
   match rng.below(9) {
     0 => :once(:market(any_corner(edit rng)))
-    1 | 2 => :market_on_round(rng.below(driver_count), u8(rng.below(3)))
+    1 => :market_on_round(rng.below(driver_count), u8(rng.below(3)))
+    2 => :market_under_truck
     3 | 4 => :close_market(u8(rng.below(256)))
     5 => :once(:wave(any_corner(edit rng), any_corner(edit rng)))
     else => :hail(rng.below(driver_count))
@@ -110,7 +116,7 @@ test "the rules hold through two days of barriers, markets and waves" {
   tally = inspector.tally
   expect tally.detours > 100 and tally.put_off > 200 and tally.second_rides > 200
   expect tally.changes_in_one_tick > 3 and tally.viewer_rides > 3
-  expect tally.arrived_before_stop > 10 and tally.arrived_while_standing > 0
+  expect tally.arrived_before_stop > 10 and tally.arrived_while_standing > 2
 }
 
 // With no barriers, there's never an excuse for boarding twice at a corner.

@@ -229,6 +229,10 @@ fn Town.move_trucks(edit self, around: Surroundings) {
     )
   }
 
+  claim every id: DriverId {
+    fares.has_let_off_arrivals(before.drivers[id].truck, @drivers[id].truck, @people)
+  }
+
   @payments.clear()
   calls = @calls()
   for id in 0..purses.driver_count {
@@ -249,6 +253,11 @@ fn Town.move_trucks(edit self, around: Surroundings) {
           before.closed,
           calls,
         )
+          and fares.has_let_off_arrivals(
+            before.drivers[other].truck,
+            @drivers[other].truck,
+            @people,
+          )
       } else {
         identical(@drivers[other], before.drivers[other])
       }
@@ -274,6 +283,11 @@ fn Town.take_turn(edit self, id: DriverId, calls: [Call], around: Surroundings) 
   spec before = old self
   claim truck.has_only_driven(before.drivers[id].truck, @drivers[id].truck, before.closed, calls)
   claim fares.is_turn_paid_for(before, self, id, result)
+  claim fares.has_let_off_arrivals(before.drivers[id].truck, @drivers[id].truck, @people)
+  claim every rider: RiderId {
+    @people[rider].destination() == before.people[rider].destination()
+  }
+
   claim every other: DriverId {
     other == id or identical(@drivers[other], before.drivers[other])
   }
@@ -285,6 +299,8 @@ fn Town.take_turn(edit self, id: DriverId, calls: [Call], around: Surroundings) 
     }
   }
 
+  // Someone's market may have moved to this corner since the last turn.
+  if @drivers[id].truck.progress == 0 { @let_off(id, around) }
   if not @drivers[id].is_moving() { return @stand(id, around) }
   @drive(id, calls, around)
   prove fares.has_taken(before.drivers[id], @drivers[id], [])
@@ -316,8 +332,19 @@ fn Town.drive(edit self, id: DriverId, calls: [Call], around: Surroundings) {
   arrival = @drivers[id].drive(@closed, calls) else return
   @marks.brush(arrival.street, id, @drivers[id].truck.riders.size + arrival.set_down.size)
   set_down(edit @people, arrival.set_down, @drivers[id].truck.corner, around, edit @rng)
+  @let_off(id, around)
   if @drivers[id].truck.route.is_empty() { @drivers[id].shop(edit @money) }
   @plan(id, true, around)
+}
+
+// Lets off whoever is bound for the truck's corner.
+fn Town.let_off(edit self, id: DriverId, around: Surroundings) {
+  proved require @drivers[id].truck.progress == 0
+
+  corner = @drivers[id].truck.corner
+  aboard = @drivers[id].truck.riders.map(rider => rider.id)
+  leaving = @drivers[id].let_off(aboard.filter(rider => @people[rider].destination() == corner))
+  set_down(edit @people, leaving, corner, around, edit @rng)
 }
 
 fn Town.plan(edit self, id: DriverId, has_just_arrived: Bool, around: Surroundings) {
@@ -364,6 +391,7 @@ fn set_down(
   edit rng: Rng,
 ) {
   proved require people.size == purses.rider_count
+  claim every id: RiderId { people[id].destination() == (old people)[id].destination() }
   claim every id: RiderId {
     if truck.seats_held(riders, id) == 0 {
       identical(people[id], (old people)[id])

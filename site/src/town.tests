@@ -201,19 +201,25 @@ test "with every street closed, the trucks stop and let everybody off, and later
 }
 
 test "a new market draws a crowd and comes into flower, and fades once it's closed" {
-  var town = Town.new(1)
+  set_time_limit(2m)
   corner = corner_named("Choublak")
-  run(edit town, 60)
-  expect town.marks.blossom()[corner] < 38
-  expect town.toggle_market(corner)
-  run(edit town, 200)
-  in_season = town.marks.blossom()[corner]
-  expect in_season > 68
+  var faded = List<Int>()
+  for seed in 1..=5 {
+    var town = Town.new(seed)
+    run(edit town, 60)
+    expect town.marks.blossom()[corner] < 38
+    expect town.toggle_market(corner)
+    run(edit town, 200)
+    in_season = town.marks.blossom()[corner]
+    expect in_season > 68
 
-  // It needn't die, since people remember being picked up there, and may keep it as a stop.
-  expect not town.toggle_market(corner)
-  run(edit town, 500)
-  expect town.marks.blossom()[corner] < in_season - 20
+    expect not town.toggle_market(corner)
+    run(edit town, 500)
+    faded.push(in_season - town.marks.blossom()[corner])
+  }
+
+  // It needn't die, since people remember being picked up there, and a town may keep it as a stop.
+  expect faded.all(fall => fall > 0) and faded.sum() > 20 * faded.size
 }
 
 test "when a market opens at a busy stop, nobody there goes on waving for a ride to it" {

@@ -182,6 +182,18 @@ pub fn Truck.board(edit self, edit money: Purses, id: RiderId, call: Call) -> Fa
   fare
 }
 
+// Lets off the riders who have arrived, whatever stops they paid for, and returns them.
+pub fn Truck.let_off(edit self, arrived: [RiderId]) -> List<Rider> {
+  proved require @progress == 0
+  claim identical(self, Truck { ..old self, riders: @riders })
+  claim @riders == (old @riders).filter(rider => not arrived.has(rider.id))
+  claim result == (old @riders).filter(rider => arrived.has(rider.id))
+
+  leaving = @riders.filter(rider => arrived.has(rider.id))
+  @riders.retain(rider => not arrived.has(rider.id))
+  leaving
+}
+
 // ## Driving
 
 // Changes the route of a truck that's standing. Riders whose stops it misses get off, and are
