@@ -3,6 +3,7 @@ import test_tabs { BoundingBox, css, open_tab, wait }
 import ./city { corner_named }
 import ./liveries
 import ./looking { Showing, is_like, is_pale, is_tinted, is_vivid, open_town }
+import ./purses { DriverId }
 import ./scene/daylight { Daylight }
 import ./scene/drifters
 import ./scene/houses
@@ -294,6 +295,61 @@ test "the viewer waves down a ride, and is marked by a parasol all the way" {
   expect page.tab.texts(css(".trip p")) == ["You've arrived at Lekòl."]
   page.look()
   expect is_parasol(page, end + vec2(0, -2)) and not is_parasol(page, start + vec2(0, -2))
+}
+
+// The viewer waves as the page opens, and pays 3 coins. Returns their driver.
+fn ride(edit page: Showing, from: Str, to: Str) -> DriverId {
+  for name in [from, to] { page.tap(roads.place_of(corner_named(name))) }
+  page.take_up(:barrier)
+  for _ in 0..50 {
+    if page.twin.town.driver_of(viewer) is none { page.run(1) }
+  }
+
+  expect page.tab.texts(css(".trip small")) == ["5 coins"]
+  page.twin.town.driver_of(viewer) else panic("no truck came")
+}
+
+fn close_road(edit page: Showing, from: Str, to: Str) {
+  street = city.street_between(corner_named(from), corner_named(to)) else panic("no such road")
+  page.tap(roads.all[street].point(0.5))
+}
+
+const refund_news = "A barrier ended your ride, so you got 3 coins back."
+
+test "the viewer is told when a barrier ends their ride, and how many coins came back" {
+  set_time_limit(5m)
+  var page = open_town()
+  driver = ride(edit page, "Kannòt", "Bèlè")
+  expect page.tab.has_text(css(".trip p"), "as far as Klòch.")
+  while page.twin.town.drivers[driver].truck.progress == 0 { page.run(1) }
+  close_road(edit page, "Legliz", "Klòch")
+  expect not page.tab.is_visible(refund_news)
+  while page.twin.town.drivers[driver].truck.progress > 0 { page.run(1) }
+  expect page.tab.is_visible(refund_news) and page.tab.texts(css(".trip small")) == ["8 coins"]
+  expect page.tab.has_text(css(".trip p"), "You're waving at Waf")
+}
+
+// In fast forward, the viewer is put off and boards again between two frames.
+test "the news of a refund stays up for long enough to read, though the viewer boards again" {
+  set_time_limit(5m)
+  var page = open_town()
+  _ = ride(edit page, "Sitwon", "Kannòt")
+  page.tab.click("Pause")
+  page.speed = 0
+  for beside in ["Pechè", "Waf"] { close_road(edit page, "Kannòt", beside) }
+  page.tab.click("Fast forward")
+  page.speed = 4
+  page.run(1)
+  expect page.tab.has_text(css(".trip p"), "You're aboard")
+  expect not page.tab.has_text(css(".trip p"), "Kannòt")
+
+  // Other news doesn't push it out.
+  page.take_up(:market)
+  for _ in 0..4 { page.tap(roads.place_of(corner_named("Lapè"))) }
+  page.run(60)
+  expect page.tab.is_visible(refund_news)
+  page.run(20)
+  expect not page.tab.is_visible(refund_news)
 }
 
 test "a wave at Ti Zwazo for Vaniy gets there, and never by way of the dead end at Kolibri" {

@@ -151,6 +151,44 @@ fn accounts(town: Town) -> (Int, Int, Int) {
   (town.money.riders[seller], town.money.drivers[lasiren], town.drivers[lasiren].takings)
 }
 
+test "a rider whom a barrier puts off gets the whole fare back, and it still counts as a fare" {
+  var town = bound_for_kloch()
+  expect accounts(town) == (5, 3, 3)
+  while town.drivers[lasiren].truck.progress == 0 { town.step() }
+  close_road(edit town, "Legliz", "Klòch")
+  drive_to(edit town, "Waf")
+  expect town.driver_of(seller) is none and town.people[seller].corner == corner_named("Waf")
+  expect accounts(town) == (8, 0, 0) and town.rides == 1
+}
+
+test "a rider who's put off at a market gets the fare from the driver, and not from the till" {
+  var town = bound_for_kloch()
+  till = town.money.till
+  close_road(edit town, "Legliz", "Klòch")
+  town.step()
+  expect town.driver_of(seller) is none and town.people[seller].corner == corner_named("Kannòt")
+  expect accounts(town) == (8, 0, 0) and town.money.till == till
+}
+
+test "the whole fare comes back, even one street short of the stop" {
+  var town = bound_for_kloch()
+  drive_to(edit town, "Legliz")
+  close_road(edit town, "Legliz", "Klòch")
+  town.step()
+  expect town.driver_of(seller) is none and accounts(town) == (8, 0, 0)
+}
+
+test "no fare comes back to a rider who has arrived, even if a barrier has cut off their stop" {
+  var town = bound_for_kloch()
+  is_standing = each(false, true)
+  if is_standing { drive_to(edit town, "Waf") }
+  while not is_standing and town.drivers[lasiren].truck.progress == 0 { town.step() }
+  close_road(edit town, "Legliz", "Klòch")
+  move_market(edit town, "Waf")
+  drive_to(edit town, "Waf")
+  expect is_selling_at(town, "Waf") and accounts(town) == (5, 3, 3)
+}
+
 test "a rider gets off when a detour reaches their destination, and the driver keeps the fare" {
   var town = just_boarded("Kaskad", ["Sous", "Jalouzi", "Lekòl"])
   expect town.drivers[lasiren].truck.riders[0].stop == corner_named("Lekòl")
