@@ -36,8 +36,9 @@ pub type Driver {
   }
   claim every method except [drive] { truck.is_unmoved(old @truck, @truck) }
   claim every method except [pick_up] {
-    @takings == old @takings and every rider in @truck.riders { (old @truck.riders).has(rider) }
+    every rider in @truck.riders { (old @truck.riders).has(rider) }
   }
+  claim every method except [pick_up, plan] { @takings == old @takings }
   claim every method except [drive, let_off, plan, pick_up] { identical(@truck, old @truck) }
   claim every method except [shop] { @ornaments == old @ornaments }
 
@@ -118,6 +119,7 @@ pub fn Driver.plan(
 
   // A driver never puts anyone off just to take a better round.
   claim result.is_empty() or rounds.is_blocked(old @truck, closed)
+  claim @takings == old @takings - result.sum(rider => rider.fare)
 
   var stranded = List<Rider>()
   if rounds.is_blocked(@truck, closed) {
@@ -150,7 +152,7 @@ pub fn Driver.pick_up(edit self, edit money: Purses, id: RiderId, call: Call) ->
       and @takings == old @takings + fare
       and call.corner == @truck.corner
       and @truck.riders.last() is some(rider)
-      and @truck.riders == old @truck.riders + [Rider { id, stop: rider.stop }]
+      and @truck.riders == old @truck.riders + [Rider { id, stop: rider.stop, fare }]
       and truck.heads_toward(call.corner, rider.stop, call.destination)
       and truck.is_worth_riding(call.corner, @truck.route, rider.stop, call.destination)
   }

@@ -1,9 +1,9 @@
 // What it means for the town's fares to match its rides. Only the town's claims use this.
 import ./driver { Driver }
 import ./person { Person }
-import ./purses { DriverId, RiderId }
+import ./purses { DriverId, Fare, RiderId }
 import ./town { Payment, Town }
-import ./truck { Truck, heads_toward, is_worth_riding }
+import ./truck { Rider, Truck, heads_toward, is_worth_riding }
 
 pub spec fn paid_by(payments: [Payment], id: RiderId) -> Int {
   payments.sum(paid => if paid.rider == id { paid.fare } else { 0 })
@@ -20,7 +20,7 @@ pub spec fn has_bought_a_ride(town: Town, paid: Payment) -> Bool {
   person.doing == :riding
     and truck.corner == person.corner
     and truck.riders.last() is some(rider)
-    and rider.id == paid.rider
+    and (rider.id, rider.fare) == (paid.rider, paid.fare)
     and heads_toward(person.corner, rider.stop, person.destination())
     and is_worth_riding(person.corner, truck.route, rider.stop, person.destination())
 }
@@ -61,5 +61,37 @@ pub spec fn has_let_off_arrivals(before: Truck, after: Truck, people: [Person]) 
     destination = people[rider.id].destination()
     (before.progress > 0 or destination != before.corner)
       and (after.progress > 0 or destination != after.corner)
+  }
+}
+
+// Whether someone has left `truck` at a corner that's neither their stop nor their destination.
+// They may have paid for a new seat in it since.
+spec fn is_put_off(rider: Rider, truck: Truck, people: [Person], payments: [Payment]) -> Bool {
+  require people.size == purses.rider_count
+
+  new_fare = Payment { rider: rider.id, driver: truck.driver, fare: rider.fare }
+  (not truck.riders.has(rider) or payments.has(new_fare))
+    and truck.corner != rider.stop
+    and truck.corner != people[rider.id].destination()
+}
+
+// Whether a driver has given one refund to each rider who was put off, of what they paid, and no
+// other.
+pub spec fn has_refunded(
+  before: Truck,
+  after: Truck,
+  people: [Person],
+  payments: [Payment],
+  refunds: [Payment],
+) -> Bool {
+  require people.size == purses.rider_count
+
+  every id: RiderId {
+    every fare: Fare {
+      refunds.count(refund => refund == Payment { rider: id, driver: after.driver, fare })
+        == before.riders.count(rider => {
+          rider.id == id and rider.fare == fare and is_put_off(rider, after, people, payments)
+        })
+    }
   }
 }

@@ -3,7 +3,7 @@
 import ./city { CornerId, StreetId }
 import ./notebook { Call }
 import ./person { Person }
-import ./purses { DriverId, Fare }
+import ./purses { DriverId, Fare, RiderId }
 import ./town { Payment, Refusal, Town, most_markets, viewer }
 import ./truck { Rider, Truck }
 import ./ways { walking_distance }
@@ -30,10 +30,12 @@ pub data Tally {
   viewer_rides: Int = 0,
 }
 
+// `receipts` has what each rider paid for the seat that they're in, and to whom.
 pub type Inspector {
   pub readonly town: Town,
   pub readonly tally: Tally = Tally {},
   journeys: List<Journey>,
+  receipts: Map<RiderId, Payment> = Map(),
 }
 
 pub fn Inspector.new(seed: Int) -> Inspector {
@@ -75,7 +77,7 @@ fn Inspector.watch_tick(edit self) {
   @town.step()
   check_seats(@town)
   calls = calls_between(before, @town)
-  var fares = List<Payment>()
+  var fares = List<Payment>(), refunds = List<Payment>()
   for id in 0..purses.driver_count {
     (was, now) = (before.drivers[id].truck, @town.drivers[id].truck)
     check_driving(was, now, before.closed)
@@ -85,8 +87,10 @@ fn Inspector.watch_tick(edit self) {
     fares.append(check_boarding(before, @town, id))
     for rider in riders_only_in(was, now) {
       @journeys[rider.id].get_off(now.corner, rider.stop)
+      receipt = @receipts.swap_remove(rider.id) else panic("a rider never paid")
       if rider.stop == now.corner { continue }
       if not is_bound_for(@town, rider, now.corner) {
+        refunds.push(receipt)
         @tally.put_off += 1
       } else if was.progress == 0 {
         @tally.arrived_while_standing += 1
@@ -98,9 +102,10 @@ fn Inspector.watch_tick(edit self) {
     if is_detour(was, now) { @tally.detours += 1 }
   }
 
-  check_purses(before, @town, fares)
+  check_purses(before, @town, fares, refunds)
   @follow_journeys()
   for paid in fares {
+    @receipts[paid.rider] = paid
     @journeys[paid.rider].board(@town.people[paid.rider].corner)
     if @journeys[paid.rider].walk_left is not none { @tally.second_rides += 1 }
     if before.people[paid.rider].doing == :riding { @tally.changes_in_one_tick += 1 }
@@ -280,8 +285,9 @@ fn crow_flight(from: CornerId, to: CornerId) -> F64 {
 
 // ## Money
 
-// Every purse is just as the sales at market, these fares and the new ornaments should leave it.
-fn check_purses(before: Town, after: Town, fares: [Payment]) {
+// Every purse is just as the sales at market, these fares and refunds, and the new ornaments should
+// leave it.
+fn check_purses(before: Town, after: Town, fares: [Payment], refunds: [Payment]) {
   var riders: List<Int> = before.money.riders.map(coins => Int(coins))
   var drivers: List<Int> = before.money.drivers.map(coins => Int(coins))
   var till: Int = before.money.till
@@ -297,7 +303,13 @@ fn check_purses(before: Town, after: Town, fares: [Payment]) {
     drivers[paid.driver] += paid.fare
   }
 
+  for paid in refunds {
+    riders[paid.rider] += paid.fare
+    drivers[paid.driver] -= paid.fare
+  }
+
   for id, driver in after.drivers {
+    expect driver.takings - before.drivers[id].takings == drivers[id] - before.money.drivers[id]
     spent = (driver.ornaments - before.drivers[id].ornaments) * ornament_price
     expect spent >= 0
     drivers[id] -= spent
@@ -306,9 +318,11 @@ fn check_purses(before: Town, after: Town, fares: [Payment]) {
 
   expect riders == after.money.riders.map(coins => Int(coins))
   expect drivers == after.money.drivers.map(coins => Int(coins)) and till == after.money.till
+  expect riders.sum() + drivers.sum() + till == purses.supply
 
-  // The picture's coins and the signboard's count are drawn from these.
+  // The picture's coins, the signboard's count and the viewer's news are drawn from these.
   expect after.payments == fares and after.rides == before.rides + fares.size
+  expect after.refunds == refunds
 }
 
 // The viewer sells wherever they stand at a market, even if they board in that same tick.

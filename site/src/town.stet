@@ -28,7 +28,8 @@ pub type Refusal = too_many_markets | last_market | stairs | already_riding | al
 
 pub data Payment { rider: RiderId, driver: DriverId, fare: Fare }
 
-// `rides` counts every ride so far, and `payments` has the fares of the last tick.
+// `rides` counts every ride so far. `payments` has the fares that were paid in the last tick, and
+// `refunds` has those that were given back.
 pub type Town {
   pub readonly tick: Int = 0,
   pub readonly people: List<Person>,
@@ -39,6 +40,7 @@ pub type Town {
   pub readonly marks: Marks = Marks.new(),
   pub readonly rides: Int = 0,
   pub readonly payments: List<Payment> = [],
+  pub readonly refunds: List<Payment> = [],
   rng: Rng,
 } where people.size == purses.rider_count and drivers.size == purses.driver_count
   // A driver's purse holds the fares of their own truck, less what they've spent on ornaments.
@@ -171,7 +173,13 @@ pub fn Town.step(edit self) {
   spec before = old self
   claim fares.are_rides_paid_for(before.drivers, self)
   claim every id: RiderId {
-    @money.riders[id] >= before.money.riders[id] - fares.paid_by(@payments, id)
+    @money.riders[id]
+      >= before.money.riders[id] - fares.paid_by(@payments, id) + fares.paid_by(@refunds, id)
+  }
+
+  // Whoever a barrier puts off gets back just what they paid, once, from the driver that they paid.
+  claim every id: DriverId {
+    fares.has_refunded(before.drivers[id].truck, @drivers[id].truck, @people, @payments, @refunds)
   }
 
   // No truck leaves a corner with someone aboard whose destination it is.

@@ -7,8 +7,8 @@ import ./ways
 
 pub type Seats = Int where 6 <= it <= 10
 
-// `stop` is where the rider will tap on the side to get off.
-pub data Rider { id: RiderId, stop: CornerId }
+// `stop` is where the rider will tap on the side to get off, and `fare` is what they paid for that.
+pub data Rider { id: RiderId, stop: CornerId, fare: Fare }
 
 // `route` has the corners ahead. The truck is `progress` paces along the street from `corner` to
 // the first of them, so it's standing at `corner` when that's 0.
@@ -25,6 +25,7 @@ pub type Truck {
   claim @riders.size <= @seats
   // Nobody is ever carried past their stop, or on a route that doesn't go there.
   claim every rider in @riders { @route.has(rider.stop) }
+  claim every rider in @riders { rider.stop != @corner }
   claim every method { @driver == old @driver and @seats == old @seats }
   // Boarding is the only way into a seat.
   claim every method except [board] {
@@ -150,7 +151,7 @@ pub fn Truck.board(edit self, edit money: Purses, id: RiderId, call: Call) -> Fa
   claim if result is none { @riders == before.riders and identical(money, old money) }
   claim if result is some(fare) {
     purses.is_fare_paid(old money, money, id, @driver, fare)
-      and any stop in @route { @riders == before.riders + [Rider { id, stop }] }
+      and any stop in @route { @riders == before.riders + [Rider { id, stop, fare }] }
   }
 
   // Nobody pays for a ride that leaves them even half as far away as they began.
@@ -178,7 +179,7 @@ pub fn Truck.board(edit self, edit money: Purses, id: RiderId, call: Call) -> Fa
   fare = @fare_to(stop)
   if money.riders[id] < fare { return none }
   money.pay_fare(id, @driver, fare)
-  @riders.push(Rider { id, stop })
+  @riders.push(Rider { id, stop, fare })
   fare
 }
 
