@@ -6,6 +6,7 @@ import widgets/shortcuts
 import widgets/toasts { ToastList }
 import widgets/tooltips { Tooltips }
 import ./commands
+import ./driver { Driver }
 import ./drivers { DriverCard, DriverTable }
 import ./guide { Guide }
 import ./notebook { Notebook }
@@ -19,6 +20,9 @@ import ./world { World }
 // Nothing on the page pays a fare but by taking a seat, or learns but by driving a street.
 claim never uses Purses.pay_fare except [Truck.board]
 claim never uses Notebook.note except [Truck.drive]
+
+// Nothing gives a fare back but by putting its rider off at a barrier.
+claim never uses Purses.refund except [Driver.plan]
 
 // Nothing puts fresh purses, a fresh truck or a blank notebook in place of the old.
 claim never uses Purses.new except [Town.new]

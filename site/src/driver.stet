@@ -18,8 +18,8 @@ pub type Patience = Int where 20 <= it <= 60
 // a barrier on every side.
 pub type Doing = driving | racing | loading(ticks_left: Int) | waiting(ticks: Int) | stuck
 
-// `habit` is where this round began. `takings` is the sum of every fare so far, and `ornaments`
-// counts what they've bought for the truck.
+// `habit` is where this round began. `takings` is the sum of every fare so far, less those given
+// back, and `ornaments` counts what they've bought for the truck.
 pub type Driver {
   pub readonly truck: Truck,
   pub readonly doing: Doing = :loading(0),
@@ -30,6 +30,8 @@ pub type Driver {
 }
   // A truck stands only at a corner.
   claim @doing is :driving | :racing or @truck.progress == 0
+  // A driver never spends a fare that they may yet have to give back.
+  claim @savings() >= @truck.riders.sum(rider => rider.fare)
   // A driver keeps the same truck, and can't go round its rules by swapping in a copy.
   claim every method {
     @truck.driver == old @truck.driver and @truck.seats == old @truck.seats
@@ -107,14 +109,16 @@ pub fn Driver.let_off(edit self, arrived: [RiderId]) -> List<Rider> {
 }
 
 // Finds a route if the truck needs one, and returns any riders whom barriers have cut off from
-// their stops. An empty truck that has just arrived also thinks again if it can't help a crowd.
+// their stops, and who get their fares back. An empty truck that has just arrived also thinks again
+// if it can't help a crowd.
 pub fn Driver.plan(
   edit self,
+  edit money: Purses,
   closed: Set<StreetId>,
   has_just_arrived: Bool,
   edit rng: Rng,
 ) -> List<Rider> {
-  proved require @truck.progress == 0
+  proved require @truck.progress == 0 and money.drivers[@truck.driver] == @savings()
   claim truck.are_set_down(old @truck, @truck, result)
 
   // A driver never puts anyone off just to take a better round.
@@ -124,6 +128,10 @@ pub fn Driver.plan(
   var stranded = List<Rider>()
   if rounds.is_blocked(@truck, closed) {
     stranded = @truck.set_route(rounds.detour(@truck, closed))
+    for rider in stranded {
+      money.refund(rider.id, @truck.driver, rider.fare)
+      @takings -= rider.fare
+    }
   }
 
   if @truck.route.is_empty() or (has_just_arrived and @is_missing_a_crowd()) {
@@ -224,6 +232,7 @@ pub fn Driver.is_chased_by(self, rival: Truck) -> Bool {
 
 // After each round, a driver spends the takings on ornaments for the truck.
 pub fn Driver.shop(edit self, edit money: Purses) {
+  proved require @truck.riders.is_empty() and money.drivers[@truck.driver] == @savings()
   claim money.riders == old money.riders and @doing == old @doing
   claim every id: DriverId {
     money.drivers[id] - (old money.drivers)[id]

@@ -1,5 +1,6 @@
 // All of the city's money. Riders pay drivers, drivers spend at the markets, and the markets' till
-// pays the riders who come to sell there. Other modules can only move coins by these methods.
+// pays the riders who come to sell there. A driver gives a fare back if a barrier ends the ride.
+// Other modules can only move coins by these methods.
 
 pub const rider_count = 360
 pub const driver_count = 12
@@ -61,6 +62,15 @@ pub fn Purses.pay_fare(edit self, rider: RiderId, driver: DriverId, fare: Fare) 
 
   @riders[rider] -= fare
   @drivers[driver] += fare
+}
+
+// A refund is a fare in reverse.
+pub fn Purses.refund(edit self, rider: RiderId, driver: DriverId, fare: Fare) {
+  proved require @drivers[driver] >= fare
+  claim is_fare_paid(self, old self, rider, driver, fare)
+
+  @drivers[driver] -= fare
+  @riders[rider] += fare
 }
 
 // A driver buys something at a market. Returns false if it costs too much.

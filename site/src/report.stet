@@ -48,6 +48,12 @@ fn riding_news(town: Town) -> Text {
   panic("the viewer is riding, and has no seat")
 }
 
+// What to tell the viewer if a barrier has put them off in the last tick.
+pub fn refund_news(town: Town) -> Text? {
+  refund = try town.refunds.first_where(paid => paid.rider == viewer)
+  "A barrier ended your ride, so you got {refund.fare.with_noun("coin", "coins")} back."
+}
+
 // `streets` counts those that the driver has traveled.
 pub data Profile {
   id: DriverId,

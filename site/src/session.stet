@@ -105,7 +105,9 @@ task play {
       if world.apply(input) is some(news) { toasts.show(news, duration: 4s) }
     }
 
-    world.step(F32(seconds), if @is_paused { 0 } else if @is_fast { fast_speed } else { 1 })
+    // Later toasts never push out a warning.
+    speed = if @is_paused { 0 } else if @is_fast { fast_speed } else { 1 }
+    for news in world.step(F32(seconds), speed) { toasts.show(news, kind: :warning, duration: 8s) }
     world.draw(canvas)
     publish(world)
   }

@@ -242,6 +242,7 @@ fn Town.move_trucks(edit self, around: Surroundings) {
   }
 
   @payments.clear()
+  @refunds.clear()
   calls = @calls()
   for id in 0..purses.driver_count {
     invariant every paid in @payments { paid.driver < id and fares.has_bought_a_ride(self, paid) }
@@ -358,7 +359,8 @@ fn Town.let_off(edit self, id: DriverId, around: Surroundings) {
 fn Town.plan(edit self, id: DriverId, has_just_arrived: Bool, around: Surroundings) {
   proved require @drivers[id].truck.progress == 0
 
-  stranded = @drivers[id].plan(@closed, has_just_arrived, edit @rng)
+  stranded = @drivers[id].plan(edit @money, @closed, has_just_arrived, edit @rng)
+  @refunds.append(stranded.map(rider => Payment { rider: rider.id, driver: id, fare: rider.fare }))
   set_down(edit @people, stranded, @drivers[id].truck.corner, around, edit @rng)
 }
 

@@ -3,6 +3,7 @@ import browser
 import shading { Vec2 }
 import ./clock
 import ./purses { DriverId }
+import ./report
 import ./scene/camera { Camera }
 import ./scene/picture
 import ./scene/scene { Scene }
@@ -65,12 +66,15 @@ fn World.aim(edit self, in_window: Vec2?) {
   @hand.point(in_window.map(at => @camera.place_at(at)), @town, @scene.truck_places())
 }
 
-// `speed` is how many of the town's seconds pass in each of the viewer's.
-pub fn World.step(edit self, seconds: F32, speed: F32) {
+// `speed` is how many of the town's seconds pass in each of the viewer's. Returns the news of the
+// viewer's refunds, which is gathered at each tick, since a frame can have several.
+pub fn World.step(edit self, seconds: F32, speed: F32) -> ignorable List<Text> {
+  var news = List<Text>()
   @lead += seconds * speed * F32(clock.ticks_per_second)
   while @lead >= 1 {
     @town.step()
     @scene.witness(@town.payments)
+    if report.refund_news(@town) is some(refund) { news.push(refund) }
     @lead -= 1
   }
 
@@ -82,6 +86,7 @@ pub fn World.step(edit self, seconds: F32, speed: F32) {
   }
 
   @aim(@pointer)
+  news
 }
 
 pub fn World.draw(self, canvas: HTMLCanvasElement) {
