@@ -96,7 +96,7 @@ pub fn Driver.let_off(edit self, arrived: [RiderId]) -> List<Rider> {
   proved require @truck.progress == 0
   claim truck.are_set_down(old @truck, @truck, result)
   claim @truck.route == old @truck.route
-  claim if result.is_empty() { @doing == old @doing } else { not @is_moving() }
+  claim if result.is_empty() { identical(self, old self) } else { not @is_moving() }
   claim @truck.riders == (old @truck.riders).filter(rider => not arrived.has(rider.id))
 
   leaving = @truck.let_off(arrived)
@@ -123,11 +123,28 @@ pub fn Driver.plan(
 
   // A driver never puts anyone off just to take a better round.
   claim result.is_empty() or rounds.is_blocked(old @truck, closed)
-  claim @takings == old @takings - result.sum(rider => rider.fare)
+  claim every rider: Rider {
+    result.has(rider) == ((old @truck.riders).has(rider) and not @truck.riders.has(rider))
+  }
+
+  claim if not (old self).is_moving() { not @is_moving() }
+
+  // Each of them gets their own fare back from this driver, and no other coin moves.
+  spec refunded = result.sum(rider => rider.fare)
+  claim @takings == old @takings - refunded and money.till == old money.till
+  claim every id: DriverId {
+    money.drivers[id] == (old money.drivers)[id] - (if id == @truck.driver { refunded } else { 0 })
+  }
+
+  claim every id: RiderId {
+    money.riders[id]
+      == (old money.riders)[id] + result.sum(rider => if rider.id == id { rider.fare } else { 0 })
+  }
 
   var stranded = List<Rider>()
   if rounds.is_blocked(@truck, closed) {
     stranded = @truck.set_route(rounds.detour(@truck, closed))
+    prove truck.are_set_down(old @truck, @truck, stranded)
     for rider in stranded {
       money.refund(rider.id, @truck.driver, rider.fare)
       @takings -= rider.fare

@@ -1,7 +1,7 @@
 // What it means for the town's fares to match its rides. Only the town's claims use this.
 import ./driver { Driver }
 import ./person { Person }
-import ./purses { DriverId, Fare, RiderId }
+import ./purses { DriverId, Fare, Purses, RiderId }
 import ./town { Payment, Town }
 import ./truck { Rider, Truck, heads_toward, is_worth_riding }
 
@@ -25,12 +25,31 @@ pub spec fn has_bought_a_ride(town: Town, paid: Payment) -> Bool {
     and is_worth_riding(person.corner, truck.route, rider.stop, person.destination())
 }
 
-// Whether a driver has taken just these payments, and has seated nobody who isn't among them.
-pub spec fn has_taken(before: Driver, after: Driver, payments: [Payment]) -> Bool {
+// Whether a driver has taken just these payments, less these refunds, and has seated nobody who
+// hasn't paid.
+pub spec fn has_taken(
+  before: Driver,
+  after: Driver,
+  payments: [Payment],
+  refunds: [Payment],
+) -> Bool {
   id = after.truck.driver
-  after.takings == before.takings + paid_to(payments, id) and every rider in after.truck.riders {
-    before.truck.riders.has(rider)
-      or any paid in payments { paid.rider == rider.id and paid.driver == id }
+  after.takings == before.takings + paid_to(payments, id) - paid_to(refunds, id)
+    and every rider in after.truck.riders {
+      before.truck.riders.has(rider)
+        or any paid in payments { paid.rider == rider.id and paid.driver == id }
+    }
+}
+
+// Whether the riders' purses have changed by just these payments and refunds.
+pub spec fn have_riders_paid(
+  before: Purses,
+  after: Purses,
+  payments: [Payment],
+  refunds: [Payment],
+) -> Bool {
+  every id: RiderId {
+    after.riders[id] == before.riders[id] - paid_by(payments, id) + paid_by(refunds, id)
   }
 }
 
@@ -38,19 +57,32 @@ pub spec fn has_taken(before: Driver, after: Driver, payments: [Payment]) -> Boo
 pub spec fn are_rides_paid_for(before: [Driver], town: Town) -> Bool {
   require before.size == purses.driver_count
 
-  (every paid in town.payments { has_bought_a_ride(town, paid) })
-    and every id: DriverId { has_taken(before[id], town.drivers[id], town.payments) }
+  (every paid in town.payments { has_bought_a_ride(town, paid) }) and every id: DriverId {
+    has_taken(before[id], town.drivers[id], town.payments, town.refunds)
+  }
+}
+
+pub spec fn listed(payment: Payment?) -> [Payment] {
+  if payment is some(paid) { [paid] } else { [] }
 }
 
 // The same for one driver's turn, in which at most one person boards.
-pub spec fn is_turn_paid_for(before: Town, after: Town, id: DriverId, payment: Payment?) -> Bool {
+pub spec fn is_turn_paid_for(
+  before: Town,
+  after: Town,
+  id: DriverId,
+  payment: Payment?,
+  refunds: [Payment],
+) -> Bool {
   (was, now) = (before.drivers[id], after.drivers[id])
-  paid = payment else return after.money.riders == before.money.riders and has_taken(was, now, [])
-
-  paid.driver == id
-    and has_bought_a_ride(after, paid)
-    and has_taken(was, now, [paid])
-    and purses.is_fare_paid(before.money, after.money, paid.rider, id, paid.fare)
+  payments = listed(payment)
+  (if payment is some(paid) {
+    paid.driver == id and has_bought_a_ride(after, paid) and after.money.till == before.money.till
+  })
+    and (every refund in refunds { refund.driver == id })
+    and has_no_repeats(refunds)
+    and has_taken(was, now, payments, refunds)
+    and have_riders_paid(before.money, after.money, payments, refunds)
 }
 
 // Whether a truck has nobody aboard whose destination is a corner where it began or ended its turn.
@@ -64,19 +96,22 @@ pub spec fn has_let_off_arrivals(before: Truck, after: Truck, people: [Person]) 
   }
 }
 
+// What a rider paid for their seat in a truck, and to whom.
+spec fn receipt(rider: Rider, truck: Truck) -> Payment {
+  Payment { rider: rider.id, driver: truck.driver, fare: rider.fare }
+}
+
 // Whether someone has left `truck` at a corner that's neither their stop nor their destination.
 // They may have paid for a new seat in it since.
-spec fn is_put_off(rider: Rider, truck: Truck, people: [Person], payments: [Payment]) -> Bool {
+pub spec fn is_put_off(rider: Rider, truck: Truck, people: [Person], payments: [Payment]) -> Bool {
   require people.size == purses.rider_count
 
-  new_fare = Payment { rider: rider.id, driver: truck.driver, fare: rider.fare }
-  (not truck.riders.has(rider) or payments.has(new_fare))
+  (not truck.riders.has(rider) or payments.has(receipt(rider, truck)))
     and truck.corner != rider.stop
     and truck.corner != people[rider.id].destination()
 }
 
-// Whether a driver has given one refund to each rider who was put off, of what they paid, and no
-// other.
+// Whether a driver has given each rider who was put off what they paid, and no other refund.
 pub spec fn has_refunded(
   before: Truck,
   after: Truck,
@@ -86,12 +121,16 @@ pub spec fn has_refunded(
 ) -> Bool {
   require people.size == purses.rider_count
 
-  every id: RiderId {
-    every fare: Fare {
-      refunds.count(refund => refund == Payment { rider: id, driver: after.driver, fare })
-        == before.riders.count(rider => {
-          rider.id == id and rider.fare == fare and is_put_off(rider, after, people, payments)
-        })
-    }
-  }
+  (every rider in before.riders {
+    if is_put_off(rider, after, people, payments) { refunds.has(receipt(rider, after)) }
+  })
+    and (every refund in refunds {
+      refund.driver != after.driver or any rider in before.riders {
+        refund == receipt(rider, after) and is_put_off(rider, after, people, payments)
+      }
+    })
+}
+
+pub spec fn has_no_repeats(refunds: [Payment]) -> Bool {
+  every refund: Payment { refunds.count(other => other == refund) <= 1 }
 }

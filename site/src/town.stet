@@ -28,6 +28,9 @@ pub type Refusal = too_many_markets | last_market | stairs | already_riding | al
 
 pub data Payment { rider: RiderId, driver: DriverId, fare: Fare }
 
+// The fares that a driver has given back in one turn, and the one that they've then taken.
+data Turn { refunds: List<Payment>, payment: Payment? = none }
+
 // `rides` counts every ride so far. `payments` has the fares that were paid in the last tick, and
 // `refunds` has those that were given back.
 pub type Town {
@@ -178,6 +181,7 @@ pub fn Town.step(edit self) {
   }
 
   // Whoever a barrier puts off gets back just what they paid, once, from the driver that they paid.
+  claim fares.has_no_repeats(@refunds)
   claim every id: DriverId {
     fares.has_refunded(before.drivers[id].truck, @drivers[id].truck, @people, @payments, @refunds)
   }
@@ -224,21 +228,13 @@ fn Town.move_people(edit self, around: Surroundings) {
 fn Town.move_trucks(edit self, around: Surroundings) {
   spec before = old self
   claim fares.are_rides_paid_for(before.drivers, self)
-  claim every id: RiderId {
-    @money.riders[id] == before.money.riders[id] - fares.paid_by(@payments, id)
-  }
-
+  claim fares.have_riders_paid(before.money, @money, @payments, @refunds)
+  claim fares.has_no_repeats(@refunds)
   claim every id: DriverId {
-    truck.has_only_driven(
-      before.drivers[id].truck,
-      @drivers[id].truck,
-      before.closed,
-      before.calls(),
-    )
-  }
-
-  claim every id: DriverId {
-    fares.has_let_off_arrivals(before.drivers[id].truck, @drivers[id].truck, @people)
+    (was, now) = (before.drivers[id].truck, @drivers[id].truck)
+    truck.has_only_driven(was, now, before.closed, before.calls())
+      and fares.has_let_off_arrivals(was, now, @people)
+      and fares.has_refunded(was, now, @people, @payments, @refunds)
   }
 
   @payments.clear()
@@ -246,27 +242,19 @@ fn Town.move_trucks(edit self, around: Surroundings) {
   calls = @calls()
   for id in 0..purses.driver_count {
     invariant every paid in @payments { paid.driver < id and fares.has_bought_a_ride(self, paid) }
+    invariant every refund in @refunds { refund.driver < id }
+    invariant fares.has_no_repeats(@refunds)
     invariant every other: DriverId {
-      fares.has_taken(before.drivers[other], @drivers[other], @payments)
+      fares.has_taken(before.drivers[other], @drivers[other], @payments, @refunds)
     }
 
-    invariant every rider: RiderId {
-      @money.riders[rider] == before.money.riders[rider] - fares.paid_by(@payments, rider)
-    }
-
+    invariant fares.have_riders_paid(before.money, @money, @payments, @refunds)
     invariant every other: DriverId {
+      (was, now) = (before.drivers[other].truck, @drivers[other].truck)
       if other < id {
-        truck.has_only_driven(
-          before.drivers[other].truck,
-          @drivers[other].truck,
-          before.closed,
-          calls,
-        )
-          and fares.has_let_off_arrivals(
-            before.drivers[other].truck,
-            @drivers[other].truck,
-            @people,
-          )
+        truck.has_only_driven(was, now, before.closed, calls)
+          and fares.has_let_off_arrivals(was, now, @people)
+          and fares.has_refunded(was, now, @people, @payments, @refunds)
       } else {
         identical(@drivers[other], before.drivers[other])
       }
@@ -279,41 +267,50 @@ fn Town.move_trucks(edit self, around: Surroundings) {
       no_second_truck(self, earlier.rider, earlier.driver, id)
     }
 
-    payment = @take_turn(id, calls, around)
+    turn = @take_turn(id, calls, around)
     prove every earlier in @payments { fares.has_bought_a_ride(self, earlier) }
-    paid = payment else continue
+    @refunds.extend(turn.refunds)
+    paid = turn.payment else continue
     @payments.push(paid)
     @rides += 1
   }
 }
 
-// Returns the fare of anyone who boards.
-fn Town.take_turn(edit self, id: DriverId, calls: [Call], around: Surroundings) -> Payment? {
-  spec before = old self
-  claim truck.has_only_driven(before.drivers[id].truck, @drivers[id].truck, before.closed, calls)
-  claim fares.is_turn_paid_for(before, self, id, result)
-  claim fares.has_let_off_arrivals(before.drivers[id].truck, @drivers[id].truck, @people)
-  claim every rider: RiderId {
-    @people[rider].destination() == before.people[rider].destination()
-  }
-
-  claim every other: DriverId {
-    other == id or identical(@drivers[other], before.drivers[other])
-  }
-
-  claim every rider: RiderId {
-    if before.people[rider].doing == :riding
-        and truck.seats_held(before.drivers[id].truck.riders, rider) == 0 {
-      identical(@people[rider], before.people[rider])
+// Whether a driver has touched no other truck, nobody in one, and nobody's destination.
+spec fn has_kept_to_own_truck(before: Town, after: Town, id: DriverId) -> Bool {
+  (every other: DriverId {
+    other == id or identical(after.drivers[other], before.drivers[other])
+  })
+    and every rider: RiderId {
+      (was, now) = (before.people[rider], after.people[rider])
+      is_in_another =
+        was.doing == :riding and truck.seats_held(before.drivers[id].truck.riders, rider) == 0
+      now.destination() == was.destination() and if is_in_another { identical(now, was) }
     }
-  }
+}
+
+fn Town.take_turn(edit self, id: DriverId, calls: [Call], around: Surroundings) -> Turn {
+  spec before = old self
+  claim has_kept_to_own_truck(before, self, id)
+  claim truck.has_only_driven(before.drivers[id].truck, @drivers[id].truck, before.closed, calls)
+  claim fares.has_let_off_arrivals(before.drivers[id].truck, @drivers[id].truck, @people)
+  claim fares.is_turn_paid_for(before, self, id, result.payment, result.refunds)
+  claim fares.has_refunded(
+    before.drivers[id].truck,
+    @drivers[id].truck,
+    @people,
+    fares.listed(result.payment),
+    result.refunds,
+  )
 
   // Someone's market may have moved to this corner since the last turn.
   if @drivers[id].truck.progress == 0 { @let_off(id, around) }
-  if not @drivers[id].is_moving() { return @stand(id, around) }
-  @drive(id, calls, around)
-  prove fares.has_taken(before.drivers[id], @drivers[id], [])
-  none
+  prove if @drivers[id].is_moving() { identical(@drivers[id].truck, before.drivers[id].truck) }
+  if @drivers[id].is_moving() { return Turn { refunds: @drive(id, calls, around) } }
+  refunds = @plan(id, false, around)
+  prove has_kept_to_own_truck(before, self, id)
+  prove fares.has_refunded(before.drivers[id].truck, @drivers[id].truck, @people, [], refunds)
+  Turn { refunds, payment: @stand(id) }
 }
 
 // The viewer has no market of their own, and sells at any where they stop.
@@ -335,20 +332,35 @@ fn Town.calls(self) -> List<Call> {
   calls
 }
 
-fn Town.drive(edit self, id: DriverId, calls: [Call], around: Surroundings) {
+// Returns the refunds of anyone who's put off at the end of the street.
+fn Town.drive(edit self, id: DriverId, calls: [Call], around: Surroundings) -> List<Payment> {
+  spec before = old self
   proved require @drivers[id].is_moving()
+  proved require fares.has_let_off_arrivals(@drivers[id].truck, @drivers[id].truck, @people)
+  claim has_kept_to_own_truck(before, self, id)
+  claim truck.has_only_driven(before.drivers[id].truck, @drivers[id].truck, before.closed, calls)
+  claim fares.is_turn_paid_for(before, self, id, none, result)
+  claim fares.has_refunded(before.drivers[id].truck, @drivers[id].truck, @people, [], result)
+  claim fares.has_let_off_arrivals(before.drivers[id].truck, @drivers[id].truck, @people)
 
-  arrival = @drivers[id].drive(@closed, calls) else return
+  arrival = @drivers[id].drive(@closed, calls) else return []
   @marks.brush(arrival.street, id, @drivers[id].truck.riders.size + arrival.set_down.size)
   set_down(edit @people, arrival.set_down, @drivers[id].truck.corner, around, edit @rng)
   @let_off(id, around)
   if @drivers[id].truck.route.is_empty() { @drivers[id].shop(edit @money) }
+  prove fares.has_refunded(before.drivers[id].truck, @drivers[id].truck, @people, [], [])
   @plan(id, true, around)
 }
 
 // Lets off whoever is bound for the truck's corner.
 fn Town.let_off(edit self, id: DriverId, around: Surroundings) {
+  spec before = old self
+  spec was = before.drivers[id].truck
   proved require @drivers[id].truck.progress == 0
+  claim has_kept_to_own_truck(before, self, id)
+  claim if @drivers[id].is_moving() { identical(@drivers[id].truck, was) }
+  claim @drivers[id].truck.riders
+    == was.riders.filter(rider => before.people[rider.id].destination() != was.corner)
 
   corner = @drivers[id].truck.corner
   aboard = @drivers[id].truck.riders.map(rider => rider.id)
@@ -356,18 +368,69 @@ fn Town.let_off(edit self, id: DriverId, around: Surroundings) {
   set_down(edit @people, leaving, corner, around, edit @rng)
 }
 
-fn Town.plan(edit self, id: DriverId, has_just_arrived: Bool, around: Surroundings) {
+// Returns the refunds of anyone who's put off. Those who have arrived must be off already, since
+// they get none.
+fn Town.plan(
+  edit self,
+  id: DriverId,
+  has_just_arrived: Bool,
+  around: Surroundings,
+) -> List<Payment> {
+  spec before = old self
   proved require @drivers[id].truck.progress == 0
+  proved require fares.has_let_off_arrivals(@drivers[id].truck, @drivers[id].truck, @people)
+  claim has_kept_to_own_truck(before, self, id)
+  claim fares.is_turn_paid_for(before, self, id, none, result)
+  claim fares.has_refunded(before.drivers[id].truck, @drivers[id].truck, @people, [], result)
+  claim if not before.drivers[id].is_moving() { not @drivers[id].is_moving() }
 
   stranded = @drivers[id].plan(edit @money, @closed, has_just_arrived, edit @rng)
-  @refunds.append(stranded.map(rider => Payment { rider: rider.id, driver: id, fare: rider.fare }))
   set_down(edit @people, stranded, @drivers[id].truck.corner, around, edit @rng)
+  prove every rider: RiderId { truck.seats_held(stranded, rider) <= 1 }
+  refunds_for(stranded, id)
 }
 
-fn Town.stand(edit self, id: DriverId, around: Surroundings) -> Payment? {
-  proved require not @drivers[id].is_moving()
+fn refunds_for(riders: [Rider], driver: DriverId) -> List<Payment> {
+  claim every rider in riders {
+    result.has(Payment { rider: rider.id, driver, fare: rider.fare })
+  }
 
-  @plan(id, false, around)
+  claim every refund in result {
+    any rider in riders {
+      refund == Payment { rider: rider.id, driver, fare: rider.fare }
+    }
+  }
+
+  claim every refund: Payment {
+    result.count(other => other == refund) <= truck.seats_held(riders, refund.rider)
+  }
+
+  riders.map(rider => Payment { rider: rider.id, driver, fare: rider.fare })
+}
+
+// Returns the fare of anyone who boards.
+fn Town.stand(edit self, id: DriverId) -> Payment? {
+  spec before = old self
+  proved require not @drivers[id].is_moving()
+  claim has_kept_to_own_truck(before, self, id)
+  claim fares.is_turn_paid_for(before, self, id, result, [])
+  spec was = before.drivers[id].truck
+  claim truck.is_unmoved(was, @drivers[id].truck)
+  claim if result is some(paid) {
+    truck.seats_held(was.riders, paid.rider) == 0
+      and @drivers[id].truck.riders.last() is some(rider)
+      and @drivers[id].truck.riders == was.riders + [rider]
+      and @people[rider.id].destination() != was.corner
+  } else {
+    @drivers[id].truck.riders == was.riders
+  }
+
+  // Boarding makes no difference to who has been put off.
+  claim every rider: Rider {
+    fares.is_put_off(rider, @drivers[id].truck, @people, fares.listed(result))
+      == fares.is_put_off(rider, was, before.people, [])
+  }
+
   if @drivers[id].can_pick_up() and @pick_up(id) is some(paid) { return paid }
   is_rival_near = @drivers.any(rival => @drivers[id].is_chased_by(rival.truck))
   @drivers[id].linger(is_rival_near)
