@@ -1,4 +1,4 @@
-// What it means for the town's fares to match its rides. Only the town's claims use this.
+// What it means for the town's fares and refunds to match its rides. Only the town's claims use this.
 import ./driver { Driver }
 import ./person { Person }
 import ./purses { DriverId, Fare, Purses, RiderId }
@@ -62,10 +62,6 @@ pub spec fn are_rides_paid_for(before: [Driver], town: Town) -> Bool {
   }
 }
 
-pub spec fn listed(payment: Payment?) -> [Payment] {
-  if payment is some(paid) { [paid] } else { [] }
-}
-
 // The same for one driver's turn, in which at most one person boards.
 pub spec fn is_turn_paid_for(
   before: Town,
@@ -84,6 +80,12 @@ pub spec fn is_turn_paid_for(
     and has_taken(was, now, payments, refunds)
     and have_riders_paid(before.money, after.money, payments, refunds)
 }
+
+pub spec fn listed(payment: Payment?) -> [Payment] {
+  if payment is some(paid) { [paid] } else { [] }
+}
+
+// ## Getting off
 
 // Whether a truck has nobody aboard whose destination is a corner where it began or ended its turn.
 pub spec fn has_let_off_arrivals(before: Truck, after: Truck, people: [Person]) -> Bool {
@@ -131,6 +133,7 @@ pub spec fn has_refunded(
     })
 }
 
+// Nobody has two seats, so with `has_refunded` this means that nobody gets two refunds.
 pub spec fn has_no_repeats(refunds: [Payment]) -> Bool {
   every refund: Payment { refunds.count(other => other == refund) <= 1 }
 }

@@ -105,7 +105,7 @@ task play {
       if world.apply(input) is some(news) { toasts.show(news, duration: 4s) }
     }
 
-    // Later toasts never push out a warning.
+    // A refund is shown as a warning, since later toasts never push one of those out.
     speed = if @is_paused { 0 } else if @is_fast { fast_speed } else { 1 }
     for news in world.step(F32(seconds), speed) { toasts.show(news, kind: :warning, duration: 8s) }
     world.draw(canvas)

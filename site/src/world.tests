@@ -64,6 +64,23 @@ test "a fare is shown as that many coins" {
   expect world.scene.coins.size == world.town.payments.sum(paid => paid.fare)
 }
 
+test "the viewer hears of their own refund once, and of nobody else's" {
+  var world = widescreen()
+  world.town.wave_down(corner_named("Kaskad"), corner_named("Lekòl"))
+  while world.town.driver_of(viewer) is none { world.step(0.1, 1) }
+  expect world.town.money.riders[viewer] == 7
+  expect world.town.people.count(person => person.doing == :riding) > 10
+  for street, road in roads.all {
+    if road.surface != :stairs { _ = world.town.toggle_street(street) }
+  }
+
+  // Each of these frames has ten ticks.
+  var news = List<Text>()
+  for _ in 0..5 { news.append(world.step(0.25, 4)) }
+  expect world.town.people.all(person => person.doing != :riding)
+  expect news == ["A barrier ended your ride, so you got 1 coin back."]
+}
+
 test "a tap on the sky does nothing, and one that's refused is explained" {
   var world = widescreen()
   world.apply(:take_up(:market))
