@@ -1,4 +1,5 @@
-// What it means for the town's fares and refunds to match its rides. Only the town's claims use this.
+// What it means for the town's fares and refunds to match its rides. Only the town's claims use
+// this.
 import ./driver { Driver }
 import ./person { Person }
 import ./purses { DriverId, Fare, Purses, RiderId }
