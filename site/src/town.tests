@@ -336,3 +336,31 @@ test "there are always from one to six markets, and stairs can't be closed" {
   expect town.toggle_street(stairs) fails Refusal.stairs
   expect town.wave_down(3, 3) fails Refusal.already_there
 }
+
+// ## What corners remember
+
+// A number that depends on where everybody is, and on what they have.
+fn fingerprint(town: Town) -> Int {
+  figures = town.people.map(person => Int(person.corner))
+    + town.money.riders.map(coins => Int(coins))
+    + town.drivers.flat_map(driver => [driver.truck.corner, driver.truck.progress, driver.takings])
+  var total = 0
+  for figure in figures { total = (total * 31 + figure) % 1_000_000_007 }
+  total
+}
+
+// These figures are from the town as it was before corners remembered anything. Only a change to
+// how drivers or passengers behave should change them.
+test "until the viewer takes advice, the town runs as it did before there was any" {
+  set_time_limit(2m)
+  var town = Town.new(1)
+  run(edit town, 600)
+  expect (town.rides, fingerprint(town)) == (2410, 859393406)
+  for k in 0..10 {
+    while town.people[viewer].doing == :riding { town.step() }
+    town.wave_down(k * 6, 59 - k * 5)
+    run(edit town, 60)
+  }
+
+  expect (town.rides, fingerprint(town)) == (4862, 360232886)
+}
