@@ -1,6 +1,7 @@
 // An inspector, who holds every tick of a town to the rules in README.md. It works out what has
 // happened by comparing the town before and after, and takes nobody's own account of it on trust.
 import ./city { CornerId, StreetId }
+import ./departures { Departure }
 import ./notebook { Call }
 import ./person { Person }
 import ./purses { DriverId, Fare, RiderId }
@@ -30,12 +31,14 @@ pub data Tally {
   viewer_rides: Int = 0,
 }
 
-// `receipts` has what each rider paid for the seat that they're in, and to whom.
+// `receipts` has what each rider paid for the seat that they're in, and to whom. `departures` has
+// those that the inspector has seen in the last 120 seconds.
 pub type Inspector {
   pub readonly town: Town,
   pub readonly tally: Tally = Tally {},
   journeys: List<Journey>,
   receipts: Map<RiderId, Payment> = Map(),
+  departures: List<Departure> = [],
 }
 
 pub fn Inspector.new(seed: Int) -> Inspector {
@@ -103,6 +106,7 @@ fn Inspector.watch_tick(edit self) {
   }
 
   check_purses(before, @town, fares, refunds)
+  @follow_departures(before)
   @follow_journeys()
   for paid in fares {
     @receipts[paid.rider] = paid
@@ -403,4 +407,19 @@ fn check_notebook(was: Truck, now: Truck, calls: [Call]) {
 
   expect now.notebook.traveled == traveled
   expect now.notebook.pages == pages
+}
+
+// ## Asking around
+
+// A departure is a truck that stood at a corner, and is now anywhere else.
+fn Inspector.follow_departures(edit self, before: Town) {
+  for id, driver in before.drivers {
+    (was, now) = (driver.truck, @town.drivers[id].truck)
+    if was.progress == 0 and (now.corner, now.progress) != (was.corner, 0) {
+      @departures.push(Departure { tick: @town.tick, corner: was.corner, route: was.route })
+    }
+  }
+
+  while @departures.first()?.tick == @town.tick - 1200 { _ = @departures.remove(0) }
+  expect @town.departures.recall() == @departures
 }

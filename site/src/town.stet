@@ -2,6 +2,7 @@
 import random { Rng }
 import ./city { CornerId, StreetId, corner_named }
 import ./clock { ticks_per_second }
+import ./departures { Departures }
 import ./driver { Driver }
 import ./fares
 import ./marks { Marks }
@@ -41,6 +42,7 @@ pub type Town {
   pub readonly markets: List<CornerId> = first_markets,
   pub readonly closed: Set<StreetId> = Set(),
   pub readonly marks: Marks = Marks.new(),
+  pub readonly departures: Departures = Departures.new(),
   pub readonly rides: Int = 0,
   pub readonly payments: List<Payment> = [],
   pub readonly refunds: List<Payment> = [],
@@ -209,8 +211,18 @@ pub fn Town.step(edit self) {
 
   blossom = @marks.blossom()
   around = Surroundings { blossom, is_night: clock.is_night(@tick) }
+  were_standing = @drivers.map(driver => driver.truck.progress == 0)
   @move_people(around)
   @move_trucks(around)
+  @remember_departures(were_standing)
+}
+
+// It takes more than deciding to pull out, since a truck may then find a barrier in its way.
+fn Town.remember_departures(edit self, were_standing: [Bool]) {
+  @departures.forget(@tick)
+  for id, driver in @drivers {
+    if were_standing[id] and driver.truck.progress > 0 { @departures.note(driver.truck, @tick) }
+  }
 }
 
 fn Town.move_people(edit self, around: Surroundings) {

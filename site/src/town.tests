@@ -1,3 +1,4 @@
+import ./departures
 import ./driver { driver_on_round }
 import ./inspector { Inspector }
 import ./person { waving_for_market }
@@ -338,6 +339,47 @@ test "there are always from one to six markets, and stairs can't be closed" {
 }
 
 // ## What corners remember
+
+// Lasirèn is about to leave Kaskad for Lekòl. Every other truck is shut in at Lanbi.
+pub fn about_to_leave_kaskad() -> Town {
+  var town = Town.new(1)
+  for edit person in town.people { person = Person.bystander() }
+  for id in 0..purses.driver_count { town.drivers[id] = driver_on_round(id, "Lanbi", []) }
+  close_road(edit town, "Lanbi", "Pechè")
+  town.drivers[lasiren] = driver_on_round(lasiren, "Kaskad", ["Sous", "Jalouzi", "Lekòl"])
+  while not town.drivers[lasiren].is_moving() { town.step() }
+  town
+}
+
+// That truck has just left. It's then shut in with the others, so there's no second departure.
+pub fn with_one_departure() -> Town {
+  var town = about_to_leave_kaskad()
+  town.step()
+  town.drivers[lasiren] = driver_on_round(lasiren, "Lanbi", [])
+  town
+}
+
+test "a corner remembers a departure when it's 119.9 seconds old, and not at 120" {
+  var town = with_one_departure()
+  route = ["Sous", "Jalouzi", "Lekòl"].map(name => corner_named(name))
+  departure = departures.Departure { tick: town.tick, corner: corner_named("Kaskad"), route }
+  for _ in 0..1199 { town.step() }
+  expect town.departures.recall() == [departure]
+  town.step()
+  expect town.departures.recall().is_empty()
+}
+
+test "a truck that decides to pull out, and finds a new barrier, makes no departure" {
+  var town = about_to_leave_kaskad()
+  close_road(edit town, "Kaskad", "Sous")
+  town.step()
+  expect town.drivers[lasiren].truck.progress == 0 and town.departures.recall().is_empty()
+
+  // When it does leave, that's by its new route.
+  while town.drivers[lasiren].truck.progress == 0 { town.step() }
+  expect town.departures.recall().map(one => one.route) == [town.drivers[lasiren].truck.route]
+  expect town.drivers[lasiren].truck.route[0] != corner_named("Sous")
+}
 
 // A number that depends on where everybody is, and on what they have.
 fn fingerprint(town: Town) -> Int {
