@@ -1,5 +1,6 @@
 // An inspector, who holds every tick of a town to the rules in README.md. It works out what has
 // happened by comparing the town before and after, and takes nobody's own account of it on trust.
+import ./advice { Advice }
 import ./city { CornerId, StreetId }
 import ./departures { Departure }
 import ./notebook { Call }
@@ -29,6 +30,8 @@ pub data Tally {
   changes_in_one_tick: Int = 0,
   markets_moved_while_aboard: Int = 0,
   viewer_rides: Int = 0,
+  ticks_with_advice: Int = 0,
+  ticks_with_onward_advice: Int = 0,
 }
 
 // `receipts` has what each rider paid for the seat that they're in, and to whom. `departures` has
@@ -69,6 +72,7 @@ pub fn Inspector.meddle(edit self, meddling: Meddling) {
   expect @town.people[1..].all(person => @town.markets.has(person.market))
   check_seats(@town)
   @follow_journeys()
+  @check_advice()
 }
 
 pub fn Inspector.watch(edit self, ticks: Int) {
@@ -115,6 +119,8 @@ fn Inspector.watch_tick(edit self) {
     if before.people[paid.rider].doing == :riding { @tally.changes_in_one_tick += 1 }
     if paid.rider == viewer { @tally.viewer_rides += 1 }
   }
+
+  @check_advice()
 }
 
 // ## Journeys
@@ -422,4 +428,56 @@ fn Inspector.follow_departures(edit self, before: Town) {
 
   while @departures.first()?.tick == @town.tick - 1200 { _ = @departures.remove(0) }
   expect @town.departures.recall() == @departures
+}
+
+fn Inspector.check_advice(edit self) {
+  given = @town.advice()
+  expect given == @right_advice()
+  if given is none { return }
+  @tally.ticks_with_advice += 1
+  if @journeys[viewer].walk_left is not none { @tally.ticks_with_onward_advice += 1 }
+}
+
+// Goes through the corners one by one, and adds up the departures that count at each.
+fn Inspector.right_advice(self) -> Advice? {
+  (you, coins) = (@town.people[viewer], @town.money.riders[viewer])
+  here = match you.doing {
+    :waving(_) => you.corner
+    :walking(id, _) => city.streets[id].other_end(you.corner)
+    else => return none
+  }
+
+  (destination, on_foot) = (you.destination(), walking_distance(here, you.destination()))
+  var best: Advice? = none, best_rank = (0, 0, 0)
+  for corner in 0..city.corner_count {
+    (paces, to_go) = (walking_distance(here, corner), walking_distance(corner, destination))
+    if @journeys[viewer].walk_left is some(most) and (to_go > most or to_go > on_foot) { continue }
+    var count = 0, saved = 0
+    for order, departure in @departures {
+      if departure.corner != corner { continue }
+      stop = right_stop(corner, departure.route, destination) else continue
+      streets = roads_to(stop, departure)
+      fare: Fare = if streets.size <= 3 { 1 } else if streets.size <= 6 { 2 } else { 3 }
+      left = paces + walking_distance(stop, destination)
+      if fare > coins or streets.any(id => @town.closed.has(id)) or left >= on_foot { continue }
+      count += 1
+      saved += on_foot - left
+      if (saved, -paces, order) > best_rank {
+        (best, best_rank) = (Advice { corner, paces, count, stop, fare }, (saved, -paces, order))
+      }
+    }
+  }
+
+  best
+}
+
+fn roads_to(stop: CornerId, departure: Departure) -> List<StreetId> {
+  var roads = List<StreetId>(), here = departure.corner
+  while here != stop {
+    next = departure.route[roads.size]
+    roads.push(road_between(here, next))
+    here = next
+  }
+
+  roads
 }

@@ -24,6 +24,7 @@ pub type Doing =
   | idle
 
 // `corner` is the last one that they were at, and `stop` is where they mean to wait for a truck.
+// Only the viewer keeps track of where they were last `set_down_at` on this trip.
 pub type Person {
   pub readonly home: CornerId,
   pub readonly market: CornerId,
@@ -32,6 +33,7 @@ pub type Person {
   pub readonly errand: Errand = :to_home,
   pub readonly doing: Doing,
   pub readonly stop: CornerId? = none,
+  pub readonly set_down_at: CornerId? = none,
   memories: Memories = Memories.new(),
 }
   // Only the viewer waves for a ride to somewhere that's a short walk away, or no walk at all.
@@ -89,6 +91,15 @@ pub fn Person.call(self) -> Call? {
   if @doing is :waving(_) { Call { corner: @corner, destination: @destination() } } else { none }
 }
 
+// The corner where someone on foot is waving, or the next that they'll reach.
+pub fn Person.here(self) -> CornerId? {
+  match @doing {
+    :waving(_) => @corner
+    :walking(street, _) => city.streets[street].other_end(@corner)
+    :resting(_) | :riding | :idle => none
+  }
+}
+
 pub fn Person.is_at_market(self) -> Bool { @errand == :to_market and @doing is :resting(_) }
 
 // Whether the next corner where someone may wave is at most this long a walk from their
@@ -141,6 +152,7 @@ pub fn Person.get_off(edit self, corner: CornerId, around: Surroundings, edit rn
     walking_distance(next, @destination()) <= walking_distance(corner, @destination())
   }
 
+  if @errand is :visiting(_) { @set_down_at = corner }
   @stop = @memories.best_corner(corner, @destination(), is_onward_only: true)
   @reach(corner, around, edit rng)
 }

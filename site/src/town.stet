@@ -1,5 +1,6 @@
 // The whole town, a tick at a time. It's kept in whole numbers, and knows nothing of drawing.
 import random { Rng }
+import ./advice { Advice, Asker, advise }
 import ./city { CornerId, StreetId, corner_named }
 import ./clock { ticks_per_second }
 import ./departures { Departures }
@@ -164,6 +165,20 @@ pub fn Town.wave_down(edit self, corner: CornerId, destination: CornerId) {
   if corner == destination { fail Refusal.already_there }
   @people[viewer] = Person.visitor(corner, destination)
   if @is_selling(viewer) { @money.earn(viewer) }
+}
+
+// Where the viewer had best wait, as things stand.
+pub fn Town.advice(self) -> Advice? { advise(try @asker(), @departures.recall(), @closed) }
+
+// The viewer, if they're in a position to ask.
+pub fn Town.asker(self) -> Asker? {
+  you = @people[viewer]
+  Asker {
+    here: try you.here(),
+    destination: you.destination(),
+    coins: @money.riders[viewer],
+    set_down_at: you.set_down_at,
+  }
 }
 
 // The driver whose truck someone is in.

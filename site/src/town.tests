@@ -381,6 +381,22 @@ test "a truck that decides to pull out, and finds a new barrier, makes no depart
   expect town.drivers[lasiren].truck.route[0] != corner_named("Sous")
 }
 
+// The town as the page opens, in which the viewer has just waved.
+pub fn waving_at_opening(corner: Str, destination: Str, coins: Int = 8) -> Town {
+  var town = Town.new(1)
+  run(edit town, 55)
+  while town.money.riders[viewer] > coins { town.money.pay_fare(viewer, 0, 1) }
+  town.wave_down(corner_named(corner), corner_named(destination))
+  town
+}
+
+// The viewer has a ride that ends at this corner.
+pub fn set_viewer_down(edit town: Town, corner: Str) {
+  around = Surroundings { blossom: town.marks.blossom(), is_night: false }
+  town.people[viewer].get_on(corner_named(corner))
+  town.people[viewer].get_off(corner_named(corner), around, edit town.rng)
+}
+
 // A number that depends on where everybody is, and on what they have.
 fn fingerprint(town: Town) -> Int {
   figures = town.people.map(person => Int(person.corner))
