@@ -67,6 +67,12 @@ aside h2 > :last-child { margin-left: auto; }
 aside p { margin: 2px 0 0; font-size: 0.88rem; line-height: 1.3; }
 .driver p { min-height: 2.6em; }
 
+/* A corner's card goes under the signboard, so that three cards are never stacked over the city. */
+.corner { position: fixed; top: 124px; left: 12px; width: 17rem; }
+.corner :is(p, ol) { display: inline; margin: 0; padding: 0; font-size: 0.88rem; line-height: 1.5; }
+.corner li { display: inline-block; margin: 0 0 0 6px; }
+.corner b { padding: 0 5px; border-radius: 6px; background: #ffd23c; }
+
 .swatch { display: inline-block; flex: none; width: 1.1em; height: 0.8em; border: 1.5px solid var(--ink); border-radius: 3px; }
 
 dialog { border: 2px solid var(--ink); color: var(--ink); background: var(--cream); }
@@ -88,6 +94,7 @@ dialog h2 { color: var(--red); }
 /* A phone, held either way. */
 @media (width < 720px), (height < 480px) {
   .signboard p { display: none; }
+  .corner { top: 106px; }
   .driver p { min-height: 0; }
   .toolbar { gap: 0; padding-inline: 3px; }
   .toolbar hr { margin-inline: 2px; }
@@ -100,6 +107,7 @@ dialog h2 { color: var(--red); }
 @media (width < 640px) {
   .signboard { inset: 8px 8px auto; }
   main > aside { inset: 96px 8px auto; width: auto; }
+  .corner { position: static; width: auto; }
 }
 
 /* If that would take them down to the middle, the title and the motto's meaning give way. */

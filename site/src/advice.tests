@@ -1,5 +1,7 @@
+import random
 import ./city { corner_named }
-import ./town { Town, set_viewer_down, waving_at_opening, with_one_departure }
+import ./town { Town, set_viewer_down, viewer, waving_at_opening, with_one_departure }
+import ./clock
 
 fn wait_at(corner: Str, paces: Int, count: Int, stop: Str, fare: Fare) -> Advice {
   Advice { corner: corner_named(corner), paces, count, stop: corner_named(stop), fare }
@@ -74,6 +76,107 @@ test "a departure is in the advice when it's 119.9 seconds old, and not at 120" 
   expect town.advice() == wait_at("Kaskad", 0, 1, "Lekòl", 1)
   town.step()
   expect town.advice() is none
+}
+
+// ## Taking it
+
+// Returns the corners that the viewer reaches before they wave or ride.
+fn walk_on(edit town: Town) -> List<Str> {
+  var reached = List<Str>()
+  while town.people[viewer].doing is :walking(_, _) {
+    last = town.people[viewer].corner
+    expect town.advice() is none and town.people[viewer].call() is none
+    town.step()
+    if town.people[viewer].corner != last { reached.push(city.name_of(town.people[viewer].corner)) }
+  }
+
+  reached
+}
+
+// Returns the ticks for which the viewer goes on waving.
+fn wait_out(edit town: Town) -> Int {
+  began = town.tick
+  while town.people[viewer].doing is :waving(_) {
+    expect town.advice() is none
+    town.step()
+  }
+
+  town.tick - 1 - began
+}
+
+test "the viewer walks to the advised corner without waving, and waits even close to the end" {
+  var town = waving_at_opening("Lakwa", each("Bèlè", "Jalouzi"))
+  town.take_advice()
+  expect town.money.riders[viewer] == 8
+  expect walk_on(edit town) == ["Fò Jak", "Kaskad", "Sous"]
+  expect town.people[viewer].doing == :waving(360)
+}
+
+test "someone who's at the advised corner already has 36 seconds from now, and then asks again" {
+  var town = with_one_departure()
+  town.wave_down(corner_named("Kaskad"), corner_named("Lekòl"))
+  for _ in 0..300 { town.step() }
+  town.take_advice()
+
+  // A second press doesn't start them again.
+  town.step()
+  town.take_advice()
+  expect wait_out(edit town) == 359
+  expect town.asker()?.here == corner_named("Sous")
+}
+
+test "the viewer still walks there and waits, though the advice's departure has been forgotten" {
+  var town = with_one_departure()
+  for _ in 0..1199 { town.step() }
+  town.wave_down(corner_named("Fò Jak"), corner_named("Lekòl"))
+  town.take_advice()
+  expect walk_on(edit town) == ["Kaskad"] and town.departures.recall().is_empty()
+  expect wait_out(edit town) == 360
+}
+
+test "someone who's walking finishes their street first, even if they then turn back" {
+  var town = with_one_departure()
+  town.wave_down(corner_named("Kaskad"), corner_named("Lekòl"))
+  while town.people[viewer].doing != :walking(bridge(), 30) { town.step() }
+  expect town.advice() == wait_at("Kaskad", city.streets[bridge()].length, 1, "Lekòl", 1)
+  town.take_advice()
+  expect walk_on(edit town) == ["Sous", "Kaskad"] and wait_out(edit town) == 360
+}
+
+fn bridge() -> StreetId {
+  city.street_between(corner_named("Kaskad"), corner_named("Sous")) else panic("no bridge")
+}
+
+test "a fresh wave drops the advice, and with none to take, the viewer goes on as they were" {
+  var town = waving_at_opening("Lakwa", "Bèlè")
+  waving = town.people[viewer]
+  town.take_advice()
+  town.wave_down(corner_named("Lakwa"), corner_named("Bèlè"))
+  expect town.people[viewer] == waving and town.advice() is not none
+
+  town.wave_down(corner_named("Kaskad"), corner_named("Kajou"))
+  people = town.people
+  town.take_advice()
+  expect town.people == people
+}
+
+test "a day after the page opens, over half of those who take advice board at that corner" {
+  set_time_limit(2m)
+  var day_two = Town.new(1), rng = random.new(1), waves = 0, taken = 0, boarded = 0
+  for _ in 0..550 + clock.ticks_per_day { day_two.step() }
+  while waves < 200 {
+    var town = copy day_two
+    town.wave_down(rng.below(city.corner_count), rng.below(city.corner_count)) catch _ { continue }
+    waves += 1
+    advice = town.advice() else continue
+    town.take_advice()
+    taken += 1
+    while town.people[viewer].is_advised { town.step() }
+    you = town.people[viewer]
+    if you.doing == :riding and you.corner == advice.corner { boarded += 1 }
+  }
+
+  expect taken > 100 and boarded * 2 > taken
 }
 
 // ## Along the waterfront

@@ -10,7 +10,7 @@ import ./driver { Driver }
 import ./drivers { DriverCard, DriverTable }
 import ./guide { Guide }
 import ./notebook { Notebook }
-import ./panels { Signboard, Toolbar, TripCard }
+import ./panels { CornerCard, Signboard, Toolbar, TripCard }
 import ./purses { Purses }
 import ./session
 import ./town { Town }
@@ -49,6 +49,7 @@ view Page() {
       <p class="panel notice">"This page needs WebGPU."</p>
     } else {
       <aside>
+        if session.pick is some(pick) { <CornerCard pick={pick}/> }
         if session.trip is some(trip) { <TripCard trip={trip}/> }
         if session.followed is some(id) { <DriverCard driver={session.drivers[id]}/> }
       </aside>

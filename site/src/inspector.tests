@@ -30,18 +30,21 @@ pub data Tally {
   changes_in_one_tick: Int = 0,
   markets_moved_while_aboard: Int = 0,
   viewer_rides: Int = 0,
-  ticks_with_advice: Int = 0,
   ticks_with_onward_advice: Int = 0,
+  advised_rides: Int = 0,
+  advised_waits_in_vain: Int = 0,
 }
 
 // `receipts` has what each rider paid for the seat that they're in, and to whom. `departures` has
-// those that the inspector has seen in the last 120 seconds.
+// those that the inspector has seen in the last 120 seconds, and `plan` is any advice that's being
+// followed.
 pub type Inspector {
   pub readonly town: Town,
   pub readonly tally: Tally = Tally {},
   journeys: List<Journey>,
   receipts: Map<RiderId, Payment> = Map(),
   departures: List<Departure> = [],
+  plan: Plan? = none,
 }
 
 pub fn Inspector.new(seed: Int) -> Inspector {
@@ -51,7 +54,7 @@ pub fn Inspector.new(seed: Int) -> Inspector {
 }
 
 // What the viewer can do. `wave` is from a corner to a destination.
-pub type Meddling = market(CornerId) | street(StreetId) | wave(CornerId, CornerId)
+pub type Meddling = market(CornerId) | street(StreetId) | wave(CornerId, CornerId) | take_advice
 
 // The town may refuse, and then goes on as it was.
 pub fn Inspector.meddle(edit self, meddling: Meddling) {
@@ -64,7 +67,13 @@ pub fn Inspector.meddle(edit self, meddling: Meddling) {
     }
     :wave(corner, destination) => {
       @town.wave_down(corner, destination) catch Refusal(_) { return }
-      @journeys[viewer] = Journey.new(@town.people[viewer])
+      (@journeys[viewer], @plan) = (Journey.new(@town.people[viewer]), none)
+    }
+    :take_advice => {
+      money = @town.money
+      if @right_advice() is some(advice) { @plan = Plan.new(advice, @town.people[viewer]) }
+      @town.take_advice()
+      expect @town.money == money
     }
   }
 
@@ -120,6 +129,7 @@ fn Inspector.watch_tick(edit self) {
     if paid.rider == viewer { @tally.viewer_rides += 1 }
   }
 
+  @follow_plan()
   @check_advice()
 }
 
@@ -430,16 +440,59 @@ fn Inspector.follow_departures(edit self, before: Town) {
   expect @town.departures.recall() == @departures
 }
 
+// Advice that the viewer has taken. They're to be at `corner` in `ticks_to_go`, which goes below 0
+// as they wait there.
+type Plan { corner: CornerId, ticks_to_go: Int }
+
+// Each street takes a whole number of ticks.
+fn Plan.new(advice: Advice, you: Person) -> Plan {
+  var here = you.corner, ticks = 0
+  if you.doing is :walking(id, progress) {
+    ticks = (city.streets[id].length - progress).ceil_div(you.pace)
+    here = city.streets[id].other_end(here)
+  }
+
+  while ways.next_on_foot(here, advice.corner) is some(next) {
+    ticks += walking_distance(here, next).ceil_div(you.pace)
+    here = next
+  }
+
+  Plan { corner: advice.corner, ticks_to_go: ticks }
+}
+
+// The viewer walks without waving, and then waves for 36 seconds unless a truck takes them.
+fn Inspector.follow_plan(edit self) {
+  plan = @plan else return
+  (you, ticks_to_go) = (@town.people[viewer], plan.ticks_to_go - 1)
+  @plan = Plan { ..plan, ticks_to_go }
+  if ticks_to_go > 0 {
+    expect you.doing is :walking(_, _)
+    return
+  }
+
+  expect you.corner == plan.corner
+  if ticks_to_go < -360 {
+    expect you.doing is :walking(_, 0)
+    (@plan, @tally.advised_waits_in_vain) = (none, @tally.advised_waits_in_vain + 1)
+  } else if you.doing == :riding {
+    (@plan, @tally.advised_rides) = (none, @tally.advised_rides + 1)
+  } else {
+    expect you.doing is :waving(_)
+  }
+}
+
 fn Inspector.check_advice(edit self) {
   given = @town.advice()
   expect given == @right_advice()
-  if given is none { return }
-  @tally.ticks_with_advice += 1
-  if @journeys[viewer].walk_left is not none { @tally.ticks_with_onward_advice += 1 }
+  if given is some(advice) and @journeys[viewer].walk_left is not none {
+    @journeys[viewer].look_for_ride(advice.corner)
+    @tally.ticks_with_onward_advice += 1
+  }
 }
 
 // Goes through the corners one by one, and adds up the departures that count at each.
 fn Inspector.right_advice(self) -> Advice? {
+  if @plan is not none { return none }
   (you, coins) = (@town.people[viewer], @town.money.riders[viewer])
   here = match you.doing {
     :waving(_) => you.corner

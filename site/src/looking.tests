@@ -54,6 +54,11 @@ fn Showing.pixel_of(self, at: Vec2) -> (F64, F64) {
   (F64(@in_window(at).x) * F64(window_width), F64(@in_window(at).y) * F64(window_height))
 }
 
+pub fn Showing.toggle_pause(edit self) {
+  @tab.click("Pause")
+  @speed = if @speed == 0 { 1 } else { 0 }
+}
+
 // Presses Fast forward, and runs the town on by about this many seconds.
 pub fn Showing.hurry(edit self, seconds: Int) {
   @tab.click("Fast forward")

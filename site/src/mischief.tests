@@ -5,7 +5,7 @@ import ./city { CornerId, StreetId }
 import ./clock { ticks_per_day, ticks_per_second }
 import ./inspector { Inspector, Meddling }
 import ./purses { DriverId, driver_count }
-import ./town { Town }
+import ./town { Town, viewer }
 import ./ways
 
 type Mischief =
@@ -133,4 +133,32 @@ test "nobody doubles back or boards twice at a corner, as markets move and the v
   expect tally.put_off == 0 and tally.detours == 0
   expect tally.second_rides > 100 and tally.markets_moved_while_aboard > 100
   expect tally.viewer_rides > 3
+}
+
+// The viewer mostly sees a trip through, and takes advice at any point in it.
+test "the rules hold through two days in which the viewer takes advice" {
+  set_time_limit(2m)
+  seed = each(1..=4)
+  var inspector = Inspector.new(seed), rng = random.new(seed)
+  while inspector.town.tick < 2 * ticks_per_day {
+    if inspector.town.people[viewer].doing == :idle or rng.below(100) == 0 {
+      inspector.meddle(:wave(any_corner(edit rng), any_corner(edit rng)))
+    }
+
+    mischief: Mischief = match rng.below(12) {
+      0 => :once(:market(any_corner(edit rng)))
+      1 => :close_market(u8(rng.below(256)))
+      2 => :cut_off_stop(inspector.town.driver_of(viewer) else rng.below(driver_count))
+      3 | 4 => with_barriers(edit rng)
+      5 | 6 => :clear_barriers
+      else => :once(:take_advice)
+    }
+
+    make(edit inspector, mischief)
+    inspector.watch(rng.below(3 * ticks_per_second))
+  }
+
+  tally = inspector.tally
+  expect tally.advised_rides > 3 and tally.advised_waits_in_vain > 0
+  expect tally.ticks_with_onward_advice > 0 and tally.put_off > 50
 }

@@ -1,6 +1,7 @@
 // The panels that are always over the picture.
 import icons { Icon }
-import ./report { Trip }
+import ./city { name_of }
+import ./report { Pick, Trip }
 import ./session
 import ./tools { Tool }
 
@@ -66,6 +67,24 @@ view IconButton(label: Str, keys: Str, icon: icons.Drawing, ...button) {
   <button class="ghost icon" aria-label={label} data-tip={label} data-tip-keys={keys} ...>
     <Icon name={icon}/>
   </button>
+}
+
+pub view CornerCard(pick: Pick) {
+  waving = if pick.waving == 0 { "Nobody" } else { pick.waving.with_noun("person", "people") }
+
+  <section class="panel corner" aria-label="The corner that you've picked">
+    <h2><span>{name_of(pick.corner)}</span><small>"{waving} waving"</small></h2>
+    if pick.ends.is_empty() {
+      <p>"No truck has left here lately."</p>
+    } else {
+      <p>"Lately, trucks left for"</p>
+      <ol>
+        for (end, count) in pick.ends key end {
+          <li>"{name_of(end)} " <b>"{count}"</b></li>
+        }
+      </ol>
+    }
+  </section>
 }
 
 pub view TripCard(trip: Trip) {

@@ -24,7 +24,8 @@ pub type Doing =
   | idle
 
 // `corner` is the last one that they were at, and `stop` is where they mean to wait for a truck.
-// Only the viewer keeps track of where they were last `set_down_at` on this trip.
+// Only the viewer keeps track of where they were last `set_down_at` on this trip, and only the
+// viewer `is_advised`, from taking advice until they ride or give up.
 pub type Person {
   pub readonly home: CornerId,
   pub readonly market: CornerId,
@@ -34,6 +35,7 @@ pub type Person {
   pub readonly doing: Doing,
   pub readonly stop: CornerId? = none,
   pub readonly set_down_at: CornerId? = none,
+  pub readonly is_advised: Bool = false,
   memories: Memories = Memories.new(),
 }
   // Only the viewer waves for a ride to somewhere that's a short walk away, or no walk at all.
@@ -137,9 +139,17 @@ pub fn Person.step(edit self, around: Surroundings, edit rng: Rng) {
   }
 }
 
+// The viewer finishes any street that they're on, and then makes for this corner.
+pub fn Person.wait_at(edit self, stop: CornerId) {
+  (@stop, @is_advised) = (stop, true)
+  if @doing is :waving(_) {
+    @doing = if @corner == stop { :waving(stop_ticks) } else { walk(@corner, stop) }
+  }
+}
+
 pub fn Person.get_on(edit self, stop: CornerId) {
   @memories.picked_up(@corner, stop)
-  (@doing, @stop) = (:riding, none)
+  (@doing, @stop, @is_advised) = (:riding, none, false)
 }
 
 // Someone who's still far from where they're going looks for a second ride.
@@ -199,12 +209,12 @@ fn Person.brightest_corner(self, around: Surroundings) -> CornerId? {
 
 fn Person.reach(edit self, corner: CornerId, around: Surroundings, edit rng: Rng) {
   to_go = walking_distance(corner, @destination())
-  if to_go < short_walk { @stop = none }
+  if to_go < short_walk and not @is_advised { @stop = none }
 
   doing: Doing = if to_go == 0 {
     @rest(around, edit rng)
   } else if @stop == corner {
-    :waving(stop_ticks + rng.below(stop_ticks / 4))
+    :waving(if @is_advised { stop_ticks } else { stop_ticks + rng.below(stop_ticks / 4) })
   } else if @stop is none and to_go >= short_walk {
     :waving(glance_ticks + around.blossom[corner] + rng.below(glance_ticks))
   } else {
@@ -223,7 +233,7 @@ fn Person.rest(self, around: Surroundings, edit rng: Rng) -> Doing {
 
 fn Person.give_up(edit self) {
   if @stop == @corner { @memories.let_down(@corner) }
-  (@stop, @doing) = (none, walk(@corner, @destination()))
+  (@stop, @doing, @is_advised) = (none, walk(@corner, @destination()), false)
 }
 
 fn walk(from: CornerId, to: CornerId) -> Doing {

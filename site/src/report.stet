@@ -1,9 +1,10 @@
 // What the page says about the town in words and figures.
 import fields
-import ./city { name_of }
+import ./city { CornerId, name_of }
 import ./clock
 import ./driver { Driver }
 import ./liveries
+import ./outlook
 import ./purses { DriverId }
 import ./town { Town, viewer }
 
@@ -17,6 +18,18 @@ pub fn census(town: Town) -> Census {
     waiting: town.people.count(person => person.doing is :waving(_)),
     riding: town.people.count(person => person.doing == :riding),
     fares: town.rides,
+  }
+}
+
+// The first corner of a wave. `ends` has where its trucks have been bound, and how many for each.
+pub data Pick { corner: CornerId, waving: Int, ends: List<(CornerId, Int)> }
+
+pub fn pick(town: Town, corner: CornerId) -> Pick {
+  ends = outlook.ends_from(corner, town.departures.recall())
+  Pick {
+    corner,
+    waving: town.people.count(person => person.call()?.corner == corner),
+    ends: ends.map(end => (end.corner, Int(end.routes.size))),
   }
 }
 

@@ -7,7 +7,7 @@ import shading { Vec2, vec2 }
 import extra/gestures { Motion }
 import widgets/toasts
 import ./purses { DriverId }
-import ./report { Census, Profile, Trip }
+import ./report { Census, Pick, Profile, Trip }
 import ./tools { Tool }
 import ./world { Input, World }
 
@@ -24,6 +24,7 @@ pub var is_fast = false
 pub var tool = Tool.wave
 pub var prompt = ""
 pub var census: Census? = none
+pub var pick: Pick? = none
 pub var trip: Trip? = none
 pub var drivers: List<Profile> = []
 pub var followed: DriverId? = none
@@ -121,6 +122,7 @@ fn fit(canvas: HTMLCanvasElement) -> F32 {
 
 fn publish(world: World) {
   @census = report.census(world.town)
+  @pick = world.hand.start.map(corner => report.pick(world.town, corner))
   @trip = report.trip(world.town)
   (@drivers, @followed) =
     (world.town.drivers.map(driver => report.profile(driver)), world.hand.followed)

@@ -170,15 +170,21 @@ pub fn Town.wave_down(edit self, corner: CornerId, destination: CornerId) {
 // Where the viewer had best wait, as things stand.
 pub fn Town.advice(self) -> Advice? { advise(try @asker(), @departures.recall(), @closed) }
 
-// The viewer, if they're in a position to ask.
+// The viewer can ask while they're on foot, unless they're following advice already.
 pub fn Town.asker(self) -> Asker? {
   you = @people[viewer]
+  if you.is_advised { return none }
   Asker {
     here: try you.here(),
     destination: you.destination(),
     coins: @money.riders[viewer],
     set_down_at: you.set_down_at,
   }
+}
+
+// Does nothing if there's no advice to take.
+pub fn Town.take_advice(edit self) {
+  if @advice() is some(advice) { @people[viewer].wait_at(advice.corner) }
 }
 
 // The driver whose truck someone is in.

@@ -1,9 +1,12 @@
 // The signs that are drawn over the city once it's lit, so that neither night nor mist hides them.
 import graphics { RenderPass }
 import shading { vec2, white }
+import ../city { CornerId }
+import ../outlook
 import ../tools { Hand }
 import ../town { Town, viewer }
 import ../truck { Truck }
+import ../ways
 import ./daylight { Daylight }
 import ./knowledge { Leg }
 import ./layers { layer }
@@ -17,6 +20,10 @@ import ./visitor
 
 pub fn draw(edit pass: RenderPass, scene: Scene, town: Town, hand: Hand, light: Daylight) {
   trucks = scene.trucks(town)
+  if hand.start is some(start) {
+    layer(edit pass, lit_roads(start, town), Road.quad, pointers.paint_lit_road, light)
+  }
+
   if hand.followed is some(id) {
     draw_plans(edit pass, town.drivers[id].truck, trucks[id], light)
   }
@@ -24,6 +31,13 @@ pub fn draw(edit pass: RenderPass, scene: Scene, town: Town, hand: Hand, light: 
   draw_signals(edit pass, scene, light)
   draw_hand(edit pass, hand, trucks, light)
   draw_viewer(edit pass, scene, town, light)
+}
+
+// The streets of the routes that a corner's card lists, each just once.
+fn lit_roads(corner: CornerId, town: Town) -> List<Road> {
+  routes = outlook.ends_from(corner, town.departures.recall()).flat_map(end => end.routes)
+  streets = Set.of(routes.flat_map(route => ways.streets_along(corner, route)))
+  streets.keys().map(street => roads.all[street])
 }
 
 fn ring_round(truck: TapTap) -> Ring { Ring { at: truck.place(vec2(0, -18)), radius: 66 } }

@@ -3,7 +3,7 @@
 import graphics { Fragment }
 import shading { Quad, Rgb, Rgba, Vec2, sin, vec2, white }
 import ./daylight { Daylight }
-import ./palette { ink }
+import ./palette { gold, ink }
 import ./roads { Road }
 import ./shapes { Sketch, ellipse }
 
@@ -22,6 +22,17 @@ pub fn Ring.paint(self, pixel: Fragment, light: Daylight) -> Rgba? {
 pub fn paint_road(road: Road, pixel: Fragment, light: Daylight) -> Rgba? {
   var sketch = light.sketch(pixel, Vec2.zero())
   outline(edit sketch, road.distance(sketch.at) - roads.half_width, white)
+  sketch.finish()
+}
+
+// A street on one of a corner's remembered routes has a line of light down its middle.
+pub fn paint_lit_road(road: Road, pixel: Fragment, light: Daylight) -> Rgba? {
+  var sketch = light.sketch(pixel, Vec2.zero())
+  edge = road.distance(sketch.at)
+  sketch.fill(edge - 15, gold, 0.5 + sin(light.time * 5) * 0.08)
+  sketch.fill(edge - 7, ink)
+  sketch.fill(edge - 5, gold)
+  sketch.fill(edge - 1.5, white)
   sketch.finish()
 }
 
