@@ -63,9 +63,24 @@ main > footer {
 main > aside { position: absolute; top: 12px; right: 12px; display: grid; gap: 8px; width: 17rem; }
 aside .panel { padding: 8px 12px 14px; }
 aside h2 { display: flex; align-items: center; gap: 8px; margin: 0; font-size: 1.05rem; }
-aside h2 > :last-child { margin-left: auto; }
+aside h2 > small, .driver h2 > button { margin-left: auto; }
 aside p { margin: 2px 0 0; font-size: 0.88rem; line-height: 1.3; }
 .driver p { min-height: 2.6em; }
+
+.advice { display: flex; align-items: start; gap: 8px; margin-top: 4px; padding-top: 4px; border-top: 1px solid #d9c9a8; }
+.advice span { flex: 1; font-size: 0.82rem; line-height: 1.25; }
+.advice button {
+  width: min-content;
+  height: auto;
+  padding: 5px 8px;
+  border: 0;
+  font-size: 0.82rem;
+  font-weight: 700;
+  line-height: 1.2;
+  white-space: normal;
+  color: white;
+  background: #0b7a40;
+}
 
 /* A corner's card goes under the signboard, so that three cards are never stacked over the city. */
 .corner { position: fixed; top: 124px; left: 12px; width: 17rem; }

@@ -4,6 +4,7 @@ import test_tabs { css, wait }
 import ./city { corner_named }
 import ./looking { Showing, is_like, open_town }
 import ./scene/roads
+import ./town { viewer }
 
 with test_tabs
 
@@ -71,4 +72,72 @@ test "a corner's card doesn't age while paused, keeps up otherwise, and goes at 
   expect page.tab.count(css(".corner li")) == 5 and page.tab.texts(css(".corner li")) != from_sous
   page.tap(place("Bèlè"))
   expect page.tab.count(css(".corner")) == 0 and page.tab.count(css(".trip")) == 1
+}
+
+// ## Advice
+
+fn wave(edit page: Showing, from: Str, to: Str) {
+  for name in [from, to] { page.tap(place(name)) }
+}
+
+fn take_advice(edit page: Showing) {
+  page.tab.click("Take advice")
+  page.twin.apply(:take_advice)
+  page.run(1)
+}
+
+fn has_signpost(page: Showing, name: Str) -> Bool {
+  is_like(page.color(place(name) + vec2(-44, -57)), 0x12a85a)
+}
+
+fn trip_text(page: Showing) -> List<Text> { page.tab.texts(css(".trip p, .advice > *")) }
+
+test "the trip's card and a signpost say where to wait, as things stand" {
+  set_time_limit(5m)
+  var page = open_paused()
+  wave(edit page, "Lakwa", "Bèlè")
+  expect trip_text(page)[1..] == [
+    "Best to wait at Sous, 550 paces away. 5 departures went your way, the latest to Bèlè for 1 coin.",
+    "Take advice",
+  ]
+  page.look()
+  expect has_signpost(page, "Sous") and not has_signpost(page, "Jalouzi")
+
+  page.take_up(:barrier)
+  page.tap(road("Sous", "Jalouzi").point(0.5))
+  expect trip_text(page)[1].starts_with("Best to wait at Jalouzi, 736 paces away. 6 departures")
+  page.look()
+  expect has_signpost(page, "Jalouzi") and not has_signpost(page, "Sous")
+
+  page.take_up(:wave)
+  wave(edit page, "Kaskad", "Kajou")
+  expect trip_text(page)[1..] == ["No truck that you could take has gone your way lately."]
+}
+
+test "the viewer takes advice, walks there, waits, rides, and closes the card on arriving" {
+  set_time_limit(5m)
+  var page = open_paused()
+  wave(edit page, "Lakwa", "Bèlè")
+  take_advice(edit page)
+  expect trip_text(page) == ["You're walking to Sous, to wave there for a ride toward Bèlè."]
+  expect page.tab.texts(css(".trip small")) == ["8 coins"]
+  page.look()
+  expect has_signpost(page, "Sous")
+
+  // The keys still work, though the button that had the focus has gone.
+  page.tab.press("p")
+  page.speed = 1
+  while page.twin.town.people[viewer].doing is :walking(_, _) { page.run(1) }
+  expect trip_text(page) == ["You're waving at Sous, as advised, for a ride toward Bèlè."]
+  while page.twin.town.people[viewer].doing is :waving(_) { page.run(1) }
+  expect trip_text(page).size == 1 and page.tab.has_text(css(".trip p"), "You're aboard")
+  expect not page.tab.is_visible("Close your trip")
+
+  while page.twin.town.people[viewer].doing != :idle { page.run(5) }
+  expect trip_text(page) == ["You've arrived at Bèlè."]
+  page.tab.click("Close your trip")
+  page.run(1)
+  expect page.tab.count(css(".trip")) == 0
+  wave(edit page, "Kaskad", "Kajou")
+  expect page.tab.has_text(css(".trip p"), "You're waving at Kaskad")
 }

@@ -89,7 +89,23 @@ pub view CornerCard(pick: Pick) {
 
 pub view TripCard(trip: Trip) {
   <section class="panel trip" aria-label="Your trip">
-    <h2>"Your trip" <small>{trip.coins.with_noun("coin", "coins")}</small></h2>
+    <h2>
+      "Your trip"
+      <small>{trip.coins.with_noun("coin", "coins")}</small>
+      if trip.has_arrived {
+        <button class="ghost icon small" aria-label="Close your trip" on.click={session.close_trip()}>
+          <Icon name={icons.x}/>
+        </button>
+      }
+    </h2>
     <p role="status">{trip.news}</p>
+    if trip.advice is some(advice) {
+      <div class="advice">
+        <span>{advice}</span>
+        if trip.can_take_advice {
+          <button on.click={session.take_advice()}>"Take advice"</button>
+        }
+      </div>
+    }
   </section>
 }

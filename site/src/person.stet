@@ -102,6 +102,8 @@ pub fn Person.here(self) -> CornerId? {
   }
 }
 
+pub fn Person.advised_corner(self) -> CornerId? { if @is_advised { @stop } else { none } }
+
 pub fn Person.is_at_market(self) -> Bool { @errand == :to_market and @doing is :resting(_) }
 
 // Whether the next corner where someone may wave is at most this long a walk from their

@@ -1,5 +1,6 @@
 // What the page says about the town in words and figures.
 import fields
+import ./advice { Advice }
 import ./city { CornerId, name_of }
 import ./clock
 import ./driver { Driver }
@@ -33,23 +34,49 @@ pub fn pick(town: Town, corner: CornerId) -> Pick {
   }
 }
 
-// How the viewer's own journey is going.
-pub data Trip { news: Text, coins: Int }
+// How the viewer's own journey is going. `advice` is none unless they can ask for it, and says so if
+// there's none to take.
+pub data Trip { news: Text, coins: Int, advice: Text?, can_take_advice: Bool, has_arrived: Bool }
 
 pub fn trip(town: Town) -> Trip? {
   (you, coins) = (town.people[viewer], town.money.riders[viewer])
   if you.errand is not :visiting(_) { return none }
   (here, there) = (name_of(you.corner), name_of(you.destination()))
   news = match you.doing {
+    :waving(_) if you.is_advised => "You're waving at {here}, as advised, for a ride toward {there}."
     :waving(_) if coins < 3 =>
       "You're waving at {here}, but may be short of the fare. Any market will pay you."
     :waving(_) => "You're waving at {here}, for a truck with room that's heading toward {there}."
     :riding => riding_news(town)
+    :walking(_, _) if you.advised_corner() is some(corner) =>
+      "You're walking to {name_of(corner)}, to wave there for a ride toward {there}."
     :walking(_, _) => "You're walking on toward {there}."
     :resting(_) | :idle => "You've arrived at {there}."
   }
 
-  Trip { news, coins }
+  advice = town.advice()
+  Trip {
+    news,
+    coins,
+    advice: town.asker().map(_ => advice_in_words(advice, you.doing is :waving(_))),
+    can_take_advice: advice is not none,
+    has_arrived: you.doing == :idle,
+  }
+}
+
+fn advice_in_words(given: Advice?, is_waving: Bool) -> Text {
+  advice = given else return "No truck that you could take has gone your way lately."
+  (corner, paces) = (name_of(advice.corner), advice.paces.with_commas())
+  place = match (advice.paces, is_waving) {
+    (0, true) => "Best to stay here at {corner}"
+    (0, false) => "Best to wait at {corner}, the next corner"
+    (_, true) => "Best to wait at {corner}, {paces} paces away"
+    (_, false) => "Best to wait at {corner}, {paces} paces from the next corner"
+  }
+
+  departures = advice.count.with_noun("departure", "departures")
+  ride = "to {name_of(advice.stop)} for {advice.fare.with_noun("coin", "coins")}"
+  "{place}. {departures} went your way, {if advice.count > 1 { "the latest " } else { "" }}{ride}."
 }
 
 fn riding_news(town: Town) -> Text {

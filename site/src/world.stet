@@ -20,6 +20,8 @@ pub type Input =
   | tap(Vec2)
   | take_up(Tool)
   | follow(DriverId?)
+  | take_advice
+  | close_trip
 
 // `lead` is how far the picture is into the town's next tick, from 0 to 1. The camera `is_tracking`
 // the viewer's truck until they drag it away.
@@ -52,6 +54,8 @@ pub fn World.apply(edit self, input: Input) -> ignorable Text? {
     :follow(driver) => (@hand.followed, @is_tracking) = (driver, true)
     :point(at) => @pointer = at
     :take_up(tool) => @hand.take_up(tool)
+    :take_advice => @town.take_advice()
+    :close_trip => @hand.close_trip(@town)
     :tap(at) => {
       @aim(at)
       if @hand.tool is :wave | :follow { @is_tracking = true }

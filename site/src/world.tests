@@ -4,6 +4,7 @@ import ./city { corner_named }
 import ./report
 import ./scene/roads { place_of }
 import ./tools { Target }
+import ./town { waving_at_opening, with_one_departure }
 
 fn widescreen() -> World { World.new(1, 16.0 / 9.0) }
 
@@ -79,6 +80,40 @@ test "the viewer hears of their own refund once, and of nobody else's" {
   for _ in 0..5 { news.append(world.step(0.25, 4)) }
   expect world.town.people.all(person => person.doing != :riding)
   expect news == ["A barrier ended your ride, so you got 1 coin back."]
+}
+
+fn wave(edit world: World, from: Str, to: Str) {
+  for name in [from, to] { _ = tap(edit world, place_of(corner_named(name))) }
+}
+
+fn advice_of(town: Town) -> Text? { try report.trip(town)?.advice }
+
+test "the trip's card words the advice for someone who's there, on the way, or has none" {
+  var world = widescreen()
+  wave(edit world, "Kasav", "Anana")
+  expect advice_of(world.town)
+    == "Best to stay here at Kasav. 2 departures went your way, the latest to Bannann for 1 coin."
+
+  penniless = report.trip(waving_at_opening("Lanbi", "Bèlè", coins: 0))
+  expect penniless?.can_take_advice == false
+  expect advice_of(waving_at_opening("Lanbi", "Bèlè", coins: 0))
+    == "No truck that you could take has gone your way lately."
+
+  var town = with_one_departure()
+  town.wave_down(corner_named("Fò Jak"), corner_named("Lekòl"))
+  while town.people[viewer].doing is :waving(_) { town.step() }
+  expect advice_of(town)
+    == "Best to wait at Kaskad, the next corner. 1 departure went your way, to Lekòl for 1 coin."
+  while town.people[viewer].here() == corner_named("Kaskad") { town.step() }
+  expect advice_of(town) is some(words)
+    and words.starts_with("Best to wait at Kaskad, 176 paces from the next corner.")
+}
+
+test "a trip's card can't be closed on the way" {
+  var world = widescreen()
+  wave(edit world, "Kaskad", "Lekòl")
+  world.apply(:close_trip)
+  expect not world.hand.is_trip_closed
 }
 
 test "a tap on the sky does nothing, and one that's refused is explained" {

@@ -84,5 +84,12 @@ fn draw_viewer(edit pass: RenderPass, scene: Scene, town: Town, light: Daylight)
     layer(edit pass, [roads.place_of(you.destination())], visitor.quad, visitor.paint_flag, light)
   }
 
+  // The signpost stands to one side, where the parasol won't hide it.
+  if (you.advised_corner() else town.advice()?.corner) is some(corner) {
+    ring = Ring { at: roads.place_of(corner), radius: 44, color: visitor.green }
+    layer(edit pass, [ring], Ring.quad, Ring.paint, light)
+    layer(edit pass, [ring.at - vec2(44, 0)], visitor.quad, visitor.paint_signpost, light)
+  }
+
   layer(edit pass, [parasol], visitor.quad, visitor.paint_parasol, light)
 }

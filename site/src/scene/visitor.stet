@@ -1,11 +1,13 @@
-// The signs that mark out the viewer: a parasol over their head, and a flag where they're going.
+// The signs that mark out the viewer: a parasol over their head, a flag where they're going, and a
+// signpost where they're advised to wait.
 import graphics { Fragment }
 import shading { Quad, Rgba, Vec2, sin, srgb, vec2, white }
 import ./daylight { Daylight }
 import ./palette { gold, ink }
-import ./shapes { Sketch, ellipse }
+import ./shapes { Sketch, box, ellipse }
 
 const red = srgb(0xe8243f)
+pub const green = srgb(0x12a85a)
 
 // Each sign is given by the place that it points at.
 pub fn quad(foot: Vec2) -> Quad { Quad.rectangle(foot - vec2(0, 30), vec2(76, 72), 0) }
@@ -32,5 +34,21 @@ pub fn paint_flag(foot: Vec2, pixel: Fragment, light: Daylight) -> Rgba? {
   sketch.fill(cloth - 1.4, ink)
   sketch.fill(cloth, gold)
   sketch.fill((at - vec2(9, 0)).length() - 4, red)
+  sketch.finish()
+}
+
+// It's a bus stop's sign, with a little truck on it.
+pub fn paint_signpost(foot: Vec2, pixel: Fragment, light: Daylight) -> Rgba? {
+  var sketch = light.sketch(pixel, foot)
+  at = sketch.at + vec2(0, 44)
+  sketch.line(vec2(0, 0), vec2(0, -30), 3.6, white)
+  sketch.fill(at.length() - 21, white)
+  sketch.line(vec2(0, 0), vec2(0, -30), 1.7, ink)
+  sketch.fill(at.length() - 19, ink)
+  sketch.fill(at.length() - 17.5, green)
+  cabin = box(at + vec2(3, 1), vec2(8, 6), 2)
+  hood = box(at - vec2(3, 2), vec2(8, 3), 2)
+  wheels = vec2(at.x.abs() - 6, at.y - 6).length() - 2.8
+  sketch.fill(min(min(cabin, hood), wheels), white)
   sketch.finish()
 }
