@@ -13,6 +13,30 @@ html, body { margin: 0; height: 100%; overflow: hidden; background: #2f9be0; }
 main { position: fixed; inset: 0; color: var(--ink); }
 canvas { position: absolute; inset: 0; width: 100%; height: 100%; touch-action: none; }
 
+/* labels.stet says how much room a name has. Taps go through it to the city. */
+.names, .leaders { position: absolute; inset: 0; width: 100%; height: 100%; margin: 0; padding: 0; pointer-events: none; }
+.leaders { fill: var(--cream); stroke: var(--ink); stroke-width: 1.5px; filter: drop-shadow(0 0 1px white); }
+.names li {
+  position: absolute;
+  translate: -50% -50%;
+  margin: 0;
+  padding: 0 3px;
+  border: 1px solid var(--ink);
+  border-radius: 5px;
+  font: 700 12px / 15px var(--font-sans);
+  list-style: none;
+  white-space: nowrap;
+  background: var(--cream);
+}
+.names .on-card { background: #ffd23c; }
+.names li:not(.moved)::before {
+  content: "";
+  position: absolute;
+  inset: auto auto 100% calc(50% - 4px);
+  border: 4px solid transparent;
+  border-bottom-color: var(--ink);
+}
+
 /* Each panel is a painted board, with a tap-tap's stripes along its foot. */
 .panel {
   box-sizing: border-box;

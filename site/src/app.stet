@@ -10,7 +10,7 @@ import ./driver { Driver }
 import ./drivers { DriverCard, DriverTable }
 import ./guide { Guide }
 import ./notebook { Notebook }
-import ./panels { CornerCard, Signboard, Toolbar, TripCard }
+import ./panels { CornerCard, Names, Signboard, Toolbar, TripCard }
 import ./purses { Purses }
 import ./session
 import ./town { Town }
@@ -44,6 +44,7 @@ view Page() {
 
   <main class="light" on.keydown={press(event)}>
     <City/>
+    if session.has_gpu == true { <Names/> }
     <Signboard/>
     if session.has_gpu == false {
       <p class="panel notice">"This page needs WebGPU."</p>

@@ -141,3 +141,63 @@ test "the viewer takes advice, walks there, waits, rides, and closes the card on
   wave(edit page, "Kaskad", "Kajou")
   expect page.tab.has_text(css(".trip p"), "You're waving at Kaskad")
 }
+
+// ## Names
+
+fn names(page: Showing, selector: Str = ".names li") -> List<Text> {
+  page.tab.texts(css(selector)).sorted()
+}
+
+test "the map names markets, flowering trees, and the corners on each open card" {
+  set_time_limit(5m)
+  var page = open_paused()
+  page.run(1)
+  var landmarks: List<Text> = ["Bèlè", "Kannòt"]
+  for corner, blossom in page.twin.town.marks.blossom() {
+    if blossom > 12 { landmarks.push(city.name_of(corner)) }
+  }
+
+  expect Set.of(names(page)) == Set.of(landmarks) and names(page, ".on-card").is_empty()
+  expect not names(page).has("Limyè")
+
+  page.tap(place("Sous"))
+  expect names(page, ".on-card") == ["Bèl Vi", "Bèlè", "Kakawo", "Limyè", "Sous", "Tèt Mòn"]
+  (box, (x, y)) =
+    (page.tab.bounding_box(css(".names li", text: "Sous")), page.pixel_of(place("Sous")))
+  expect (box.x + box.width / 2 - x).abs() < 1 and 0 < box.y - y < 20
+
+  // A name doesn't get in the way of a tap.
+  page.tap(place("Bèlè") + vec2(0, 33))
+  expect page.tab.has_text(css(".trip p"), "heading toward Bèlè")
+  wave(edit page, "Lanbi", "Lalin")
+  advice = page.twin.town.advice() else panic("no advice")
+  on_trip: List<Text> = ["Lanbi", "Lalin", city.name_of(advice.corner), city.name_of(advice.stop)]
+  expect Set.of(names(page, ".on-card")) == Set.of(on_trip)
+
+  page.tab.press("d")
+  page.tab.click("Lanmou")
+  page.run(1)
+  added = names(page, ".on-card").filter(name => not on_trip.has(name))
+  expect added.size == 1 and page.tab.has_text(css(".driver p"), added[0])
+}
+
+test "on a phone at night, names are apart and full size, however far out it's zoomed" {
+  set_time_limit(5m)
+  var page = open_town()
+  page.hurry(170)
+  page.tap(place("Sous"))
+  page.tab.resize(360, 640)
+  for key in ["+", "0"] {
+    page.tab.press(key)
+    page.run(1)
+    boxes = page.tab.bounding_boxes(css(".names li"))
+    expect boxes.size > (if key == "0" { 15 } else { 0 })
+    for k, box in boxes {
+      expect box.height == 17 and box.x >= 0 and box.x + box.width <= 360
+      expect boxes[..k].all(other => not other.overlaps(box))
+    }
+  }
+
+  expect page.tab.count(css(".leaders line")) == page.tab.count(css(".names .moved"))
+  expect page.tab.count(css(".names .moved")) > 0
+}

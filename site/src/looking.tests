@@ -50,7 +50,7 @@ fn Showing.in_window(self, at: Vec2) -> Vec2 {
   (at - view.top_left) / view.size
 }
 
-fn Showing.pixel_of(self, at: Vec2) -> (F64, F64) {
+pub fn Showing.pixel_of(self, at: Vec2) -> (F64, F64) {
   (F64(@in_window(at).x) * F64(window_width), F64(@in_window(at).y) * F64(window_height))
 }
 

@@ -5,6 +5,29 @@ import ./report { Pick, Trip }
 import ./session
 import ./tools { Tool }
 
+pub view Names() {
+  <svg class="leaders" aria-hidden="true">
+    for label in session.names {
+      if label.is_moved {
+        <line x1={F64(label.foot.x)} y1={F64(label.foot.y)} x2={F64(label.at.x)} y2={F64(label.at.y)}/>
+        <circle cx={F64(label.foot.x)} cy={F64(label.foot.y)} r="3"/>
+      }
+    }
+  </svg>
+  <ul class="names" aria-label="Names on the map">
+    for label in session.names {
+      <li
+        class.moved={label.is_moved}
+        class.on-card={label.is_on_card}
+        style.left="{F64(label.at.x).round()}px"
+        style.top="{F64(label.at.y).round()}px"
+      >
+        {name_of(label.corner)}
+      </li>
+    }
+  </ul>
+}
+
 pub view Signboard() {
   <header class="panel signboard">
     <h1>"Room for One More"</h1>

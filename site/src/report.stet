@@ -34,39 +34,65 @@ pub fn pick(town: Town, corner: CornerId) -> Pick {
   }
 }
 
+pub fn Pick.named(self) -> List<CornerId> { @ends.map(((end, _)) => end) + [@corner] }
+
 // How the viewer's own journey is going. `advice` is none unless they can ask for it, and says so if
-// there's none to take.
-pub data Trip { news: Text, coins: Int, advice: Text?, can_take_advice: Bool, has_arrived: Bool }
+// there's none to take. `named` has the corners in all of that.
+pub data Trip {
+  news: Text,
+  coins: Int,
+  advice: Text?,
+  can_take_advice: Bool,
+  has_arrived: Bool,
+  named: List<CornerId>,
+}
 
 pub fn trip(town: Town) -> Trip? {
   (you, coins) = (town.people[viewer], town.money.riders[viewer])
   if you.errand is not :visiting(_) { return none }
-  (here, there) = (name_of(you.corner), name_of(you.destination()))
-  news = match you.doing {
-    :waving(_) if you.is_advised => "You're waving at {here}, as advised, for a ride toward {there}."
-    :waving(_) if coins < 3 =>
-      "You're waving at {here}, but may be short of the fare. Any market will pay you."
-    :waving(_) => "You're waving at {here}, for a truck with room that's heading toward {there}."
-    :riding => riding_news(town)
-    :walking(_, _) if you.advised_corner() is some(corner) =>
-      "You're walking to {name_of(corner)}, to wave there for a ride toward {there}."
-    :walking(_, _) => "You're walking on toward {there}."
-    :resting(_) | :idle => "You've arrived at {there}."
-  }
-
-  advice = town.advice()
+  var named = List<CornerId>()
+  news = trip_news(town, edit named)
+  (advice, is_waving) = (town.advice(), you.doing is :waving(_))
+  words = town.asker().map(_ => advice_in_words(advice, is_waving, edit named))
   Trip {
     news,
     coins,
-    advice: town.asker().map(_ => advice_in_words(advice, you.doing is :waving(_))),
+    advice: words,
     can_take_advice: advice is not none,
     has_arrived: you.doing == :idle,
+    named,
   }
 }
 
-fn advice_in_words(given: Advice?, is_waving: Bool) -> Text {
+// A corner's name, for a card. The corner goes on the list of those that the map has to name.
+fn mention(corner: CornerId, edit named: List<CornerId>) -> Text {
+  named.push(corner)
+  name_of(corner)
+}
+
+fn trip_news(town: Town, edit named: List<CornerId>) -> Text {
+  you = town.people[viewer]
+  if you.doing == :riding { return riding_news(town, edit named) }
+  if you.doing is :waving(_) {
+    here = mention(you.corner, edit named)
+    if town.money.riders[viewer] < 3 and not you.is_advised {
+      return "You're waving at {here}, but may be short of the fare. Any market will pay you."
+    }
+
+    there = mention(you.destination(), edit named)
+    if you.is_advised { return "You're waving at {here}, as advised, for a ride toward {there}." }
+    return "You're waving at {here}, for a truck with room that's heading toward {there}."
+  }
+
+  there = mention(you.destination(), edit named)
+  if you.doing is not :walking(_, _) { return "You've arrived at {there}." }
+  corner = you.advised_corner() else return "You're walking on toward {there}."
+  "You're walking to {mention(corner, edit named)}, to wave there for a ride toward {there}."
+}
+
+fn advice_in_words(given: Advice?, is_waving: Bool, edit named: List<CornerId>) -> Text {
   advice = given else return "No truck that you could take has gone your way lately."
-  (corner, paces) = (name_of(advice.corner), advice.paces.with_commas())
+  (corner, paces) = (mention(advice.corner, edit named), advice.paces.with_commas())
   place = match (advice.paces, is_waving) {
     (0, true) => "Best to stay here at {corner}"
     (0, false) => "Best to wait at {corner}, the next corner"
@@ -75,14 +101,14 @@ fn advice_in_words(given: Advice?, is_waving: Bool) -> Text {
   }
 
   departures = advice.count.with_noun("departure", "departures")
-  ride = "to {name_of(advice.stop)} for {advice.fare.with_noun("coin", "coins")}"
+  ride = "to {mention(advice.stop, edit named)} for {advice.fare.with_noun("coin", "coins")}"
   "{place}. {departures} went your way, {if advice.count > 1 { "the latest " } else { "" }}{ride}."
 }
 
-fn riding_news(town: Town) -> Text {
+fn riding_news(town: Town, edit named: List<CornerId>) -> Text {
   for id, driver in town.drivers {
     seat = driver.truck.riders.first_where(rider => rider.id == viewer) else continue
-    return "You're aboard {liveries.of(id).motto}, as far as {name_of(seat.stop)}."
+    return "You're aboard {liveries.of(id).motto}, as far as {mention(seat.stop, edit named)}."
   }
 
   panic("the viewer is riding, and has no seat")
@@ -94,7 +120,7 @@ pub fn refund_news(town: Town) -> Text? {
   "A barrier ended your ride, so you got {refund.fare.with_noun("coin", "coins")} back."
 }
 
-// `streets` counts those that the driver has traveled.
+// `streets` counts those that the driver has traveled. `named` is the corner in their `thought`.
 pub data Profile {
   id: DriverId,
   motto: Text,
@@ -103,6 +129,7 @@ pub data Profile {
   streets: Int,
   takings: Int,
   thought: Text,
+  named: CornerId,
 }
 
 pub Profile is fields.Fields
@@ -117,18 +144,24 @@ pub fn profile(driver: Driver) -> Profile {
     streets: truck.notebook.traveled.size,
     takings: driver.takings,
     thought: thought_of(driver),
+    named: corner_in_mind(driver),
   }
 }
 
-fn thought_of(driver: Driver) -> Text {
+// Where they're held up, or else where they're bound.
+fn corner_in_mind(driver: Driver) -> CornerId {
   truck = driver.truck
-  (here, end) = (name_of(truck.corner), name_of(truck.route.last() else truck.corner))
+  if driver.doing is :stuck | :waiting(_) { truck.corner } else { truck.route.last() else truck.corner }
+}
+
+fn thought_of(driver: Driver) -> Text {
+  (truck, corner) = (driver.truck, name_of(corner_in_mind(driver)))
   match driver.doing {
-    :stuck => "Shut in at {here}, with a barrier on every side."
-    :racing => "Racing a rival to the next corner, bound for {end}."
-    :waiting(_) if truck.free_seats() == 1 => "Room for one more! Waiting at {here}."
-    :waiting(_) => "Waiting at {here}, with room for {truck.free_seats()} more."
-    :loading(_) | :driving if truck.free_seats() == 0 => "Full, and bound for {end}."
-    :loading(_) | :driving => "Bound for {end}, and looking for riders."
+    :stuck => "Shut in at {corner}, with a barrier on every side."
+    :racing => "Racing a rival to the next corner, bound for {corner}."
+    :waiting(_) if truck.free_seats() == 1 => "Room for one more! Waiting at {corner}."
+    :waiting(_) => "Waiting at {corner}, with room for {truck.free_seats()} more."
+    :loading(_) | :driving if truck.free_seats() == 0 => "Full, and bound for {corner}."
+    :loading(_) | :driving => "Bound for {corner}, and looking for riders."
   }
 }

@@ -6,6 +6,8 @@ import graphics
 import shading { Vec2, vec2 }
 import extra/gestures { Motion }
 import widgets/toasts
+import ./city { CornerId }
+import ./labels { Label }
 import ./purses { DriverId }
 import ./report { Census, Pick, Profile, Trip }
 import ./tools { Tool }
@@ -28,6 +30,7 @@ pub var pick: Pick? = none
 pub var trip: Trip? = none
 pub var drivers: List<Profile> = []
 pub var followed: DriverId? = none
+pub var names: List<Label> = []
 pub var can_zoom_in = true
 pub var can_zoom_out = false
 
@@ -132,4 +135,14 @@ fn publish(world: World) {
     (world.town.drivers.map(driver => report.profile(driver)), world.hand.followed)
   (@tool, @prompt) = (world.hand.tool, world.hand.prompt(world.town))
   (@can_zoom_in, @can_zoom_out) = (world.camera.can_zoom_in(), world.camera.can_zoom_out())
+  size = vec2(F32(window.inner_width), F32(window.inner_height))
+  @names = labels.lay_out(labels.landmarks(world), named_on_cards(), world.camera.view(), size)
+}
+
+fn named_on_cards() -> List<CornerId> {
+  var named = List<CornerId>()
+  if @pick is some(pick) { named.append(pick.named()) }
+  if @trip is some(trip) { named.extend(trip.named) }
+  if @followed is some(id) { named.push(@drivers[id].named) }
+  named
 }

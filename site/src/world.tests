@@ -1,6 +1,7 @@
 // The page's tests trust the scene to say where things are. These hold the scene to the town.
 import shading { Vec2, vec2 }
 import ./city { corner_named }
+import ./liveries
 import ./report
 import ./scene/roads { place_of }
 import ./tools { Target }
@@ -107,6 +108,32 @@ test "the trip's card words the advice for someone who's there, on the way, or h
   while town.people[viewer].here() == corner_named("Kaskad") { town.step() }
   expect advice_of(town) is some(words)
     and words.starts_with("Best to wait at Kaskad, 176 paces from the next corner.")
+}
+
+// The corners whose names are in some text. A truck's motto doesn't count.
+fn corners_in(text: Str) -> Set<city.CornerId> {
+  var rest: Text = text, found = Set<city.CornerId>()
+  for livery in liveries.Livery.all { rest = rest.replace(livery.motto, "") }
+  for corner, place in city.corners {
+    if rest.contains(place.name) { found.add(corner) }
+  }
+
+  found
+}
+
+test "the map is given just the corners that each card names" {
+  var town = waving_at_opening("Lakwa", "Koray", coins: each(0, 8))
+  for second in 0..120 {
+    if second % 50 == 40 { town.take_advice() }
+    trip = report.trip(town) else panic("no trip")
+    expect Set.of(trip.named) == corners_in("{trip.news} {trip.advice else ""}")
+    for driver in town.drivers {
+      profile = report.profile(driver)
+      expect Set.of([profile.named]) == corners_in(profile.thought)
+    }
+
+    for _ in 0..10 { town.step() }
+  }
 }
 
 test "a trip's card can't be closed on the way" {

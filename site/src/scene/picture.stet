@@ -86,7 +86,7 @@ fn draw_streets(edit pass: RenderPass, corners: [Stop], bands: [Band], light: Da
 }
 
 fn draw_corners(edit pass: RenderPass, corners: [Stop], light: Daylight) {
-  flowering = corners.filter(stop => stop.tree_size() > 0)
+  flowering = corners.filter(stop => stop.is_flowering())
   layer(edit pass, corners, lamps.post_quad, lamps.paint_post, light)
   layer(edit pass, flowering, Stop.tree_quad, Stop.paint_tree, light)
   layer(edit pass, flowering, Stop.bunting_quad, Stop.paint_bunting, light)

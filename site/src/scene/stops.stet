@@ -48,6 +48,8 @@ pub fn Stop.paint_rosette(self, pixel: Fragment, light: Daylight) -> Rgba? {
 
 pub fn Stop.tree_size(self) -> F32 { smoothstep(0.12, 0.8, @blossom).sqrt() * (1 - @market) }
 
+pub fn Stop.is_flowering(self) -> Bool { @tree_size() > 0 }
+
 pub fn Stop.petal_color(self) -> Rgb { petal_colors[(@luck * 4).to_int_clamped(0, 3)] }
 
 pub fn Stop.crown(self) -> Vec2 { @at + vec2(0, -10 - 50 * @tree_size()) }
