@@ -85,14 +85,14 @@ main > footer {
 .toasts { --toasts-inset: auto auto 1rem 1rem; }
 
 main > aside { position: absolute; top: 12px; right: 12px; display: grid; gap: 8px; width: 17rem; }
-aside .panel { padding: 8px 12px 14px; }
+aside .panel { padding: 8px 12px 14px; font-size: 0.88rem; line-height: 1.45; }
 aside h2 { display: flex; align-items: center; gap: 8px; margin: 0; font-size: 1.05rem; }
 aside h2 > small, .driver h2 > button { margin-left: auto; }
-aside p { margin: 2px 0 0; font-size: 0.88rem; line-height: 1.3; }
+aside p { margin: 2px 0 0; line-height: 1.3; }
 .driver p { min-height: 2.6em; }
 
 .advice { display: flex; align-items: start; gap: 8px; margin-top: 4px; padding-top: 4px; border-top: 1px solid #d9c9a8; }
-.advice span { flex: 1; font-size: 0.82rem; line-height: 1.25; }
+.advice span { flex: 1; font-size: 0.93em; line-height: 1.25; }
 .advice button {
   width: min-content;
   height: auto;
@@ -108,8 +108,8 @@ aside p { margin: 2px 0 0; font-size: 0.88rem; line-height: 1.3; }
 
 /* A corner's card goes under the signboard, so that three cards are never stacked over the city. */
 .corner { position: fixed; top: 124px; left: 12px; width: 17rem; }
-.corner :is(p, ol) { display: inline; margin: 0; padding: 0; font-size: 0.88rem; line-height: 1.5; }
-.corner li { display: inline-block; margin: 0 0 0 6px; }
+.corner ol { display: inline; padding: 0; }
+.corner :is(p, li) { display: inline-block; margin: 0 6px 0 0; }
 .corner b { padding: 0 5px; border-radius: 6px; background: #ffd23c; }
 
 .swatch { display: inline-block; flex: none; width: 1.1em; height: 0.8em; border: 1.5px solid var(--ink); border-radius: 3px; }
@@ -142,19 +142,29 @@ dialog h2 { color: var(--red); }
   .toasts { --toasts-inset: auto 1rem 8rem 1rem; }
 }
 
-/* Upright, the cards go under the signboard. */
+/* Upright, the cards go under the signboard. A driver's card leaves that room to any other, and
+   goes below the middle. If large type still makes them too tall, they scroll. */
 @media (width < 640px) {
   .signboard { inset: 8px 8px auto; }
-  main > aside { inset: 96px 8px auto; width: auto; }
+  main > aside { --top: 96px; inset: var(--top) 8px auto; width: auto; max-height: calc(50% - 20px - var(--top)); overflow-y: auto; }
   .corner { position: static; width: auto; }
+  .driver:not(:first-child) { position: fixed; inset: auto 8px 124px; }
 }
 
-/* If that would take them down to the middle, the title and the motto's meaning give way. */
+/* If that would take them down to the middle, the title gives way. */
 @media (width < 640px) and (height < 720px) {
   .signboard { padding-block: 3px 9px; }
-  .signboard h1, .driver > small { position: absolute; clip-path: inset(50%); }
-  main > aside { top: 60px; gap: 4px; }
-  aside .panel { padding-block: 2px 9px; }
+  .signboard h1 { position: absolute; clip-path: inset(50%); }
+  main > aside { --top: 60px; }
+}
+
+/* In any short window, the cards close up, and the motto's meaning gives way. */
+@media (width < 640px) and (height < 720px), (height < 480px) {
+  .driver > small { position: absolute; clip-path: inset(50%); }
+  main > aside { gap: 4px; }
+  aside .panel { padding: 2px 9px 8px; font-size: 0.8rem; line-height: 1.35; }
+  aside h2 { font-size: 0.95rem; line-height: 1.25; }
+  .advice { margin-top: 2px; padding-top: 2px; }
 }
 
 /* Sideways, the cards have the right side to themselves. */

@@ -512,7 +512,7 @@ test "the guide opens from its key, and the panels fit a phone" {
   }
 }
 
-// The viewer waves, and follows a driver, which puts up every panel that there is.
+// The viewer waves, and follows a driver, which puts up both of the cards that last.
 fn with_both_cards() -> Showing {
   var page = open_town()
   for name in ["Flanbwayan", "Lakansyèl"] { page.tap(roads.place_of(corner_named(name))) }
@@ -523,12 +523,12 @@ fn with_both_cards() -> Showing {
 }
 
 // The camera keeps a followed truck in the middle of the window, so that has to be left clear.
-fn check_panels(edit page: Showing, width: Int, height: Int) {
+fn check_panels(edit page: Showing, width: Int, height: Int, count: Int = 5) {
   page.tab.resize(width, height)
   page.run(1)
   boxes = page.tab.bounding_boxes(css(".panel, .prompt"))
   middle = BoundingBox { x: F64(width / 2 - 20), y: F64(height / 2 - 20), width: 40, height: 40 }
-  expect boxes.size == 5
+  expect boxes.size == count
   for k, box in boxes {
     expect box.x >= 0 and box.x + box.width <= F64(width)
     expect box.y >= 0 and box.y + box.height <= F64(height)
@@ -545,9 +545,26 @@ test "on a phone that's held sideways, the cards leave the city in sight" {
 test "in any window from a small phone's up, the panels are apart and leave the middle clear" {
   set_time_limit(5m)
   var page = with_both_cards()
+  check_windows(edit page, 5)
+}
+
+// It's paused while the viewer walks, since the advice is then at its longest.
+test "a corner's card, advice and a driver's card all fit those windows at once" {
+  set_time_limit(5m)
+  var page = with_both_cards()
+  for name in ["Lanbi", "Lakansyèl"] { page.tap(roads.place_of(corner_named(name))) }
+  page.hurry(40)
+  expect page.tab.has_text(css(".trip"), "paces from the next corner")
+  page.toggle_pause()
+  page.tap(roads.place_of(corner_named("Bèlè")))
+  expect page.tab.count(css(".corner li")) == 5 and page.tab.is_visible("Take advice")
+  check_windows(edit page, 6)
+}
+
+fn check_windows(edit page: Showing, count: Int) {
   for width in [360, 412, 639, 640, 719, 720, 859, 860, 1280] {
     for height in [320, 400, 479, 480, 550, 640, 719, 720, 900] {
-      if width >= 640 or height >= 550 { check_panels(edit page, width, height) }
+      if width >= 640 or height >= 550 { check_panels(edit page, width, height, count: count) }
     }
   }
 }
