@@ -21,14 +21,23 @@ fn tap(edit world: World, place: Vec2) -> Text? {
 
 test "each truck is on its own street, no farther back than it has driven, and faces its way" {
   var world = widescreen()
-  for _ in 0..each(0, 70, 200) { world.step(0.1, 1) }
+  for _ in 0..each(0, 70, 168, 200) { world.step(0.1, 1) }
   settle(edit world)
   for id, painted in world.scene.trucks(world.town) {
     truck = world.town.drivers[id].truck
     street = truck.next_street() else panic("a truck has no route")
     (from, to, at) = (place_of(truck.corner), place_of(truck.route[0]), painted.pose.at)
+    length = F32(city.streets[street].length)
+
+    // One that has queued behind its corner makes that up along the street.
+    behind = F32(max(-world.scene.vehicles[id].berth.head_start(truck.route[0]), 0))
+    driven = (F32(truck.progress) - behind * (1 - F32(truck.progress) / length)) / length
+    if driven < 0 {
+      expect (at - from).length() < behind + roads.half_width
+      continue
+    }
+
     expect roads.all[street].distance(at) < roads.half_width
-    driven = F32(truck.progress) / F32(city.streets[street].length)
     expect (at.x - from.x) / (to.x - from.x) > driven - 0.01
     expect (painted.place(painted.headlight()).x - at.x) * (to.x - from.x) > 0
   }

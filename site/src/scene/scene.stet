@@ -23,10 +23,10 @@ pub type Scene {
   pub readonly figures: List<Figure>,
   pub readonly bubbles: List<Bubble>,
   pub readonly coins: List<Coin> = [],
+  pub readonly vehicles: List<Vehicle>,
   plots: List<houses.Plot> = houses.plots(),
   blossom: List<F32>,
   markets: List<F32>,
-  vehicles: List<Vehicle>,
 }
 
 pub fn Scene.new(town: Town) -> Scene {
@@ -39,7 +39,7 @@ pub fn Scene.new(town: Town) -> Scene {
     } else {
       0
     }),
-    vehicles: town.drivers.map(driver => Vehicle.new(driver)),
+    vehicles: traffic.park(town.drivers, town.closed),
   }
 }
 
@@ -58,7 +58,7 @@ pub fn Scene.step(edit self, town: Town, followed: DriverId?, lead: F32, seconds
   @time += seconds
   @mist = saturate(@mist + seconds * (if followed is none { -2.5 } else { 2.5 }))
   @last_followed = followed else @last_followed
-  traffic.follow(edit @vehicles, town.drivers, lead, seconds)
+  traffic.follow(edit @vehicles, town.drivers, town.closed, lead, seconds)
   crowd.follow(edit @figures, town, @vehicles, lead, seconds)
   @follow_signals(town, seconds)
   @follow_corners(town, seconds)

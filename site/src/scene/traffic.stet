@@ -1,65 +1,78 @@
 // Where the trucks are in the picture. The town moves them in jumps, a tick at a time, and each
 // picture follows its truck smoothly, so that it seems to pull away, brake and turn round.
-import shading { Vec2, exp, mix, sign, vec2 }
-import ../city
+import shading { Vec2, exp, mix }
+import ../city { StreetId }
 import ../driver { Driver }
-import ./roads
-
-// Trucks that stop at one corner pull up this many paces apart.
-const berth_length: F32 = 64
-const berth_count = 3
+import ./berths { Berth, pose_along }
 
 // `at` is where the wheels meet the road, and `slope` is how steeply it falls to the right.
 // `facing` goes from 1 to -1 as the truck turns from right to left. `rolled` is in paces.
 pub data Pose { at: Vec2, slope: F32 = 0, facing: F32 = 1, speed: F32 = 0, rolled: F32 = 0 }
 
-// `berth` is how many places up the street the truck has pulled in, to be clear of others.
-pub type Vehicle { pub readonly pose: Pose, berth: Int = 0, corner: city.CornerId }
+// `berth` is where the truck pulled in at its last corner, to be clear of others.
+pub type Vehicle { pub readonly pose: Pose, pub readonly berth: Berth }
 
-pub fn Vehicle.new(driver: Driver) -> Vehicle {
-  Vehicle { pose: true_pose(driver, 0, 0), corner: driver.truck.corner }
+// The trucks take their places in turn.
+pub fn park(drivers: [Driver], closed: Set<StreetId>) -> List<Vehicle> {
+  var vehicles = List<Vehicle>()
+  for id, driver in drivers {
+    berth = berth_for(id, vehicles, drivers, closed)
+    vehicles.push(Vehicle { pose: true_pose(driver, berth, 0), berth })
+  }
+
+  vehicles
 }
 
 // `lead` is how far the picture is into the town's next tick.
-pub fn follow(edit vehicles: List<Vehicle>, drivers: [Driver], lead: F32, seconds: F32) {
+pub fn follow(
+  edit vehicles: List<Vehicle>,
+  drivers: [Driver],
+  closed: Set<StreetId>,
+  lead: F32,
+  seconds: F32,
+) {
   for id, driver in drivers {
-    if vehicles[id].corner != driver.truck.corner {
-      vehicles[id].berth = free_berth(vehicles, drivers, id)
-      vehicles[id].corner = driver.truck.corner
-    }
-
+    vehicles[id].berth = berth_for(id, vehicles, drivers, closed)
     vehicles[id].pose.approach(true_pose(driver, vehicles[id].berth, lead), seconds)
   }
 }
 
-fn free_berth(vehicles: [Vehicle], drivers: [Driver], id: Int) -> Int {
-  var taken = List<Int>()
-  for other, vehicle in vehicles {
-    if vehicle.corner == drivers[id].truck.corner and not drivers[other].is_moving() {
-      taken.push(vehicle.berth)
-    }
+// A standing truck moves up whenever there's room, but one that has pulled in ahead never backs up.
+fn berth_for(id: Int, vehicles: [Vehicle], drivers: [Driver], closed: Set<StreetId>) -> Berth {
+  truck = drivers[id].truck
+  held = held_berth(id, vehicles, drivers)
+  if truck.progress > 0 { return held else Berth { corner: truck.corner } }
+
+  var others = List<Pose>()
+  for other, driver in drivers {
+    if other == id or driver.truck.progress > 0 { continue }
+    berth = held_berth(other, vehicles, drivers) else continue
+    others.push(berth.pose(driver.truck.route.first()))
   }
 
-  for berth in 0..berth_count {
-    if not taken.has(berth) { return berth }
+  next = truck.route.first()
+  if held is some(berth) and berth.is_ahead(next) and berths.is_clear(berth.pose(next), others) {
+    return berth
   }
 
-  0
+  berths.find(truck.corner, next, others, closed)
 }
 
-fn true_pose(driver: Driver, berth: Int, lead: F32) -> Pose {
+// It's none until a truck has been given a berth at the corner that it has come to.
+fn held_berth(id: Int, vehicles: [Vehicle], drivers: [Driver]) -> Berth? {
+  vehicle = try vehicles.get(id)
+  if vehicle.berth.corner == drivers[id].truck.corner { vehicle.berth } else { none }
+}
+
+// A truck sets off from its berth, and has drawn level with the town's by the end of the street.
+fn true_pose(driver: Driver, berth: Berth, lead: F32) -> Pose {
   truck = driver.truck
-  street = truck.next_street() else return Pose { at: roads.place_of(truck.corner) + vec2(0, 5) }
+  street = truck.next_street() else return berth.pose(none)
   length = F32(city.streets[street].length)
   progress = F32(truck.progress) + (if driver.is_moving() { F32(driver.pace()) * lead } else { 0 })
-  shown = mix(F32(berth) * berth_length, length, progress / length)
-  share = roads.share_of(street, truck.corner, shown)
-  (road, facing) =
-    (roads.all[street], sign(F32(city.corners[truck.route[0]].x - city.corners[truck.corner].x)))
-  direction = road.direction(share)
-
-  // They drive on the right, which is the near side for a truck that's going right.
-  Pose { at: road.point(share) + vec2(0, 5 + facing * 4), slope: direction.y / direction.x, facing }
+  shown = mix(F32(berth.head_start(truck.route[0])), length, progress / length)
+  if shown < 0 { return pose_along(truck.corner, berth.lane, -shown, false) }
+  pose_along(truck.corner, truck.route[..1], shown, true)
 }
 
 fn Pose.approach(edit self, goal: Pose, seconds: F32) {
