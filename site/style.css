@@ -115,17 +115,19 @@ aside p { margin: 2px 0 0; line-height: 1.3; }
 .swatch { display: inline-block; flex: none; width: 1.1em; height: 0.8em; border: 1.5px solid var(--ink); border-radius: 3px; }
 
 dialog { border: 2px solid var(--ink); color: var(--ink); background: var(--cream); }
-dialog h2 { color: var(--red); }
+dialog :is(h2, h3) { color: var(--red); }
 .fleet { width: min(36rem, 100vw - 1rem); }
 .fleet .link { display: inline-flex; align-items: center; gap: 8px; white-space: nowrap; color: var(--ink); }
 .fleet :is(table, th, td) { background: none; }
 .fleet td { padding-block: 5px; }
 
 .guide { width: min(40rem, 100vw - 1rem); }
+.guide h2 { outline: none; }
 .sights { display: grid; grid-template-columns: repeat(auto-fit, minmax(15rem, 1fr)); gap: 10px 20px; }
-.sights > div { display: block; }
-.sights dt { font-weight: 700; color: var(--ink); }
-.sights dd { margin: 0; }
+.steps { display: grid; grid-template-columns: 1fr; gap: 10px; }
+:is(.sights, .steps) > div { display: block; }
+:is(.sights, .steps) dt { font-weight: 700; color: var(--ink); }
+:is(.sights, .steps) dd { margin: 0; }
 .guide dl.shortcuts { display: grid; grid-template-columns: repeat(3, 1fr auto); gap: 4px 14px; }
 .guide dl.shortcuts dd { margin-right: 2rem; }
 .guide dl.shortcuts > div { display: contents; }
