@@ -15,8 +15,49 @@ data Chance { corner: CornerId, stop: CornerId, fare: Fare, saved: Int }
 // of the latest.
 pub data Advice { corner: CornerId, paces: Int, count: Int, stop: CornerId, fare: Fare }
 
+// Whether a departure would have taken someone to `stop`, by a way that's open now, and left them
+// less to walk in all.
+pub spec fn would_help(
+  departure: Departure,
+  stop: CornerId,
+  asker: Asker,
+  closed: Set<StreetId>,
+) -> Bool {
+  (corner, route, destination) = (departure.corner, departure.route, asker.destination)
+  last = route.find(stop) else return false
+  truck.can_be_stop(corner, route, stop, destination)
+    and (every street in streets_along(corner, route[..=last]) { not closed.has(street) })
+    and walking_distance(asker.here, corner) + walking_distance(stop, destination)
+      < walking_distance(asker.here, destination)
+}
+
+// Whether a corner is no farther back than someone who's been set down has come.
+pub spec fn is_onward(corner: CornerId, asker: Asker) -> Bool {
+  set_down_at = asker.set_down_at else return true
+  to_go = walking_distance(corner, asker.destination)
+  to_go <= walking_distance(set_down_at, asker.destination)
+    and to_go <= walking_distance(asker.here, asker.destination)
+}
+
 // The latest departure is last.
 pub fn advise(asker: Asker, departures: [Departure], closed: Set<StreetId>) -> Advice? {
+  spec counting = departures.filter_map(departure => chance_of(departure, asker, closed))
+  claim (result is none) == counting.is_empty()
+  claim if result is some(advice) {
+    is_onward(advice.corner, asker) and advice.fare <= asker.coins and any departure in departures {
+      departure.corner == advice.corner and would_help(departure, advice.stop, asker, closed)
+    }
+  }
+
+  claim if result is some(advice) {
+    advice.count == counting.count(chance => chance.corner == advice.corner)
+      and every other in counting {
+        (saved, rival) = (saved_at(advice.corner, counting), saved_at(other.corner, counting))
+        saved > rival
+          or (saved == rival and advice.paces <= walking_distance(asker.here, other.corner))
+      }
+  }
+
   chances = departures.filter_map(departure => chance_of(departure, asker, closed))
 
   // Of those that tie, this picks the first, which is the latest.
@@ -39,6 +80,21 @@ fn saved_at(corner: CornerId, chances: [Chance]) -> Int {
 }
 
 fn chance_of(departure: Departure, asker: Asker, closed: Set<StreetId>) -> Chance? {
+  claim (result is not none)
+    == (stop_along(departure.corner, departure.route, asker.destination) is some(stop)
+      and fare_along(departure.route, stop) <= asker.coins
+      and would_help(departure, stop, asker, closed)
+      and is_onward(departure.corner, asker))
+  claim if result is some(chance) {
+    chance.corner == departure.corner
+      and chance.stop == stop_along(departure.corner, departure.route, asker.destination)
+      and chance.fare == fare_along(departure.route, chance.stop)
+      and chance.saved
+          + walking_distance(asker.here, chance.corner)
+          + walking_distance(chance.stop, asker.destination)
+        == walking_distance(asker.here, asker.destination)
+  }
+
   (corner, route) = (departure.corner, departure.route)
   if asker.would_double_back(corner) { return none }
   stop = try stop_along(corner, route, asker.destination)

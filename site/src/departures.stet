@@ -12,7 +12,7 @@ pub type Departures { remembered: List<Departure> = [] }
 
 pub fn Departures.new() -> Departures { Departures {} }
 
-// The latest is last. This is the only way to read them, so that app.stet can say who may.
+// The latest is last. This is the only way to read them, so that a claim can rule it out.
 pub fn Departures.recall(self) -> [Departure] { @remembered }
 
 pub fn Departures.note(edit self, truck: Truck, tick: Int) {
@@ -20,5 +20,16 @@ pub fn Departures.note(edit self, truck: Truck, tick: Int) {
 }
 
 pub fn Departures.forget(edit self, tick: Int) {
+  claim @recall() == (old self).recall().filter(departure => tick - departure.tick < 1200)
+
   @remembered.retain(departure => tick - departure.tick < memory_ticks)
+}
+
+// Whether this is a truck's departure at this tick: it was standing at a corner, and is now on its
+// way, by the route that it had there.
+pub spec fn is_made_by(departure: Departure, before: Truck, after: Truck, tick: Int) -> Bool {
+  before.progress == 0
+    and after.progress > 0
+    and (departure.tick, departure.corner) == (tick, before.corner)
+    and departure.route == before.route
 }

@@ -14,10 +14,10 @@ table Sight | title: Str          | meaning: Str {
   knowledge | "Mist and rings"    | "A driver knows only the streets that they've traveled. The rings are where they expect riders."
 }
 
-table Step | title: Str | meaning: Str {
-  ask | "Ask at a corner" | "Corners remember each truck that has left in the last two minutes. Pick one with Wave, and its card says who's waving and where those trucks were bound. Their routes light up in gold."
-  advice | "Read the advice" | "While you're on foot, your trip's card names the corner whose trucks would have saved you the most walking, and a green signpost marks it. It counts only fares that you can pay and roads that are open, and never sends you back once you've been set down."
-  wait | "Take it" | "It's free. You walk there without waving, and then wave for up to 36 seconds. There's no new advice until you've ridden or given up, and no promise of a truck. When you've arrived, you can close the card."
+table Step | title: Str        | meaning: Str {
+  ask      | "Ask at a corner" | "Corners remember each truck that has left in the last two minutes. Pick one with Wave, and its card says who's waving and where those trucks were bound. Their routes light up in gold."
+  advice   | "Read the advice" | "While you're on foot, your trip's card names the corner whose trucks would have saved you the most walking, and a green signpost marks it. It counts only fares that you can pay and roads that are open, and never sends you back once you've been set down."
+  wait     | "Take it"         | "It's free. You walk there without waving, and then wave for up to 36 seconds. There's no new advice until you've ridden or given up, and no promise of a truck. When you've arrived, you can close the card."
 }
 
 pub view Guide(on.close) {

@@ -9,7 +9,12 @@ pub view Names() {
   <svg class="leaders" aria-hidden="true">
     for label in session.names {
       if label.is_moved {
-        <line x1={F64(label.foot.x)} y1={F64(label.foot.y)} x2={F64(label.at.x)} y2={F64(label.at.y)}/>
+        <line
+          x1={F64(label.foot.x)}
+          y1={F64(label.foot.y)}
+          x2={F64(label.at.x)}
+          y2={F64(label.at.y)}
+        />
         <circle cx={F64(label.foot.x)} cy={F64(label.foot.y)} r="3"/>
       }
     }
@@ -116,7 +121,11 @@ pub view TripCard(trip: Trip) {
       "Your trip"
       <small>{trip.coins.with_noun("coin", "coins")}</small>
       if trip.has_arrived {
-        <button class="ghost icon small" aria-label="Close your trip" on.click={session.close_trip()}>
+        <button
+          class="ghost icon small"
+          aria-label="Close your trip"
+          on.click={session.close_trip()}
+        >
           <Icon name={icons.x}/>
         </button>
       }

@@ -42,8 +42,12 @@ pub type Person {
   claim if @doing is :waving(_) and @errand is not :visiting(_) {
     walking_distance(@corner, if @errand == :to_market { @market } else { @home }) >= short_walk
   }
+  // Only the viewer is ever advised.
+  claim if @is_advised { @errand is :visiting(_) }
   // Nobody starts or stops riding but by getting on or off.
   claim every pub method except [get_on, get_off] { (@doing == :riding) == (old @doing == :riding) }
+  // Nothing but getting off again makes the viewer forget where they were set down.
+  claim every method except [get_off] { @set_down_at == old @set_down_at }
 
 // What anybody in the street can see. `blossom` says how much each corner has flowered, from 0 to
 // 100.
@@ -102,7 +106,9 @@ pub fn Person.here(self) -> CornerId? {
   }
 }
 
-pub fn Person.advised_corner(self) -> CornerId? { if @is_advised { @stop } else { none } }
+pub fn Person.advised_corner(self) -> CornerId? {
+  if @is_advised { @stop } else { none }
+}
 
 pub fn Person.is_at_market(self) -> Bool { @errand == :to_market and @doing is :resting(_) }
 
@@ -129,6 +135,11 @@ pub fn Person.step(edit self, around: Surroundings, edit rng: Rng) {
     }
   }
 
+  // Whoever is walking to an advised corner waves nowhere else, and has 36 seconds there.
+  claim if old @is_advised and old @doing is :walking(_, _) and old @stop is some(stop) {
+    @is_advised and @stop == stop and if @doing is :waving(left) { @corner == stop and left == 360 }
+  }
+
   match @doing {
     :resting(0) => @set_out(around, edit rng)
     :resting(left) => @doing = :resting(left - 1)
@@ -143,6 +154,10 @@ pub fn Person.step(edit self, around: Surroundings, edit rng: Rng) {
 
 // The viewer finishes any street that they're on, and then makes for this corner.
 pub fn Person.wait_at(edit self, stop: CornerId) {
+  proved require @errand is :visiting(_)
+  claim @advised_corner() == stop and @destination() == old @destination()
+  claim @looks_within(walking_distance(stop, @destination()))
+
   (@stop, @is_advised) = (stop, true)
   if @doing is :waving(_) {
     @doing = if @corner == stop { :waving(stop_ticks) } else { walk(@corner, stop) }
@@ -157,6 +172,7 @@ pub fn Person.get_on(edit self, stop: CornerId) {
 // Someone who's still far from where they're going looks for a second ride.
 pub fn Person.get_off(edit self, corner: CornerId, around: Surroundings, edit rng: Rng) {
   claim @doing != :riding and @corner == corner
+  claim if @errand is :visiting(_) { @set_down_at == corner }
 
   // Nobody doubles back for it, to a corner that's a longer walk from their destination.
   claim @looks_within(walking_distance(corner, @destination()))
@@ -192,7 +208,7 @@ pub fn Person.change_market(edit self, market: CornerId) {
 fn Person.set_out(edit self, around: Surroundings, edit rng: Rng) {
   proved require @doing is :resting(_)
 
-  @errand = if @errand == :to_home { :to_market } else { :to_home }
+  (@errand, @is_advised) = (if @errand == :to_home { :to_market } else { :to_home }, false)
   @stop = @memories.best_corner(@corner, @destination())
   if @stop is none {
     @stop = if @corner == @market { @market } else { @brightest_corner(around) }

@@ -36,8 +36,8 @@ pub fn pick(town: Town, corner: CornerId) -> Pick {
 
 pub fn Pick.named(self) -> List<CornerId> { @ends.map(((end, _)) => end) + [@corner] }
 
-// How the viewer's own journey is going. `advice` is none unless they can ask for it, and says so if
-// there's none to take. `named` has the corners in all of that.
+// How the viewer's own journey is going. `advice` is none unless they can ask for it, and says so
+// if there's none to take. `named` has the corners in all of that.
 pub data Trip {
   news: Text,
   coins: Int,
@@ -80,7 +80,10 @@ fn trip_news(town: Town, edit named: List<CornerId>) -> Text {
     }
 
     there = mention(you.destination(), edit named)
-    if you.is_advised { return "You're waving at {here}, as advised, for a ride toward {there}." }
+    if you.is_advised {
+      return "You're waving at {here}, as advised, for a ride toward {there}."
+    }
+
     return "You're waving at {here}, for a truck with room that's heading toward {there}."
   }
 
@@ -151,7 +154,11 @@ pub fn profile(driver: Driver) -> Profile {
 // Where they're held up, or else where they're bound.
 fn corner_in_mind(driver: Driver) -> CornerId {
   truck = driver.truck
-  if driver.doing is :stuck | :waiting(_) { truck.corner } else { truck.route.last() else truck.corner }
+  if driver.doing is :stuck | :waiting(_) {
+    truck.corner
+  } else {
+    truck.route.last() else truck.corner
+  }
 }
 
 fn thought_of(driver: Driver) -> Text {

@@ -11,6 +11,7 @@ import ./notebook { Call }
 import ./person { Person, Surroundings }
 import ./purses { DriverId, Fare, Purses, RiderId }
 import ./truck { Rider }
+import ./ways { walking_distance }
 
 const first_markets: List<CornerId> = [corner_named("Kannòt"), corner_named("Bèlè")]
 
@@ -62,6 +63,12 @@ pub type Town {
   claim every later in 0..@markets.size {
     every earlier in 0..later { @markets[earlier] != @markets[later] }
   }
+  // Nothing that the viewer does changes what the corners remember, or ages it.
+  claim every pub method except [step] {
+    identical(@departures, old @departures) and @tick == old @tick
+  }
+  // Nothing that changes the town goes by what they remember, but for the viewer's taking advice.
+  claim every method except [take_advice] { Departures.recall never called }
   // Only the viewer puts a barrier up or takes it down.
   claim every method except [toggle_street] { identical(@closed, old @closed) }
   // Nothing that the viewer does touches a truck, or costs anyone a coin.
@@ -168,12 +175,23 @@ pub fn Town.wave_down(edit self, corner: CornerId, destination: CornerId) {
 }
 
 // Where the viewer had best wait, as things stand.
-pub fn Town.advice(self) -> Advice? { advise(try @asker(), @departures.recall(), @closed) }
+pub fn Town.advice(self) -> Advice? {
+  claim if result is some(given) {
+    @asker() is some(asker)
+      and given.fare <= @money.riders[viewer]
+      and any departure in @departures.recall() {
+        departure.corner == given.corner
+          and advice.would_help(departure, given.stop, asker, @closed)
+      }
+  }
+
+  advise(try @asker(), @departures.recall(), @closed)
+}
 
 // The viewer can ask while they're on foot, unless they're following advice already.
 pub fn Town.asker(self) -> Asker? {
   you = @people[viewer]
-  if you.is_advised { return none }
+  if you.errand is not :visiting(_) or you.is_advised { return none }
   Asker {
     here: try you.here(),
     destination: you.destination(),
@@ -184,7 +202,19 @@ pub fn Town.asker(self) -> Asker? {
 
 // Does nothing if there's no advice to take.
 pub fn Town.take_advice(edit self) {
-  if @advice() is some(advice) { @people[viewer].wait_at(advice.corner) }
+  spec before = old self
+  claim identical(self, Town { ..before, people: @people })
+  claim every id: RiderId { id == viewer or identical(@people[id], before.people[id]) }
+
+  // It never sends the viewer farther from their destination than where they were set down.
+  spec was = before.people[viewer]
+  claim identical(self, before)
+    or (@people[viewer].advised_corner() is some(corner)
+      and if was.set_down_at is some(last) {
+        walking_distance(corner, was.destination()) <= walking_distance(last, was.destination())
+      })
+
+  if @advice() is some(given) { @people[viewer].wait_at(given.corner) }
 }
 
 // The driver whose truck someone is in.
@@ -227,6 +257,14 @@ pub fn Town.step(edit self) {
     }
   }
 
+  // Corners remember just the last 120 seconds, and gain only the departures of this tick.
+  claim every departure in @departures.recall() {
+    @tick - departure.tick < 120 * ticks_per_second
+      and (before.departures.recall().has(departure) or any id: DriverId {
+        departures.is_made_by(departure, before.drivers[id].truck, @drivers[id].truck, @tick)
+      })
+  }
+
   @tick += 1
   if @tick % ticks_per_second == 0 { @marks.fade() }
 
@@ -240,6 +278,8 @@ pub fn Town.step(edit self) {
 
 // It takes more than deciding to pull out, since a truck may then find a barrier in its way.
 fn Town.remember_departures(edit self, were_standing: [Bool]) {
+  claim identical(self, Town { ..old self, departures: @departures })
+
   @departures.forget(@tick)
   for id, driver in @drivers {
     if were_standing[id] and driver.truck.progress > 0 { @departures.note(driver.truck, @tick) }

@@ -22,11 +22,16 @@ pub data Berth { corner: CornerId, lane: List<CornerId> = [], paces: Int = 0 }
 pub fn Berth.is_ahead(self, next: CornerId?) -> Bool { @lane.size == 1 and @lane[0] == next }
 
 // How far up that street it is, which is below 0 if it's behind the corner.
-pub fn Berth.head_start(self, next: CornerId) -> Int { if @is_ahead(next) { @paces } else { -@paces } }
+pub fn Berth.head_start(self, next: CornerId) -> Int {
+  if @is_ahead(next) { @paces } else { -@paces }
+}
 
 // A truck that's ahead faces away from the corner, and any other faces toward it.
 pub fn Berth.pose(self, next: CornerId?) -> Pose {
-  if not @lane.is_empty() { return pose_along(@corner, @lane, F32(@paces), @is_ahead(next)) }
+  if not @lane.is_empty() {
+    return pose_along(@corner, @lane, F32(@paces), @is_ahead(next))
+  }
+
   onward = next else return Pose { at: roads.place_of(@corner) + vec2(0, 5) }
   pose_along(@corner, [onward], 0, true)
 }
@@ -92,7 +97,10 @@ fn lanes_behind(corner: CornerId, next: CornerId?, closed: Set<StreetId>) -> Lis
     .filled_by(city.corner_count, end => if end == next { [] } else { found.route_to(end) })
     .filter(lane => not lane.is_empty())
     .sorted_by(lane => {
-      (ways.streets_along(corner, lane).any(street => closed.has(street)), ways.length_of(corner, lane))
+      (
+        ways.streets_along(corner, lane).any(street => closed.has(street)),
+        ways.length_of(corner, lane),
+      )
     })
 }
 
