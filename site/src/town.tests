@@ -397,6 +397,25 @@ pub fn set_viewer_down(edit town: Town, corner: Str) {
   town.people[viewer].get_off(corner_named(corner), around, edit town.rng)
 }
 
+test "a viewer who's put off, and begins by walking away, isn't advised back past where that was" {
+  var town = waving_at_opening("Lekòl", "Tèt Mòn")
+  around = Surroundings { blossom: town.marks.blossom(), is_night: false }
+  town.people[viewer].get_on(corner_named("Tèt Mòn"))
+  town.people[viewer].get_off(corner_named("Ti Zwazo"), around, edit town.rng)
+
+  // They're on their way back to Lekòl. Bèlè is nearer than here, but farther than Ti Zwazo.
+  asker = town.asker() else panic("the viewer isn't on foot")
+  [here, bele, set_down] = ["Lalin", "Bèlè", "Ti Zwazo"].map(name => {
+    walking_distance(corner_named(name), asker.destination)
+  }) else panic("not three")
+
+  expect asker.here == corner_named("Lalin") and set_down < bele < here
+  expect town.advice()?.corner == corner_named("Lekòl")
+
+  by_here_alone = Asker { ..asker, set_down_at: asker.here }
+  expect advise(by_here_alone, town.departures.recall(), Set())?.corner == corner_named("Bèlè")
+}
+
 // A number that depends on where everybody is, and on what they have.
 fn fingerprint(town: Town) -> Int {
   figures = town.people.map(person => Int(person.corner))
