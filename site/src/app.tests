@@ -91,6 +91,25 @@ test "each truck is drawn where it is, in its own color, with a head for each ri
   expect heads > 3 and empty_seats > 3
 }
 
+test "four trucks that stand at Kaskad can all be seen" {
+  set_time_limit(5m)
+  var page = open_town()
+  page.run(166)
+  page.toggle_pause()
+  page.run(10)
+  page.look()
+  var seen = 0
+  for id, painted in page.twin.scene.trucks(page.twin.town) {
+    truck = page.twin.town.drivers[id].truck
+    if (truck.corner, truck.progress) != (corner_named("Kaskad"), 0) { continue }
+    hood = painted.place(painted.headlight() + vec2(-6, 0))
+    expect is_like(page.color(hood), liveries.of(id).body)
+    seen += 1
+  }
+
+  expect seen == 4
+}
+
 test "people on foot are drawn on their streets, in their own clothes" {
   set_time_limit(5m)
   var page = open_town()
