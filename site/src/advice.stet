@@ -76,6 +76,9 @@ pub fn advise(asker: Asker, departures: [Departure], closed: Set<StreetId>) -> A
 }
 
 fn saved_at(corner: CornerId, chances: [Chance]) -> Int {
+  // The code and the claims both go by this, so it's spelled out here too.
+  claim result == chances.filter(chance => chance.corner == corner).sum(chance => chance.saved)
+
   chances.sum(chance => if chance.corner == corner { chance.saved } else { 0 })
 }
 

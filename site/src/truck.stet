@@ -115,36 +115,36 @@ pub fn can_be_stop(
   not way.has(from) and ways.length_of(from, way) <= 3 * saved
 }
 
-// Of the corners on a route that can be someone's stop, the first that leaves the shortest walk.
-pub fn stop_along(from: CornerId, route: [CornerId], destination: CornerId) -> CornerId? {
-  claim (result is none) == not route.any(stop => can_be_stop(from, route, stop, destination))
+// Of the corners ahead that can be someone's stop, the first that leaves the shortest walk.
+pub fn Truck.stop_for(self, destination: CornerId) -> CornerId? {
+  claim (result is none) == not @route.any(stop => can_be_stop(@corner, @route, stop, destination))
   claim if result is some(stop) {
-    route.has(stop) and can_be_stop(from, route, stop, destination)
+    @route.has(stop) and can_be_stop(@corner, @route, stop, destination)
   }
 
   claim if result is some(stop) {
-    every other in route {
-      if can_be_stop(from, route, other, destination) {
+    every other in @route {
+      if can_be_stop(@corner, @route, other, destination) {
         ways.walking_distance(stop, destination) <= ways.walking_distance(other, destination)
       }
     }
   }
 
+  stop_along(@corner, @route, destination)
+}
+
+pub fn stop_along(from: CornerId, route: [CornerId], destination: CornerId) -> CornerId? {
   route
     .filter(stop => can_be_stop(from, route, stop, destination))
     .min_by(stop => ways.walking_distance(stop, destination))
 }
 
+pub fn Truck.fare_to(self, stop: CornerId) -> Fare { fare_along(@route, stop) }
+
 // It's a coin for up to three streets, two for up to six, and three for any more.
 pub fn fare_along(route: [CornerId], stop: CornerId) -> Fare {
   min(1 + (route.find(stop) else 0) / 3, 3)
 }
-
-pub fn Truck.stop_for(self, destination: CornerId) -> CornerId? {
-  stop_along(@corner, @route, destination)
-}
-
-pub fn Truck.fare_to(self, stop: CornerId) -> Fare { fare_along(@route, stop) }
 
 // Takes someone aboard for a fare, which it returns. It returns none if they can't ride.
 pub fn Truck.board(edit self, edit money: Purses, id: RiderId, call: Call) -> Fare? {
