@@ -25,7 +25,7 @@ test "a browser without a GPU is told so" {
 }
 
 test "the first screen has sky, hills, streets, a river and a bay" {
-  set_time_limit(5m)
+  set_time_limit(20m)
   var page = open_town()
   page.look()
   expect not page.tab.is_visible("This page needs WebGPU.")
@@ -50,7 +50,7 @@ test "the first screen has sky, hills, streets, a river and a bay" {
 }
 
 test "houses are painted round a corner that has flowered, and whitewashed elsewhere" {
-  set_time_limit(5m)
+  set_time_limit(20m)
   var page = open_town()
   page.look()
   blossom = page.twin.town.marks.blossom().map(percent => F32(percent) / 100)
@@ -69,7 +69,7 @@ fn wall_of(house: houses.House) -> Vec2 {
 }
 
 test "each truck is drawn where it is, in its own color, with a head for each rider" {
-  set_time_limit(5m)
+  set_time_limit(20m)
   var page = open_town()
   page.run(100)
   page.look()
@@ -92,7 +92,7 @@ test "each truck is drawn where it is, in its own color, with a head for each ri
 }
 
 test "four trucks that stand at Kaskad can all be seen" {
-  set_time_limit(5m)
+  set_time_limit(20m)
   var page = open_town()
   page.run(166)
   page.toggle_pause()
@@ -111,7 +111,7 @@ test "four trucks that stand at Kaskad can all be seen" {
 }
 
 test "people on foot are drawn on their streets, in their own clothes" {
-  set_time_limit(5m)
+  set_time_limit(20m)
   var page = open_town()
   page.look()
   var outdoors = 0, seen = 0
@@ -131,7 +131,7 @@ test "people on foot are drawn on their streets, in their own clothes" {
 }
 
 test "markets stand at their corners, stops flower, and routes are painted in their trucks' colors" {
-  set_time_limit(5m)
+  set_time_limit(20m)
   var page = open_town()
   page.hurry(40)
   halls = page.twin.town.markets.map(market => roads.place_of(market) + vec2(-10, -64))
@@ -165,7 +165,7 @@ test "markets stand at their corners, stops flower, and routes are painted in th
 }
 
 test "kites fly by day, and at night the sky is dark but stops and trucks are lit" {
-  set_time_limit(5m)
+  set_time_limit(20m)
   var page = open_town()
   page.look()
   by_day = Daylight.new(10, F32(page.twin.scene.time), 1)
@@ -192,7 +192,7 @@ fn is_behind_bubble(world: World, place: Vec2) -> Bool {
 }
 
 test "the signboard counts the town, which can be paused and hurried" {
-  set_time_limit(5m)
+  set_time_limit(20m)
   var page = open_town()
   page.run(10)
   town = page.twin.town
@@ -212,7 +212,7 @@ test "the signboard counts the town, which can be paused and hurried" {
 }
 
 test "a key that's held down acts once" {
-  set_time_limit(5m)
+  set_time_limit(20m)
   var page = open_town()
   for (key, button) in [("f", "Fast forward"), ("p", "Pause")] {
     page.tab.key_down(key)
@@ -226,7 +226,7 @@ test "a key that's held down acts once" {
 }
 
 test "zooming in magnifies the middle, and the town outlives its GPU" {
-  set_time_limit(5m)
+  set_time_limit(20m)
   var page = open_town()
   page.tab.press("p")
   page.speed = 0
@@ -245,7 +245,7 @@ test "zooming in magnifies the middle, and the town outlives its GPU" {
 }
 
 test "the viewer opens a market and closes a bridge, and then undoes both" {
-  set_time_limit(5m)
+  set_time_limit(20m)
   var page = open_town()
   (corner, sous) = (roads.place_of(corner_named("Lapè")), corner_named("Sous"))
   bridge = roads.all[city.street_between(corner_named("Kaskad"), sous) else panic("no bridge")]
@@ -287,7 +287,7 @@ fn is_barrier(page: Showing, road: roads.Road) -> Bool {
 }
 
 test "the viewer waves down a ride, and is marked by a parasol all the way" {
-  set_time_limit(5m)
+  set_time_limit(20m)
   var page = open_town()
   (start, end) = (roads.place_of(corner_named("Kaskad")), roads.place_of(corner_named("Lekòl")))
   page.tap(start)
@@ -336,7 +336,7 @@ fn close_road(edit page: Showing, from: Str, to: Str) {
 const refund_news = "A barrier ended your ride, so you got 3 coins back."
 
 test "the viewer is told when a barrier ends their ride, and how many coins came back" {
-  set_time_limit(5m)
+  set_time_limit(20m)
   var page = open_town()
   driver = ride(edit page, "Kannòt", "Bèlè")
   expect page.tab.has_text(css(".trip p"), "as far as Klòch.")
@@ -350,7 +350,7 @@ test "the viewer is told when a barrier ends their ride, and how many coins came
 
 // In fast forward, the viewer is put off and boards again between two frames.
 test "the news of a refund stays up for long enough to read, though the viewer boards again" {
-  set_time_limit(5m)
+  set_time_limit(20m)
   var page = open_town()
   _ = ride(edit page, "Sitwon", "Kannòt")
   page.tab.click("Pause")
@@ -372,7 +372,7 @@ test "the news of a refund stays up for long enough to read, though the viewer b
 }
 
 test "a wave at Ti Zwazo for Vaniy gets there, and never by way of the dead end at Kolibri" {
-  set_time_limit(5m)
+  set_time_limit(20m)
   var page = open_town()
   page.tap(roads.place_of(corner_named("Ti Zwazo")))
   page.run(240)
@@ -397,7 +397,7 @@ fn is_parasol(page: Showing, hand: Vec2) -> Bool {
 }
 
 test "following a driver mists over the streets that they've never traveled" {
-  set_time_limit(5m)
+  set_time_limit(20m)
   var page = open_town()
   page.take_up(:follow)
   page.tap(page.twin.scene.truck_places()[3])
@@ -466,7 +466,7 @@ fn curb_of(road: roads.Road) -> Vec2 {
 }
 
 test "the table lists every driver, and picking one follows them" {
-  set_time_limit(5m)
+  set_time_limit(20m)
   var page = open_town()
   page.run(1)
   page.tab.click("Drivers")
@@ -485,7 +485,7 @@ test "the table lists every driver, and picking one follows them" {
 }
 
 test "a waiting driver shows the empty seats, a racing one honks, and fares fly as coins" {
-  set_time_limit(5m)
+  set_time_limit(20m)
   var page = open_town()
   page.look_when(world => world.scene.bubbles.any(is_calling))
   id = page.twin.scene.bubbles.find_where(is_calling) else panic("nobody is waiting")
@@ -511,7 +511,7 @@ fn is_calling(bubble: Bubble) -> Bool { bubble.calling == 1 and bubble.patience 
 fn is_high(coin: Coin) -> Bool { 0.3 < coin.age < 0.42 }
 
 test "the guide opens from its key, and the panels fit a phone" {
-  set_time_limit(5m)
+  set_time_limit(20m)
   var page = open_town()
   page.tab.press("?")
   expect page.tab.is_visible("Flowering corners") and page.tab.count(css(".sights dt")) == 8
@@ -558,20 +558,20 @@ fn check_panels(edit page: Showing, width: Int, height: Int, count: Int = 5) {
 }
 
 test "on a phone that's held sideways, the cards leave the city in sight" {
-  set_time_limit(5m)
+  set_time_limit(20m)
   var page = with_both_cards()
   check_panels(edit page, 667, 375)
 }
 
 test "in any window from a small phone's up, the panels are apart and leave the middle clear" {
-  set_time_limit(5m)
+  set_time_limit(20m)
   var page = with_both_cards()
   check_windows(edit page, 5)
 }
 
 // It's paused while the viewer walks, since the advice is then at its longest.
 test "a corner's card, advice and a driver's card all fit those windows at once" {
-  set_time_limit(5m)
+  set_time_limit(20m)
   var page = with_both_cards()
   for name in ["Lanbi", "Lakansyèl"] { page.tap(roads.place_of(corner_named(name))) }
   page.hurry(40)

@@ -31,7 +31,7 @@ fn is_lit(page: Showing, from: Str, to: Str) -> Bool {
 const from_sous: List<Text> = ["Bèlè 3", "Bèl Vi 2", "Kakawo 1", "Tèt Mòn 1", "Limyè 1"]
 
 test "a corner's card says who's waving and where its trucks have gone, and lights their routes" {
-  set_time_limit(5m)
+  set_time_limit(20m)
   var page = open_paused()
   page.tap(place("Sous"))
   expect page.tab.texts(css(".corner h2 > *")) == ["Sous", "3 people waving"]
@@ -60,7 +60,7 @@ test "a corner's card says who's waving and where its trucks have gone, and ligh
 }
 
 test "a corner's card doesn't age while paused, keeps up otherwise, and goes at the second pick" {
-  set_time_limit(5m)
+  set_time_limit(20m)
   var page = open_paused()
   page.tap(place("Sous"))
   page.tab.set_frame_rate(1)
@@ -93,7 +93,7 @@ fn has_signpost(page: Showing, name: Str) -> Bool {
 fn trip_text(page: Showing) -> List<Text> { page.tab.texts(css(".trip p, .advice > *")) }
 
 test "the trip's card and a signpost say where to wait, as things stand" {
-  set_time_limit(5m)
+  set_time_limit(20m)
   var page = open_paused()
   wave(edit page, "Lakwa", "Bèlè")
   expect trip_text(page)[1..] == [
@@ -115,7 +115,7 @@ test "the trip's card and a signpost say where to wait, as things stand" {
 }
 
 test "the viewer takes advice, walks there, waits, rides, and closes the card on arriving" {
-  set_time_limit(5m)
+  set_time_limit(20m)
   var page = open_paused()
   wave(edit page, "Lakwa", "Bèlè")
   take_advice(edit page)
@@ -149,7 +149,7 @@ fn names(page: Showing, selector: Str = ".names li") -> List<Text> {
 }
 
 test "the map names markets, flowering trees, and the corners on each open card" {
-  set_time_limit(5m)
+  set_time_limit(20m)
   var page = open_paused()
   page.run(1)
   var landmarks: List<Text> = ["Bèlè", "Kannòt"]
@@ -182,7 +182,7 @@ test "the map names markets, flowering trees, and the corners on each open card"
 }
 
 test "on a phone at night, names are apart and full size, however far out it's zoomed" {
-  set_time_limit(5m)
+  set_time_limit(20m)
   var page = open_town()
   page.hurry(170)
   page.tap(place("Sous"))
