@@ -33,11 +33,14 @@ pub data Tally {
   ticks_with_onward_advice: Int = 0,
   advised_rides: Int = 0,
   advised_waits_in_vain: Int = 0,
+  called_off_on_foot: Int = 0,
+  called_off_aboard: Int = 0,
+  refunds_after_calling_off: Int = 0,
 }
 
 // `receipts` has what each rider paid for the seat that they're in, and to whom. `departures` has
 // those that the inspector has seen in the last 120 seconds, and `plan` is any advice that's being
-// followed.
+// followed. The viewer `is_on_trip` from a wave until they call it off.
 pub type Inspector {
   pub readonly town: Town,
   pub readonly tally: Tally = Tally {},
@@ -45,6 +48,7 @@ pub type Inspector {
   receipts: Map<RiderId, Payment> = Map(),
   departures: List<Departure> = [],
   plan: Plan? = none,
+  is_on_trip: Bool = false,
 }
 
 pub fn Inspector.new(seed: Int) -> Inspector {
@@ -54,7 +58,7 @@ pub fn Inspector.new(seed: Int) -> Inspector {
 }
 
 // What the viewer can do. `wave` is from a corner to a destination.
-pub type Meddling = market(CornerId) | street(StreetId) | wave(CornerId, CornerId) | take_advice
+pub type Meddling = market(CornerId) | street(StreetId) | wave(CornerId, CornerId) | take_advice | call_off
 
 // The town may refuse, and then goes on as it was.
 pub fn Inspector.meddle(edit self, meddling: Meddling) {
@@ -67,7 +71,7 @@ pub fn Inspector.meddle(edit self, meddling: Meddling) {
     }
     :wave(corner, destination) => {
       @town.wave_down(corner, destination) catch Refusal(_) { return }
-      (@journeys[viewer], @plan) = (Journey.new(@town.people[viewer]), none)
+      (@journeys[viewer], @plan, @is_on_trip) = (Journey.new(@town.people[viewer]), none, true)
     }
     :take_advice => {
       money = @town.money
@@ -75,6 +79,7 @@ pub fn Inspector.meddle(edit self, meddling: Meddling) {
       @town.take_advice()
       expect @town.money == money
     }
+    :call_off => @call_off()
   }
 
   expect 1 <= @town.markets.size <= most_markets
@@ -82,6 +87,7 @@ pub fn Inspector.meddle(edit self, meddling: Meddling) {
   check_seats(@town)
   @follow_journeys()
   @check_advice()
+  @check_presence()
 }
 
 pub fn Inspector.watch(edit self, ticks: Int) {
@@ -108,6 +114,7 @@ fn Inspector.watch_tick(edit self) {
       if not is_bound_for(@town, rider, now.corner) {
         refunds.push(receipt)
         @tally.put_off += 1
+        if rider.id == viewer and not @is_on_trip { @tally.refunds_after_calling_off += 1 }
       } else if was.progress == 0 {
         @tally.arrived_while_standing += 1
       } else {
@@ -126,11 +133,32 @@ fn Inspector.watch_tick(edit self) {
     @journeys[paid.rider].board(@town.people[paid.rider].corner)
     if @journeys[paid.rider].walk_left is not none { @tally.second_rides += 1 }
     if before.people[paid.rider].doing == :riding { @tally.changes_in_one_tick += 1 }
-    if paid.rider == viewer { @tally.viewer_rides += 1 }
+    if paid.rider == viewer {
+      expect @is_on_trip
+      @tally.viewer_rides += 1
+    }
   }
 
   @follow_plan()
   @check_advice()
+  @check_presence()
+}
+
+// ## Calling off
+
+fn Inspector.call_off(edit self) {
+  before = @town
+  @town.call_off()
+  expect @town.money == before.money and @town.drivers == before.drivers
+  expect @town.people[1..] == before.people[1..]
+  if @is_on_trip and @receipts.has(viewer) { @tally.called_off_aboard += 1 }
+  if before.people[viewer].here() is not none { @tally.called_off_on_foot += 1 }
+  (@is_on_trip, @plan) = (false, none)
+}
+
+// A viewer with no trip is off the streets, unless they're still in a seat that they've paid for.
+fn Inspector.check_presence(self) {
+  expect (@town.people[viewer].doing == :away) == not (@is_on_trip or @receipts.has(viewer))
 }
 
 // ## Journeys
@@ -203,7 +231,7 @@ fn check_alighting(before: Town, after: Town, id: DriverId) {
     person = after.people[rider.id]
     expect now.progress == 0 and person.corner == now.corner
     if is_bound_for(before, rider, now.corner) {
-      expect person.doing is :resting(_) | :idle
+      expect person.doing is :resting(_) | :idle or before.people[rider.id].has_called_off
     } else {
       expect rider.stop == now.corner or not within_reach(now.corner, before.closed).has(rider.stop)
     }
@@ -293,7 +321,7 @@ fn is_free_to_wave(person: Person, corner: CornerId) -> Bool {
 
     // They've changed trucks, and `check_alighting` has seen where they got off.
     :riding => true
-    :idle => false
+    :idle | :away => false
   }
 }
 
@@ -350,7 +378,7 @@ fn is_selling(id: Int, person: Person, markets: [CornerId]) -> Bool {
   is_there = match person.doing {
     :resting(_) => person.errand == :to_market
     :idle | :waving(_) | :riding => id == viewer
-    :walking(_, _) => false
+    :walking(_, _) | :away => false
   }
 
   is_there and markets.has(person.corner)

@@ -162,3 +162,36 @@ test "the rules hold through two days in which the viewer takes advice" {
   expect tally.advised_rides > 3 and tally.advised_waits_in_vain > 0
   expect tally.ticks_with_onward_advice > 0 and tally.put_off > 50
 }
+
+// The viewer hails a truck, so as to be aboard for much of the time, and calls off at any point.
+test "the rules hold through two days in which the viewer calls off trips" {
+  set_time_limit(2m)
+  seed = each(1..=4)
+  var inspector = Inspector.new(seed), rng = random.new(seed)
+  while inspector.town.tick < 2 * ticks_per_day {
+    if inspector.town.people[viewer].doing == :away and rng.below(3) == 0 {
+      make(edit inspector, :hail(rng.below(driver_count)))
+    }
+
+    aboard = inspector.town.driver_of(viewer)
+    mischief: Mischief = match rng.below(12) {
+      0 => :once(:call_off)
+      1 => :once(:take_advice)
+      2 | 3 => :once(:market(inspector.town.people[viewer].corner))
+      4 => :close_market(u8(rng.below(256)))
+      _ if aboard is some(id) => if rng.below(2) == 0 {
+        :once(:call_off)
+      } else {
+        :cut_off_stop(id)
+      }
+      else => :clear_barriers
+    }
+
+    make(edit inspector, mischief)
+    inspector.watch(rng.below(2 * ticks_per_second))
+  }
+
+  tally = inspector.tally
+  expect tally.called_off_on_foot > 10 and tally.called_off_aboard > 3
+  expect tally.refunds_after_calling_off > 0
+}

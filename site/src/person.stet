@@ -13,19 +13,22 @@ const short_walk = 260
 const glance_ticks = 3 * ticks_per_second
 const stop_ticks = 36 * ticks_per_second
 
-// Only the viewer goes visiting, and only the viewer is ever idle.
+// Only the viewer goes visiting.
 pub type Errand = to_market | to_home | visiting(CornerId)
 
+// Only the viewer is ever `idle`, where they've arrived, or `away` from the streets.
 pub type Doing =
   | resting(ticks_left: Int)
   | walking(street: StreetId, progress: Int)
   | waving(ticks_left: Int)
   | riding
   | idle
+  | away
 
 // `corner` is the last one that they were at, and `stop` is where they mean to wait for a truck.
 // Only the viewer keeps track of where they were last `set_down_at` on this trip, and only the
-// viewer `is_advised`, from taking advice until they ride or give up.
+// viewer `is_advised`, from taking advice until they ride or give up. A viewer who `has_called_off`
+// their trip is away, or will be when their ride ends.
 pub type Person {
   pub readonly home: CornerId,
   pub readonly market: CornerId,
@@ -36,6 +39,7 @@ pub type Person {
   pub readonly stop: CornerId? = none,
   pub readonly set_down_at: CornerId? = none,
   pub readonly is_advised: Bool = false,
+  pub readonly has_called_off: Bool = false,
   memories: Memories = Memories.new(),
 }
   // Only the viewer waves for a ride to somewhere that's a short walk away, or no walk at all.
@@ -66,7 +70,7 @@ pub fn Person.new(home: CornerId, market: CornerId, edit rng: Rng) -> Person {
 
 // The viewer, before they've come out into the street.
 pub fn Person.bystander() -> Person {
-  Person { home: 0, market: 0, pace: 3, corner: 0, doing: :idle }
+  Person { home: 0, market: 0, pace: 3, corner: 0, doing: :away }
 }
 
 // The viewer, waving for a ride. If none comes, they set off on foot as anyone would.
@@ -102,7 +106,7 @@ pub fn Person.here(self) -> CornerId? {
   match @doing {
     :waving(_) => @corner
     :walking(street, _) => city.streets[street].other_end(@corner)
-    :resting(_) | :riding | :idle => none
+    :resting(_) | :riding | :idle | :away => none
   }
 }
 
@@ -123,7 +127,7 @@ spec fn Person.looks_within(self, paces: Int) -> Bool {
       to_go = walking_distance(city.streets[street].other_end(@corner), @destination())
       to_go <= paces or to_go < short_walk
     }
-    :resting(_) | :riding | :idle => true
+    :resting(_) | :riding | :idle | :away => true
   }
 }
 
@@ -148,7 +152,7 @@ pub fn Person.step(edit self, around: Surroundings, edit rng: Rng) {
     :walking(street, progress) if progress + @pace < city.streets[street].length =>
       @doing = :walking(street, progress + @pace)
     :walking(street, _) => @reach(city.streets[street].other_end(@corner), around, edit rng)
-    :riding | :idle => {}
+    :riding | :idle | :away => {}
   }
 }
 
@@ -162,6 +166,12 @@ pub fn Person.wait_at(edit self, stop: CornerId) {
   if @doing is :waving(_) {
     @doing = if @corner == stop { :waving(stop_ticks) } else { walk(@corner, stop) }
   }
+}
+
+// The viewer leaves the streets. If they're aboard, that has to wait until they get off.
+pub fn Person.call_off(edit self) {
+  (@has_called_off, @stop, @is_advised) = (true, none, false)
+  if @doing != :riding { @doing = :away }
 }
 
 pub fn Person.get_on(edit self, stop: CornerId) {
@@ -181,6 +191,11 @@ pub fn Person.get_off(edit self, corner: CornerId, around: Surroundings, edit rn
   }
 
   if @errand is :visiting(_) { @set_down_at = corner }
+  if @has_called_off {
+    (@corner, @doing, @stop) = (corner, :away, none)
+    return
+  }
+
   @stop = @memories.best_corner(corner, @destination(), is_onward_only: true)
   @reach(corner, around, edit rng)
 }

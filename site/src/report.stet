@@ -49,7 +49,7 @@ pub data Trip {
 
 pub fn trip(town: Town) -> Trip? {
   (you, coins) = (town.people[viewer], town.money.riders[viewer])
-  if you.errand is not :visiting(_) { return none }
+  if you.doing == :away { return none }
   var named = List<CornerId>()
   news = trip_news(town, edit named)
   (advice, is_waving) = (town.advice(), you.doing is :waving(_))

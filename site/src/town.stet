@@ -217,6 +217,9 @@ pub fn Town.take_advice(edit self) {
   if @advice() is some(given) { @people[viewer].wait_at(given.corner) }
 }
 
+// Ends the viewer's trip. If they're aboard, they keep the seat that they've paid for.
+pub fn Town.call_off(edit self) { @people[viewer].call_off() }
+
 // The driver whose truck someone is in.
 pub fn Town.driver_of(self, id: RiderId) -> DriverId? {
   DriverId.of(try @drivers.find_where(driver => driver.truck.riders.any(rider => rider.id == id)))

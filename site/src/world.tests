@@ -58,8 +58,9 @@ test "walkers are as far along their streets as they've come, and riders are out
       }
       :waving(_) =>
         expect figure.waving > 0.9 and (figure.at - place_of(person.corner)).length() < 75
-      :riding | :idle => expect figure.presence == 0
-      :resting(_) => expect (figure.presence == 1) == person.is_at_market()
+      :riding | :away => expect figure.presence == 0
+      :resting(_) | :idle =>
+        expect (figure.presence == 1) == (person.is_at_market() or person.doing == :idle)
     }
   }
 }

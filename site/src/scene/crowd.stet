@@ -56,9 +56,7 @@ pub fn follow(
 }
 
 fn is_outdoors(person: Person) -> Bool {
-  person.doing is :walking(_, _) | :waving(_)
-    or person.is_at_market()
-    or (person.errand is :visiting(_) and person.doing == :idle)
+  person.doing is :walking(_, _) | :waving(_) | :idle or person.is_at_market()
 }
 
 fn place_for(person: Person, luck: F32, lead: F32) -> Vec2 {

@@ -97,7 +97,7 @@ pub fn Scene.people_outdoors(self) -> List<Figure> {
 
 // Where the viewer's parasol is held: in their hand, or out of their truck's window.
 pub fn Scene.parasol(self, town: Town) -> Vec2? {
-  if town.people[viewer].errand is not :visiting(_) { return none }
+  if town.people[viewer].doing == :away { return none }
   figure = @figures[viewer]
   figure.at - vec2(0, mix(36, 12, figure.presence))
 }
