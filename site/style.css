@@ -91,6 +91,21 @@ aside h2 > small, .driver h2 > button { margin-left: auto; }
 aside p { margin: 2px 0 0; line-height: 1.3; }
 .driver p { min-height: 2.6em; }
 
+/* It's in the heading, where it stays put as the card's words change, and makes the card no taller.
+   A finger may miss it by a little. */
+.call-off {
+  position: relative;
+  height: auto;
+  min-height: 0;
+  margin-block: -2px;
+  padding: 2px 8px;
+  border: 1.5px solid var(--red);
+  font: 700 0.82rem / 1.2 var(--font-sans);
+  color: var(--red);
+  background: none;
+}
+.call-off::after { content: ""; position: absolute; inset: -6px; }
+
 .advice { display: flex; align-items: start; gap: 8px; margin-top: 4px; padding-top: 4px; border-top: 1px solid #d9c9a8; }
 .advice span { flex: 1; font-size: 0.93em; line-height: 1.25; }
 .advice button {

@@ -390,7 +390,7 @@ test "a wave at Ti Zwazo for Vaniy gets there, and never by way of the dead end 
   expect page.tab.texts(css(".trip p")) == ["You've arrived at Vaniy."]
 }
 
-fn is_parasol(page: Showing, hand: Vec2) -> Bool {
+pub fn is_parasol(page: Showing, hand: Vec2) -> Bool {
   canopy = List.filled_by(20, k => page.color(hand + vec2(F32(k) * 1.6 - 16, -27)))
   canopy.count(seen => is_like(seen, 0xffd23c)) >= 3
     and canopy.count(seen => is_like(seen, 0xe8243f)) >= 3
@@ -544,7 +544,7 @@ fn with_both_cards() -> Showing {
 }
 
 // The camera keeps a followed truck in the middle of the window, so that has to be left clear.
-fn check_panels(edit page: Showing, width: Int, height: Int, count: Int = 5) {
+pub fn check_panels(edit page: Showing, width: Int, height: Int, count: Int = 5) {
   page.tab.resize(width, height)
   page.run(1)
   boxes = page.tab.bounding_boxes(css(".panel, .prompt"))

@@ -8,14 +8,14 @@ import ./town { viewer }
 
 with test_tabs
 
-fn place(name: Str) -> Vec2 { roads.place_of(corner_named(name)) }
+pub fn place(name: Str) -> Vec2 { roads.place_of(corner_named(name)) }
 
 fn road(from: Str, to: Str) -> roads.Road {
   roads.all[city.street_between(corner_named(from), corner_named(to)) else panic("no such road")]
 }
 
 // The town as the page opens, before it has run on.
-fn open_paused() -> Showing {
+pub fn open_paused() -> Showing {
   var page = open_town()
   page.toggle_pause()
   page
@@ -76,21 +76,21 @@ test "a corner's card doesn't age while paused, keeps up otherwise, and goes at 
 
 // ## Advice
 
-fn wave(edit page: Showing, from: Str, to: Str) {
+pub fn wave(edit page: Showing, from: Str, to: Str) {
   for name in [from, to] { page.tap(place(name)) }
 }
 
-fn take_advice(edit page: Showing) {
+pub fn take_advice(edit page: Showing) {
   page.tab.click("Take advice")
   page.twin.apply(:take_advice)
   page.run(1)
 }
 
-fn has_signpost(page: Showing, name: Str) -> Bool {
+pub fn has_signpost(page: Showing, name: Str) -> Bool {
   is_like(page.color(place(name) + vec2(-44, -57)), 0x12a85a)
 }
 
-fn trip_text(page: Showing) -> List<Text> { page.tab.texts(css(".trip p, .advice > *")) }
+pub fn trip_text(page: Showing) -> List<Text> { page.tab.texts(css(".trip p, .advice > *")) }
 
 test "the trip's card and a signpost say where to wait, as things stand" {
   set_time_limit(20m)
@@ -136,6 +136,7 @@ test "the viewer takes advice, walks there, waits, rides, and closes the card on
   while page.twin.town.people[viewer].doing != :idle { page.run(5) }
   expect trip_text(page) == ["You've arrived at Bèlè."]
   page.tab.click("Close your trip")
+  page.twin.apply(:close_trip)
   page.run(1)
   expect page.tab.count(css(".trip")) == 0
   wave(edit page, "Kaskad", "Kajou")
@@ -144,7 +145,7 @@ test "the viewer takes advice, walks there, waits, rides, and closes the card on
 
 // ## Names
 
-fn names(page: Showing, selector: Str = ".names li") -> List<Text> {
+pub fn names(page: Showing, selector: Str = ".names li") -> List<Text> {
   page.tab.texts(css(selector)).sorted()
 }
 

@@ -128,6 +128,8 @@ pub view TripCard(trip: Trip) {
         >
           <Icon name={icons.x}/>
         </button>
+      } else if not trip.is_called_off {
+        <button class="call-off" on.click={session.call_off()}>"Call it off"</button>
       }
     </h2>
     <p role="status">{trip.news}</p>

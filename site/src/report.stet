@@ -44,6 +44,7 @@ pub data Trip {
   advice: Text?,
   can_take_advice: Bool,
   has_arrived: Bool,
+  is_called_off: Bool,
   named: List<CornerId>,
 }
 
@@ -60,6 +61,7 @@ pub fn trip(town: Town) -> Trip? {
     advice: words,
     can_take_advice: advice is not none,
     has_arrived: you.doing == :idle,
+    is_called_off: you.has_called_off,
     named,
   }
 }
@@ -111,7 +113,12 @@ fn advice_in_words(given: Advice?, is_waving: Bool, edit named: List<CornerId>) 
 fn riding_news(town: Town, edit named: List<CornerId>) -> Text {
   for id, driver in town.drivers {
     seat = driver.truck.riders.first_where(rider => rider.id == viewer) else continue
-    return "You're aboard {liveries.of(id).motto}, as far as {mention(seat.stop, edit named)}."
+    (motto, stop) = (liveries.of(id).motto, mention(seat.stop, edit named))
+    if town.people[viewer].has_called_off {
+      return "Your trip is called off. You'll leave when {motto} sets you down at {stop}."
+    }
+
+    return "You're aboard {motto}, as far as {stop}."
   }
 
   panic("the viewer is riding, and has no seat")

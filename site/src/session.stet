@@ -59,6 +59,8 @@ pub fn follow(driver: DriverId?) { @inputs.push(:follow(driver)) }
 
 pub fn take_advice() { @inputs.push(:take_advice) }
 
+pub fn call_off() { @inputs.push(:call_off) }
+
 pub fn close_trip() { @inputs.push(:close_trip) }
 
 pub fn open(sheet: Sheet?) { @sheet = sheet }
@@ -130,7 +132,7 @@ fn fit(canvas: HTMLCanvasElement) -> F32 {
 fn publish(world: World) {
   @census = report.census(world.town)
   @pick = world.hand.start.map(corner => report.pick(world.town, corner))
-  @trip = if world.hand.is_trip_closed { none } else { report.trip(world.town) }
+  @trip = report.trip(world.town)
   (@drivers, @followed) =
     (world.town.drivers.map(driver => report.profile(driver)), world.hand.followed)
   (@tool, @prompt) = (world.hand.tool, world.hand.prompt(world.town))

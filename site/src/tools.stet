@@ -6,7 +6,7 @@ import ./purses { DriverId }
 import ./scene/barriers
 import ./scene/markets
 import ./scene/roads
-import ./town { Refusal, Town, viewer }
+import ./town { Refusal, Town }
 
 pub table Tool | label: Str | key: Str | hint: Str {
   wave         | "Wave"     | "1"      | "Pick a corner to wave down a ride. A painted route is the best bet."
@@ -23,22 +23,17 @@ const truck_reach: F32 = 70
 const street_reach: F32 = 40
 
 // `target` is what the tool would act on, where the pointer is now. Waving takes two taps, and
-// `start` is the corner from the first. A trip's card that's been closed stays so until the next.
+// `start` is the corner from the first.
 pub type Hand {
   pub readonly tool: Tool = :wave,
   pub readonly target: Target? = none,
   pub readonly start: CornerId? = none,
   pub followed: DriverId? = none,
-  pub readonly is_trip_closed: Bool = false,
 }
 
 pub fn Hand.new() -> Hand { Hand {} }
 
 pub fn Hand.take_up(edit self, tool: Tool) { (@tool, @target, @start) = (tool, none, none) }
-
-pub fn Hand.close_trip(edit self, town: Town) {
-  @is_trip_closed = town.people[viewer].doing == :idle
-}
 
 // `trucks` has the middle of each truck in the picture.
 pub fn Hand.point(edit self, place: Vec2?, town: Town, trucks: [Vec2]) {
@@ -114,13 +109,7 @@ pub fn Hand.tap(edit self, edit town: Town) -> Text? {
 fn Hand.act(edit self, target: Target, edit town: Town) -> Text? {
   match target {
     :corner(corner) if @tool == :wave => {
-      if @start.take() is some(start) {
-        town.wave_down(start, corner)
-        @is_trip_closed = false
-      } else {
-        @start = corner
-      }
-
+      if @start.take() is some(start) { town.wave_down(start, corner) } else { @start = corner }
       none
     }
     :corner(corner) => if town.toggle_market(corner) {

@@ -21,6 +21,7 @@ pub type Input =
   | take_up(Tool)
   | follow(DriverId?)
   | take_advice
+  | call_off
   | close_trip
 
 // `lead` is how far the picture is into the town's next tick, from 0 to 1. The camera `is_tracking`
@@ -55,7 +56,8 @@ pub fn World.apply(edit self, input: Input) -> ignorable Text? {
     :point(at) => @pointer = at
     :take_up(tool) => @hand.take_up(tool)
     :take_advice => @town.take_advice()
-    :close_trip => @hand.close_trip(@town)
+    :call_off => @town.call_off()
+    :close_trip => if @town.people[viewer].doing == :idle { @town.call_off() }
     :tap(at) => {
       @aim(at)
       if @hand.tool is :wave | :follow { @is_tracking = true }

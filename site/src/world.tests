@@ -150,7 +150,36 @@ test "a trip's card can't be closed on the way" {
   var world = widescreen()
   wave(edit world, "Kaskad", "Lekòl")
   world.apply(:close_trip)
-  expect not world.hand.is_trip_closed
+  expect world.town.people[viewer].doing is :waving(_) and report.trip(world.town) is not none
+}
+
+test "a viewer who calls off their trip fades out where they are" {
+  var world = widescreen()
+  wave(edit world, "Lakwa", "Bèlè")
+  world.apply(:take_advice)
+  for _ in 0..each(0, 30, 100) { world.step(0.1, 1) }
+  settle(edit world)
+  was = world.scene.figures[viewer]
+  expect was.presence == 1
+  world.apply(:call_off)
+  for _ in 0..5 {
+    world.step(0.1, 0)
+    expect world.scene.figures[viewer].at == was.at and world.scene.parasol(world.town) is none
+  }
+
+  expect world.scene.figures[viewer].presence == 0
+}
+
+test "neither calling off nor closing the card changes the tool, the pick or who's followed" {
+  var world = widescreen()
+  wave(edit world, "Kaskad", "Lekòl")
+  input = each(Input.call_off, Input.close_trip)
+  while input == :close_trip and world.town.people[viewer].doing != :idle { world.step(0.1, 1) }
+  world.apply(:follow(4))
+  if each(false, true) { world.apply(:take_up(:barrier)) } else { _ = tap(edit world, place_of(0)) }
+  hand = world.hand
+  world.apply(input)
+  expect report.trip(world.town) is none and world.hand == hand
 }
 
 test "a tap on the sky does nothing, and one that's refused is explained" {

@@ -43,7 +43,11 @@ pub fn follow(
 ) {
   for id, person in town.people {
     if person.doing == :riding { continue }
-    figures[id].approach(place_for(person, figures[id].luck, lead), person, seconds)
+
+    // A viewer who leaves the streets fades out where they are.
+    figure = figures[id]
+    goal = if person.doing == :away { figure.at } else { place_for(person, figure.luck, lead) }
+    figures[id].approach(goal, person, seconds)
   }
 
   for id, driver in town.drivers {
