@@ -1,9 +1,11 @@
 // The page's tests of asking where to wait.
 import shading { Vec2, vec2 }
-import test_tabs { css, wait }
+import test_tabs { TestColor, css, wait }
 import ./city { corner_named }
+import ./liveries
 import ./looking { Showing, is_like, open_town }
 import ./scene/roads
+import ./scene/taptaps { TapTap }
 import ./town { viewer }
 
 with test_tabs
@@ -22,10 +24,10 @@ pub fn open_paused() -> Showing {
 }
 
 // A lit road has a gold line on each side of a white one.
-fn is_lit(page: Showing, from: Str, to: Str) -> Bool {
+fn is_lit(page: Showing, from: Str, to: Str, share: F32 = 0.5) -> Bool {
   street = road(from, to)
-  across = street.direction(0.5).perpendicular()
-  [-3.3, 3.3].all(side => is_like(page.color(street.point(0.5) + across * F32(side)), 0xffd23c))
+  across = street.direction(share).perpendicular()
+  [-3.3, 3.3].all(side => is_like(page.color(street.point(share) + across * F32(side)), 0xffd23c))
 }
 
 const from_sous: List<Text> = ["Bèlè 3", "Bèl Vi 2", "Kakawo 1", "Tèt Mòn 1", "Limyè 1"]
@@ -72,6 +74,59 @@ test "a corner's card doesn't age while paused, keeps up otherwise, and goes at 
   expect page.tab.count(css(".corner li")) == 5 and page.tab.texts(css(".corner li")) != from_sous
   page.tap(place("Bèlè"))
   expect page.tab.count(css(".corner")) == 0 and page.tab.count(css(".trip")) == 1
+}
+
+// The colors along the foot of a truck's side, which is where a lit road would cross it.
+fn skirt_of(page: Showing, truck: TapTap) -> List<TestColor> {
+  List.filled_by(12, k => page.color(truck.place(vec2(F32(k) * 4 - 22, -8))))
+}
+
+fn is_unchanged(was: TestColor, now: TestColor) -> Bool {
+  is_like(now, u32(was.r * 65536 + was.g * 256 + was.b))
+}
+
+// Picks Sous, which must leave every truck looking as it did. An idling truck shakes once in three
+// frames, so the two looks are six apart.
+fn pick_sous_under_trucks(edit page: Showing) {
+  page.run(20)
+  page.look()
+  trucks = page.twin.scene.trucks(page.twin.town)
+  skirts = trucks.map(truck => skirt_of(page, truck))
+  page.tap(place("Sous"))
+  page.run(2)
+  page.look()
+  for id, truck in trucks {
+    for k, now in skirt_of(page, truck) { expect is_unchanged(skirts[id][k], now) }
+  }
+}
+
+// From the farthest to the nearest.
+fn trucks_on(page: Showing, from: Str, to: Str) -> List<TapTap> {
+  page.twin.scene.trucks(page.twin.town)
+    .filter(truck => road(from, to).distance(truck.pose.at) < roads.half_width)
+    .sorted_by(truck => truck.pose.at.y)
+}
+
+test "trucks show over a lit road, which is still lit where they leave it clear" {
+  set_time_limit(20m)
+  var page = open_paused()
+  pick_sous_under_trucks(edit page)
+  trucks = trucks_on(page, "Jalouzi", "Lekòl")
+  expect trucks.size == 4 and is_lit(page, "Jalouzi", "Lekòl", share: 0.93)
+
+  nearest = trucks[3]
+  id = page.twin.scene.trucks(page.twin.town).find(nearest) else panic("no such truck")
+  expect is_like(page.color(nearest.place(nearest.headlight() + vec2(-4, 3))), liveries.of(id).body)
+}
+
+test "by night the routes are as bright, and the trucks on them are lit as they were" {
+  set_time_limit(20m)
+  var page = open_town()
+  page.hurry(170)
+  page.toggle_pause()
+  pick_sous_under_trucks(edit page)
+  expect page.color(vec2(1000, 20)).g < 60 and not trucks_on(page, "Sous", "Jalouzi").is_empty()
+  expect is_lit(page, "Sous", "Bwa Pen") and is_lit(page, "Jalouzi", "Lekòl")
 }
 
 // ## Advice

@@ -20,10 +20,6 @@ import ./visitor
 
 pub fn draw(edit pass: RenderPass, scene: Scene, town: Town, hand: Hand, light: Daylight) {
   trucks = scene.trucks(town)
-  if hand.start is some(start) {
-    layer(edit pass, lit_roads(start, town), Road.quad, pointers.paint_lit_road, light)
-  }
-
   if hand.followed is some(id) {
     draw_plans(edit pass, town.drivers[id].truck, trucks[id], light)
   }
@@ -33,11 +29,12 @@ pub fn draw(edit pass: RenderPass, scene: Scene, town: Town, hand: Hand, light: 
   draw_viewer(edit pass, scene, town, light)
 }
 
-// The streets of the routes that a corner's card lists, each just once.
-fn lit_roads(corner: CornerId, town: Town) -> List<Road> {
+// Lights the streets of the routes that a corner's card lists, each just once.
+pub fn draw_routes(edit pass: RenderPass, corner: CornerId, town: Town, light: Daylight) {
   routes = outlook.ends_from(corner, town.departures.recall()).flat_map(end => end.routes)
   streets = Set.of(routes.flat_map(route => ways.streets_along(corner, route)))
-  streets.keys().map(street => roads.all[street])
+  lit_roads = streets.keys().map(street => roads.all[street])
+  layer(edit pass, lit_roads, Road.quad, pointers.paint_lit_road, light)
 }
 
 fn ring_round(truck: TapTap) -> Ring { Ring { at: truck.place(vec2(0, -18)), radius: 66 } }

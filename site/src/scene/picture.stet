@@ -1,7 +1,8 @@
 // Draws a frame: the city as it would be in white light, then its lamps, and then the two together.
 import browser
+import gpu { Buffer }
 import graphics { Frame, RenderPass, Texture }
-import shading { Camera2d, Rgb, Vec2, black, tanh, transparent, white }
+import shading { Camera2d, Rgb, Vec2, black, tanh, transparent, vec2, white }
 import ../tools { Hand }
 import ../town { Town }
 import ./barriers
@@ -50,6 +51,11 @@ pub fn draw(
     pass.camera = view
     draw_lit(edit pass, unlit, glow, scene.mist, light)
     layer(edit pass, drifters.boats(light.time), Boat.quad, Boat.paint, light)
+    if hand.start is some(start) {
+      overlay.draw_routes(edit pass, start, town, light)
+      uncover_trucks(edit pass, scene.trucks(town), unlit, glow, scene.mist, light)
+    }
+
     overlay.draw(edit pass, scene, town, hand, light)
   })
 }
@@ -117,8 +123,30 @@ fn draw_lit(edit pass: RenderPass, unlit: Texture, glow: Texture, mist: F32, lig
       color = bay.color_at(at, color, lit(unlit, glow, mirrored, light), light)
     }
 
-    knowledge.misted(color, mist * (1 - glow.sample(pixel.uv).a), light)
+    in_mist(color, glow, pixel.uv, mist, light)
   })
+}
+
+// A corner's routes go over the night and the mist, and so over the trucks too. This puts back the
+// lit city in the shape of each truck.
+fn uncover_trucks(
+  edit pass: RenderPass,
+  trucks: [TapTap],
+  unlit: Texture,
+  glow: Texture,
+  mist: F32,
+  light: Daylight,
+) {
+  size = vec2(F32(unlit.width), F32(unlit.height))
+  pass.draw_quads(Buffer.of(trucks), :alpha, TapTap.quad, (pixel, truck) => {
+    painted = try truck.paint(pixel, light)
+    uv = vec2(pixel.x, pixel.y) / size
+    in_mist(lit(unlit, glow, uv, light), glow, uv, mist, light).with_alpha(painted.a)
+  })
+}
+
+fn in_mist(color: Rgb, glow: Texture, uv: Vec2, mist: F32, light: Daylight) -> Rgb {
+  knowledge.misted(color, mist * (1 - glow.sample(uv).a), light)
 }
 
 // Whatever shines by itself is above 1 in the unlit scene, and the lamps add nothing to that.
