@@ -516,6 +516,7 @@ test "the guide opens from its key, and the panels fit a phone" {
   page.tab.press("?")
   expect page.tab.is_visible("Flowering corners") and page.tab.count(css(".sights dt")) == 8
   expect page.tab.texts(css(".steps dt")) == ["Ask at a corner", "Read the advice", "Take it"]
+  expect page.tab.has_text(css(".guide"), "“Call it off” on your trip's card ends the trip")
   expect page.tab.bounding_box(css(".guide h2")).y > 0
   page.tab.click("Close")
   expect not page.tab.is_visible("Flowering corners")

@@ -17,7 +17,7 @@ table Sight | title: Str          | meaning: Str {
 table Step | title: Str        | meaning: Str {
   ask      | "Ask at a corner" | "Corners remember each truck that has left in the last two minutes. Pick one with Wave, and its card says who's waving and where those trucks were bound. Their routes light up in gold."
   advice   | "Read the advice" | "While you're on foot, your trip's card names the corner whose trucks would have saved you the most walking, and a green signpost marks it. It counts only fares that you can pay and roads that are open, and never sends you back once you've been set down."
-  wait     | "Take it"         | "It's free. You walk there without waving, and then wave for up to 36 seconds. There's no new advice until you've ridden or given up, and no promise of a truck. When you've arrived, you can close the card."
+  wait     | "Take it"         | "It's free. You walk there without waving, and then wave for up to 36 seconds. There's no new advice until you've ridden or given up, and no promise of a truck."
 }
 
 pub view Guide(on.close) {
@@ -36,6 +36,12 @@ pub view Guide(on.close) {
         <div><dt>{step.title}</dt><dd>{step.meaning}</dd></div>
       }
     </dl>
+    <h3>"Calling it off"</h3>
+    <p>
+      "“Call it off” on your trip's card ends the trip, and takes you off the streets. It's free, and "
+      "you keep your coins, but no market pays you until you wave again. If you're aboard, you ride "
+      "on, and leave when you get off. Closing the card once you've arrived also takes you away."
+    </p>
     <p>"Drag to look around, and scroll or pinch to zoom."</p>
     <shortcuts.Sheet class="wide-only" commands={commands.all}/>
     <button on.click={on.close()}>"Close"</button>
