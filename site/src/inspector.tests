@@ -58,7 +58,12 @@ pub fn Inspector.new(seed: Int) -> Inspector {
 }
 
 // What the viewer can do. `wave` is from a corner to a destination.
-pub type Meddling = market(CornerId) | street(StreetId) | wave(CornerId, CornerId) | take_advice | call_off
+pub type Meddling =
+  | market(CornerId)
+  | street(StreetId)
+  | wave(CornerId, CornerId)
+  | take_advice
+  | call_off
 
 // The town may refuse, and then goes on as it was.
 pub fn Inspector.meddle(edit self, meddling: Meddling) {

@@ -48,6 +48,9 @@ pub type Person {
   }
   // Only the viewer is ever advised.
   claim if @is_advised { @errand is :visiting(_) }
+  // Whoever has called off their trip is never on foot again, and has no advice to follow.
+  claim if @has_called_off { @doing is :riding | :away and not @is_advised }
+  claim every method except [call_off] { @has_called_off == old @has_called_off }
   // Nobody starts or stops riding but by getting on or off.
   claim every pub method except [get_on, get_off] { (@doing == :riding) == (old @doing == :riding) }
   // Nothing but getting off again makes the viewer forget where they were set down.
@@ -158,7 +161,7 @@ pub fn Person.step(edit self, around: Surroundings, edit rng: Rng) {
 
 // The viewer finishes any street that they're on, and then makes for this corner.
 pub fn Person.wait_at(edit self, stop: CornerId) {
-  proved require @errand is :visiting(_)
+  proved require @errand is :visiting(_) and not @has_called_off
   claim @advised_corner() == stop and @destination() == old @destination()
   claim @looks_within(walking_distance(stop, @destination()))
 
@@ -170,6 +173,8 @@ pub fn Person.wait_at(edit self, stop: CornerId) {
 
 // The viewer leaves the streets. If they're aboard, that has to wait until they get off.
 pub fn Person.call_off(edit self) {
+  claim @has_called_off and @destination() == old @destination()
+
   (@has_called_off, @stop, @is_advised) = (true, none, false)
   if @doing != :riding { @doing = :away }
 }
@@ -241,6 +246,8 @@ fn Person.brightest_corner(self, around: Surroundings) -> CornerId? {
 }
 
 fn Person.reach(edit self, corner: CornerId, around: Surroundings, edit rng: Rng) {
+  proved require not @has_called_off
+
   to_go = walking_distance(corner, @destination())
   if to_go < short_walk and not @is_advised { @stop = none }
 
@@ -265,6 +272,8 @@ fn Person.rest(self, around: Surroundings, edit rng: Rng) -> Doing {
 }
 
 fn Person.give_up(edit self) {
+  proved require @doing is :waving(_)
+
   if @stop == @corner { @memories.let_down(@corner) }
   (@stop, @doing, @is_advised) = (none, walk(@corner, @destination()), false)
 }

@@ -75,6 +75,24 @@ pub type Town {
   claim every pub method except [step] {
     identical(@drivers, old @drivers) and is_nobody_poorer(old @money, @money)
   }
+  // Only the viewer's own button calls off their trip, and only a fresh wave starts another.
+  claim every method except [call_off, wave_down] {
+    @people[viewer].has_called_off == old @people[viewer].has_called_off
+  }
+  // Until then they pay no fare, and once they've left the streets, they stay away and earn
+  // nothing.
+  claim every method except [wave_down] {
+    if old @people[viewer].has_called_off { has_kept_out(old self, self) }
+  }
+
+spec fn has_kept_out(before: Town, after: Town) -> Bool {
+  (had, has) = (before.money.riders[viewer], after.money.riders[viewer])
+  after.people[viewer].call() is none
+    and has >= had
+    and if before.people[viewer].doing == :away {
+      after.people[viewer].doing == :away and has == had
+    }
+}
 
 spec fn is_nobody_poorer(before: Purses, after: Purses) -> Bool {
   every id: RiderId { after.riders[id] >= before.riders[id] }
@@ -218,7 +236,17 @@ pub fn Town.take_advice(edit self) {
 }
 
 // Ends the viewer's trip. If they're aboard, they keep the seat that they've paid for.
-pub fn Town.call_off(edit self) { @people[viewer].call_off() }
+pub fn Town.call_off(edit self) {
+  spec before = old self
+  claim @people[viewer].has_called_off
+  claim (@people[viewer].doing == :away) == (before.people[viewer].doing != :riding)
+
+  // It moves no coin, and changes nothing in the town but the viewer.
+  claim identical(self, Town { ..before, people: @people })
+  claim every id: RiderId { id == viewer or identical(@people[id], before.people[id]) }
+
+  @people[viewer].call_off()
+}
 
 // The driver whose truck someone is in.
 pub fn Town.driver_of(self, id: RiderId) -> DriverId? {
@@ -240,6 +268,12 @@ pub fn Town.step(edit self) {
   claim fares.has_no_repeats(@refunds)
   claim every id: DriverId {
     fares.has_refunded(before.drivers[id].truck, @drivers[id].truck, @people, @payments, @refunds)
+  }
+
+  // A viewer who has called off their trip pays no fare, and gets no coin but a barrier's refund.
+  claim if before.people[viewer].has_called_off {
+    (every paid in @payments { paid.rider != viewer })
+      and @money.riders[viewer] == before.money.riders[viewer] + fares.paid_by(@refunds, viewer)
   }
 
   // No truck leaves a corner with someone aboard whose destination it is.
@@ -292,6 +326,7 @@ fn Town.remember_departures(edit self, were_standing: [Bool]) {
 fn Town.move_people(edit self, around: Surroundings) {
   claim identical(@drivers, old @drivers) and is_nobody_poorer(old @money, @money)
   claim is_viewer_paid(self)
+  claim if @people[viewer].has_called_off { @money.riders[viewer] == old @money.riders[viewer] }
 
   for id in 0..purses.rider_count {
     invariant id == viewer or is_viewer_paid(self)
@@ -305,6 +340,7 @@ fn Town.move_trucks(edit self, around: Surroundings) {
   spec before = old self
   claim fares.are_rides_paid_for(before.drivers, self)
   claim fares.have_riders_paid(before.money, @money, @payments, @refunds)
+  claim if @people[viewer].has_called_off { every paid in @payments { paid.rider != viewer } }
   claim fares.has_no_repeats(@refunds)
   claim every id: DriverId {
     (was, now) = (before.drivers[id].truck, @drivers[id].truck)
@@ -371,6 +407,7 @@ fn Town.take_turn(edit self, id: DriverId, calls: [Call], around: Surroundings) 
   claim truck.has_only_driven(before.drivers[id].truck, @drivers[id].truck, before.closed, calls)
   claim fares.has_let_off_arrivals(before.drivers[id].truck, @drivers[id].truck, @people)
   claim fares.is_turn_paid_for(before, self, id, result.payment, result.refunds)
+  claim if @people[viewer].has_called_off { result.payment?.rider != viewer }
   claim fares.has_refunded(
     before.drivers[id].truck,
     @drivers[id].truck,
