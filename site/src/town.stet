@@ -340,7 +340,10 @@ fn Town.move_trucks(edit self, around: Surroundings) {
   spec before = old self
   claim fares.are_rides_paid_for(before.drivers, self)
   claim fares.have_riders_paid(before.money, @money, @payments, @refunds)
-  claim if @people[viewer].has_called_off { every paid in @payments { paid.rider != viewer } }
+  claim if @people[viewer].has_called_off {
+    every paid in @payments { paid.rider != viewer }
+  }
+
   claim fares.has_no_repeats(@refunds)
   claim every id: DriverId {
     (was, now) = (before.drivers[id].truck, @drivers[id].truck)
