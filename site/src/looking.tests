@@ -4,28 +4,26 @@ import test_tabs { BrowserTab, TestColor, css, open_blank_tab, wait }
 import ./tools { Tool }
 import ./world { World }
 
-// At this size the whole city just fits, and a pixel is a pace and a half.
-const window_width = 1280
-const window_height = 720
-
 const frame_time = 100ms
 
 // The page, and a twin of its world that's kept in step with it. The town runs the same way every
 // time, so the twin says where each thing ought to be in the picture.
-pub data Showing { tab: BrowserTab, twin: World, speed: F32 = 1 }
+pub data Showing { tab: BrowserTab, twin: World, width: Int, height: Int, speed: F32 = 1 }
 
-// Drawing in software is slow, so it's off until a test asks to `look`.
-pub fn open_town() -> Showing {
+// At the usual size the whole city just fits, and a pixel is a pace and a half. Drawing in software
+// is slow, so it's off until a test asks to `look`.
+pub fn open_town(width: Int = 1280, height: Int = 720, has_touch: Bool = false) -> Showing {
   tab = open_blank_tab()
   tab.add_gpu()
-  tab.resize(window_width, window_height)
+  if has_touch { tab.add_touch_screen() }
+  tab.resize(width, height)
   tab.set_frame_rate(10)
   tab.visit("/")
   tab.set_gpu_drawing(false)
 
   // This puts each later step of a test just after a frame.
   wait(10ms)
-  Showing { tab, twin: World.new(1, 16.0 / 9.0) }
+  Showing { tab, twin: World.new(1, F32(width) / F32(height)), width, height }
 }
 
 pub fn Showing.run(edit self, frames: Int) {
@@ -51,7 +49,7 @@ fn Showing.in_window(self, at: Vec2) -> Vec2 {
 }
 
 pub fn Showing.pixel_of(self, at: Vec2) -> (F64, F64) {
-  (F64(@in_window(at).x) * F64(window_width), F64(@in_window(at).y) * F64(window_height))
+  (F64(@in_window(at).x) * F64(@width), F64(@in_window(at).y) * F64(@height))
 }
 
 pub fn Showing.toggle_pause(edit self) {
