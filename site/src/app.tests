@@ -317,7 +317,7 @@ test "the viewer waves down a ride, and is marked by a parasol all the way" {
 }
 
 // The viewer waves as the page opens, and pays 3 coins. Returns their driver.
-fn ride(edit page: Showing, from: Str, to: Str) -> DriverId {
+pub fn ride(edit page: Showing, from: Str, to: Str) -> DriverId {
   for name in [from, to] { page.tap(roads.place_of(corner_named(name))) }
   page.take_up(:barrier)
   for _ in 0..50 {
@@ -328,12 +328,12 @@ fn ride(edit page: Showing, from: Str, to: Str) -> DriverId {
   page.twin.town.driver_of(viewer) else panic("no truck came")
 }
 
-fn close_road(edit page: Showing, from: Str, to: Str) {
+pub fn close_road(edit page: Showing, from: Str, to: Str) {
   street = city.street_between(corner_named(from), corner_named(to)) else panic("no such road")
   page.tap(roads.all[street].point(0.5))
 }
 
-const refund_news = "A barrier ended your ride, so you got 3 coins back."
+pub const refund_news = "A barrier ended your ride, so you got 3 coins back."
 
 test "the viewer is told when a barrier ends their ride, and how many coins came back" {
   set_time_limit(20m)
@@ -545,11 +545,15 @@ fn with_both_cards() -> Showing {
 }
 
 // The camera keeps a followed truck in the middle of the window, so that has to be left clear.
+pub fn middle_of(width: Int, height: Int) -> BoundingBox {
+  BoundingBox { x: F64(width / 2 - 20), y: F64(height / 2 - 20), width: 40, height: 40 }
+}
+
 pub fn check_panels(edit page: Showing, width: Int, height: Int, count: Int = 5) {
   page.tab.resize(width, height)
   page.run(1)
   boxes = page.tab.bounding_boxes(css(".panel, .prompt"))
-  middle = BoundingBox { x: F64(width / 2 - 20), y: F64(height / 2 - 20), width: 40, height: 40 }
+  middle = middle_of(width, height)
   expect boxes.size == count
   for k, box in boxes {
     expect box.x >= 0 and box.x + box.width <= F64(width)

@@ -1,13 +1,10 @@
 // The page's tests of where notices go.
 import test_tabs { BoundingBox, css }
-import ./asking { place }
+import ./app { close_road, middle_of, refund_news, ride }
+import ./asking { place, wave }
 import ./looking { Showing, open_town }
 
 with test_tabs
-
-fn middle_of(width: Int, height: Int) -> BoundingBox {
-  BoundingBox { x: F64(width / 2 - 20), y: F64(height / 2 - 20), width: 40, height: 40 }
-}
 
 fn is_clear(box: BoundingBox, others: [BoundingBox]) -> Bool {
   others.all(other => not other.overlaps(box))
@@ -26,5 +23,98 @@ test "Wave can be taken up while the news of a market is showing" {
     page.tab.resize(width, height)
     buttons = page.tab.bounding_boxes(css(".toolbar button"))
     expect is_clear(page.tab.bounding_box(css(".toast")), buttons + [middle_of(width, height)])
+  }
+}
+
+// Each side of every size where the layout changes, from the smallest windows up.
+fn windows() -> List<(Int, Int)> {
+  var found = List<(Int, Int)>()
+  for width in [360, 639, 640, 719, 720, 859, 860, 1100, 1279, 1280, 1920] {
+    for height in [320, 479, 480, 550, 619, 620, 719, 720, 900] {
+      if width >= 640 or height >= 550 { found.push((width, height)) }
+    }
+  }
+
+  found
+}
+
+fn is_in_window(box: BoundingBox, width: Int, height: Int) -> Bool {
+  0 <= box.x <= F64(width) - box.width and 0 <= box.y <= F64(height) - box.height
+}
+
+// Whether there's anywhere in the window for a notice, with a margin round it.
+fn has_room(notice: BoundingBox, taken: [BoundingBox], width: Int, height: Int) -> Bool {
+  for x in 0..width by 4 {
+    for y in 0..height by 4 {
+      box = BoundingBox {
+        x: F64(x),
+        y: F64(y),
+        width: notice.width + 16,
+        height: notice.height + 16,
+      }
+
+      if is_in_window(box, width, height) and is_clear(box, taken) { return true }
+    }
+  }
+
+  false
+}
+
+const longest_news = "There are only sellers enough for six markets. Close one first."
+
+// After this, each tap on Kafe is refused.
+fn open_six_markets(edit page: Showing) {
+  page.take_up(:market)
+  for name in ["Lapè", "Sous", "Papay", "Moulen"] { page.tap(place(name)) }
+}
+
+test "in any window, one notice leaves the tools and the middle clear, and the cards if it can" {
+  set_time_limit(20m)
+  var page = open_town(has_touch: each(false, true))
+  cards = each(1, 2, 3)
+  page.toggle_pause()
+  if cards >= 2 { wave(edit page, "Lakwa", "Bèlè") }
+  page.tab.press("d")
+  page.tab.click("Pa Gen Pwoblèm")
+  page.run(10)
+  open_six_markets(edit page)
+  page.run(50)
+  page.tap(place("Kafe"))
+  page.take_up(:wave)
+  if cards == 3 { page.tap(place("Sous")) }
+  page.tab.hover("Pause")
+  page.run(1)
+  expect page.tab.texts(css(".toast span")) == [longest_news]
+  expect page.tab.count(css("aside .panel")) == cards
+
+  for (width, height) in windows() {
+    page.tab.resize(width, height)
+    notice = page.tab.bounding_box(css(".toast"))
+    fixed = page.tab.bounding_boxes(css(".signboard, .prompt, .toolbar, .zoomable-buttons"))
+      + [middle_of(width, height)]
+    taken = fixed + page.tab.bounding_boxes(css("aside .panel"))
+    expect is_in_window(notice, width, height) and is_clear(notice, fixed)
+    expect is_clear(notice, taken) or not has_room(notice, taken, width, height)
+  }
+}
+
+// Three notices show at once, besides the news of any refunds.
+test "in any window, a pile of notices can be read, and keeps off the tools and the zoom buttons" {
+  set_time_limit(20m)
+  var page = open_town(has_touch: each(false, true))
+  _ = ride(edit page, "Sitwon", "Kannòt")
+  for beside in ["Pechè", "Waf"] { close_road(edit page, "Kannòt", beside) }
+  while not page.tab.is_visible(refund_news) { page.run(1) }
+  open_six_markets(edit page)
+  for _ in 0..3 { page.tap(place("Kafe")) }
+  expect page.tab.texts(css(".toast span")).sorted()
+    == [refund_news, longest_news, longest_news, longest_news]
+
+  for (width, height) in windows() {
+    page.tab.resize(width, height)
+    tools = page.tab.bounding_boxes(css(".toolbar, .zoomable-buttons"))
+    for box in page.tab.bounding_boxes(css(".toasts, .toast")) {
+      expect is_in_window(box, width, height) and is_clear(box, tools)
+    }
   }
 }
