@@ -82,7 +82,14 @@ main > footer {
   background: rgb(42 28 51 / 82%);
 }
 
-.toasts { --toasts-inset: auto auto 1rem 1rem; }
+/* Notices stand above the toolbar and its prompt, and pile up away from them. --two-lines is the
+   height of the longest. */
+.toasts { --toasts-inset: auto auto 8rem 1rem; --two-lines: 4rem; }
+
+/* A wide window has room for them beside the toolbar, which is up to 39rem wide on a touch screen. */
+@media (width >= 80rem) and (height >= 480px) {
+  .toasts { --toasts-inset: auto auto 1rem 1rem; max-width: calc(50vw - 22rem); }
+}
 
 main > aside { position: absolute; top: 12px; right: 12px; display: grid; gap: 8px; width: 17rem; }
 aside .panel { padding: 8px 12px 14px; font-size: 0.88rem; line-height: 1.45; }
@@ -156,7 +163,6 @@ dialog :is(h2, h3) { color: var(--red); }
   .toolbar hr { margin-inline: 2px; }
   .toolbar .tool { flex-direction: column; gap: 0; height: auto; padding: 3px 6px; font-size: 0.7rem; }
   .toolbar .icon { width: 34px; min-width: 0; }
-  .toasts { --toasts-inset: auto 1rem 8rem 1rem; }
 }
 
 /* Upright, the cards go under the signboard. A driver's card leaves that room to any other, and
@@ -166,6 +172,10 @@ dialog :is(h2, h3) { color: var(--red); }
   main > aside { --top: 96px; inset: var(--top) 8px auto; width: auto; max-height: calc(50% - 20px - var(--top)); overflow-y: auto; }
   .corner { position: static; width: auto; }
   .driver:not(:first-child) { position: fixed; inset: auto 8px 124px; }
+
+  /* Notices then go just above the middle, or just below it if two cards have taken that room. */
+  main:has(.driver:nth-child(2)) .toasts { --toasts-inset: auto auto calc(50% + 22px) 1rem; }
+  main:has(.driver:nth-child(3)) .toasts { --toasts-inset: auto auto calc(50% - 22px - var(--two-lines)) 1rem; }
 }
 
 /* If that would take them down to the middle, the title gives way. */
@@ -175,18 +185,26 @@ dialog :is(h2, h3) { color: var(--red); }
   main > aside { --top: 60px; }
 }
 
-/* In any short window, the cards close up, and the motto's meaning gives way. */
+/* In any short window, the cards and notices close up, and the motto's meaning gives way. */
 @media (width < 640px) and (height < 720px), (height < 480px) {
   .driver > small { position: absolute; clip-path: inset(50%); }
   main > aside { gap: 4px; }
   aside .panel { padding: 2px 9px 8px; font-size: 0.8rem; line-height: 1.35; }
   aside h2 { font-size: 0.95rem; line-height: 1.25; }
   .advice { margin-top: 2px; padding-top: 2px; }
+  .toasts { --two-lines: 2.7rem; }
+  .toast { min-height: 0; padding-block: 4px; font-size: 0.8rem; line-height: 1.25; }
 }
 
-/* Sideways, the cards have the right side to themselves. */
+/* Sideways, the toolbar leaves the right side to the cards, and to the notices below them. */
 @media (width >= 640px) and (height < 480px) {
   main > footer { right: calc(17rem + 20px); }
+  .toasts { --toasts-inset: auto 12px 10px auto; max-width: 17rem; }
+}
+
+/* If the zoom buttons are there, notices hang beside the cards, and scroll short of the toolbar. */
+@media (width >= 860px) and (height < 480px) {
+  .toasts { --toasts-inset: 4px calc(17rem + 20px) auto auto; max-width: 16rem; max-height: calc(100% - 5.5rem); overflow-y: auto; }
 }
 
 @media (width < 720px) {

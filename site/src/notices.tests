@@ -26,17 +26,12 @@ test "Wave can be taken up while the news of a market is showing" {
   }
 }
 
-// Each side of every size where the layout changes, from the smallest windows up.
-fn windows() -> List<(Int, Int)> {
-  var found = List<(Int, Int)>()
-  for width in [360, 639, 640, 719, 720, 859, 860, 1100, 1279, 1280, 1920] {
-    for height in [320, 479, 480, 550, 619, 620, 719, 720, 900] {
-      if width >= 640 or height >= 550 { found.push((width, height)) }
-    }
-  }
-
-  found
-}
+// The tightest windows of each layout: upright, sideways, and then neither.
+const windows: List<(Int, Int)> = [
+  (360, 550), (360, 580), (360, 719), (360, 720), (639, 550),
+  (640, 320), (640, 479), (859, 320), (860, 320), (860, 479), (1280, 320),
+  (640, 480), (720, 480), (860, 480), (1279, 480), (1280, 480), (1920, 900),
+]
 
 fn is_in_window(box: BoundingBox, width: Int, height: Int) -> Bool {
   0 <= box.x <= F64(width) - box.width and 0 <= box.y <= F64(height) - box.height
@@ -87,7 +82,7 @@ test "in any window, one notice leaves the tools and the middle clear, and the c
   expect page.tab.texts(css(".toast span")) == [longest_news]
   expect page.tab.count(css("aside .panel")) == cards
 
-  for (width, height) in windows() {
+  for (width, height) in windows {
     page.tab.resize(width, height)
     notice = page.tab.bounding_box(css(".toast"))
     fixed = page.tab.bounding_boxes(css(".signboard, .prompt, .toolbar, .zoomable-buttons"))
@@ -110,7 +105,7 @@ test "in any window, a pile of notices can be read, and keeps off the tools and 
   expect page.tab.texts(css(".toast span")).sorted()
     == [refund_news, longest_news, longest_news, longest_news]
 
-  for (width, height) in windows() {
+  for (width, height) in windows {
     page.tab.resize(width, height)
     tools = page.tab.bounding_boxes(css(".toolbar, .zoomable-buttons"))
     for box in page.tab.bounding_boxes(css(".toasts, .toast")) {
