@@ -1,5 +1,5 @@
 // Helpers for the tests that open the page with a GPU and look at its picture.
-import shading { Vec2 }
+import shading { Vec2, vec2 }
 import test_tabs { BrowserTab, TestColor, css, open_blank_tab, wait }
 import ./tools { Tool }
 import ./world { World }
@@ -55,6 +55,12 @@ pub fn Showing.pixel_of(self, at: Vec2) -> (F64, F64) {
 pub fn Showing.toggle_pause(edit self) {
   @tab.click("Pause")
   @speed = if @speed == 0 { 1 } else { 0 }
+}
+
+pub fn Showing.zoom_in(edit self) {
+  @tab.press("+")
+  @twin.apply(:drag(vec2(0.5, 0.5), vec2(0.5, 0.5), 2))
+  @run(1)
 }
 
 // Presses Fast forward, and runs the town on by about this many seconds.
