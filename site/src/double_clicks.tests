@@ -1,5 +1,5 @@
 // The page's tests of pressing a button twice.
-import test_tabs { css }
+import test_tabs { becomes_true, css, wait }
 import ./asking { open_paused, place, trip_text, wave }
 import ./looking { Showing }
 
@@ -69,8 +69,8 @@ test "a double click in the drivers' table follows a driver, and opens no market
   page.tab.click("Drivers")
   double_click(edit page, "Lanmou")
   expect page.tab.texts(css(".driver h2")) == ["Lanmou"] and page.tab.count(css(".toast")) == 0
-  page.point(place("Papay"))
-  expect page.prompt() == "Open a market at Papay"
+  page.point(place("Sitwon"))
+  expect page.prompt() == "Open a market at Sitwon"
   page.run(5)
   page.tap(place("Sous"))
   expect page.tab.is_visible("A market has opened at Sous.")
@@ -87,4 +87,111 @@ test "a double click that closes “You've arrived” leaves a driver followed" 
   expect trip_text(page) == ["You've arrived at Lekòl."]
   double_click(edit page, "Close your trip")
   expect page.tab.count(css(".trip")) == 0 and page.tab.texts(css(".driver h2")) == ["Lanmou"]
+}
+
+// ## Every button, by either pointer
+
+// The headings of the cards and of any dialog, and the notices.
+fn showing(page: Showing) -> List<Text> {
+  page.tab.texts(css("aside h2 > span, .trip p, dialog h2, .toast span"))
+}
+
+// `pause` is the time between the two presses, and the second is `miss` pixels above the first.
+data Habit { pointer: Pointer, pause: Duration, miss: F64 }
+
+fn press_twice(page: Showing, at: (F64, F64), habit: Habit) {
+  press(page, at.0, at.1, habit.pointer)
+  wait(habit.pause)
+  press(page, at.0, at.1 - habit.miss, habit.pointer)
+  wait(1s - habit.pause)
+}
+
+fn follow_lanmou(page: Showing, habit: Habit) {
+  page.tab.press("d")
+  press_twice(page, middle_of(page, "Lanmou"), habit)
+}
+
+// With Follow in hand, a stray tap anywhere on the map would let go of Lanmou. The quicker second
+// press comes before the page's next frame.
+test "a second press does nothing after any button that goes away, by mouse or by finger" {
+  set_time_limit(20m)
+  (pause, miss) = each((0ms, 0.0), (490ms, 9.9))
+  habit = Habit { pointer: each(Pointer.mouse, Pointer.finger), pause, miss }
+  var page = open_paused()
+  wave(edit page, "Lakwa", "Bèlè")
+  page.take_up(:follow)
+  follow_lanmou(page, habit)
+  press_twice(page, middle_of(page, "Take advice"), habit)
+  expect showing(page)
+    == ["You're walking to Sous, to wave there for a ride toward Bèlè.", "Lanmou"]
+  press_twice(page, middle_of(page, "Call it off"), habit)
+  expect showing(page) == ["Lanmou"]
+
+  for key in ["d", "?"] {
+    page.tab.press(key)
+    page.tab.focus("Close")
+    press_twice(page, middle_of(page, "Close"), habit)
+    expect showing(page) == ["Lanmou"]
+
+    // A press outside a dialog closes it too.
+    page.tab.press(key)
+    press_twice(page, (100.0, 400.0), habit)
+    expect showing(page) == ["Lanmou"]
+  }
+
+  // One notice takes the place of another that's dismissed.
+  page.take_up(:market)
+  for _ in 0..2 { page.tap(place("Lapè")) }
+  page.take_up(:follow)
+  press_twice(page, middle_of(page, css(".toast:last-of-type button")), habit)
+  expect showing(page) == ["Lanmou", "A market has opened at Lapè."]
+  press_twice(page, middle_of(page, "Dismiss"), habit)
+  expect showing(page) == ["Lanmou"]
+
+  page.take_up(:wave)
+  wave(edit page, "Kaskad", "Lekòl")
+  page.tab.press("p")
+  page.tab.press("f")
+  expect becomes_true(1m, () => page.tab.is_visible("Close your trip"))
+  press_twice(page, middle_of(page, "Close your trip"), habit)
+  expect showing(page) == ["Lanmou"]
+
+  // This puts a corner behind the last button, and keeps it there.
+  for key in ["p", "+", "+", "down"] { page.tab.press(key) }
+  page.run(1)
+  at = middle_of(page, "Stop following")
+  press_twice(page, at, habit)
+  expect showing(page).is_empty()
+  press(page, at.0, at.1, habit.pointer)
+  page.run(1)
+  expect page.tab.count(css(".corner")) == 1
+}
+
+test "a second press works if it's later than half a second, or farther than 10 pixels" {
+  set_time_limit(20m)
+  (pause, miss) = each((510ms, 0.0), (200ms, 10.5))
+  habit = Habit { pointer: each(Pointer.mouse, Pointer.finger), pause, miss }
+  var page = open_paused()
+  page.take_up(:market)
+  follow_lanmou(page, habit)
+  expect showing(page) == ["Lanmou", "A market has opened at Sitwon."]
+}
+
+test "the map, and each button that stays, acts twice" {
+  set_time_limit(20m)
+  habit = Habit { pointer: each(Pointer.mouse, Pointer.finger), pause: 200ms, miss: 0 }
+  var page = open_paused()
+  press_twice(page, page.pixel_of(place("Sous")), habit)
+  expect showing(page) == ["You'd be there already. Pick two different corners."]
+  press_twice(page, middle_of(page, "Pause"), habit)
+  expect page.tab.attribute("Pause", "aria-pressed") == "true"
+
+  press_twice(page, middle_of(page, "Zoom in"), habit)
+  page.tab.click("Zoom out")
+  page.run(1)
+  expect page.tab.is_enabled("Zoom out")
+
+  page.tab.press("d")
+  press_twice(page, middle_of(page, css("th button", text: "Truck")), habit)
+  expect page.tab.attribute(css("th", text: "Truck"), "aria-sort") == "descending"
 }
