@@ -11,6 +11,7 @@ import ./drivers { DriverCard, DriverTable }
 import ./guide { Guide }
 import ./notebook { Notebook }
 import ./panels { CornerCard, Names, Signboard, Toolbar, TripCard }
+import ./presses
 import ./purses { Purses }
 import ./session
 import ./town { Town }
@@ -42,7 +43,13 @@ view Page() {
     }
   }
 
-  <main class="light" on.keydown={press(event)}>
+  <main
+    class="light"
+    on.mount={presses.stop_strays()}
+    on.pointerdown={presses.begin(event)}
+    on.pointerup={presses.end(event)}
+    on.keydown={press(event)}
+  >
     <City/>
     if session.has_gpu == true { <Names/> }
     <Signboard/>
@@ -82,7 +89,7 @@ view City() {
     role="img"
     aria-label="A hillside city above a bay, where painted trucks pick up people on foot."
     on.mount={session.attach(element)}
-    on.pointerdown={if event.button == 0 { @pointers.press(event) }}
+    on.pointerdown={if presses.begin(event) and event.button == 0 { @pointers.press(event) }}
     on.pointermove={move(event)}
     on.pointerup={if @pointers.lift(event) { session.tap(event) }}
     on.pointerleave={session.stop_pointing()}

@@ -139,14 +139,24 @@ test "a second press does nothing after any button that goes away, by mouse or b
     expect showing(page) == ["Lanmou"]
   }
 
-  // One notice takes the place of another that's dismissed.
+  // The newer notice drops into the place of the older.
   page.take_up(:market)
   for _ in 0..2 { page.tap(place("Lapè")) }
   page.take_up(:follow)
   press_twice(page, middle_of(page, css(".toast:last-of-type button")), habit)
-  expect showing(page) == ["Lanmou", "A market has opened at Lapè."]
+  expect showing(page) == ["Lanmou", "The market at Lapè has packed up."]
   press_twice(page, middle_of(page, "Dismiss"), habit)
   expect showing(page) == ["Lanmou"]
+
+  // Behind a notice there may be the outside of a dialog.
+  for (key, heading) in [("d", "Drivers"), ("?", "What you're seeing")] {
+    page.take_up(:market)
+    page.tap(place("Lapè"))
+    page.tab.press(key)
+    press_twice(page, middle_of(page, "Dismiss"), habit)
+    expect showing(page) == ["Lanmou", heading]
+    page.tab.click("Close")
+  }
 
   page.take_up(:wave)
   wave(edit page, "Kaskad", "Lekòl")

@@ -3,6 +3,7 @@ import icons { Icon }
 import extra/data_table { column }
 import widgets/dialog { Dialog }
 import ./liveries
+import ./presses
 import ./purses { DriverId }
 import ./report { Profile }
 import ./session
@@ -41,7 +42,7 @@ pub view DriverTable(on.close) {
     on.close()
   }
 
-  <Dialog class="fleet" aria-label="Drivers" on.close={on.close()}>
+  <Dialog class="fleet" aria-label="Drivers" on.pointerdown={presses.begin(event)} on.close={on.close()}>
     <h2>"Drivers"</h2>
     <p>"Pick one to see the city as they know it."</p>
     <data_table.Table table={@fleet} label="Drivers" cards={false}>
