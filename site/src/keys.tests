@@ -1,5 +1,6 @@
 // The page's tests of the keys that pan and zoom.
-import test_tabs { css }
+import test_tabs { BoundingBox, css }
+import ./asking { place, wave }
 import ./looking { Showing, open_town }
 
 with test_tabs
@@ -31,4 +32,70 @@ test "the keys pan and zoom after Pause, Zoom in and the guide" {
   expect view_after(edit page, "0") == closer + 128
   page.tab.click("Close")
   expect view_after(edit page, "0") == whole
+}
+
+// Where Kaskad's name is after each kind of key.
+fn tour(edit page: Showing) -> List<BoundingBox> {
+  var seen = List<BoundingBox>()
+  for key in ["+", "left", "down", "-", "+", "0"] {
+    page.tab.press(key)
+    page.run(1)
+    seen.push(page.tab.bounding_box(css(".names li", text: "Kaskad")))
+  }
+
+  seen
+}
+
+test "each key moves the view in the same way wherever Tab has put the focus" {
+  set_time_limit(20m)
+  var page = open_town()
+  page.tab.press("p")
+  page.speed = 0
+  wave(edit page, "Lakwa", "Bèlè")
+  page.tab.press("d")
+  page.tab.click("Lanmou")
+  page.take_up(:market)
+  page.tap(place("Lapè"))
+
+  // The pointer keeps the notice up, and an arrow stops the camera from tracking Lanmou.
+  page.tab.hover(css(".toast"))
+  page.tab.press("left")
+  expected = tour(edit page)
+  expect every k in 0..5 { expected[k] != expected[k + 1] }
+
+  var visited = Set<Text>()
+  while not visited.has("Dismiss") {
+    page.tab.press("tab")
+    visited.add(page.tab.name_of(css(":focus")))
+    expect tour(edit page) == expected
+  }
+
+  expect ["Call it off", "Stop following", "Wave", "Guide", "Zoom in"].all(
+    name => visited.has(name)
+  )
+}
+
+test "the keys work after a button has gone or been disabled, and never while a dialog is open" {
+  set_time_limit(20m)
+  var page = open_town()
+  page.toggle_pause()
+  whole = view_of(edit page)
+  while page.tab.is_enabled("Zoom in") {
+    page.tab.click("Zoom in")
+    page.run(1)
+  }
+
+  expect view_after(edit page, "0") == whole
+  page.take_up(:market)
+  for button in ["Drivers", "Guide"] {
+    page.tap(place("Lapè"))
+    page.tab.press_in(button, "enter")
+    expect view_after(edit page, "+") == whole
+
+    // This takes away the button that has the focus.
+    page.tab.click("Dismiss")
+    expect view_after(edit page, "+") == whole
+    page.tab.press_in("Close", "space")
+    expect view_after(edit page, "+") < whole and view_after(edit page, "0") == whole
+  }
 }
