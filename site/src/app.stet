@@ -38,9 +38,12 @@ view Page() {
     (width, height) = (F64(window.inner_width), F64(window.inner_height))
     if @keys.press(event, commands.all) is some(command) {
       if not event.repeat { commands.run(command) }
-    } else if gestures.key(event, width, height) is some(motion) {
-      session.move_view(motion, width, height)
+      return
     }
+
+    // gestures would leave a key to the button that has the focus, but none here has a use for it.
+    motion = gestures.key(KeyEvent { ..event, target_is_self: true }, width, height) else return
+    session.move_view(motion, width, height)
   }
 
   <main

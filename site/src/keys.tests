@@ -64,15 +64,14 @@ test "each key moves the view in the same way wherever Tab has put the focus" {
   expect every k in 0..5 { expected[k] != expected[k + 1] }
 
   var visited = Set<Text>()
+  page.tab.focus("Call it off")
   while not visited.has("Dismiss") {
-    page.tab.press("tab")
     visited.add(page.tab.name_of(css(":focus")))
     expect tour(edit page) == expected
+    page.tab.press("tab")
   }
 
-  expect ["Call it off", "Stop following", "Wave", "Guide", "Zoom in"].all(
-    name => visited.has(name)
-  )
+  expect visited.size == page.tab.count(css("button:enabled"))
 }
 
 test "the keys work after a button has gone or been disabled, and never while a dialog is open" {
