@@ -280,7 +280,7 @@ test "the viewer opens a market and closes a bridge, and then undoes both" {
   expect not is_like(page.color(hall), 0xd92b2b) and not is_barrier(page, bridge)
 }
 
-fn is_barrier(page: Showing, road: roads.Road) -> Bool {
+pub fn is_barrier(page: Showing, road: roads.Road) -> Bool {
   plank = List.filled_by(24, k => page.color(road.point(0.5) + vec2(F32(k) * 1.6 - 19, -17)))
   plank.count(seen => is_like(seen, 0xff5a14)) >= 3
     and plank.count(seen => is_like(seen, 0xffffff)) >= 3

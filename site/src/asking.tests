@@ -12,7 +12,7 @@ with test_tabs
 
 pub fn place(name: Str) -> Vec2 { roads.place_of(corner_named(name)) }
 
-fn road(from: Str, to: Str) -> roads.Road {
+pub fn road(from: Str, to: Str) -> roads.Road {
   roads.all[city.street_between(corner_named(from), corner_named(to)) else panic("no such road")]
 }
 
@@ -24,13 +24,13 @@ pub fn open_paused() -> Showing {
 }
 
 // A lit road has a gold line on each side of a white one.
-fn is_lit(page: Showing, from: Str, to: Str, share: F32 = 0.5) -> Bool {
+pub fn is_lit(page: Showing, from: Str, to: Str, share: F32 = 0.5) -> Bool {
   street = road(from, to)
   across = street.direction(share).perpendicular()
   [-3.3, 3.3].all(side => is_like(page.color(street.point(share) + across * F32(side)), 0xffd23c))
 }
 
-const from_sous: List<Text> = ["Bèlè 3", "Bèl Vi 2", "Kakawo 1", "Tèt Mòn 1", "Limyè 1"]
+pub const from_sous: List<Text> = ["Bèlè 3", "Bèl Vi 2", "Kakawo 1", "Tèt Mòn 1", "Limyè 1"]
 
 test "a corner's card says who's waving and where its trucks have gone, and lights their routes" {
   set_time_limit(20m)
@@ -81,7 +81,7 @@ fn skirt_of(page: Showing, truck: TapTap) -> List<TestColor> {
   List.filled_by(12, k => page.color(truck.place(vec2(F32(k) * 4 - 22, -8))))
 }
 
-fn is_unchanged(was: TestColor, now: TestColor) -> Bool {
+pub fn is_unchanged(was: TestColor, now: TestColor) -> Bool {
   is_like(now, u32(was.r * 65536 + was.g * 256 + was.b))
 }
 
