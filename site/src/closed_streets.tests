@@ -2,8 +2,8 @@
 import shading { Vec2, vec2 }
 import test_tabs { TestColor, css }
 import ./app { close_road, is_barrier }
-import ./asking { from_sous, is_lit, open_paused, place, road }
-import ./looking { Showing, is_like }
+import ./asking { from_sous, is_lit, is_unchanged, open_paused, place, road }
+import ./looking { Showing, is_like, open_town }
 import ./scene/roads { Road }
 
 with test_tabs
@@ -34,4 +34,66 @@ test "the barrier between Sous and Jalouzi shows over the routes from Sous" {
   }
 
   expect is_lit(page, "Sous", "Bwa Pen") and page.tab.texts(css(".corner li")) == from_sous
+}
+
+// The colors all over a street's hatching, short of the ring at a picked corner, and on its planks.
+fn marks_of(page: Showing, street: Road) -> List<TestColor> {
+  var spots = List<Vec2>()
+  for k in 0..9 {
+    share = 0.3 + F32(k) * 0.05
+    across = street.direction(share).perpendicular()
+    for side in [-8, -3, 0, 6] { spots.push(street.point(share) + across * F32(side)) }
+    for height in [-17, -5] {
+      spots.push(street.point(0.5) + vec2(F32(k) * 5 - 20, F32(height)))
+    }
+  }
+
+  spots.map(spot => page.color(spot))
+}
+
+// These climb, fall, lie level and cross the river.
+const closures: List<(Text, Text)> = [
+  ("Sous", "Bwa Pen"), ("Sous", "Jalouzi"), ("Jalouzi", "Lekòl"), ("Kaskad", "Sous"),
+  ("Bwa Pen", "Nwaj"),
+]
+
+// An idling truck shakes once in three frames, so the two looks are six apart.
+test "by day and by night, picking a corner leaves every closed street looking as it did" {
+  set_time_limit(20m)
+  var page = open_town()
+  if each(false, true) { page.hurry(170) }
+  page.toggle_pause()
+  page.take_up(:barrier)
+  for (from, to) in closures { close_road(edit page, from, to) }
+  page.take_up(:wave)
+  page.point(vec2(900, 60))
+  page.run(20)
+  page.look()
+  marks = closures.map(((from, to)) => marks_of(page, road(from, to)))
+  page.tap(place("Sous"))
+  page.run(2)
+  page.look()
+  for id, (from, to) in closures {
+    for k, now in marks_of(page, road(from, to)) { expect is_unchanged(marks[id][k], now) }
+  }
+
+  expect is_lit(page, "Bwa Pen", "Tèt Mòn")
+}
+
+fn has_arrows(page: Showing, street: Road) -> Bool {
+  hatching_of(page, street).any(seen => is_like(seen, 0xffffff))
+}
+
+test "the arrows of a followed driver's round don't march through a barrier" {
+  set_time_limit(20m)
+  var page = open_paused()
+  page.take_up(:barrier)
+  close_road(edit page, "Toutrèl", "Ti Zwazo")
+  page.point(vec2(900, 60))
+  page.tab.press("d")
+  page.tab.click("Lanmou")
+  page.run(10)
+  page.look()
+  expect has_arrows(page, road("Kolibri", "Toutrèl"))
+  expect not has_arrows(page, road("Toutrèl", "Ti Zwazo"))
 }
