@@ -57,7 +57,8 @@ const closures: List<(Text, Text)> = [
   ("Bwa Pen", "Nwaj"),
 ]
 
-// An idling truck shakes once in three frames, so the two looks are six apart.
+// The two looks are 63 frames apart, which brings shaking trucks, blinking lanterns and swaying
+// bunting all back to where they were.
 test "by day and by night, picking a corner leaves every closed street looking as it did" {
   set_time_limit(20m)
   var page = open_town()
@@ -71,13 +72,13 @@ test "by day and by night, picking a corner leaves every closed street looking a
   page.look()
   marks = closures.map(((from, to)) => marks_of(page, road(from, to)))
   page.tap(place("Sous"))
-  page.run(2)
+  page.run(59)
   page.look()
   for id, (from, to) in closures {
     for k, now in marks_of(page, road(from, to)) { expect is_unchanged(marks[id][k], now) }
   }
 
-  expect is_lit(page, "Bwa Pen", "Tèt Mòn")
+  expect is_lit(page, "Lekòl", "Bèlè", share: 0.15)
 }
 
 fn has_arrows(page: Showing, street: Road) -> Bool {

@@ -8,13 +8,22 @@ import ./shapes { Sketch, box, mirrored, tile }
 
 const warning = srgb(0xff5a14)
 
+// How far a place is outside the part of a road that's hatched.
+fn beyond_hatching(road: Road, at: Vec2) -> F32 {
+  from_middle = (at.x - road.point(0.5).x).abs()
+  max(road.distance(at) - roads.half_width, from_middle - (road.to.x - road.from.x) / 2 + 30)
+}
+
+// The road shows through its hatching, but this has the same outline and is solid.
+pub fn paint_hatched_area(road: Road, pixel: Fragment, light: Daylight) -> Rgba? {
+  var sketch = light.sketch(pixel, Vec2.zero())
+  sketch.fill(beyond_hatching(road, sketch.at), ink)
+  sketch.finish()
+}
+
 pub fn paint_hatching(road: Road, pixel: Fragment, light: Daylight) -> Rgba? {
   var sketch = light.sketch(pixel, Vec2.zero())
-  from_middle = (sketch.at.x - road.point(0.5).x).abs()
-  edge = max(
-    road.distance(sketch.at) - roads.half_width,
-    from_middle - (road.to.x - road.from.x) / 2 + 30,
-  )
+  edge = beyond_hatching(road, sketch.at)
   sketch.fill(edge, ink, 0.75)
   sketch.fill(max(edge + 1.5, tile(sketch.at.x + sketch.at.y * 0.3, 18).abs() - 3), gold, 0.8)
   sketch.finish()

@@ -37,6 +37,11 @@ pub fn draw_routes(edit pass: RenderPass, corner: CornerId, town: Town, light: D
   layer(edit pass, lit_roads, Road.quad, pointers.paint_lit_road, light)
 }
 
+// Marks the rest of a followed truck's round with arrows.
+pub fn draw_round(edit pass: RenderPass, truck: Truck, painted: TapTap, light: Daylight) {
+  layer(edit pass, knowledge.legs(truck, painted.pose.at.x), Leg.quad, Leg.paint, light)
+}
+
 fn ring_round(truck: TapTap) -> Ring { Ring { at: truck.place(vec2(0, -18)), radius: 66 } }
 
 // The followed truck is painted again, so that it's over the mist and the rings.
@@ -48,7 +53,6 @@ fn draw_plans(edit pass: RenderPass, truck: Truck, painted: TapTap, light: Dayli
     Ring.paint,
     light,
   )
-  layer(edit pass, knowledge.legs(truck, painted.pose.at.x), Leg.quad, Leg.paint, light)
   layer(edit pass, [painted], TapTap.quad, TapTap.paint, Daylight { ..light, ambient: white })
 }
 

@@ -1,8 +1,8 @@
 // Draws a frame: the city as it would be in white light, then its lamps, and then the two together.
 import browser
 import gpu { Buffer }
-import graphics { Frame, RenderPass, Texture }
-import shading { Camera2d, Rgb, Vec2, black, tanh, transparent, vec2, white }
+import graphics { Fragment, Frame, RenderPass, Texture }
+import shading { Camera2d, Quad, Rgb, Rgba, Vec2, black, tanh, transparent, vec2, white }
 import ../tools { Hand }
 import ../town { Town }
 import ./barriers
@@ -51,11 +51,7 @@ pub fn draw(
     pass.camera = view
     draw_lit(edit pass, unlit, glow, scene.mist, light)
     layer(edit pass, drifters.boats(light.time), Boat.quad, Boat.paint, light)
-    if hand.start is some(start) {
-      overlay.draw_routes(edit pass, start, town, light)
-      uncover_trucks(edit pass, scene.trucks(town), unlit, glow, scene.mist, light)
-    }
-
+    draw_routes(edit pass, scene, town, hand, unlit, glow, light)
     overlay.draw(edit pass, scene, town, hand, light)
   })
 }
@@ -127,19 +123,47 @@ fn draw_lit(edit pass: RenderPass, unlit: Texture, glow: Texture, mist: F32, lig
   })
 }
 
-// A corner's routes go over the night and the mist, and so over the trucks too. This puts back the
-// lit city in the shape of each truck.
-fn uncover_trucks(
+// Routes go over the night and the mist, and so over the whole city. Whatever has to show over a
+// route is then uncovered again.
+fn draw_routes(
   edit pass: RenderPass,
-  trucks: [TapTap],
+  scene: Scene,
+  town: Town,
+  hand: Hand,
+  unlit: Texture,
+  glow: Texture,
+  light: Daylight,
+) {
+  if hand.start is none and hand.followed is none { return }
+  (trucks, mist) = (scene.trucks(town), scene.mist)
+  if hand.start is some(start) {
+    overlay.draw_routes(edit pass, start, town, light)
+    uncover(edit pass, trucks, TapTap.quad, TapTap.paint, unlit, glow, mist, light)
+  }
+
+  if hand.followed is some(id) {
+    overlay.draw_round(edit pass, town.drivers[id].truck, trucks[id], light)
+  }
+
+  closed = town.closed.keys().map(street => roads.all[street])
+  uncover(edit pass, closed, Road.quad, barriers.paint_hatched_area, unlit, glow, mist, light)
+  uncover(edit pass, closed, barriers.quad, barriers.paint, unlit, glow, mist, light)
+}
+
+// Puts back the lit city in the shape of each of these things.
+inline fn uncover<T: Plain>(
+  edit pass: RenderPass,
+  things: [T],
+  quad: pure fn(T) -> Quad,
+  paint: pure fn(T, Fragment, Daylight) -> Rgba?,
   unlit: Texture,
   glow: Texture,
   mist: F32,
   light: Daylight,
 ) {
   size = vec2(F32(unlit.width), F32(unlit.height))
-  pass.draw_quads(Buffer.of(trucks), :alpha, TapTap.quad, (pixel, truck) => {
-    painted = try truck.paint(pixel, light)
+  pass.draw_quads(Buffer.of(things), :alpha, quad, (pixel, thing) => {
+    painted = try paint(thing, pixel, light)
     uv = vec2(pixel.x, pixel.y) / size
     in_mist(lit(unlit, glow, uv, light), glow, uv, mist, light).with_alpha(painted.a)
   })
