@@ -3,14 +3,17 @@ import shading { Vec2, vec2 }
 import test_tabs { TestColor, css }
 import ./app { close_road, is_barrier }
 import ./asking { from_sous, is_lit, is_unchanged, open_paused, place, road }
+import ./city { corner_named }
+import ./liveries
 import ./looking { Showing, is_like, open_town }
 import ./scene/roads { Road }
 
 with test_tabs
 
-// The colors down the middle of a street, between its barrier and one end of its hatching.
+// The colors down the middle of a street, between its barrier and each end of its hatching.
 fn hatching_of(page: Showing, street: Road) -> List<TestColor> {
-  List.filled_by(16, k => page.color(street.point(0.68 + F32(k) / 140)))
+  shares = List.filled_by(16, k => 0.68 + F32(k) / 140).flat_map(share => [share, 1 - share])
+  shares.map(share => page.color(street.point(share)))
 }
 
 fn is_hatched(page: Showing, street: Road) -> Bool {
@@ -97,4 +100,46 @@ test "the arrows of a followed driver's round don't march through a barrier" {
   page.look()
   expect has_arrows(page, road("Kolibri", "Toutrèl"))
   expect not has_arrows(page, road("Toutrèl", "Ti Zwazo"))
+}
+
+// ## Letting a truck through
+
+// Whether a plank stands upright beside each post.
+fn stands_open(page: Showing, street: Road) -> Bool {
+  [-1, 1].all(side => {
+    plank = List.filled_by(15, k => {
+      page.color(street.point(0.5) + vec2(F32(side) * (27 + F32(k) * 0.2), -24 - F32(k)))
+    })
+
+    plank.any(seen => is_like(seen, 0xff5a14)) and plank.any(seen => is_like(seen, 0xffffff))
+  })
+}
+
+test "the planks stand open for Piti Piti, which had set off for the bridge, and shut behind it" {
+  set_time_limit(20m)
+  var page = open_town()
+  page.run(504)
+  page.toggle_pause()
+  figures = page.tab.texts(css(".signboard dd"))
+  expect figures[0] == "13:20" and figures[4] == "376"
+  id = page.twin.town.drivers.find_where(one => liveries.of(one.truck.driver).motto == "Piti Piti")
+    else panic("no such driver")
+  expect road("Sous", "Jalouzi").distance(page.twin.scene.vehicles[id].pose.at) < roads.half_width
+
+  bridge = road("Kaskad", "Sous")
+  page.take_up(:barrier)
+  close_road(edit page, "Kaskad", "Sous")
+  expect page.prompt() == "Open the bridge from Kaskad to Sous"
+  page.point(vec2(900, 60))
+  page.run(50)
+  page.look()
+  expect is_hatched(page, bridge) and stands_open(page, bridge)
+
+  page.toggle_pause()
+  went_on = page.twin.town.tick
+  page.look_when(world => world.scene.vehicles[id].pose.at.x < bridge.point(0.5).x)
+  expect stands_open(page, bridge)
+  page.look_when(world => world.town.tick == went_on + 30)
+  expect page.twin.town.drivers[id].truck.corner == corner_named("Kaskad")
+  expect is_barrier(page, bridge) and not stands_open(page, bridge)
 }
