@@ -1,12 +1,21 @@
 // A closed street is hatched from end to end, and has a striped barrier across its middle.
 import graphics { Fragment }
 import shading { Quad, Rgba, Vec2, black, sin, srgb, vec2, white }
+import ../city { StreetId }
 import ./daylight { Daylight }
 import ./palette { gold, ink }
 import ./roads { Road }
 import ./shapes { Sketch, box, mirrored, tile }
+import ./traffic { Vehicle }
 
 const warning = srgb(0xff5a14)
+
+// The street is closed even while the barrier `is_open`, which is only to let a truck through.
+pub data Barrier { street: StreetId, road: Road, is_open: Bool }
+
+pub fn all(closed: Set<StreetId>, _: [Vehicle]) -> List<Barrier> {
+  closed.keys().map(street => Barrier { street, road: roads.all[street], is_open: false })
+}
 
 // How far a place is outside the part of a road that's hatched.
 fn beyond_hatching(road: Road, at: Vec2) -> F32 {
