@@ -3,7 +3,7 @@ import shading { Vec2, vec2 }
 import ./city { CornerId, StreetId, name_of }
 import ./liveries
 import ./purses { DriverId }
-import ./scene/barriers
+import ./scene/barriers { Barrier }
 import ./scene/markets
 import ./scene/roads
 import ./town { Refusal, Town }
@@ -36,12 +36,12 @@ pub fn Hand.new() -> Hand { Hand {} }
 pub fn Hand.take_up(edit self, tool: Tool) { (@tool, @target, @start) = (tool, none, none) }
 
 // `trucks` has the middle of each truck in the picture.
-pub fn Hand.point(edit self, place: Vec2?, town: Town, trucks: [Vec2]) {
+pub fn Hand.point(edit self, place: Vec2?, town: Town, trucks: [Vec2], barred: [Barrier]) {
   @target = none
   at = place else return
   @target = match @tool {
     :wave | :market => corner_near(at, town).map(corner => Target.corner(corner))
-    :barrier => street_near(at, town).map(street => Target.street(street))
+    :barrier => street_near(at, barred).map(street => Target.street(street))
     :follow => nearest(trucks.size, truck_reach, id => (trucks[id] - at).length())
       .map(id => Target.truck(id))
   }
@@ -61,9 +61,8 @@ fn corner_near(at: Vec2, town: Town) -> CornerId? {
 }
 
 // A barrier is picked before the road behind it.
-fn street_near(at: Vec2, town: Town) -> StreetId? {
-  barred = town.closed.keys().first_where(street => barriers.covers(roads.all[street], at))
-  if barred is not none { return barred }
+fn street_near(at: Vec2, barred: [Barrier]) -> StreetId? {
+  if barred.first_where(barrier => barrier.covers(at)) is some(barrier) { return barrier.street }
 
   nearest(city.street_count, street_reach, street => {
     road = roads.all[street]

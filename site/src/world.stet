@@ -69,7 +69,8 @@ pub fn World.apply(edit self, input: Input) -> ignorable Text? {
 }
 
 fn World.aim(edit self, in_window: Vec2?) {
-  @hand.point(in_window.map(at => @camera.place_at(at)), @town, @scene.truck_places())
+  place = in_window.map(at => @camera.place_at(at))
+  @hand.point(place, @town, @scene.truck_places(), @scene.barriers(@town))
 }
 
 // `speed` is how many of the town's seconds pass in each of the viewer's. Returns the news of the

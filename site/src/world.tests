@@ -207,6 +207,64 @@ test "a tap on a barrier's plank takes it down, and doesn't close the road behin
   expect world.town.closed.is_empty()
 }
 
+// Piti Piti has left a queue for the bridge, and is still on the road below it.
+fn with_piti_piti_on_its_way() -> World {
+  var world = widescreen()
+  for _ in 0..504 { world.step(0.1, 1) }
+  world.apply(:take_up(:barrier))
+  world
+}
+
+fn street_from(from: Str, to: Str) -> city.StreetId {
+  city.street_between(corner_named(from), corner_named(to)) else panic("no such road")
+}
+
+// Closes a street, and says whether its planks stand open.
+fn close(edit world: World, street: city.StreetId) -> Bool {
+  _ = tap(edit world, roads.all[street].point(0.5))
+  world.step(0.1, 0)
+  expect world.town.closed.keys() == [street]
+  world.scene.barriers(world.town)[0].is_open
+}
+
+test "planks stand open on the way of a truck that has set off, and are shut at once elsewhere" {
+  (from, to, is_open) = each(
+    ("Kaskad", "Sous", true),
+    ("Sous", "Jalouzi", true),
+    ("Kaskad", "Papay", false),
+    ("Sous", "Bwa Pen", false),
+  )
+
+  var world = with_piti_piti_on_its_way()
+  expect close(edit world, street_from(from, to)) == is_open
+}
+
+test "a truck that's only standing in a queue doesn't hold the planks open" {
+  var world = widescreen()
+  for _ in 0..166 { world.step(0.1, 1) }
+  settle(edit world)
+  street = street_from("Kaskad", "Papay")
+  middle = roads.all[street].point(0.5)
+  expect world.scene.vehicles.any(vehicle => (vehicle.pose.at - middle).length() < 30)
+  world.apply(:take_up(:barrier))
+  expect not close(edit world, street)
+}
+
+test "a tap on an open plank opens the street, but the same tap misses a barrier that's shut" {
+  var world = with_piti_piti_on_its_way()
+  bridge = street_from("Kaskad", "Sous")
+  tips = both_sides(roads.all[bridge].point(0.5), [vec2(32, -49)])
+  for place in tips + both_sides(roads.all[bridge].point(0.5), barrier_edges) {
+    expect close(edit world, bridge)
+    _ = tap(edit world, place)
+    expect world.town.closed.is_empty()
+  }
+
+  expect close(edit world, bridge)
+  for _ in 0..30 { world.step(0.1, 1) }
+  for place in tips { expect target_at(edit world, place) != Target.street(bridge) }
+}
+
 test "a tap on a market's dome closes it, and doesn't open one at the corner behind it" {
   var world = widescreen()
   world.apply(:take_up(:market))

@@ -36,12 +36,22 @@ fn move_barriers(edit town: Town, vehicles: [Vehicle], edit rng: Rng) {
   }
 }
 
+// Whether a truck has just left a barrier, or has been given another berth than the one beyond it.
+fn is_done_with(barrier: Barrier, was: Vehicle, now: Vehicle) -> Bool {
+  queue = ways.streets_along(was.berth.corner, was.berth.lane)
+  segment(barrier.road.point(0.5), was.pose.at, now.pose.at) < 100
+    or (queue.has(barrier.street) and now.berth != was.berth)
+}
+
 // A truck's trip lasts from when it sets off until its picture has stopped at the next corner.
 test "no truck drives through shut planks on its trip, and they shut as the last one leaves them" {
   set_time_limit(5m)
-  (frames, ticks) = each((3, 1), (1, 1), (1, 10))
+  (frames, ticks) = each((6, 1), (1, 1), (1, 10))
+
+  // The later towns have trucks that cut across a street, or turn off beside one.
+  seed = each(1, 2, 3, 28, 62, 115, 136)
   seconds = F32(ticks) / F32(10 * frames)
-  var town = Town.new(1), rng = random.new(frames + ticks)
+  var town = Town.new(seed), rng = random.new(seed)
   for _ in 0..550 { town.step() }
   var vehicles = traffic.park(town.drivers, town.closed)
   var is_on_trip = [false; driver_count], passes = 0, shuttings = 0
@@ -56,12 +66,12 @@ test "no truck drives through shut planks on its trip, and they shut as the last
           move_barriers(edit town, vehicles, edit rng)
         }
 
-        were_at = vehicles.map(vehicle => vehicle.pose.at)
+        before = copy vehicles
         traffic.follow(edit vehicles, town.drivers, town.closed, F32(frame) / F32(frames), seconds)
         shown = all(town.closed, vehicles)
         for id, driver in town.drivers {
           truck = TapTap.new(driver, vehicles[id].pose)
-          is_rolling = (truck.pose.at - were_at[id]).length() > 20 * seconds
+          is_rolling = (truck.pose.at - before[id].pose.at).length() > 20 * seconds
           is_on_trip[id] =
             driver.truck.progress > 0 or (is_on_trip[id] and is_rolling and truck.pose.speed > 20)
           for barrier in shown {
@@ -73,9 +83,7 @@ test "no truck drives through shut planks on its trip, and they shut as the last
 
         for barrier in shown {
           if barrier.is_open or not were_open.has(barrier.street) { continue }
-          expect any id in 0..driver_count {
-            segment(barrier.road.point(0.5), were_at[id], vehicles[id].pose.at) < 100
-          }
+          expect any id in 0..driver_count { is_done_with(barrier, before[id], vehicles[id]) }
 
           shuttings += 1
         }

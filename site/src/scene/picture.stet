@@ -5,7 +5,7 @@ import graphics { Fragment, Frame, RenderPass, Texture }
 import shading { Camera2d, Quad, Rgb, Rgba, Vec2, black, tanh, transparent, vec2, white }
 import ../tools { Hand }
 import ../town { Town }
-import ./barriers
+import ./barriers { Barrier }
 import ./bay
 import ./daylight { Daylight }
 import ./drifters { Boat, Kite }
@@ -60,14 +60,17 @@ pub fn draw(
 
 fn draw_city(edit pass: RenderPass, scene: Scene, town: Town, light: Daylight) {
   (corners, trucks) = (scene.stops(), scene.trucks(town))
-  closed = town.closed.keys().map(street => roads.all[street])
+  barred = scene.barriers(town)
   draw_hillside(edit pass, scene, light)
   draw_streets(edit pass, corners, routes.bands(town, trucks), light)
-  layer(edit pass, closed, Road.quad, barriers.paint_hatching, light)
+  layer(edit pass, barred.map(one => one.road), Road.quad, barriers.paint_hatching, light)
   draw_corners(edit pass, corners, light)
   layer(edit pass, scene.people_outdoors(), walkers.quad, walkers.paint, light)
-  layer(edit pass, closed, barriers.quad, barriers.paint, light)
+  layer(edit pass, barred.filter(one => not one.is_open), Barrier.quad, Barrier.paint, light)
   layer(edit pass, trucks.sorted_by(truck => truck.pose.at.y), TapTap.quad, TapTap.paint, light)
+
+  // Open planks go in front of the trucks, so that one that stands there doesn't hide them.
+  layer(edit pass, barred.filter(one => one.is_open), Barrier.quad, Barrier.paint, light)
 }
 
 fn draw_hillside(edit pass: RenderPass, scene: Scene, light: Daylight) {
@@ -145,9 +148,10 @@ fn draw_routes(
     overlay.draw_round(edit pass, town.drivers[id].truck, trucks[id], light)
   }
 
-  closed = town.closed.keys().map(street => roads.all[street])
+  barred = scene.barriers(town)
+  closed = barred.map(one => one.road)
   uncover(edit pass, closed, Road.quad, barriers.paint_hatched_area, unlit, glow, mist, light)
-  uncover(edit pass, closed, barriers.quad, barriers.paint, unlit, glow, mist, light)
+  uncover(edit pass, barred, Barrier.quad, Barrier.paint, unlit, glow, mist, light)
 }
 
 // Puts back the lit city in the shape of each of these things.

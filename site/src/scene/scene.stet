@@ -3,6 +3,7 @@ import shading { Vec2, exp, mix, saturate, vec2 }
 import ../city { CornerId }
 import ../purses { DriverId }
 import ../town { Payment, Town, viewer }
+import ./barriers { Barrier }
 import ./crowd { Figure }
 import ./houses { House }
 import ./lots { Lot }
@@ -105,6 +106,8 @@ pub fn Scene.parasol(self, town: Town) -> Vec2? {
 pub fn Scene.trucks(self, town: Town) -> List<TapTap> {
   List.filled_by(@vehicles.size, id => TapTap.new(town.drivers[id], @vehicles[id].pose))
 }
+
+pub fn Scene.barriers(self, town: Town) -> List<Barrier> { barriers.all(town.closed, @vehicles) }
 
 pub fn Scene.truck_places(self) -> List<Vec2> {
   @vehicles.map(vehicle => vehicle.pose.at - vec2(0, 20))
