@@ -42,7 +42,12 @@ pub view DriverTable(on.close) {
     on.close()
   }
 
-  <Dialog class="fleet" aria-label="Drivers" on.pointerdown={presses.begin(event)} on.close={on.close()}>
+  <Dialog
+    class="fleet"
+    aria-label="Drivers"
+    on.pointerdown={presses.begin(event)}
+    on.close={on.close()}
+  >
     <h2>"Drivers"</h2>
     <p>"Pick one to see the city as they know it."</p>
     <data_table.Table table={@fleet} label="Drivers" cards={false}>

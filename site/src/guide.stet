@@ -22,7 +22,12 @@ table Step | title: Str        | meaning: Str {
 }
 
 pub view Guide(on.close) {
-  <Dialog class="guide" aria-label="What you're seeing" on.pointerdown={presses.begin(event)} on.close={on.close()}>
+  <Dialog
+    class="guide"
+    aria-label="What you're seeing"
+    on.pointerdown={presses.begin(event)}
+    on.close={on.close()}
+  >
     // The focus begins here, since on the Close button it would scroll the guide to its end.
     <h2 tabindex="-1" autofocus>"What you're seeing"</h2>
     <p>"These are tap-taps, like Haiti's. Nobody has planned a stop or a route for them."</p>
