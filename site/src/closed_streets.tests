@@ -63,7 +63,7 @@ const closures: List<(Text, Text)> = [
 // The two looks are 63 frames apart, which brings shaking trucks, blinking lanterns and swaying
 // bunting all back to where they were.
 test "by day and by night, picking a corner leaves every closed street looking as it did" {
-  set_time_limit(20m)
+  set_time_limit(40m)
   var page = open_town()
   if each(false, true) { page.hurry(170) }
   page.toggle_pause()

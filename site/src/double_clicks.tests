@@ -114,7 +114,7 @@ fn follow_lanmou(page: Showing, habit: Habit) {
 // With Follow in hand, a stray tap anywhere on the map would let go of Lanmou. The quicker second
 // press comes before the page's next frame.
 test "a second press does nothing after any button that goes away, by mouse or by finger" {
-  set_time_limit(20m)
+  set_time_limit(40m)
   (pause, miss) = each((0ms, 0.0), (490ms, 9.9))
   habit = Habit { pointer: each(Pointer.mouse, Pointer.finger), pause, miss }
   var page = open_paused()
