@@ -1,15 +1,11 @@
 import random
 import ./city { corner_named }
-import ./town { Town, set_viewer_down, viewer, waving_at_opening, with_one_departure }
 import ./clock
+import ./helpers { close_road, open_road, run_ticks, street_from, town_at_opening }
+import ./town { Town, set_viewer_down, viewer, waving_at_opening, with_one_departure }
 
 fn wait_at(corner: Str, paces: Int, count: Int, stop: Str, fare: Fare) -> Advice {
   Advice { corner: corner_named(corner), paces, count, stop: corner_named(stop), fare }
-}
-
-fn toggle(edit town: Town, from: Str, to: Str) {
-  street = city.street_between(corner_named(from), corner_named(to)) else panic("no such road")
-  _ = town.toggle_street(street)
 }
 
 // How many departures count at a corner, and the paces that they save in all.
@@ -32,12 +28,12 @@ test "the advice is the corner that saves the most paces, and not the one with m
 
 test "a barrier matters only if it's on the ride, before the stop" {
   var town = waving_at_opening("Lakwa", "Bèlè")
-  toggle(edit town, "Sous", "Jalouzi")
+  close_road(edit town, "Sous", "Jalouzi")
   expect corner_and_count(town) == ("Jalouzi", 6) and town.advice()?.paces == 736
-  toggle(edit town, "Sous", "Jalouzi")
+  open_road(edit town, "Sous", "Jalouzi")
   expect corner_and_count(town) == ("Sous", 5)
-  toggle(edit town, "Kaskad", "Sous")
-  toggle(edit town, "Bèlè", "Lapè")
+  close_road(edit town, "Kaskad", "Sous")
+  close_road(edit town, "Bèlè", "Lapè")
   expect corner_and_count(town) == ("Sous", 5)
 }
 
@@ -71,7 +67,7 @@ test "of two corners that save as much, the advice is the nearer, and there may 
 
 test "a departure is in the advice when it's 119.9 seconds old, and not at 120" {
   var town = with_one_departure()
-  for _ in 0..1199 { town.step() }
+  run_ticks(edit town, 1199)
   town.wave_down(corner_named("Kaskad"), corner_named("Lekòl"))
   expect town.advice() == wait_at("Kaskad", 0, 1, "Lekòl", 1)
   town.step()
@@ -115,7 +111,7 @@ test "the viewer walks to the advised corner without waving, and waits even clos
 test "someone who's at the advised corner already has 36 seconds from now, and then asks again" {
   var town = with_one_departure()
   town.wave_down(corner_named("Kaskad"), corner_named("Lekòl"))
-  for _ in 0..300 { town.step() }
+  run_ticks(edit town, 300)
   town.take_advice()
 
   // A second press doesn't start them again.
@@ -127,7 +123,7 @@ test "someone who's at the advised corner already has 36 seconds from now, and t
 
 test "the viewer still walks there and waits, though the advice's departure has been forgotten" {
   var town = with_one_departure()
-  for _ in 0..1199 { town.step() }
+  run_ticks(edit town, 1199)
   town.wave_down(corner_named("Fò Jak"), corner_named("Lekòl"))
   town.take_advice()
   expect walk_on(edit town) == ["Kaskad"] and town.departures.recall().is_empty()
@@ -137,14 +133,11 @@ test "the viewer still walks there and waits, though the advice's departure has 
 test "someone who's walking finishes their street first, even if they then turn back" {
   var town = with_one_departure()
   town.wave_down(corner_named("Kaskad"), corner_named("Lekòl"))
-  while town.people[viewer].doing != :walking(bridge(), 30) { town.step() }
-  expect town.advice() == wait_at("Kaskad", city.streets[bridge()].length, 1, "Lekòl", 1)
+  bridge = street_from("Kaskad", "Sous")
+  while town.people[viewer].doing != :walking(bridge, 30) { town.step() }
+  expect town.advice() == wait_at("Kaskad", city.streets[bridge].length, 1, "Lekòl", 1)
   town.take_advice()
   expect walk_on(edit town) == ["Sous", "Kaskad"] and wait_out(edit town) == 360
-}
-
-fn bridge() -> StreetId {
-  city.street_between(corner_named("Kaskad"), corner_named("Sous")) else panic("no bridge")
 }
 
 test "a fresh wave drops the advice, and with none to take, the viewer goes on as they were" {
@@ -162,8 +155,8 @@ test "a fresh wave drops the advice, and with none to take, the viewer goes on a
 
 test "a day after the page opens, over half of those who take advice board at that corner" {
   set_time_limit(2m)
-  var day_two = Town.new(1), rng = random.new(1), waves = 0, taken = 0, boarded = 0
-  for _ in 0..550 + clock.ticks_per_day { day_two.step() }
+  var day_two = town_at_opening(), rng = random.new(1), waves = 0, taken = 0, boarded = 0
+  run_ticks(edit day_two, clock.ticks_per_day)
   while waves < 200 {
     var town = copy day_two
     town.wave_down(rng.below(city.corner_count), rng.below(city.corner_count)) catch _ { continue }

@@ -1,14 +1,11 @@
 // What calling off a trip does to the town. Each test begins in the town as the page opens.
 import ./city { corner_named }
-import ./clock { ticks_per_day, ticks_per_second }
+import ./clock { opening_tick, ticks_per_day, ticks_per_second }
+import ./helpers { run_seconds, run_ticks, town_at_opening }
 import ./inspector { Inspector }
 import ./liveries
 import ./report
 import ./town { Refusal, Town, viewer, waving_at_opening }
-
-fn run(edit town: Town, ticks: Int) {
-  for _ in 0..ticks { town.step() }
-}
 
 fn coins(town: Town) -> Int { town.money.riders[viewer] }
 
@@ -33,8 +30,7 @@ fn is_same_but_for_viewer(town: Town, other: Town) -> Bool {
 
 test "after a wave that's called off at once, the town runs for a day as if nobody had waved" {
   set_time_limit(2m)
-  var town = waving_at_opening("Lakwa", "Bèlè"), undisturbed = Town.new(1)
-  run(edit undisturbed, town.tick)
+  var town = waving_at_opening("Lakwa", "Bèlè"), undisturbed = town_at_opening()
   expect report.census(town).waiting == 140
   town.call_off()
   expect (report.census(town).walking, report.census(town).waiting) == (97, 139)
@@ -48,7 +44,7 @@ test "after a wave that's called off at once, the town runs for a day as if nobo
 test "a viewer who calls off on the way to an advised corner never waves there" {
   var town = waving_at_opening("Lakwa", "Bèlè")
   town.take_advice()
-  run(edit town, 10 * ticks_per_second)
+  run_seconds(edit town, 10)
   (you, walking) = (town.people[viewer], report.census(town).walking)
   expect you.corner == corner_named("Fò Jak") and you.here() == corner_named("Kaskad")
   town.call_off()
@@ -64,7 +60,7 @@ test "a viewer who calls off on the way to an advised corner never waves there" 
 // The inspector holds each notebook to the calls of just those who are waving.
 test "a viewer who calls off a tick before they'd have boarded is neither taken nor heard" {
   var inspector = Inspector.new(1)
-  inspector.watch(55 * ticks_per_second)
+  inspector.watch(opening_tick)
   inspector.meddle(:wave(corner_named("Sous"), corner_named("Bèlè")))
   inspector.watch(16 * ticks_per_second)
   var left_alone = copy inspector.town
@@ -79,7 +75,7 @@ test "a viewer who calls off a tick before they'd have boarded is neither taken 
 // Tèt Mòn is the corner that's kept for a viewer who has yet to come out.
 test "no market pays a viewer who has called off, until they wave again" {
   var town = waving_at_opening("Kannòt", "Bèlè")
-  run(edit town, 20 * ticks_per_second)
+  run_seconds(edit town, 20)
   expect town.people[viewer].call()?.corner == corner_named("Klòch") and coins(town) == 5
   town.call_off()
   for name in ["Klòch", "Tèt Mòn"] { expect town.toggle_market(corner_named(name)) }
@@ -93,7 +89,7 @@ test "no market pays a viewer who has called off, until they wave again" {
 
 test "a market pays a viewer who has arrived only if they haven't left" {
   var town = waving_at_opening("Kaskad", "Lekòl")
-  run(edit town, 247)
+  run_ticks(edit town, 247)
   expect town.people[viewer].doing != :idle
   town.step()
   expect town.people[viewer].doing == :idle and coins(town) == 7
@@ -101,7 +97,7 @@ test "a market pays a viewer who has arrived only if they haven't left" {
   has_left = each(false, true)
   if has_left { town.call_off() }
   expect town.toggle_market(corner_named("Lekòl"))
-  run(edit town, 10 * ticks_per_second)
+  run_seconds(edit town, 10)
   expect coins(town) == (if has_left { 7 } else { 8 })
 }
 

@@ -3,6 +3,9 @@
 pub const ticks_per_second = 10
 pub const ticks_per_day = 300 * ticks_per_second
 
+// The page opens this far into the first morning, when the streets have filled.
+pub const opening_tick = 55 * ticks_per_second
+
 const first_hour = 5
 
 // The town's first day begins at five in the morning.

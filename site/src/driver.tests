@@ -1,11 +1,7 @@
-fn at(name: Str) -> CornerId { city.corner_named(name) }
+import ./helpers { at, street_from }
 
 fn crowd(size: Size, corner: Str, destination: Str) -> List<Call> {
   List.filled(size, Call { corner: at(corner), destination: at(destination) })
-}
-
-fn street(from: Str, to: Str) -> StreetId {
-  city.street_between(at(from), at(to)) else panic("no such street")
 }
 
 // A driver who has come west along the waterfront to Pechè, hearing these calls, and is about to
@@ -86,15 +82,15 @@ test "an empty truck turns to take a crowd where it wants to go" (seed: u8) {
 
 test "a driver doesn't count a crowd that the round would leave with a longer walk" {
   var known = notebook.Notebook.new()
-  known.note(street("Kanèl", "Ti Zwazo"), at("Ti Zwazo"), crowd(3, "Ti Zwazo", "Vaniy"))
+  known.note(street_from("Kanèl", "Ti Zwazo"), at("Ti Zwazo"), crowd(3, "Ti Zwazo", "Vaniy"))
   expect rounds.demand_served(known, at("Ti Zwazo"), [at("Toutrèl"), at("Kolibri")]) == 0
   expect rounds.demand_served(known, at("Ti Zwazo"), [at("Kanèl")]) == 300
 }
 
 test "a driver doesn't count a crowd that the round would take a long way round, or in a loop" {
   var known = notebook.Notebook.new()
-  known.note(street("Sous", "Kaskad"), at("Kaskad"), crowd(3, "Kaskad", "Kajou"))
-  known.note(street("Sous", "Jalouzi"), at("Jalouzi"), crowd(3, "Jalouzi", "Bèlè"))
+  known.note(street_from("Sous", "Kaskad"), at("Kaskad"), crowd(3, "Kaskad", "Kajou"))
+  known.note(street_from("Sous", "Jalouzi"), at("Jalouzi"), crowd(3, "Jalouzi", "Bèlè"))
   long_way = ["Papay", "Gwayav", "Tanbou", "Grenadya", "Kenèp"].map(name => at(name))
   expect rounds.demand_served(known, at("Kaskad"), long_way) == 0
 
@@ -117,7 +113,7 @@ test "a driver takes riders round a barrier, and sets down those who are cut off
   var driver = driver_who_heard([]), money = Purses.new(), rng = random.new(1)
   _ = driver.pick_up(edit money, 1, crowd(1, "Pechè", "Kannòt")[0])
   _ = driver.pick_up(edit money, 2, crowd(1, "Pechè", "Anbouchi")[0])
-  closed = Set.of([street("Pechè", "Kannòt"), street("Kannòt", "Waf")])
+  closed = Set.of([street_from("Pechè", "Kannòt"), street_from("Kannòt", "Waf")])
   expect driver.plan(edit money, closed, false, edit rng).map(rider => rider.id) == [1]
   expect (money.riders[1], money.riders[2], money.drivers[0], driver.takings) == (8, 7, 1, 1)
   expect driver.truck.route.first() == at("Kokoye") and driver.truck.route.last() == at("Anbouchi")

@@ -1,4 +1,4 @@
-fn at(name: Str) -> CornerId { city.corner_named(name) }
+import ./helpers { at }
 
 const bare: List<Int> = List.filled(city.corner_count, 0)
 

@@ -1,12 +1,49 @@
 import ./departures
 import ./driver { driver_on_round }
+import ./helpers { close_road, run_seconds, run_ticks, town_at_opening }
 import ./inspector { Inspector }
 import ./person { waving_for_market }
 import ./ways { walking_distance }
 
-fn run(edit town: Town, seconds: Int) {
-  for _ in 0..seconds * ticks_per_second { town.step() }
+// ## Towns to begin from, which other files' tests use too
+
+// The town as the page opens, in which the viewer has just waved.
+pub fn waving_at_opening(corner: Str, destination: Str, coins: Int = 8) -> Town {
+  var town = town_at_opening()
+  while town.money.riders[viewer] > coins { town.money.pay_fare(viewer, 0, 1) }
+  town.wave_down(corner_named(corner), corner_named(destination))
+  town
 }
+
+// The viewer has a ride that ends at this corner.
+pub fn set_viewer_down(edit town: Town, corner: Str) {
+  around = Surroundings { blossom: town.marks.blossom(), is_night: false }
+  town.people[viewer].get_on(corner_named(corner))
+  town.people[viewer].get_off(corner_named(corner), around, edit town.rng)
+}
+
+const lasiren: DriverId = 7
+
+// Lasirèn is about to leave Kaskad for Lekòl. Every other truck is shut in at Lanbi.
+fn about_to_leave_kaskad() -> Town {
+  var town = Town.new(1)
+  for edit person in town.people { person = Person.bystander() }
+  for id in 0..purses.driver_count { town.drivers[id] = driver_on_round(id, "Lanbi", []) }
+  close_road(edit town, "Lanbi", "Pechè")
+  town.drivers[lasiren] = driver_on_round(lasiren, "Kaskad", ["Sous", "Jalouzi", "Lekòl"])
+  while not town.drivers[lasiren].is_moving() { town.step() }
+  town
+}
+
+// That truck has just left. It's then shut in with the others, so there's no second departure.
+pub fn with_one_departure() -> Town {
+  var town = about_to_leave_kaskad()
+  town.step()
+  town.drivers[lasiren] = driver_on_round(lasiren, "Lanbi", [])
+  town
+}
+
+// ## The whole town
 
 test "the rules hold at every tick of a morning" {
   var inspector = Inspector.new(1)
@@ -58,7 +95,7 @@ test "in the first two days, nobody boards twice at one corner on one journey" {
 
 test "stops emerge: most pickups come to be at a few corners" {
   var town = Town.new(each(1..=3)), pickups = List.filled(city.corner_count, 0)
-  run(edit town, 240)
+  run_seconds(edit town, 240)
   for _ in 0..120 * ticks_per_second {
     town.step()
     for paid in town.payments { pickups[town.people[paid.rider].corner] += 1 }
@@ -73,11 +110,11 @@ test "towns learn, and give more rides on their second morning than on their fir
   var first_morning = 0, second_morning = 0
   for seed in 1..=5 {
     var town = Town.new(seed)
-    run(edit town, 100)
+    run_seconds(edit town, 100)
     first_morning += town.rides
-    run(edit town, 200)
+    run_seconds(edit town, 200)
     before = town.rides
-    run(edit town, 100)
+    run_seconds(edit town, 100)
     second_morning += town.rides - before
   }
 
@@ -87,7 +124,7 @@ test "towns learn, and give more rides on their second morning than on their fir
 test "after a week the coins are still going round, and drivers still wait and race" {
   set_time_limit(120s)
   var town = Town.new(2), has_waited = false, has_raced = false
-  run(edit town, 7 * clock.ticks_per_day / ticks_per_second)
+  run_ticks(edit town, 7 * clock.ticks_per_day)
   before = town.rides
   for _ in 0..clock.ticks_per_day {
     town.step()
@@ -102,7 +139,6 @@ test "after a week the coins are still going round, and drivers still wait and r
 // ## One ride
 
 const seller: RiderId = 1
-const lasiren: DriverId = 7
 
 // A town with one seller, who has 8 coins and has just paid Lasirèn for a ride toward the market at
 // Bèlè. The other trucks are at Tèt Mòn, well out of the way.
@@ -120,11 +156,6 @@ fn just_boarded(corner: Str, route: [Str]) -> Town {
 // The fare is 3 coins.
 fn bound_for_kloch() -> Town {
   just_boarded("Kannòt", ["Waf", "Anbouchi", "Ladwàn", "Bòdmè", "Choublak", "Legliz", "Klòch"])
-}
-
-fn close_road(edit town: Town, from: Str, to: Str) {
-  street = city.street_between(corner_named(from), corner_named(to)) else panic("no such road")
-  expect town.toggle_street(street)
 }
 
 // This becomes the town's only market, so it's the seller's.
@@ -245,15 +276,15 @@ test "a new market draws a crowd and comes into flower, and fades once it's clos
   var faded = List<Int>()
   for seed in 1..=5 {
     var town = Town.new(seed)
-    run(edit town, 60)
+    run_seconds(edit town, 60)
     expect town.marks.blossom()[corner] < 38
     expect town.toggle_market(corner)
-    run(edit town, 200)
+    run_seconds(edit town, 200)
     in_season = town.marks.blossom()[corner]
     expect in_season > 68
 
     expect not town.toggle_market(corner)
-    run(edit town, 500)
+    run_seconds(edit town, 500)
     faded.push(in_season - town.marks.blossom()[corner])
   }
 
@@ -262,9 +293,8 @@ test "a new market draws a crowd and comes into flower, and fades once it's clos
 }
 
 test "when a market opens at a busy stop, nobody there goes on waving for a ride to it" {
-  var town = Town.new(1)
+  var town = town_at_opening()
   stop = corner_named("Kaskad")
-  run(edit town, 55)
   before = town.people
   expect before.count(person => person.call()?.corner == stop) > 15
   expect town.toggle_market(stop)
@@ -280,13 +310,13 @@ test "when a market opens at a busy stop, nobody there goes on waving for a ride
 
   expect drawn > 5
 
-  run(edit town, 30)
+  run_seconds(edit town, 30)
   expect town.drivers.sum(driver => driver.truck.notebook.pages[stop][stop]) == 0
 }
 
 test "when the busiest bridge closes, its paint fades and the routes cross by the others" {
   var town = Town.new(1)
-  run(edit town, 300)
+  run_seconds(edit town, 300)
   var bridges = List<StreetId>()
   for id, street in city.streets {
     if street.surface == :bridge { bridges.push(id) }
@@ -295,20 +325,20 @@ test "when the busiest bridge closes, its paint fades and the routes cross by th
   bridges.sort_by(bridge => -town.marks.paint[bridge].sum())
   before = bridges.map(bridge => town.marks.paint[bridge].sum())
   expect town.toggle_street(bridges[0])
-  run(edit town, 300)
+  run_seconds(edit town, 300)
   after = bridges.map(bridge => town.marks.paint[bridge].sum())
   expect after[0] * 5 < before[0] and after[1..].sum() > before[1..].sum()
 }
 
 test "the viewer waves down a ride from a busy stop, pays for it and gets there" {
   var town = Town.new(1)
-  run(edit town, 60)
+  run_seconds(edit town, 60)
   (start, destination) = (corner_named("Kaskad"), corner_named("Bèlè"))
   town.wave_down(start, destination)
   while town.people[viewer].doing is :waving(_) { town.step() }
   expect town.driver_of(viewer) is not none and town.money.riders[viewer] < 8
   expect town.wave_down(start, destination) fails Refusal.already_riding
-  run(edit town, 60)
+  run_seconds(edit town, 60)
   expect town.people[viewer].doing == :idle and town.people[viewer].corner == destination
 
   // It's a market, so the viewer has earned the fare back.
@@ -340,30 +370,11 @@ test "there are always from one to six markets, and stairs can't be closed" {
 
 // ## What corners remember
 
-// Lasirèn is about to leave Kaskad for Lekòl. Every other truck is shut in at Lanbi.
-pub fn about_to_leave_kaskad() -> Town {
-  var town = Town.new(1)
-  for edit person in town.people { person = Person.bystander() }
-  for id in 0..purses.driver_count { town.drivers[id] = driver_on_round(id, "Lanbi", []) }
-  close_road(edit town, "Lanbi", "Pechè")
-  town.drivers[lasiren] = driver_on_round(lasiren, "Kaskad", ["Sous", "Jalouzi", "Lekòl"])
-  while not town.drivers[lasiren].is_moving() { town.step() }
-  town
-}
-
-// That truck has just left. It's then shut in with the others, so there's no second departure.
-pub fn with_one_departure() -> Town {
-  var town = about_to_leave_kaskad()
-  town.step()
-  town.drivers[lasiren] = driver_on_round(lasiren, "Lanbi", [])
-  town
-}
-
 test "a corner remembers a departure when it's 119.9 seconds old, and not at 120" {
   var town = with_one_departure()
   route = ["Sous", "Jalouzi", "Lekòl"].map(name => corner_named(name))
   departure = departures.Departure { tick: town.tick, corner: corner_named("Kaskad"), route }
-  for _ in 0..1199 { town.step() }
+  run_ticks(edit town, 1199)
   expect town.departures.recall() == [departure]
   town.step()
   expect town.departures.recall().is_empty()
@@ -379,22 +390,6 @@ test "a truck that decides to pull out, and finds a new barrier, makes no depart
   while town.drivers[lasiren].truck.progress == 0 { town.step() }
   expect town.departures.recall().map(one => one.route) == [town.drivers[lasiren].truck.route]
   expect town.drivers[lasiren].truck.route[0] != corner_named("Sous")
-}
-
-// The town as the page opens, in which the viewer has just waved.
-pub fn waving_at_opening(corner: Str, destination: Str, coins: Int = 8) -> Town {
-  var town = Town.new(1)
-  run(edit town, 55)
-  while town.money.riders[viewer] > coins { town.money.pay_fare(viewer, 0, 1) }
-  town.wave_down(corner_named(corner), corner_named(destination))
-  town
-}
-
-// The viewer has a ride that ends at this corner.
-pub fn set_viewer_down(edit town: Town, corner: Str) {
-  around = Surroundings { blossom: town.marks.blossom(), is_night: false }
-  town.people[viewer].get_on(corner_named(corner))
-  town.people[viewer].get_off(corner_named(corner), around, edit town.rng)
 }
 
 test "a viewer who's put off, and begins by walking away, isn't advised back past where that was" {
@@ -431,12 +426,12 @@ fn fingerprint(town: Town) -> Int {
 test "until the viewer takes advice, the town runs as it did before there was any" {
   set_time_limit(2m)
   var town = Town.new(1)
-  run(edit town, 600)
+  run_seconds(edit town, 600)
   expect (town.rides, fingerprint(town)) == (2410, 859393406)
   for k in 0..10 {
     while town.people[viewer].doing == :riding { town.step() }
     town.wave_down(k * 6, 59 - k * 5)
-    run(edit town, 60)
+    run_seconds(edit town, 60)
   }
 
   expect (town.rides, fingerprint(town)) == (4862, 360232886)

@@ -1,7 +1,6 @@
+import ./helpers { at }
 import ./inspector { right_stop }
 import ./rounds
-
-fn at(name: Str) -> CornerId { city.corner_named(name) }
 
 // A truck of six seats at the west end of the waterfront, which is about to drive along it.
 fn eastbound() -> Truck {

@@ -10,9 +10,6 @@ import ./scene/scene { Scene }
 import ./tools { Hand, Tool }
 import ./town { Town, viewer }
 
-// The page opens this many ticks into the first morning, when the streets have filled.
-const head_start = 55 * clock.ticks_per_second
-
 // What the viewer has done since the last frame. Places run from (0, 0) to (1, 1) in the window.
 pub type Input =
   | drag(from: Vec2, to: Vec2, scale: F32)
@@ -39,7 +36,7 @@ pub type World {
 // `aspect` is the window's width over its height.
 pub fn World.new(seed: Int, aspect: F32) -> World {
   var town = Town.new(seed)
-  for _ in 0..head_start { town.step() }
+  for _ in 0..clock.opening_tick { town.step() }
   World { scene: Scene.new(town), town, camera: Camera.new(aspect) }
 }
 

@@ -1,6 +1,7 @@
 // The page's tests trust the scene to say where things are. These hold the scene to the town.
 import shading { Vec2, vec2 }
 import ./city { corner_named }
+import ./helpers { run_seconds, street_from }
 import ./liveries
 import ./report
 import ./scene/roads { place_of }
@@ -142,7 +143,7 @@ test "the map is given just the corners that each card names" {
       expect Set.of([profile.named]) == corners_in(profile.thought)
     }
 
-    for _ in 0..10 { town.step() }
+    run_seconds(edit town, 1)
   }
 }
 
@@ -198,7 +199,7 @@ test "a tap on the sky does nothing, and one that's refused is explained" {
 
 test "a tap on a barrier's plank takes it down, and doesn't close the road behind it" {
   var world = widescreen()
-  street = city.street_between(corner_named("Tanbou"), corner_named("Moulen")) else panic("no road")
+  street = street_from("Tanbou", "Moulen")
   middle = roads.all[street].point(0.5)
   world.apply(:take_up(:barrier))
   _ = tap(edit world, middle)
@@ -213,10 +214,6 @@ fn with_piti_piti_on_its_way() -> World {
   for _ in 0..504 { world.step(0.1, 1) }
   world.apply(:take_up(:barrier))
   world
-}
-
-fn street_from(from: Str, to: Str) -> city.StreetId {
-  city.street_between(corner_named(from), corner_named(to)) else panic("no such road")
 }
 
 // Closes a street, and says whether its planks stand open.

@@ -1,5 +1,6 @@
 import random { Rng }
 import ../driver { Driver }
+import ../helpers { run_ticks, town_at_opening }
 import ../purses { driver_count }
 import ../town { Town }
 import ../ways
@@ -51,15 +52,14 @@ test "no truck drives through shut planks on its trip, and they shut as the last
   // The later towns have trucks that cut across a street, or turn off beside one.
   seed = each(1, 2, 3, 28, 62, 115, 136)
   seconds = F32(ticks) / F32(10 * frames)
-  var town = Town.new(seed), rng = random.new(seed)
-  for _ in 0..550 { town.step() }
+  var town = town_at_opening(seed: seed), rng = random.new(seed)
   var vehicles = traffic.park(town.drivers, town.closed)
   var is_on_trip = [false; driver_count], passes = 0, shuttings = 0
   var were_open = List<StreetId>()
 
   for _ in 0..60 {
     for step in 0..50 / ticks {
-      for _ in 0..ticks { town.step() }
+      run_ticks(edit town, ticks)
       for frame in 0..frames {
         if (step, frame) == (0, 0) {
           expect were_open.is_empty()

@@ -1,5 +1,6 @@
 import shading { vec2 }
 import ../driver { driver_on_round }
+import ../helpers { street_from }
 import ../purses { driver_count }
 import ../town { Town }
 import ./roads
@@ -73,8 +74,7 @@ test "a queue moves up when the trucks in front have gone" {
 test "a queue keeps off a closed street, if there's any other way" {
   drivers = List.filled_by(4, id => driver_on_round(id, "Waf", ["Anbouchi"]))
   waf = city.corner_named("Waf")
-  behind = city.street_between(city.corner_named("Kannòt"), waf) else panic("no road")
-  vehicles = park(drivers, Set.of([behind]))
+  vehicles = park(drivers, Set.of([street_from("Kannòt", "Waf")]))
   expect vehicles.all(vehicle => vehicle.pose.at.x >= roads.place_of(waf).x)
   expect check_queues(vehicles, drivers) < 330
 }
