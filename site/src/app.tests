@@ -1,9 +1,10 @@
 import shading { Vec2, vec2 }
-import test_tabs { BoundingBox, css, open_tab, wait }
+import test_tabs { css, open_tab, wait }
 import ./city { corner_named }
 import ./liveries
-import ./looking { Showing, is_like, is_pale, is_tinted, is_vivid, open_town }
-import ./purses { DriverId }
+import ./looking {
+  Showing, is_like, is_pale, is_tinted, is_vivid, open_town, place, refund_news, road,
+}
 import ./scene/daylight { Daylight }
 import ./scene/drifters
 import ./scene/houses
@@ -247,8 +248,7 @@ test "zooming in magnifies the middle, and the town outlives its GPU" {
 test "the viewer opens a market and closes a bridge, and then undoes both" {
   set_time_limit(20m)
   var page = open_town()
-  (corner, sous) = (roads.place_of(corner_named("Lapè")), corner_named("Sous"))
-  bridge = roads.all[city.street_between(corner_named("Kaskad"), sous) else panic("no bridge")]
+  (corner, bridge) = (place("Lapè"), road("Kaskad", "Sous"))
   hall = corner + vec2(-10, -64)
 
   page.take_up(:market)
@@ -262,7 +262,7 @@ test "the viewer opens a market and closes a bridge, and then undoes both" {
   page.run(40)
   page.look()
   expect is_like(page.color(hall), 0xd92b2b)
-  expect is_barrier(page, bridge)
+  expect page.has_barrier(bridge)
   expect is_like(page.color(bridge.point(0.3) + vec2(0, 12)), 0xffffff)
 
   // The outline lightens the street, so the hatching is looked for once the pointer has left.
@@ -277,19 +277,13 @@ test "the viewer opens a market and closes a bridge, and then undoes both" {
   expect page.tab.is_visible("The market at Lapè has packed up.")
   page.run(10)
   page.look()
-  expect not is_like(page.color(hall), 0xd92b2b) and not is_barrier(page, bridge)
-}
-
-pub fn is_barrier(page: Showing, road: roads.Road) -> Bool {
-  plank = List.filled_by(24, k => page.color(road.point(0.5) + vec2(F32(k) * 1.6 - 19, -17)))
-  plank.count(seen => is_like(seen, 0xff5a14)) >= 3
-    and plank.count(seen => is_like(seen, 0xffffff)) >= 3
+  expect not is_like(page.color(hall), 0xd92b2b) and not page.has_barrier(bridge)
 }
 
 test "the viewer waves down a ride, and is marked by a parasol all the way" {
   set_time_limit(20m)
   var page = open_town()
-  (start, end) = (roads.place_of(corner_named("Kaskad")), roads.place_of(corner_named("Lekòl")))
+  (start, end) = (place("Kaskad"), place("Lekòl"))
   page.tap(start)
   expect page.prompt() == "Now pick where to go from Kaskad."
   page.point(end)
@@ -300,7 +294,7 @@ test "the viewer waves down a ride, and is marked by a parasol all the way" {
   expect page.tab.texts(css(".trip small")) == ["8 coins"]
   page.run(4)
   page.look()
-  expect is_parasol(page, start + vec2(0, -2))
+  expect page.has_parasol("Kaskad")
   expect is_like(page.color(end + vec2(9, -46)), 0xe8243f)
 
   for _ in 0..400 {
@@ -313,35 +307,16 @@ test "the viewer waves down a ride, and is marked by a parasol all the way" {
   page.hurry(40)
   expect page.tab.texts(css(".trip p")) == ["You've arrived at Lekòl."]
   page.look()
-  expect is_parasol(page, end + vec2(0, -2)) and not is_parasol(page, start + vec2(0, -2))
+  expect page.has_parasol("Lekòl") and not page.has_parasol("Kaskad")
 }
-
-// The viewer waves as the page opens, and pays 3 coins. Returns their driver.
-pub fn ride(edit page: Showing, from: Str, to: Str) -> DriverId {
-  for name in [from, to] { page.tap(roads.place_of(corner_named(name))) }
-  page.take_up(:barrier)
-  for _ in 0..50 {
-    if page.twin.town.driver_of(viewer) is none { page.run(1) }
-  }
-
-  expect page.tab.texts(css(".trip small")) == ["5 coins"]
-  page.twin.town.driver_of(viewer) else panic("no truck came")
-}
-
-pub fn close_road(edit page: Showing, from: Str, to: Str) {
-  street = city.street_between(corner_named(from), corner_named(to)) else panic("no such road")
-  page.tap(roads.all[street].point(0.5))
-}
-
-pub const refund_news = "A barrier ended your ride, so you got 3 coins back."
 
 test "the viewer is told when a barrier ends their ride, and how many coins came back" {
   set_time_limit(20m)
   var page = open_town()
-  driver = ride(edit page, "Kannòt", "Bèlè")
+  driver = page.ride("Kannòt", "Bèlè")
   expect page.tab.has_text(css(".trip p"), "as far as Klòch.")
   while page.twin.town.drivers[driver].truck.progress == 0 { page.run(1) }
-  close_road(edit page, "Legliz", "Klòch")
+  page.close_road("Legliz", "Klòch")
   expect not page.tab.is_visible(refund_news)
   while page.twin.town.drivers[driver].truck.progress > 0 { page.run(1) }
   expect page.tab.is_visible(refund_news) and page.tab.texts(css(".trip small")) == ["8 coins"]
@@ -352,10 +327,10 @@ test "the viewer is told when a barrier ends their ride, and how many coins came
 test "the news of a refund stays up for long enough to read, though the viewer boards again" {
   set_time_limit(20m)
   var page = open_town()
-  _ = ride(edit page, "Sitwon", "Kannòt")
+  _ = page.ride("Sitwon", "Kannòt")
   page.tab.click("Pause")
   page.speed = 0
-  for beside in ["Pechè", "Waf"] { close_road(edit page, "Kannòt", beside) }
+  for beside in ["Pechè", "Waf"] { page.close_road("Kannòt", beside) }
   page.tab.click("Fast forward")
   page.speed = 4
   page.run(1)
@@ -364,7 +339,7 @@ test "the news of a refund stays up for long enough to read, though the viewer b
 
   // Other news doesn't push it out.
   page.take_up(:market)
-  for _ in 0..4 { page.tap(roads.place_of(corner_named("Lapè"))) }
+  for _ in 0..4 { page.tap(place("Lapè")) }
   page.run(60)
   expect page.tab.is_visible(refund_news)
   page.run(20)
@@ -374,9 +349,9 @@ test "the news of a refund stays up for long enough to read, though the viewer b
 test "a wave at Ti Zwazo for Vaniy gets there, and never by way of the dead end at Kolibri" {
   set_time_limit(20m)
   var page = open_town()
-  page.tap(roads.place_of(corner_named("Ti Zwazo")))
+  page.tap(place("Ti Zwazo"))
   page.run(240)
-  page.tap(roads.place_of(corner_named("Vaniy")))
+  page.tap(place("Vaniy"))
   expect page.tab.texts(css(".signboard dt"))[0] == "Day 1"
   expect page.tab.texts(css(".signboard dd"))[0] == "11:20"
   expect page.tab.has_text(css(".trip p"), "You're waving at Ti Zwazo")
@@ -388,12 +363,6 @@ test "a wave at Ti Zwazo for Vaniy gets there, and never by way of the dead end 
   }
 
   expect page.tab.texts(css(".trip p")) == ["You've arrived at Vaniy."]
-}
-
-pub fn is_parasol(page: Showing, hand: Vec2) -> Bool {
-  canopy = List.filled_by(20, k => page.color(hand + vec2(F32(k) * 1.6 - 16, -27)))
-  canopy.count(seen => is_like(seen, 0xffd23c)) >= 3
-    and canopy.count(seen => is_like(seen, 0xe8243f)) >= 3
 }
 
 test "following a driver mists over the streets that they've never traveled" {
@@ -537,35 +506,16 @@ test "the guide opens from its key, and the panels fit a phone" {
 // The viewer waves, and follows a driver, which puts up both of the cards that last.
 fn with_both_cards() -> Showing {
   var page = open_town()
-  for name in ["Flanbwayan", "Lakansyèl"] { page.tap(roads.place_of(corner_named(name))) }
-  page.tab.press("d")
-  page.tab.click("Pa Gen Pwoblèm")
+  page.wave("Flanbwayan", "Lakansyèl")
+  page.pick_driver("Pa Gen Pwoblèm")
   page.run(1)
   page
-}
-
-// The camera keeps a followed truck in the middle of the window, so that has to be left clear.
-pub fn middle_of(width: Int, height: Int) -> BoundingBox {
-  BoundingBox { x: F64(width / 2 - 20), y: F64(height / 2 - 20), width: 40, height: 40 }
-}
-
-pub fn check_panels(edit page: Showing, width: Int, height: Int, count: Int = 5) {
-  page.tab.resize(width, height)
-  page.run(1)
-  boxes = page.tab.bounding_boxes(css(".panel, .prompt"))
-  middle = middle_of(width, height)
-  expect boxes.size == count
-  for k, box in boxes {
-    expect box.x >= 0 and box.x + box.width <= F64(width)
-    expect box.y >= 0 and box.y + box.height <= F64(height)
-    expect not box.overlaps(middle) and boxes[..k].all(other => not other.overlaps(box))
-  }
 }
 
 test "on a phone that's held sideways, the cards leave the city in sight" {
   set_time_limit(20m)
   var page = with_both_cards()
-  check_panels(edit page, 667, 375)
+  page.check_panels(667, 375)
 }
 
 test "in any window from a small phone's up, the panels are apart and leave the middle clear" {
@@ -578,11 +528,11 @@ test "in any window from a small phone's up, the panels are apart and leave the 
 test "a corner's card, advice and a driver's card all fit those windows at once" {
   set_time_limit(20m)
   var page = with_both_cards()
-  for name in ["Lanbi", "Lakansyèl"] { page.tap(roads.place_of(corner_named(name))) }
+  page.wave("Lanbi", "Lakansyèl")
   page.hurry(40)
   expect page.tab.has_text(css(".trip"), "paces from the next corner")
   page.toggle_pause()
-  page.tap(roads.place_of(corner_named("Bèlè")))
+  page.tap(place("Bèlè"))
   expect page.tab.count(css(".corner li")) == 5 and page.tab.is_visible("Take advice")
   check_windows(edit page, 6)
 }
@@ -590,7 +540,7 @@ test "a corner's card, advice and a driver's card all fit those windows at once"
 fn check_windows(edit page: Showing, count: Int) {
   for width in [360, 412, 639, 640, 719, 720, 859, 860, 1280] {
     for height in [320, 400, 479, 480, 550, 640, 719, 720, 900] {
-      if width >= 640 or height >= 550 { check_panels(edit page, width, height, count: count) }
+      if width >= 640 or height >= 550 { page.check_panels(width, height, count: count) }
     }
   }
 }

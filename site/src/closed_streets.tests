@@ -1,11 +1,9 @@
 // The page's tests of how a closed street looks.
 import shading { Vec2, vec2 }
 import test_tabs { TestColor, css }
-import ./app { close_road, is_barrier }
-import ./asking { from_sous, is_lit, is_unchanged, open_paused, place, road }
 import ./city { corner_named }
 import ./liveries
-import ./looking { Showing, is_like, open_town }
+import ./looking { Showing, from_sous, is_like, is_unchanged, open_paused, open_town, place, road }
 import ./scene/roads { Road }
 
 with test_tabs
@@ -24,19 +22,19 @@ test "the barrier between Sous and Jalouzi shows over the routes from Sous" {
   set_time_limit(20m)
   var page = open_paused()
   page.take_up(:barrier)
-  close_road(edit page, "Sous", "Jalouzi")
+  page.close_road("Sous", "Jalouzi")
   page.take_up(:wave)
   page.tap(place("Sous"))
   page.look()
   closed = road("Sous", "Jalouzi")
-  expect is_hatched(page, closed) and is_barrier(page, closed)
+  expect is_hatched(page, closed) and page.has_barrier(closed)
   for height in [-17, -5] {
     plank =
       List.filled_by(24, k => page.color(closed.point(0.5) + vec2(F32(k) * 2 - 23, F32(height))))
     expect plank.all(seen => seen.r > 230 and not is_like(seen, 0xffd23c))
   }
 
-  expect is_lit(page, "Sous", "Bwa Pen") and page.tab.texts(css(".corner li")) == from_sous
+  expect page.is_lit("Sous", "Bwa Pen") and page.tab.texts(css(".corner li")) == from_sous
 }
 
 // The colors all over a street's hatching, short of the ring at a picked corner, and on its planks.
@@ -68,7 +66,7 @@ test "by day and by night, picking a corner leaves every closed street looking a
   if each(false, true) { page.hurry(170) }
   page.toggle_pause()
   page.take_up(:barrier)
-  for (from, to) in closures { close_road(edit page, from, to) }
+  for (from, to) in closures { page.close_road(from, to) }
   page.take_up(:wave)
   page.point(vec2(900, 60))
   page.run(20)
@@ -81,7 +79,7 @@ test "by day and by night, picking a corner leaves every closed street looking a
     for k, now in marks_of(page, road(from, to)) { expect is_unchanged(marks[id][k], now) }
   }
 
-  expect is_lit(page, "Lekòl", "Bèlè", share: 0.15)
+  expect page.is_lit("Lekòl", "Bèlè", share: 0.15)
 }
 
 fn has_arrows(page: Showing, street: Road) -> Bool {
@@ -92,10 +90,9 @@ test "the arrows of a followed driver's round don't march through a barrier" {
   set_time_limit(20m)
   var page = open_paused()
   page.take_up(:barrier)
-  close_road(edit page, "Toutrèl", "Ti Zwazo")
+  page.close_road("Toutrèl", "Ti Zwazo")
   page.point(vec2(900, 60))
-  page.tab.press("d")
-  page.tab.click("Lanmou")
+  page.pick_driver("Lanmou")
   page.run(10)
   page.look()
   expect has_arrows(page, road("Kolibri", "Toutrèl"))
@@ -128,7 +125,7 @@ test "the planks stand open for Piti Piti, which had set off for the bridge, and
 
   bridge = road("Kaskad", "Sous")
   page.take_up(:barrier)
-  close_road(edit page, "Kaskad", "Sous")
+  page.close_road("Kaskad", "Sous")
   expect page.prompt() == "Open the bridge from Kaskad to Sous"
   page.point(vec2(900, 60))
   page.run(50)
@@ -141,5 +138,5 @@ test "the planks stand open for Piti Piti, which had set off for the bridge, and
   expect stands_open(page, bridge)
   page.look_when(world => world.town.tick == went_on + 30)
   expect page.twin.town.drivers[id].truck.corner == corner_named("Kaskad")
-  expect is_barrier(page, bridge) and not stands_open(page, bridge)
+  expect page.has_barrier(bridge) and not stands_open(page, bridge)
 }

@@ -1,7 +1,6 @@
 // The page's tests of pressing a button twice.
 import test_tabs { becomes_true, css, wait }
-import ./asking { open_paused, place, trip_text, wave }
-import ./looking { Showing }
+import ./looking { Showing, open_paused, place }
 
 with test_tabs
 
@@ -24,13 +23,13 @@ fn press(page: Showing, x: F64, y: F64, pointer: Pointer) {
   }
 }
 
-fn middle_of(page: Showing, button: Str) -> (F64, F64) {
+fn middle_of_button(page: Showing, button: Str) -> (F64, F64) {
   box = page.tab.bounding_box(button)
   (box.x + box.width / 2, box.y + box.height / 2)
 }
 
 fn double_click(edit page: Showing, button: Str) {
-  (x, y) = middle_of(page, button)
+  (x, y) = middle_of_button(page, button)
   for _ in 0..2 {
     press(page, x, y, :mouse)
     page.run(2)
@@ -40,7 +39,7 @@ fn double_click(edit page: Showing, button: Str) {
 // The viewer is waving, and has picked Sous in a view that has corners behind the trip's card.
 fn with_sous_picked() -> Showing {
   var page = open_paused()
-  wave(edit page, "Lakwa", "Bèlè")
+  page.wave("Lakwa", "Bèlè")
   page.zoom_in()
   page.tap(place("Sous"))
   expect page.tab.texts(css(".corner h2 > span")) == ["Sous"]
@@ -58,7 +57,7 @@ test "a double click on “Take advice” only takes it" {
   set_time_limit(20m)
   var page = with_sous_picked()
   double_click(edit page, "Take advice")
-  expect trip_text(page) == ["You're walking to Sous, to wave there for a ride toward Bèlè."]
+  expect page.trip_text() == ["You're walking to Sous, to wave there for a ride toward Bèlè."]
   expect page.tab.texts(css(".corner h2 > span")) == ["Sous"]
 }
 
@@ -79,12 +78,11 @@ test "a double click in the drivers' table follows a driver, and opens no market
 test "a double click that closes “You've arrived” leaves a driver followed" {
   set_time_limit(20m)
   var page = open_paused()
-  wave(edit page, "Kaskad", "Lekòl")
-  page.tab.press("d")
-  page.tab.click("Lanmou")
+  page.wave("Kaskad", "Lekòl")
+  page.pick_driver("Lanmou")
   page.toggle_pause()
   page.run(248)
-  expect trip_text(page) == ["You've arrived at Lekòl."]
+  expect page.trip_text() == ["You've arrived at Lekòl."]
   double_click(edit page, "Close your trip")
   expect page.tab.count(css(".trip")) == 0 and page.tab.texts(css(".driver h2")) == ["Lanmou"]
 }
@@ -108,7 +106,7 @@ fn press_twice(page: Showing, at: (F64, F64), habit: Habit) {
 
 fn follow_lanmou(page: Showing, habit: Habit) {
   page.tab.press("d")
-  press_twice(page, middle_of(page, "Lanmou"), habit)
+  press_twice(page, middle_of_button(page, "Lanmou"), habit)
 }
 
 // With Follow in hand, a stray tap anywhere on the map would let go of Lanmou. The quicker second
@@ -118,19 +116,19 @@ test "a second press does nothing after any button that goes away, by mouse or b
   (pause, miss) = each((0ms, 0.0), (490ms, 9.9))
   habit = Habit { pointer: each(Pointer.mouse, Pointer.finger), pause, miss }
   var page = open_paused()
-  wave(edit page, "Lakwa", "Bèlè")
+  page.wave("Lakwa", "Bèlè")
   page.take_up(:follow)
   follow_lanmou(page, habit)
-  press_twice(page, middle_of(page, "Take advice"), habit)
+  press_twice(page, middle_of_button(page, "Take advice"), habit)
   expect showing(page)
     == ["You're walking to Sous, to wave there for a ride toward Bèlè.", "Lanmou"]
-  press_twice(page, middle_of(page, "Call it off"), habit)
+  press_twice(page, middle_of_button(page, "Call it off"), habit)
   expect showing(page) == ["Lanmou"]
 
   for key in ["d", "?"] {
     page.tab.press(key)
     page.tab.focus("Close")
-    press_twice(page, middle_of(page, "Close"), habit)
+    press_twice(page, middle_of_button(page, "Close"), habit)
     expect showing(page) == ["Lanmou"]
 
     // A press outside a dialog closes it too.
@@ -143,9 +141,9 @@ test "a second press does nothing after any button that goes away, by mouse or b
   page.take_up(:market)
   for _ in 0..2 { page.tap(place("Lapè")) }
   page.take_up(:follow)
-  press_twice(page, middle_of(page, css(".toast:last-of-type button")), habit)
+  press_twice(page, middle_of_button(page, css(".toast:last-of-type button")), habit)
   expect showing(page) == ["Lanmou", "The market at Lapè has packed up."]
-  press_twice(page, middle_of(page, "Dismiss"), habit)
+  press_twice(page, middle_of_button(page, "Dismiss"), habit)
   expect showing(page) == ["Lanmou"]
 
   // Behind a notice there may be the outside of a dialog.
@@ -153,23 +151,23 @@ test "a second press does nothing after any button that goes away, by mouse or b
     page.take_up(:market)
     page.tap(place("Lapè"))
     page.tab.press(key)
-    press_twice(page, middle_of(page, "Dismiss"), habit)
+    press_twice(page, middle_of_button(page, "Dismiss"), habit)
     expect showing(page) == ["Lanmou", heading]
     page.tab.click("Close")
   }
 
   page.take_up(:wave)
-  wave(edit page, "Kaskad", "Lekòl")
+  page.wave("Kaskad", "Lekòl")
   page.tab.press("p")
   page.tab.press("f")
   expect becomes_true(1m, () => page.tab.is_visible("Close your trip"))
-  press_twice(page, middle_of(page, "Close your trip"), habit)
+  press_twice(page, middle_of_button(page, "Close your trip"), habit)
   expect showing(page) == ["Lanmou"]
 
   // This puts a corner behind the last button, and keeps it there.
   for key in ["p", "+", "+", "down"] { page.tab.press(key) }
   page.run(1)
-  at = middle_of(page, "Stop following")
+  at = middle_of_button(page, "Stop following")
   press_twice(page, at, habit)
   expect showing(page).is_empty()
   press(page, at.0, at.1, habit.pointer)
@@ -193,15 +191,15 @@ test "the map, and each button that stays, acts twice" {
   var page = open_paused()
   press_twice(page, page.pixel_of(place("Sous")), habit)
   expect showing(page) == ["You'd be there already. Pick two different corners."]
-  press_twice(page, middle_of(page, "Pause"), habit)
+  press_twice(page, middle_of_button(page, "Pause"), habit)
   expect page.tab.attribute("Pause", "aria-pressed") == "true"
 
-  press_twice(page, middle_of(page, "Zoom in"), habit)
+  press_twice(page, middle_of_button(page, "Zoom in"), habit)
   page.tab.click("Zoom out")
   page.run(1)
   expect page.tab.is_enabled("Zoom out")
 
   page.tab.press("d")
-  press_twice(page, middle_of(page, css("th button", text: "Truck")), habit)
+  press_twice(page, middle_of_button(page, css("th button", text: "Truck")), habit)
   expect page.tab.attribute(css("th", text: "Truck"), "aria-sort") == "descending"
 }

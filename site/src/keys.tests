@@ -1,7 +1,6 @@
 // The page's tests of the keys that pan and zoom.
 import test_tabs { BoundingBox, css }
-import ./asking { place, wave }
-import ./looking { Showing, open_town }
+import ./looking { Showing, open_town, place }
 
 with test_tabs
 
@@ -51,9 +50,8 @@ test "each key moves the view in the same way wherever Tab has put the focus" {
   var page = open_town()
   page.tab.press("p")
   page.speed = 0
-  wave(edit page, "Lakwa", "Bèlè")
-  page.tab.press("d")
-  page.tab.click("Lanmou")
+  page.wave("Lakwa", "Bèlè")
+  page.pick_driver("Lanmou")
   page.take_up(:market)
   page.tap(place("Lapè"))
 

@@ -1,8 +1,6 @@
 // The page's tests of where notices go.
 import test_tabs { BoundingBox, css }
-import ./app { close_road, middle_of, refund_news, ride }
-import ./asking { place, wave }
-import ./looking { Showing, open_town }
+import ./looking { Showing, middle_of_window, open_town, place, refund_news }
 
 with test_tabs
 
@@ -22,7 +20,10 @@ test "Wave can be taken up while the news of a market is showing" {
   for (width, height) in [(720, 900), (768, 954), (1100, 700), (360, 550), (640, 320)] {
     page.tab.resize(width, height)
     buttons = page.tab.bounding_boxes(css(".toolbar button"))
-    expect is_clear(page.tab.bounding_box(css(".toast")), buttons + [middle_of(width, height)])
+    expect is_clear(
+      page.tab.bounding_box(css(".toast")),
+      buttons + [middle_of_window(width, height)],
+    )
   }
 }
 
@@ -68,9 +69,8 @@ test "in any window, one notice leaves the tools and the middle clear, and the c
   var page = open_town(has_touch: each(false, true))
   cards = each(1, 2, 3)
   page.toggle_pause()
-  if cards >= 2 { wave(edit page, "Lakwa", "Bèlè") }
-  page.tab.press("d")
-  page.tab.click("Pa Gen Pwoblèm")
+  if cards >= 2 { page.wave("Lakwa", "Bèlè") }
+  page.pick_driver("Pa Gen Pwoblèm")
   page.run(10)
   open_six_markets(edit page)
   page.run(50)
@@ -86,7 +86,7 @@ test "in any window, one notice leaves the tools and the middle clear, and the c
     page.tab.resize(width, height)
     notice = page.tab.bounding_box(css(".toast"))
     fixed = page.tab.bounding_boxes(css(".signboard, .prompt, .toolbar, .zoomable-buttons"))
-      + [middle_of(width, height)]
+      + [middle_of_window(width, height)]
     taken = fixed + page.tab.bounding_boxes(css("aside .panel"))
     expect is_in_window(notice, width, height) and is_clear(notice, fixed)
     expect is_clear(notice, taken) or not has_room(notice, taken, width, height)
@@ -97,8 +97,8 @@ test "in any window, one notice leaves the tools and the middle clear, and the c
 test "in any window, a pile of notices can be read, and keeps off the tools and the zoom buttons" {
   set_time_limit(20m)
   var page = open_town(has_touch: each(false, true))
-  _ = ride(edit page, "Sitwon", "Kannòt")
-  for beside in ["Pechè", "Waf"] { close_road(edit page, "Kannòt", beside) }
+  _ = page.ride("Sitwon", "Kannòt")
+  for beside in ["Pechè", "Waf"] { page.close_road("Kannòt", beside) }
   while not page.tab.is_visible(refund_news) { page.run(1) }
   open_six_markets(edit page)
   for _ in 0..3 { page.tap(place("Kafe")) }
