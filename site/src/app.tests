@@ -219,7 +219,7 @@ test "a key that's held down acts once" {
     page.tab.key_down(key)
     for _ in 0..3 {
       page.tab.key_repeat(key)
-      expect page.tab.attribute(button, "aria-pressed") == "true"
+      expect page.is_pressed(button)
     }
 
     page.tab.key_up(key)

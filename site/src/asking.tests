@@ -172,8 +172,7 @@ test "the map names markets, flowering trees, and the corners on each open card"
 
   page.tap(place("Sous"))
   expect page.names(".on-card") == ["Bèl Vi", "Bèlè", "Kakawo", "Limyè", "Sous", "Tèt Mòn"]
-  (box, (x, y)) =
-    (page.tab.bounding_box(css(".names li", text: "Sous")), page.pixel_of(place("Sous")))
+  (box, (x, y)) = (page.name_box("Sous"), page.pixel_of(place("Sous")))
   expect (box.x + box.width / 2 - x).abs() < 1 and 0 < box.y - y < 20
 
   // A name doesn't get in the way of a tap.

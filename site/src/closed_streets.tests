@@ -1,8 +1,8 @@
-// The page's tests of how a closed street looks.
+// The page's tests of closed streets.
 import shading { Vec2, vec2 }
 import test_tabs { TestColor, css }
 import ./city { corner_named }
-import ./liveries
+import ./helpers { driver_named }
 import ./looking { Showing, from_sous, is_like, is_unchanged, open_paused, open_town, place, road }
 import ./scene/roads { Road }
 
@@ -99,6 +99,23 @@ test "the arrows of a followed driver's round don't march through a barrier" {
   expect not has_arrows(page, road("Toutrèl", "Ti Zwazo"))
 }
 
+test "a truck that's shut in puts its riders off, and its card shows their fares going back" {
+  set_time_limit(20m)
+  var page = open_paused()
+  truck = page.twin.town.drivers[driver_named("Lanmou")].truck
+  expect (truck.corner, truck.progress) == (corner_named("Lalin"), 0)
+  expect truck.riders.map(rider => rider.fare).sorted() == [1, 1, 1, 1, 1, 3]
+  page.pick_driver("Lanmou")
+  page.take_up(:barrier)
+  expect page.tab.texts(css(".driver dd"))[..2] == ["6 of 8", "29"]
+
+  for beside in ["Bèlè", "Solèy", "Ti Zwazo"] { page.close_road("Lalin", beside) }
+  page.toggle_pause()
+  page.run(10)
+  expect page.tab.texts(css(".driver p")) == ["Shut in at Lalin, with a barrier on every side."]
+  expect page.tab.texts(css(".driver dd"))[..2] == ["0 of 8", "21"]
+}
+
 // ## Letting a truck through
 
 // Whether a plank stands upright beside each post.
@@ -119,8 +136,7 @@ test "the planks stand open for Piti Piti, which had set off for the bridge, and
   page.toggle_pause()
   figures = page.tab.texts(css(".signboard dd"))
   expect figures[0] == "13:20" and figures[4] == "376"
-  id = page.twin.town.drivers.find_where(one => liveries.of(one.truck.driver).motto == "Piti Piti")
-    else panic("no such driver")
+  id = driver_named("Piti Piti")
   expect road("Sous", "Jalouzi").distance(page.twin.scene.vehicles[id].pose.at) < roads.half_width
 
   bridge = road("Kaskad", "Sous")

@@ -192,7 +192,7 @@ test "the map, and each button that stays, acts twice" {
   press_twice(page, page.pixel_of(place("Sous")), habit)
   expect showing(page) == ["You'd be there already. Pick two different corners."]
   press_twice(page, middle_of_button(page, "Pause"), habit)
-  expect page.tab.attribute("Pause", "aria-pressed") == "true"
+  expect page.is_pressed("Pause")
 
   press_twice(page, middle_of_button(page, "Zoom in"), habit)
   page.tab.click("Zoom out")

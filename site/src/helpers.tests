@@ -1,14 +1,20 @@
-// Helpers for any test: corners and streets by their names, and running a town. Those for the page
-// are in looking.tests. One that sets a type's own fields has to be in that type's tests, so
+// Helpers for any test: finding things by their names, and running a town. Those for the page are
+// in looking.tests. One that sets a type's own fields has to be in that type's tests, so
 // town.tests, driver.tests and person.tests each share a few more.
 import ./city { CornerId, StreetId }
 import ./clock { opening_tick, ticks_per_second }
+import ./liveries { Livery }
+import ./purses { DriverId }
 import ./town { Town }
 
 pub fn at(name: Str) -> CornerId { city.corner_named(name) }
 
 pub fn street_from(from: Str, to: Str) -> StreetId {
   city.street_between(at(from), at(to)) else panic("there's no street from {from} to {to}")
+}
+
+pub fn driver_named(motto: Str) -> DriverId {
+  Livery.all.find_where(livery => livery.motto == motto) else panic("no truck is called {motto}")
 }
 
 // The town as the page opens. The page's own has the first seed.

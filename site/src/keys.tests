@@ -7,7 +7,7 @@ with test_tabs
 // Where Kaskad's name is across the window, which shows how the view has moved.
 fn view_of(edit page: Showing) -> F64 {
   page.run(1)
-  box = page.tab.bounding_box(css(".names li", text: "Kaskad"))
+  box = page.name_box("Kaskad")
   (box.x + box.width / 2).round()
 }
 
@@ -39,7 +39,7 @@ fn tour(edit page: Showing) -> List<BoundingBox> {
   for key in ["+", "left", "down", "-", "+", "0"] {
     page.tab.press(key)
     page.run(1)
-    seen.push(page.tab.bounding_box(css(".names li", text: "Kaskad")))
+    seen.push(page.name_box("Kaskad"))
   }
 
   seen

@@ -225,10 +225,19 @@ pub const refund_news = "A barrier ended your ride, so you got 3 coins back."
 
 pub fn Showing.prompt(self) -> Text { @tab.texts(css(".prompt")).join("") }
 
+pub fn Showing.is_pressed(self, button: Str) -> Bool {
+  @tab.attribute(button, "aria-pressed") == "true"
+}
+
 pub fn Showing.trip_text(self) -> List<Text> { @tab.texts(css(".trip p, .advice > *")) }
 
 pub fn Showing.names(self, selector: Str = ".names li") -> List<Text> {
   @tab.texts(css(selector)).sorted()
+}
+
+// Where a corner's name is on the map.
+pub fn Showing.name_box(self, name: Str) -> BoundingBox {
+  @tab.bounding_box(css(".names li", text: name))
 }
 
 // The camera keeps a followed truck in the middle of the window, so that has to be left clear.

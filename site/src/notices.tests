@@ -14,7 +14,7 @@ test "Wave can be taken up while the news of a market is showing" {
   page.take_up(:market)
   page.tap(place("Lapè"))
   page.take_up(:wave)
-  expect page.tab.attribute("Wave", "aria-pressed") == "true"
+  expect page.is_pressed("Wave")
   expect page.tab.is_visible("A market has opened at Lapè.")
 
   for (width, height) in [(720, 900), (768, 954), (1100, 700), (360, 550), (640, 320)] {

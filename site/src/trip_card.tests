@@ -1,7 +1,7 @@
-// The page's tests of the two buttons that take the viewer off the streets.
+// The page's tests of the trip's card, and of its two buttons that take the viewer off the streets.
 import shading { vec2 }
 import test_tabs { css }
-import ./looking { Showing, is_like, open_paused, place }
+import ./looking { Showing, is_like, open_paused, open_town, place }
 import ./town { viewer }
 
 with test_tabs
@@ -95,6 +95,23 @@ test "on arriving there's only the close button, and the parasol goes with the c
   expect page.tab.count(css(".trip")) == 0 and not page.has_parasol("Lekòl")
 }
 
+test "a fresh wave is refused while the viewer is aboard, and leaves their card as it was" {
+  set_time_limit(20m)
+  var page = open_town()
+  page.wave("Kannòt", "Bèlè")
+  page.run(10)
+  page.toggle_pause()
+  card: List<Text> = ["5 coins", "You're aboard Pa Gen Pwoblèm, as far as Klòch."]
+  expect page.tab.texts(css(".trip small, .trip p")) == card
+
+  page.tap(place("Sous"))
+  expect page.tab.texts(css(".corner h2 > span")) == ["Sous"]
+  page.tap(place("Lekòl"))
+  expect page.tab.texts(css(".toast span")) == ["You're still on board. Wait for your stop."]
+  expect page.tab.count(css(".corner")) == 0
+  expect page.tab.texts(css(".trip small, .trip p")) == card
+}
+
 // Whether all of a button is in the part of the cards that shows without scrolling.
 fn is_in_reach(page: Showing, label: Str) -> Bool {
   (button, cards) = (page.tab.bounding_box(label), page.tab.bounding_box(css("aside")))
@@ -115,7 +132,7 @@ test "with three cards up on a small phone, calling off leaves the other two" {
 
   page.call_off()
   expect page.tab.texts(css("aside h2 > span")) == ["Sous", "Lanmou"]
-  expect page.tab.count(css(".trip")) == 0 and page.tab.attribute("Wave", "aria-pressed") == "true"
+  expect page.tab.count(css(".trip")) == 0 and page.is_pressed("Wave")
   page.check_panels(360, 550)
 
   // This brings back the view that the twin has.

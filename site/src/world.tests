@@ -1,7 +1,7 @@
 // The page's tests trust the scene to say where things are. These hold the scene to the town.
 import shading { Vec2, vec2 }
 import ./city { corner_named }
-import ./helpers { run_seconds, street_from }
+import ./helpers { run_seconds, run_ticks, street_from }
 import ./liveries
 import ./report
 import ./scene/roads { place_of }
@@ -96,6 +96,33 @@ test "the viewer hears of their own refund once, and of nobody else's" {
 
 fn wave(edit world: World, from: Str, to: Str) {
   for name in [from, to] { _ = tap(edit world, place_of(corner_named(name))) }
+}
+
+// This is the first ride in README.md.
+test "a wave at Kaskad for Bèlè in the first minute boards in 11 seconds, and arrives in 32" {
+  set_time_limit(2m)
+  var unvisited = widescreen()
+  for _ in 0..=60 {
+    var world = copy unvisited
+    wave(edit world, "Kaskad", "Bèlè")
+    var town = copy world.town
+    waved_at = town.tick
+    while town.people[viewer].doing is :waving(_) { town.step() }
+    driver = town.driver_of(viewer) else panic("no truck came")
+    expect town.drivers[driver].truck.corner == corner_named("Kaskad")
+    expect town.tick <= waved_at + 110
+    run_ticks(edit town, waved_at + 320 - town.tick)
+    expect report.trip(town)?.news == "You've arrived at Bèlè."
+
+    for _ in 0..10 { unvisited.step(0.1, 1) }
+  }
+}
+
+test "the trip's card warns a viewer who couldn't pay the highest fare" {
+  expect report.trip(waving_at_opening("Lanbi", "Bèlè", coins: 2))?.news
+    == "You're waving at Lanbi, but may be short of the fare. Any market will pay you."
+  expect report.trip(waving_at_opening("Lanbi", "Bèlè", coins: 3))?.news
+    == "You're waving at Lanbi, for a truck with room that's heading toward Bèlè."
 }
 
 fn advice_of(town: Town) -> Text? { try report.trip(town)?.advice }
