@@ -357,7 +357,7 @@ test "a wave at Ti Zwazo for Vaniy gets there, and never by way of the dead end 
   expect page.tab.has_text(css(".trip p"), "You're waving at Ti Zwazo")
 
   for _ in 0..150 {
-    if page.twin.town.people[viewer].doing == :idle { break }
+    if page.twin.town.people[viewer].doing == :arrived { break }
     page.run(5)
     expect not page.tab.has_text(css(".trip p"), "Kolibri")
   }

@@ -146,7 +146,7 @@ test "the viewer takes advice, walks there, waits, rides, and closes the card on
   expect page.trip_text().size == 1 and page.tab.has_text(css(".trip p"), "You're aboard")
   expect not page.tab.is_visible("Close your trip")
 
-  while page.twin.town.people[viewer].doing != :idle { page.run(5) }
+  while page.twin.town.people[viewer].doing != :arrived { page.run(5) }
   expect page.trip_text() == ["You've arrived at Bèlè."]
   page.tab.click("Close your trip")
   page.twin.apply(:close_trip)

@@ -90,9 +90,9 @@ test "no market pays a viewer who has called off, until they wave again" {
 test "a market pays a viewer who has arrived only if they haven't left" {
   var town = waving_at_opening("Kaskad", "Lekòl")
   run_ticks(edit town, 247)
-  expect town.people[viewer].doing != :idle
+  expect town.people[viewer].doing != :arrived
   town.step()
-  expect town.people[viewer].doing == :idle and coins(town) == 7
+  expect town.people[viewer].doing == :arrived and coins(town) == 7
 
   has_left = each(false, true)
   if has_left { town.call_off() }

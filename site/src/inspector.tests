@@ -177,7 +177,7 @@ fn Journey.new(person: Person) -> Journey { Journey { destination: person.destin
 // A journey ends when someone arrives, or when their destination changes.
 fn Inspector.follow_journeys(edit self) {
   for id, person in @town.people {
-    if person.doing is :resting(_) | :idle or person.destination() != @journeys[id].destination {
+    if person.doing is :resting(_) | :arrived or person.destination() != @journeys[id].destination {
       @journeys[id] = Journey.new(person)
       if person.doing == :riding { @tally.markets_moved_while_aboard += 1 }
     }
@@ -236,7 +236,7 @@ fn check_alighting(before: Town, after: Town, id: DriverId) {
     person = after.people[rider.id]
     expect now.progress == 0 and person.corner == now.corner
     if is_bound_for(before, rider, now.corner) {
-      expect person.doing is :resting(_) | :idle or before.people[rider.id].has_called_off
+      expect person.doing is :resting(_) | :arrived or before.people[rider.id].has_called_off
     } else {
       expect rider.stop == now.corner or not within_reach(now.corner, before.closed).has(rider.stop)
     }
@@ -326,7 +326,7 @@ fn is_free_to_wave(person: Person, corner: CornerId) -> Bool {
 
     // They've changed trucks, and `check_alighting` has seen where they got off.
     :riding => true
-    :idle | :away => false
+    :arrived | :away => false
   }
 }
 
@@ -382,7 +382,7 @@ fn check_purses(before: Town, after: Town, fares: [Payment], refunds: [Payment])
 fn is_selling(id: Int, person: Person, markets: [CornerId]) -> Bool {
   is_there = match person.doing {
     :resting(_) => person.errand == :to_market
-    :idle | :waving(_) | :riding => id == viewer
+    :arrived | :waving(_) | :riding => id == viewer
     :walking(_, _) | :away => false
   }
 

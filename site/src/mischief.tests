@@ -141,7 +141,7 @@ test "the rules hold through two days in which the viewer takes advice" {
   seed = each(1..=4)
   var inspector = Inspector.new(seed), rng = random.new(seed)
   while inspector.town.tick < 2 * ticks_per_day {
-    if inspector.town.people[viewer].doing == :idle or rng.below(100) == 0 {
+    if inspector.town.people[viewer].doing == :arrived or rng.below(100) == 0 {
       inspector.meddle(:wave(any_corner(edit rng), any_corner(edit rng)))
     }
 

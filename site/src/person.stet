@@ -9,26 +9,26 @@ import ./ways { next_on_foot, walking_distance }
 // Nobody waits for a truck to save a walk of fewer paces than this.
 const short_walk = 260
 
-// People glance round for a truck at any corner, and wait far longer at a stop that they've chosen.
+// People glance round for a truck at any corner, and wait far longer at one that they've chosen.
 const glance_ticks = 3 * ticks_per_second
-const stop_ticks = 36 * ticks_per_second
+const wait_ticks = 36 * ticks_per_second
 
 // Only the viewer goes visiting.
 pub type Errand = to_market | to_home | visiting(CornerId)
 
-// Only the viewer is ever `idle`, where they've arrived, or `away` from the streets.
+// Only the viewer stays where they've `arrived`, or is `away` from the streets.
 pub type Doing =
   | resting(ticks_left: Int)
   | walking(street: StreetId, progress: Int)
   | waving(ticks_left: Int)
   | riding
-  | idle
+  | arrived
   | away
 
-// `corner` is the last one that they were at, and `stop` is where they mean to wait for a truck.
-// Only the viewer keeps track of where they were last `set_down_at` on this trip, and only the
-// viewer `is_advised`, from taking advice until they ride or give up. A viewer who `has_called_off`
-// their trip is away, or will be when their ride ends.
+// `corner` is the last one that they were at, and `waits_at` is where they mean to wait for a
+// truck. Only the viewer keeps track of where they were last `set_down_at` on this trip, and only
+// the viewer `is_advised`, from taking advice until they ride or give up. A viewer who
+// `has_called_off` their trip is away, or will be when their ride ends.
 pub type Person {
   pub readonly home: CornerId,
   pub readonly market: CornerId,
@@ -36,7 +36,7 @@ pub type Person {
   pub readonly corner: CornerId,
   pub readonly errand: Errand = :to_home,
   pub readonly doing: Doing,
-  pub readonly stop: CornerId? = none,
+  pub readonly waits_at: CornerId? = none,
   pub readonly set_down_at: CornerId? = none,
   pub readonly is_advised: Bool = false,
   pub readonly has_called_off: Bool = false,
@@ -72,18 +72,18 @@ pub fn Person.new(home: CornerId, market: CornerId, edit rng: Rng) -> Person {
 }
 
 // The viewer, before they've come out into the street.
-pub fn Person.bystander() -> Person {
+pub fn Person.viewer_away() -> Person {
   Person { home: 0, market: 0, pace: 3, corner: 0, doing: :away }
 }
 
 // The viewer, waving for a ride. If none comes, they set off on foot as anyone would.
-pub fn Person.visitor(corner: CornerId, destination: CornerId) -> Person {
+pub fn Person.viewer_waving(corner: CornerId, destination: CornerId) -> Person {
   Person {
-    ..Person.bystander(),
+    ..Person.viewer_away(),
     corner,
     errand: :visiting(destination),
-    doing: :waving(stop_ticks),
-    stop: corner,
+    doing: :waving(wait_ticks),
+    waits_at: corner,
   }
 }
 
@@ -109,28 +109,29 @@ pub fn Person.here(self) -> CornerId? {
   match @doing {
     :waving(_) => @corner
     :walking(street, _) => city.streets[street].other_end(@corner)
-    :resting(_) | :riding | :idle | :away => none
+    :resting(_) | :riding | :arrived | :away => none
   }
 }
 
 pub fn Person.advised_corner(self) -> CornerId? {
-  if @is_advised { @stop } else { none }
+  if @is_advised { @waits_at } else { none }
 }
 
 pub fn Person.is_at_market(self) -> Bool { @errand == :to_market and @doing is :resting(_) }
 
 // Whether the next corner where someone may wave is at most this long a walk from their
-// destination. They wave at their stop, or with none, wherever there's more than a short walk left.
+// destination. They wave where they mean to wait, or else wherever there's more than a short walk
+// left.
 spec fn Person.looks_within(self, paces: Int) -> Bool {
   match @doing {
     :waving(_) => walking_distance(@corner, @destination()) <= paces
-    :walking(street, _) => if @stop is some(stop) {
-      walking_distance(stop, @destination()) <= paces
+    :walking(street, _) => if @waits_at is some(corner) {
+      walking_distance(corner, @destination()) <= paces
     } else {
       to_go = walking_distance(city.streets[street].other_end(@corner), @destination())
       to_go <= paces or to_go < short_walk
     }
-    :resting(_) | :riding | :idle | :away => true
+    :resting(_) | :riding | :arrived | :away => true
   }
 }
 
@@ -143,8 +144,10 @@ pub fn Person.step(edit self, around: Surroundings, edit rng: Rng) {
   }
 
   // Whoever is walking to an advised corner waves nowhere else, and has 36 seconds there.
-  claim if old @is_advised and old @doing is :walking(_, _) and old @stop is some(stop) {
-    @is_advised and @stop == stop and if @doing is :waving(left) { @corner == stop and left == 360 }
+  claim if old @is_advised and old @doing is :walking(_, _) and old @waits_at is some(corner) {
+    @is_advised
+      and @waits_at == corner
+      and if @doing is :waving(left) { @corner == corner and left == 360 }
   }
 
   match @doing {
@@ -155,19 +158,19 @@ pub fn Person.step(edit self, around: Surroundings, edit rng: Rng) {
     :walking(street, progress) if progress + @pace < city.streets[street].length =>
       @doing = :walking(street, progress + @pace)
     :walking(street, _) => @reach(city.streets[street].other_end(@corner), around, edit rng)
-    :riding | :idle | :away => {}
+    :riding | :arrived | :away => {}
   }
 }
 
 // The viewer finishes any street that they're on, and then makes for this corner.
-pub fn Person.wait_at(edit self, stop: CornerId) {
+pub fn Person.wait_at(edit self, corner: CornerId) {
   proved require @errand is :visiting(_) and not @has_called_off
-  claim @advised_corner() == stop and @destination() == old @destination()
-  claim @looks_within(walking_distance(stop, @destination()))
+  claim @advised_corner() == corner and @destination() == old @destination()
+  claim @looks_within(walking_distance(corner, @destination()))
 
-  (@stop, @is_advised) = (stop, true)
+  (@waits_at, @is_advised) = (corner, true)
   if @doing is :waving(_) {
-    @doing = if @corner == stop { :waving(stop_ticks) } else { walk(@corner, stop) }
+    @doing = if @corner == corner { :waving(wait_ticks) } else { walk(@corner, corner) }
   }
 }
 
@@ -175,13 +178,13 @@ pub fn Person.wait_at(edit self, stop: CornerId) {
 pub fn Person.call_off(edit self) {
   claim @has_called_off and @destination() == old @destination()
 
-  (@has_called_off, @stop, @is_advised) = (true, none, false)
+  (@has_called_off, @waits_at, @is_advised) = (true, none, false)
   if @doing != :riding { @doing = :away }
 }
 
 pub fn Person.get_on(edit self, stop: CornerId) {
   @memories.picked_up(@corner, stop)
-  (@doing, @stop, @is_advised) = (:riding, none, false)
+  (@doing, @waits_at, @is_advised) = (:riding, none, false)
 }
 
 // Someone who's still far from where they're going looks for a second ride.
@@ -191,17 +194,17 @@ pub fn Person.get_off(edit self, corner: CornerId, around: Surroundings, edit rn
 
   // Nobody doubles back for it, to a corner that's a longer walk from their destination.
   claim @looks_within(walking_distance(corner, @destination()))
-  claim if @stop is some(next) {
+  claim if @waits_at is some(next) {
     walking_distance(next, @destination()) <= walking_distance(corner, @destination())
   }
 
   if @errand is :visiting(_) { @set_down_at = corner }
   if @has_called_off {
-    (@corner, @doing, @stop) = (corner, :away, none)
+    (@corner, @doing, @waits_at) = (corner, :away, none)
     return
   }
 
-  @stop = @memories.best_corner(corner, @destination(), is_onward_only: true)
+  @waits_at = @memories.best_corner(corner, @destination(), is_onward_only: true)
   @reach(corner, around, edit rng)
 }
 
@@ -216,7 +219,7 @@ pub fn Person.change_market(edit self, market: CornerId) {
 
   if @doing is :resting(left) { @doing = :resting(left / 4) }
   if @errand == :to_market {
-    @stop = none
+    @waits_at = none
     is_near = walking_distance(@corner, market) < short_walk
     if @doing is :waving(_) and is_near { @doing = walk(@corner, market) }
   }
@@ -229,9 +232,9 @@ fn Person.set_out(edit self, around: Surroundings, edit rng: Rng) {
   proved require @doing is :resting(_)
 
   (@errand, @is_advised) = (if @errand == :to_home { :to_market } else { :to_home }, false)
-  @stop = @memories.best_corner(@corner, @destination())
-  if @stop is none {
-    @stop = if @corner == @market { @market } else { @brightest_corner(around) }
+  @waits_at = @memories.best_corner(@corner, @destination())
+  if @waits_at is none {
+    @waits_at = if @corner == @market { @market } else { @brightest_corner(around) }
   }
 
   @reach(@corner, around, edit rng)
@@ -249,23 +252,23 @@ fn Person.reach(edit self, corner: CornerId, around: Surroundings, edit rng: Rng
   proved require not @has_called_off
 
   to_go = walking_distance(corner, @destination())
-  if to_go < short_walk and not @is_advised { @stop = none }
+  if to_go < short_walk and not @is_advised { @waits_at = none }
 
   doing: Doing = if to_go == 0 {
     @rest(around, edit rng)
-  } else if @stop == corner {
-    :waving(if @is_advised { stop_ticks } else { stop_ticks + rng.below(stop_ticks / 4) })
-  } else if @stop is none and to_go >= short_walk {
+  } else if @waits_at == corner {
+    :waving(if @is_advised { wait_ticks } else { wait_ticks + rng.below(wait_ticks / 4) })
+  } else if @waits_at is none and to_go >= short_walk {
     :waving(glance_ticks + around.blossom[corner] + rng.below(glance_ticks))
   } else {
-    walk(corner, @stop else @destination())
+    walk(corner, @waits_at else @destination())
   }
 
   (@corner, @doing) = (corner, doing)
 }
 
 fn Person.rest(self, around: Surroundings, edit rng: Rng) -> Doing {
-  if @errand is :visiting(_) { return :idle }
+  if @errand is :visiting(_) { return :arrived }
 
   most_seconds = if @errand == :to_home and around.is_night { 70 } else { 26 }
   :resting(rng.between(6, most_seconds) * ticks_per_second + rng.below(ticks_per_second))
@@ -274,8 +277,8 @@ fn Person.rest(self, around: Surroundings, edit rng: Rng) -> Doing {
 fn Person.give_up(edit self) {
   proved require @doing is :waving(_)
 
-  if @stop == @corner { @memories.let_down(@corner) }
-  (@stop, @doing, @is_advised) = (none, walk(@corner, @destination()), false)
+  if @waits_at == @corner { @memories.let_down(@corner) }
+  (@waits_at, @doing, @is_advised) = (none, walk(@corner, @destination()), false)
 }
 
 fn walk(from: CornerId, to: CornerId) -> Doing {
@@ -283,6 +286,6 @@ fn walk(from: CornerId, to: CornerId) -> Doing {
     some(next) => :walking(city.street_between(from, next) else panic("a walk has a gap"), 0)
 
     // Their market has moved to the very corner where they were waving.
-    none => :resting(stop_ticks)
+    none => :resting(wait_ticks)
   }
 }

@@ -60,7 +60,7 @@ pub fn trip(town: Town) -> Trip? {
     coins,
     advice: words,
     can_take_advice: advice is not none,
-    has_arrived: you.doing == :idle,
+    has_arrived: you.doing == :arrived,
     is_called_off: you.has_called_off,
     named,
   }

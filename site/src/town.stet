@@ -102,7 +102,7 @@ spec fn is_nobody_poorer(before: Purses, after: Purses) -> Bool {
 // for any ride, unless the till is empty.
 spec fn is_viewer_paid(town: Town) -> Bool {
   you = town.people[viewer]
-  if you.doing is :waving(_) | :idle and town.markets.has(you.corner) and town.money.till > 0 {
+  if you.doing is :waving(_) | :arrived and town.markets.has(you.corner) and town.money.till > 0 {
     every fare: Fare { town.money.riders[viewer] >= fare }
   }
 }
@@ -118,7 +118,9 @@ proof fn no_second_truck(town: Town, id: RiderId, own: DriverId, other: DriverId
 }
 
 pub fn Town.new(seed: Int) -> Town {
-  var rng = random.new(seed), people: List<Person> = [Person.bystander()], drivers = List<Driver>()
+  var rng = random.new(seed)
+  var people: List<Person> = [Person.viewer_away()]
+  var drivers = List<Driver>()
   for id in 1..purses.rider_count {
     home = choose_home(edit rng)
     people.push(Person.new(home, first_markets[id % first_markets.size], edit rng))
@@ -188,7 +190,7 @@ pub fn Town.toggle_street(edit self, street: StreetId) -> Bool {
 pub fn Town.wave_down(edit self, corner: CornerId, destination: CornerId) {
   if @people[viewer].doing == :riding { fail Refusal.already_riding }
   if corner == destination { fail Refusal.already_there }
-  @people[viewer] = Person.visitor(corner, destination)
+  @people[viewer] = Person.viewer_waving(corner, destination)
   if @is_selling(viewer) { @money.earn(viewer) }
 }
 
@@ -432,7 +434,12 @@ fn Town.take_turn(edit self, id: DriverId, calls: [Call], around: Surroundings) 
 // The viewer has no market of their own, and sells at any where they stop.
 fn Town.is_selling(self, id: RiderId) -> Bool {
   person = @people[id]
-  has_stall = if id == viewer { person.doing is :waving(_) | :idle } else { person.is_at_market() }
+  has_stall = if id == viewer {
+    person.doing is :waving(_) | :arrived
+  } else {
+    person.is_at_market()
+  }
+
   has_stall and @markets.has(person.corner)
 }
 

@@ -27,7 +27,7 @@ const lasiren: DriverId = 7
 // Lasirèn is about to leave Kaskad for Lekòl. Every other truck is shut in at Lanbi.
 fn about_to_leave_kaskad() -> Town {
   var town = Town.new(1)
-  for edit person in town.people { person = Person.bystander() }
+  for edit person in town.people { person = Person.viewer_away() }
   for id in 0..purses.driver_count { town.drivers[id] = driver_on_round(id, "Lanbi", []) }
   close_road(edit town, "Lanbi", "Pechè")
   town.drivers[lasiren] = driver_on_round(lasiren, "Kaskad", ["Sous", "Jalouzi", "Lekòl"])
@@ -144,7 +144,7 @@ const seller: RiderId = 1
 // Bèlè. The other trucks are at Tèt Mòn, well out of the way.
 fn just_boarded(corner: Str, route: [Str]) -> Town {
   var town = Town.new(1)
-  for edit person in town.people { person = Person.bystander() }
+  for edit person in town.people { person = Person.viewer_away() }
   for id in 0..purses.driver_count { town.drivers[id] = driver_on_round(id, "Tèt Mòn", []) }
   town.drivers[lasiren] = driver_on_round(lasiren, corner, route)
   town.people[seller] = waving_for_market(corner, "Bèlè")
@@ -339,7 +339,7 @@ test "the viewer waves down a ride from a busy stop, pays for it and gets there"
   expect town.driver_of(viewer) is not none and town.money.riders[viewer] < 8
   expect town.wave_down(start, destination) fails Refusal.already_riding
   run_seconds(edit town, 60)
-  expect town.people[viewer].doing == :idle and town.people[viewer].corner == destination
+  expect town.people[viewer].doing == :arrived and town.people[viewer].corner == destination
 
   // It's a market, so the viewer has earned the fare back.
   expect town.money.riders[viewer] == 8
@@ -349,7 +349,7 @@ test "a viewer with no fare is paid by a market where they stop to wave on the w
   var town = Town.new(1)
   while town.money.riders[viewer] > 0 {
     town.wave_down(corner_named("Kaskad"), corner_named("Lekòl"))
-    while town.people[viewer].doing != :idle { town.step() }
+    while town.people[viewer].doing != :arrived { town.step() }
   }
 
   town.wave_down(corner_named("Pechè"), corner_named("Limyè"))

@@ -77,7 +77,7 @@ test "on arriving there's only the close button, and the parasol goes with the c
   var page = open_paused()
   page.wave("Kaskad", "Lekòl")
   page.toggle_pause()
-  while page.twin.town.people[viewer].doing != :idle {
+  while page.twin.town.people[viewer].doing != :arrived {
     expect page.tab.is_visible("Call it off")
     page.run(4)
   }

@@ -54,7 +54,7 @@ pub fn World.apply(edit self, input: Input) -> ignorable Text? {
     :take_up(tool) => @hand.take_up(tool)
     :take_advice => @town.take_advice()
     :call_off => @town.call_off()
-    :close_trip => if @town.people[viewer].doing == :idle { @town.call_off() }
+    :close_trip => if @town.people[viewer].doing == :arrived { @town.call_off() }
     :tap(at) => {
       @aim(at)
       if @hand.tool is :wave | :follow { @is_tracking = true }

@@ -60,8 +60,8 @@ test "walkers are as far along their streets as they've come, and riders are out
       :waving(_) =>
         expect figure.waving > 0.9 and (figure.at - place_of(person.corner)).length() < 75
       :riding | :away => expect figure.presence == 0
-      :resting(_) | :idle =>
-        expect (figure.presence == 1) == (person.is_at_market() or person.doing == :idle)
+      :resting(_) | :arrived =>
+        expect (figure.presence == 1) == (person.is_at_market() or person.doing == :arrived)
     }
   }
 }
@@ -202,7 +202,7 @@ test "neither calling off nor closing the card changes the tool, the pick or who
   var world = widescreen()
   wave(edit world, "Kaskad", "Lekòl")
   input = each(Input.call_off, Input.close_trip)
-  while input == :close_trip and world.town.people[viewer].doing != :idle { world.step(0.1, 1) }
+  while input == :close_trip and world.town.people[viewer].doing != :arrived { world.step(0.1, 1) }
   world.apply(:follow(4))
   if each(false, true) { world.apply(:take_up(:barrier)) } else { _ = tap(edit world, place_of(0)) }
   hand = world.hand

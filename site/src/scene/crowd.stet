@@ -60,7 +60,7 @@ pub fn follow(
 }
 
 fn is_outdoors(person: Person) -> Bool {
-  person.doing is :walking(_, _) | :waving(_) | :idle or person.is_at_market()
+  person.doing is :walking(_, _) | :waving(_) | :arrived or person.is_at_market()
 }
 
 fn place_for(person: Person, luck: F32, lead: F32) -> Vec2 {

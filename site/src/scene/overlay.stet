@@ -16,7 +16,7 @@ import ./roads { Road }
 import ./scene { Scene }
 import ./signals { Bubble, Coin }
 import ./taptaps { TapTap }
-import ./visitor
+import ./viewer_signs
 
 pub fn draw(edit pass: RenderPass, scene: Scene, town: Town, hand: Hand, light: Daylight) {
   trucks = scene.trucks(town)
@@ -81,16 +81,22 @@ fn draw_hand(edit pass: RenderPass, hand: Hand, trucks: [TapTap], light: Dayligh
 
 fn draw_viewer(edit pass: RenderPass, scene: Scene, town: Town, light: Daylight) {
   (you, parasol) = (town.people[viewer], scene.parasol(town) else return)
-  if you.doing != :idle {
-    layer(edit pass, [roads.place_of(you.destination())], visitor.quad, visitor.paint_flag, light)
+  if you.doing != :arrived {
+    layer(
+      edit pass,
+      [roads.place_of(you.destination())],
+      viewer_signs.quad,
+      viewer_signs.paint_flag,
+      light,
+    )
   }
 
   // The signpost stands to one side, where the parasol won't hide it.
   if (you.advised_corner() else town.advice()?.corner) is some(corner) {
-    ring = Ring { at: roads.place_of(corner), radius: 44, color: visitor.green }
+    ring = Ring { at: roads.place_of(corner), radius: 44, color: viewer_signs.green }
     layer(edit pass, [ring], Ring.quad, Ring.paint, light)
-    layer(edit pass, [ring.at - vec2(44, 0)], visitor.quad, visitor.paint_signpost, light)
+    layer(edit pass, [ring.at - vec2(44, 0)], viewer_signs.quad, viewer_signs.paint_signpost, light)
   }
 
-  layer(edit pass, [parasol], visitor.quad, visitor.paint_parasol, light)
+  layer(edit pass, [parasol], viewer_signs.quad, viewer_signs.paint_parasol, light)
 }
