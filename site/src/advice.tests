@@ -164,7 +164,7 @@ test "a day after the page opens, over half of those who take advice board at th
     advice = town.advice() else continue
     town.take_advice()
     taken += 1
-    while town.people[viewer].is_advised { town.step() }
+    while town.people[viewer].is_advised() { town.step() }
     you = town.people[viewer]
     if you.doing == :riding and you.corner == advice.corner { boarded += 1 }
   }

@@ -236,7 +236,7 @@ fn check_alighting(before: Town, after: Town, id: DriverId) {
     person = after.people[rider.id]
     expect now.progress == 0 and person.corner == now.corner
     if is_bound_for(before, rider, now.corner) {
-      expect person.doing is :resting(_) | :arrived or before.people[rider.id].has_called_off
+      expect person.doing is :resting(_) | :arrived or before.people[rider.id].has_called_off()
     } else {
       expect rider.stop == now.corner or not within_reach(now.corner, before.closed).has(rider.stop)
     }

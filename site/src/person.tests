@@ -105,7 +105,7 @@ test "someone who's set down on the way goes on from there, and not back for the
 test "someone who hasn't ridden yet still walks back to a corner that they remember" {
   var person = bound_for_kafe("Lekòl")
   step_until(edit person, bare, is_waving)
-  expect person.corner == at("Bèlè") and person.waits_at == at("Bèlè")
+  expect person.corner == at("Bèlè") and person.waits_at == :chosen(at("Bèlè"))
 }
 
 test "someone who's set down passes over a favorite corner behind them, for one that's ahead" {
@@ -115,7 +115,7 @@ test "someone who's set down passes over a favorite corner behind them, for one 
   step_until(edit person, bare, is_waving)
   expect person.memories.best_corner(at("Lekòl"), at("Kafe")) == at("Bèlè")
   ride_to(edit person, "Lekòl")
-  expect person.waits_at == at("Kakawo")
+  expect person.waits_at == :chosen(at("Kakawo"))
 }
 
 test "someone who's set down at a corner that they remember waits there" {
@@ -123,7 +123,7 @@ test "someone who's set down at a corner that they remember waits there" {
   person.memories.picked_up(at("Lekòl"), at("Kafe"))
   step_until(edit person, bare, is_waving)
   ride_to(edit person, "Lekòl")
-  expect is_waving(person) and person.waits_at == at("Lekòl")
+  expect is_waving(person) and person.waits_at == :chosen(at("Lekòl"))
 }
 
 test "someone who's set down may go on to a corner that's an equal walk from their destination" {

@@ -61,7 +61,7 @@ pub fn trip(town: Town) -> Trip? {
     advice: words,
     can_take_advice: advice is not none,
     has_arrived: you.doing == :arrived,
-    is_called_off: you.has_called_off,
+    is_called_off: you.has_called_off(),
     named,
   }
 }
@@ -77,12 +77,12 @@ fn trip_news(town: Town, edit named: List<CornerId>) -> Text {
   if you.doing == :riding { return riding_news(town, edit named) }
   if you.doing is :waving(_) {
     here = mention(you.corner, edit named)
-    if town.money.riders[viewer] < 3 and not you.is_advised {
+    if town.money.riders[viewer] < 3 and not you.is_advised() {
       return "You're waving at {here}, but may be short of the fare. Any market will pay you."
     }
 
     there = mention(you.destination(), edit named)
-    if you.is_advised {
+    if you.is_advised() {
       return "You're waving at {here}, as advised, for a ride toward {there}."
     }
 
@@ -114,7 +114,7 @@ fn riding_news(town: Town, edit named: List<CornerId>) -> Text {
   for id, driver in town.drivers {
     seat = driver.truck.riders.first_where(rider => rider.id == viewer) else continue
     (motto, stop) = (liveries.of(id).motto, mention(seat.stop, edit named))
-    if town.people[viewer].has_called_off {
+    if town.people[viewer].has_called_off() {
       return "Your trip is called off. You'll leave when {motto} sets you down at {stop}."
     }
 

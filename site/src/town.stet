@@ -77,12 +77,12 @@ pub type Town {
   }
   // Only the viewer's own button calls off their trip, and only a fresh wave starts another.
   claim every method except [call_off, wave_down] {
-    @people[viewer].has_called_off == old @people[viewer].has_called_off
+    @people[viewer].has_called_off() == old @people[viewer].has_called_off()
   }
   // Until then they pay no fare, and once they've left the streets, they stay away and earn
   // nothing.
   claim every method except [wave_down] {
-    if old @people[viewer].has_called_off { has_kept_out(old self, self) }
+    if old @people[viewer].has_called_off() { has_kept_out(old self, self) }
   }
 
 spec fn has_kept_out(before: Town, after: Town) -> Bool {
@@ -211,12 +211,12 @@ pub fn Town.advice(self) -> Advice? {
 // The viewer can ask while they're on foot, unless they're following advice already.
 pub fn Town.asker(self) -> Asker? {
   you = @people[viewer]
-  if you.errand is not :visiting(_) or you.is_advised { return none }
+  if you.errand is not :trip(_) or you.is_advised() { return none }
   Asker {
     here: try you.here(),
     destination: you.destination(),
     coins: @money.riders[viewer],
-    set_down_at: you.set_down_at,
+    set_down_at: you.set_down_at(),
   }
 }
 
@@ -230,17 +230,17 @@ pub fn Town.take_advice(edit self) {
   spec was = before.people[viewer]
   claim identical(self, before)
     or (@people[viewer].advised_corner() is some(corner)
-      and if was.set_down_at is some(last) {
+      and if was.set_down_at() is some(last) {
         walking_distance(corner, was.destination()) <= walking_distance(last, was.destination())
       })
 
-  if @advice() is some(given) { @people[viewer].wait_at(given.corner) }
+  if @advice() is some(given) { @people[viewer].take_advice(given.corner) }
 }
 
 // Ends the viewer's trip. If they're aboard, they keep the seat that they've paid for.
 pub fn Town.call_off(edit self) {
   spec before = old self
-  claim @people[viewer].has_called_off
+  claim @people[viewer].has_called_off()
   claim (@people[viewer].doing == :away) == (before.people[viewer].doing != :riding)
 
   // It moves no coin, and changes nothing in the town but the viewer.
@@ -273,7 +273,7 @@ pub fn Town.step(edit self) {
   }
 
   // A viewer who has called off their trip pays no fare, and gets no coin but a barrier's refund.
-  claim if before.people[viewer].has_called_off {
+  claim if before.people[viewer].has_called_off() {
     (every paid in @payments { paid.rider != viewer })
       and @money.riders[viewer] == before.money.riders[viewer] + fares.paid_by(@refunds, viewer)
   }
@@ -328,7 +328,7 @@ fn Town.remember_departures(edit self, were_standing: [Bool]) {
 fn Town.move_people(edit self, around: Surroundings) {
   claim identical(@drivers, old @drivers) and is_nobody_poorer(old @money, @money)
   claim is_viewer_paid(self)
-  claim if @people[viewer].has_called_off { @money.riders[viewer] == old @money.riders[viewer] }
+  claim if @people[viewer].has_called_off() { @money.riders[viewer] == old @money.riders[viewer] }
 
   for id in 0..purses.rider_count {
     invariant id == viewer or is_viewer_paid(self)
@@ -342,7 +342,7 @@ fn Town.move_trucks(edit self, around: Surroundings) {
   spec before = old self
   claim fares.are_rides_paid_for(before.drivers, self)
   claim fares.have_riders_paid(before.money, @money, @payments, @refunds)
-  claim if @people[viewer].has_called_off {
+  claim if @people[viewer].has_called_off() {
     every paid in @payments { paid.rider != viewer }
   }
 
@@ -412,7 +412,7 @@ fn Town.take_turn(edit self, id: DriverId, calls: [Call], around: Surroundings) 
   claim truck.has_only_driven(before.drivers[id].truck, @drivers[id].truck, before.closed, calls)
   claim fares.has_let_off_arrivals(before.drivers[id].truck, @drivers[id].truck, @people)
   claim fares.is_turn_paid_for(before, self, id, result.payment, result.refunds)
-  claim if @people[viewer].has_called_off { result.payment?.rider != viewer }
+  claim if @people[viewer].has_called_off() { result.payment?.rider != viewer }
   claim fares.has_refunded(
     before.drivers[id].truck,
     @drivers[id].truck,

@@ -73,7 +73,7 @@ fn place_for(person: Person, luck: F32, lead: F32) -> Vec2 {
     ) + lane
   }
 
-  if person.errand is :visiting(_) { return roads.place_of(person.corner) + vec2(0, 10) }
+  if person.errand is :trip(_) { return roads.place_of(person.corner) + vec2(0, 10) }
   if person.doing is :waving(_) {
     return curbside(person.corner, luck, 60) + vec2(0, across * 17 - 7)
   }
