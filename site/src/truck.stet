@@ -5,7 +5,8 @@ import ./notebook { Call, Notebook }
 import ./purses { DriverId, Fare, Purses, RiderId }
 import ./ways
 
-pub type Seats = Int where 6 <= it <= 10
+pub const most_seats = 10
+pub type Seats = Int where 6 <= it <= most_seats
 
 // `stop` is where the rider will tap on the side to get off, and `fare` is what they paid for that.
 pub data Rider { id: RiderId, stop: CornerId, fare: Fare }

@@ -4,10 +4,14 @@ import ../city { CornerId, StreetId }
 import ../ways
 import ./roads
 import ./shapes { segment }
+import ./taptaps { longest_reach }
 import ./traffic { Pose }
 
-// The longest truck is a line twice this long, with a margin this wide on every side.
-const body_reach: F32 = 27
+// Any truck is given the room of the longest, which is all that's within `margin` of its spine. That
+// takes in its wheels and its roof, and `bumper_room` paces beyond each end.
+const margin: F32 = 27
+const bumper_room: F32 = 6
+const spine_reach = longest_reach + bumper_room - margin
 
 // Berths are this many paces apart, so a queue can close up tightly.
 const spacing = 4
@@ -113,7 +117,7 @@ pub fn is_clear(pose: Pose, standing: [Pose]) -> Bool {
       min(segment(tail, back, front), segment(nose, back, front)),
     )
 
-    gap >= 2 * body_reach
+    gap >= 2 * margin
   })
 }
 
@@ -121,7 +125,7 @@ pub fn is_clear(pose: Pose, standing: [Pose]) -> Bool {
 fn spine(pose: Pose) -> (Vec2, Vec2) {
   forward = vec2(1, pose.slope).normalize_or_zero()
   (
-    pose.at + vec2(-body_reach, -22).rotate(forward),
-    pose.at + vec2(body_reach, -22).rotate(forward),
+    pose.at + vec2(-spine_reach, -22).rotate(forward),
+    pose.at + vec2(spine_reach, -22).rotate(forward),
   )
 }

@@ -3,6 +3,7 @@ import graphics { Fragment }
 import shading { Quad, Rgb, Rgba, Vec2, black, direction, floor, sin, srgb, vec2, white }
 import ../driver { Driver }
 import ../liveries
+import ../truck { most_seats }
 import ./daylight { Daylight }
 import ./looks
 import ./palette { bright, cream, gold, ink, lamplight, wood }
@@ -15,6 +16,14 @@ const scale: F32 = 1.12
 const seat_width: F32 = 5.4
 const cab_length: F32 = 25
 const glass = srgb(0xbfeaf5)
+
+// From the middle of a truck to either bumper, in the drawing.
+fn reach_with(seats: F32) -> F32 { (seats * seat_width + 6 + cab_length) / 2 }
+
+// The same for the longest truck, in whole paces of the city. Queues and barriers both go by this.
+pub const longest_reach: F32 = (reach_with(F32(most_seats)) * scale).ceil()
+
+expect longest_reach == 48
 
 // `sitters` has the luck of each rider, which decides their looks.
 pub data TapTap {
@@ -42,8 +51,7 @@ pub fn TapTap.new(driver: Driver, pose: Pose) -> TapTap {
   }
 }
 
-// From the middle to either bumper.
-fn TapTap.reach(self) -> F32 { (@seats * seat_width + 6 + cab_length) / 2 }
+fn TapTap.reach(self) -> F32 { reach_with(@seats) }
 
 // Where the cabin ends and the cab begins.
 fn TapTap.bulkhead(self) -> F32 { @reach() - cab_length }

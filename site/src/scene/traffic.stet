@@ -7,12 +7,11 @@ import ../ways
 import ./berths { Berth, pose_along }
 import ./roads
 import ./shapes { segment }
+import ./taptaps { longest_reach }
 
 const middles: List<Vec2> = roads.all.map(road => road.point(0.5))
 
-// From the middle of the longest truck to either bumper, and to the middle of planks that it's just
-// clear of.
-const longest_reach: F32 = 48
+// From the middle of a truck to the middle of planks that it's just clear of.
 const plank_clearance = longest_reach + 26
 
 // A picture that's this near to its berth has pulled in.
