@@ -18,7 +18,7 @@ pub data Barrier { street: StreetId, road: Road, is_open: Bool }
 
 pub fn all(closed: Set<StreetId>, vehicles: [Vehicle]) -> List<Barrier> {
   closed.keys().map(street => {
-    is_open = vehicles.any(vehicle => vehicle.to_pass.has(street))
+    is_open = vehicles.any(vehicle => vehicle.passage.to_pass.has(street))
     Barrier { street, road: roads.all[street], is_open }
   })
 }
