@@ -7,8 +7,8 @@ import ./shapes { segment }
 import ./taptaps { longest_reach }
 import ./traffic { Pose }
 
-// Any truck is given the room of the longest, which is all that's within `margin` of its spine. That
-// takes in its wheels and its roof, and `bumper_room` paces beyond each end.
+// Any truck is given the room of the longest, which is all that's within `margin` of its spine.
+// That takes in its wheels and its roof, and `bumper_room` paces beyond each end.
 const margin: F32 = 27
 const bumper_room: F32 = 6
 const spine_reach = longest_reach + bumper_room - margin

@@ -1,17 +1,13 @@
-// The signs that are drawn over the city once it's lit, so that neither night nor mist hides them.
+// The signs that are drawn last, so that nothing hides them: the drivers' bubbles and the coins,
+// what the tool would act on, and the viewer's own.
 import graphics { RenderPass }
-import shading { vec2, white }
-import ../city { CornerId }
-import ../outlook
+import shading { vec2 }
 import ../tools { Hand }
 import ../town { Town, viewer }
-import ../truck { Truck }
-import ../ways
 import ./daylight { Daylight }
-import ./knowledge { Leg }
 import ./layers { layer }
 import ./palette { gold }
-import ./pointers { Ring }
+import ./pointers { Ring, ring_round }
 import ./roads { Road }
 import ./scene { Scene }
 import ./signals { Bubble, Coin }
@@ -19,41 +15,9 @@ import ./taptaps { TapTap }
 import ./viewer_signs
 
 pub fn draw(edit pass: RenderPass, scene: Scene, town: Town, hand: Hand, light: Daylight) {
-  trucks = scene.trucks(town)
-  if hand.followed is some(id) {
-    draw_plans(edit pass, town.drivers[id].truck, trucks[id], light)
-  }
-
   draw_signals(edit pass, scene, light)
-  draw_hand(edit pass, hand, trucks, light)
+  draw_hand(edit pass, hand, scene.trucks(town), light)
   draw_viewer(edit pass, scene, town, light)
-}
-
-// Lights the streets of the routes that a corner's card lists, each just once.
-pub fn draw_routes(edit pass: RenderPass, corner: CornerId, town: Town, light: Daylight) {
-  routes = outlook.ends_from(corner, town.departures.recall()).flat_map(end => end.routes)
-  streets = Set.of(routes.flat_map(route => ways.streets_along(corner, route)))
-  lit_roads = streets.keys().map(street => roads.all[street])
-  layer(edit pass, lit_roads, Road.quad, pointers.paint_lit_road, light)
-}
-
-// Marks the rest of a followed truck's round with arrows.
-pub fn draw_round(edit pass: RenderPass, truck: Truck, painted: TapTap, light: Daylight) {
-  layer(edit pass, knowledge.legs(truck, painted.pose.at.x), Leg.quad, Leg.paint, light)
-}
-
-fn ring_round(truck: TapTap) -> Ring { Ring { at: truck.place(vec2(0, -18)), radius: 66 } }
-
-// The followed truck is painted again, so that it's over the mist and the rings.
-fn draw_plans(edit pass: RenderPass, truck: Truck, painted: TapTap, light: Daylight) {
-  layer(
-    edit pass,
-    knowledge.demand_rings(truck) + [ring_round(painted)],
-    Ring.quad,
-    Ring.paint,
-    light,
-  )
-  layer(edit pass, [painted], TapTap.quad, TapTap.paint, Daylight { ..light, ambient: white })
 }
 
 fn draw_signals(edit pass: RenderPass, scene: Scene, light: Daylight) {

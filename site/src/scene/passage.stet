@@ -41,7 +41,8 @@ pub fn Passage.follow(edit self, driver: Driver, berth: Berth, lead: F32, pose: 
   // The picture lags behind its goal, and makes straight for it, so it can meet other planks too.
   for street, middle in middles {
     is_in_the_way = segment(middle, pose.at, goal) < plank_clearance
-    if is_in_the_way and (queue.has(street) or @lags_on(street, pose) or cuts_across(street, pose)) {
+    if is_in_the_way
+        and (queue.has(street) or @lags_on(street, pose) or cuts_across(street, pose)) {
       to_pass.add(street)
     }
   }

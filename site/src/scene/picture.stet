@@ -1,19 +1,25 @@
-// Draws a frame: the city as it would be in white light, then its lamps, and then the two together.
+// Draws a frame, in five stages.
+//
+// 1. The city as it would be in white light, with the routes that the trucks have painted on it.
+// 2. The glow of its lamps, and the clearings in a driver's mist.
+// 3. The two together (lighting.stet), and the boats on the bay.
+// 4. A picked corner's lit routes, and a followed driver's arrows and rings (highlights.stet).
+// 5. The signs that go over everything (overlay.stet).
 import browser
-import gpu { Buffer }
-import graphics { Fragment, Frame, RenderPass, Texture }
-import shading { Camera2d, Quad, Rgb, Rgba, Vec2, black, tanh, transparent, vec2, white }
+import graphics { Frame, RenderPass }
+import shading { Camera2d, black, transparent }
 import ../tools { Hand }
 import ../town { Town }
 import ./barriers { Barrier }
-import ./bay
 import ./daylight { Daylight }
 import ./drifters { Boat, Kite }
+import ./highlights
 import ./houses { House }
 import ./knowledge
 import ./lamps { Glow }
 import ./land
 import ./layers { layer }
+import ./lighting { LitCity }
 import ./markets
 import ./overlay
 import ./roads { Road }
@@ -47,11 +53,12 @@ pub fn draw(
     draw_glow(edit pass, scene, town, light)
   })
 
+  lit = LitCity { unlit, glow, mist: scene.mist, light }
   frame.render_to_screen(black, (edit pass) => {
     pass.camera = view
-    draw_lit(edit pass, unlit, glow, scene.mist, light)
+    lit.draw(edit pass)
     layer(edit pass, drifters.boats(light.time), Boat.quad, Boat.paint, light)
-    draw_routes(edit pass, scene, town, hand, unlit, glow, light)
+    highlights.draw(edit pass, scene, town, hand, lit)
     overlay.draw(edit pass, scene, town, hand, light)
   })
 }
@@ -98,7 +105,7 @@ fn draw_corners(edit pass: RenderPass, corners: [Stop], light: Daylight) {
   layer(edit pass, corners.filter(stop => stop.market > 0), markets.quad, markets.paint, light)
 }
 
-// ## Light and mist
+// ## Lamps and clearings
 
 // The texture's color is the lamps' light, and its alpha is how clear of mist each place is.
 fn draw_glow(edit pass: RenderPass, scene: Scene, town: Town, light: Daylight) {
@@ -110,75 +117,4 @@ fn draw_glow(edit pass: RenderPass, scene: Scene, town: Town, light: Daylight) {
   if light.night > 0 {
     layer(edit pass, lamps.glows(scene.stops(), scene.trucks(town)), Glow.quad, Glow.paint, light)
   }
-}
-
-fn draw_lit(edit pass: RenderPass, unlit: Texture, glow: Texture, mist: F32, light: Daylight) {
-  view = pass.camera
-  pass.fill(pixel => {
-    at = pixel.position_2d()
-    var color = lit(unlit, glow, pixel.uv, light)
-    if at.y > land.shore_y - 6 {
-      mirrored = (bay.reflected(at, light.time) - view.top_left) / view.size
-      color = bay.color_at(at, color, lit(unlit, glow, mirrored, light), light)
-    }
-
-    in_mist(color, glow, pixel.uv, mist, light)
-  })
-}
-
-// Routes go over the night and the mist, and so over the whole city. Whatever has to show over a
-// route is then uncovered again.
-fn draw_routes(
-  edit pass: RenderPass,
-  scene: Scene,
-  town: Town,
-  hand: Hand,
-  unlit: Texture,
-  glow: Texture,
-  light: Daylight,
-) {
-  if hand.start is none and hand.followed is none { return }
-  (trucks, mist) = (scene.trucks(town), scene.mist)
-  if hand.start is some(start) {
-    overlay.draw_routes(edit pass, start, town, light)
-    uncover(edit pass, trucks, TapTap.quad, TapTap.paint, unlit, glow, mist, light)
-  }
-
-  if hand.followed is some(id) {
-    overlay.draw_round(edit pass, town.drivers[id].truck, trucks[id], light)
-  }
-
-  barred = scene.barriers(town)
-  closed = barred.map(one => one.road)
-  uncover(edit pass, closed, Road.quad, barriers.paint_hatched_area, unlit, glow, mist, light)
-  uncover(edit pass, barred, Barrier.quad, Barrier.paint, unlit, glow, mist, light)
-}
-
-// Puts back the lit city in the shape of each of these things.
-inline fn uncover<T: Plain>(
-  edit pass: RenderPass,
-  things: [T],
-  quad: pure fn(T) -> Quad,
-  paint: pure fn(T, Fragment, Daylight) -> Rgba?,
-  unlit: Texture,
-  glow: Texture,
-  mist: F32,
-  light: Daylight,
-) {
-  size = vec2(F32(unlit.width), F32(unlit.height))
-  pass.draw_quads(Buffer.of(things), :alpha, quad, (pixel, thing) => {
-    painted = try paint(thing, pixel, light)
-    uv = vec2(pixel.x, pixel.y) / size
-    in_mist(lit(unlit, glow, uv, light), glow, uv, mist, light).with_alpha(painted.a)
-  })
-}
-
-fn in_mist(color: Rgb, glow: Texture, uv: Vec2, mist: F32, light: Daylight) -> Rgb {
-  knowledge.misted(color, mist * (1 - glow.sample(uv).a), light)
-}
-
-// Whatever shines by itself is above 1 in the unlit scene, and the lamps add nothing to that.
-fn lit(unlit: Texture, glow: Texture, uv: Vec2, light: Daylight) -> Rgb {
-  color = unlit.sample(uv).rgb()
-  color * light.ambient + color.min(white) * glow.sample(uv).rgb().map(tanh)
 }

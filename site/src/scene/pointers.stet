@@ -1,14 +1,17 @@
-// The outlines that show what the viewer's tool would act on. They're drawn after the scene has
-// been lit, so they're as bright by night as by day.
+// The rings and outlines that point things out, such as what the viewer's tool would act on.
+// They're drawn after the city has been lit, so they're as bright by night as by day.
 import graphics { Fragment }
 import shading { Quad, Rgb, Rgba, Vec2, sin, vec2, white }
 import ./daylight { Daylight }
-import ./palette { gold, ink }
+import ./palette { ink }
 import ./roads { Road }
 import ./shapes { Sketch, ellipse }
+import ./taptaps { TapTap }
 
 // A ring that lies on the ground.
 pub data Ring { at: Vec2, radius: F32, color: Rgb = white }
+
+pub fn ring_round(truck: TapTap) -> Ring { Ring { at: truck.place(vec2(0, -18)), radius: 66 } }
 
 pub fn Ring.quad(self) -> Quad { Quad.rectangle(@at, vec2(2, 1.3) * (@radius + 12), 0) }
 
@@ -22,17 +25,6 @@ pub fn Ring.paint(self, pixel: Fragment, light: Daylight) -> Rgba? {
 pub fn paint_road(road: Road, pixel: Fragment, light: Daylight) -> Rgba? {
   var sketch = light.sketch(pixel, Vec2.zero())
   outline(edit sketch, road.distance(sketch.at) - roads.half_width, white)
-  sketch.finish()
-}
-
-// A street on one of a corner's remembered routes has a line of light down its middle.
-pub fn paint_lit_road(road: Road, pixel: Fragment, light: Daylight) -> Rgba? {
-  var sketch = light.sketch(pixel, Vec2.zero())
-  edge = road.distance(sketch.at)
-  sketch.fill(edge - 15, gold, 0.5 + sin(light.time * 5) * 0.08)
-  sketch.fill(edge - 7, ink)
-  sketch.fill(edge - 5, gold)
-  sketch.fill(edge - 1.5, white)
   sketch.finish()
 }
 

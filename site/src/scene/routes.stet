@@ -1,5 +1,6 @@
 // The routes that the trucks paint. Each street has a stripe for every truck that has carried
-// riders along it lately, and a stripe is wider the more it has carried.
+// riders along it lately, and a stripe is wider the more it has carried. The routes that light up
+// for a corner's card are in highlights.stet.
 import graphics { Fragment }
 import shading { Quad, Rgb, Rgba, Vec2, mix, noise, smoothstep, srgb, vec2 }
 import ../city
