@@ -5,11 +5,11 @@ import ./city { CornerId, StreetId, corner_named }
 import ./clock { ticks_per_second }
 import ./departures { Departures }
 import ./driver { Driver }
-import ./fares
 import ./marks { Marks }
 import ./notebook { Call }
 import ./person { Person, Surroundings }
 import ./purses { DriverId, Fare, Purses, RiderId }
+import ./terms
 import ./truck { Rider }
 import ./ways { walking_distance }
 
@@ -56,7 +56,7 @@ pub type Town {
   }
   // Whoever is riding has just one seat, and nobody else has any.
   claim every id: RiderId {
-    seats_held(@drivers, id) == if @people[id].doing == :riding { 1 } else { 0 }
+    terms.seats_held(@drivers, id) == if @people[id].doing == :riding { 1 } else { 0 }
   }
   // There are from one to six markets, each at its own corner.
   claim 1 <= @markets.size <= most_markets
@@ -73,7 +73,7 @@ pub type Town {
   claim every method except [toggle_street] { identical(@closed, old @closed) }
   // Nothing that the viewer does touches a truck, or costs anyone a coin.
   claim every pub method except [step] {
-    identical(@drivers, old @drivers) and is_nobody_poorer(old @money, @money)
+    identical(@drivers, old @drivers) and terms.is_nobody_poorer(old @money, @money)
   }
   // Only the viewer's own button calls off their trip, and only a fresh wave starts another.
   claim every method except [call_off, wave_down] {
@@ -82,40 +82,8 @@ pub type Town {
   // Until then they pay no fare, and once they've left the streets, they stay away and earn
   // nothing.
   claim every method except [wave_down] {
-    if old @people[viewer].has_called_off() { has_kept_out(old self, self) }
+    if old @people[viewer].has_called_off() { terms.has_kept_out(old self, self) }
   }
-
-spec fn has_kept_out(before: Town, after: Town) -> Bool {
-  (had, has) = (before.money.riders[viewer], after.money.riders[viewer])
-  after.people[viewer].call() is none
-    and has >= had
-    and if before.people[viewer].doing == :away {
-      after.people[viewer].doing == :away and has == had
-    }
-}
-
-spec fn is_nobody_poorer(before: Purses, after: Purses) -> Bool {
-  every id: RiderId { after.riders[id] >= before.riders[id] }
-}
-
-// The viewer is told that any market will pay them. So if they're standing at one, they have enough
-// for any ride, unless the till is empty.
-spec fn is_viewer_paid(town: Town) -> Bool {
-  you = town.people[viewer]
-  if you.doing is :waving(_) | :arrived and town.markets.has(you.corner) and town.money.till > 0 {
-    every fare: Fare { town.money.riders[viewer] >= fare }
-  }
-}
-
-spec fn seats_held(drivers: [Driver], id: RiderId) -> Int {
-  drivers.sum(driver => truck.seats_held(driver.truck.riders, id))
-}
-
-// Someone who has a seat in one truck has none in any other.
-proof fn no_second_truck(town: Town, id: RiderId, own: DriverId, other: DriverId) {
-  require own != other and truck.seats_held(town.drivers[own].truck.riders, id) > 0
-  claim truck.seats_held(town.drivers[other].truck.riders, id) == 0
-}
 
 pub fn Town.new(seed: Int) -> Town {
   var rng = random.new(seed)
@@ -260,27 +228,27 @@ pub fn Town.driver_of(self, id: RiderId) -> DriverId? {
 // People move first, and then each truck has a turn.
 pub fn Town.step(edit self) {
   spec before = old self
-  claim fares.are_rides_paid_for(before.drivers, self)
+  claim terms.are_rides_paid_for(before.drivers, self)
   claim every id: RiderId {
     @money.riders[id]
-      >= before.money.riders[id] - fares.paid_by(@payments, id) + fares.paid_by(@refunds, id)
+      >= before.money.riders[id] - terms.paid_by(@payments, id) + terms.paid_by(@refunds, id)
   }
 
   // Whoever a barrier puts off gets back just what they paid, once, from the driver that they paid.
-  claim fares.has_no_repeats(@refunds)
+  claim terms.has_no_repeats(@refunds)
   claim every id: DriverId {
-    fares.has_refunded(before.drivers[id].truck, @drivers[id].truck, @people, @payments, @refunds)
+    terms.has_refunded(before.drivers[id].truck, @drivers[id].truck, @people, @payments, @refunds)
   }
 
   // A viewer who has called off their trip pays no fare, and gets no coin but a barrier's refund.
   claim if before.people[viewer].has_called_off() {
     (every paid in @payments { paid.rider != viewer })
-      and @money.riders[viewer] == before.money.riders[viewer] + fares.paid_by(@refunds, viewer)
+      and @money.riders[viewer] == before.money.riders[viewer] + terms.paid_by(@refunds, viewer)
   }
 
   // No truck leaves a corner with someone aboard whose destination it is.
   claim every id: DriverId {
-    fares.has_let_off_arrivals(before.drivers[id].truck, @drivers[id].truck, @people)
+    terms.has_let_off_arrivals(before.drivers[id].truck, @drivers[id].truck, @people)
   }
 
   // Trucks go by the town's own barriers, and hear just those who are waving once people have
@@ -326,12 +294,12 @@ fn Town.remember_departures(edit self, were_standing: [Bool]) {
 }
 
 fn Town.move_people(edit self, around: Surroundings) {
-  claim identical(@drivers, old @drivers) and is_nobody_poorer(old @money, @money)
-  claim is_viewer_paid(self)
+  claim identical(@drivers, old @drivers) and terms.is_nobody_poorer(old @money, @money)
+  claim terms.is_viewer_paid(self)
   claim if @people[viewer].has_called_off() { @money.riders[viewer] == old @money.riders[viewer] }
 
   for id in 0..purses.rider_count {
-    invariant id == viewer or is_viewer_paid(self)
+    invariant id == viewer or terms.is_viewer_paid(self)
 
     @people[id].step(around, edit @rng)
     if @is_selling(id) { @money.earn(id) }
@@ -340,38 +308,38 @@ fn Town.move_people(edit self, around: Surroundings) {
 
 fn Town.move_trucks(edit self, around: Surroundings) {
   spec before = old self
-  claim fares.are_rides_paid_for(before.drivers, self)
-  claim fares.have_riders_paid(before.money, @money, @payments, @refunds)
+  claim terms.are_rides_paid_for(before.drivers, self)
+  claim terms.have_riders_paid(before.money, @money, @payments, @refunds)
   claim if @people[viewer].has_called_off() {
     every paid in @payments { paid.rider != viewer }
   }
 
-  claim fares.has_no_repeats(@refunds)
+  claim terms.has_no_repeats(@refunds)
   claim every id: DriverId {
     (was, now) = (before.drivers[id].truck, @drivers[id].truck)
     truck.has_only_driven(was, now, before.closed, before.calls())
-      and fares.has_let_off_arrivals(was, now, @people)
-      and fares.has_refunded(was, now, @people, @payments, @refunds)
+      and terms.has_let_off_arrivals(was, now, @people)
+      and terms.has_refunded(was, now, @people, @payments, @refunds)
   }
 
   @payments.clear()
   @refunds.clear()
   calls = @calls()
   for id in 0..purses.driver_count {
-    invariant every paid in @payments { paid.driver < id and fares.has_bought_a_ride(self, paid) }
+    invariant every paid in @payments { paid.driver < id and terms.has_bought_a_ride(self, paid) }
     invariant every refund in @refunds { refund.driver < id }
-    invariant fares.has_no_repeats(@refunds)
+    invariant terms.has_no_repeats(@refunds)
     invariant every other: DriverId {
-      fares.has_taken(before.drivers[other], @drivers[other], @payments, @refunds)
+      terms.has_taken(before.drivers[other], @drivers[other], @payments, @refunds)
     }
 
-    invariant fares.have_riders_paid(before.money, @money, @payments, @refunds)
+    invariant terms.have_riders_paid(before.money, @money, @payments, @refunds)
     invariant every other: DriverId {
       (was, now) = (before.drivers[other].truck, @drivers[other].truck)
       if other < id {
         truck.has_only_driven(was, now, before.closed, calls)
-          and fares.has_let_off_arrivals(was, now, @people)
-          and fares.has_refunded(was, now, @people, @payments, @refunds)
+          and terms.has_let_off_arrivals(was, now, @people)
+          and terms.has_refunded(was, now, @people, @payments, @refunds)
       } else {
         identical(@drivers[other], before.drivers[other])
       }
@@ -381,11 +349,11 @@ fn Town.move_trucks(edit self, around: Surroundings) {
     prove every earlier in @payments {
       truck.seats_held(@drivers[id].truck.riders, earlier.rider) == 0
     } by {
-      no_second_truck(self, earlier.rider, earlier.driver, id)
+      terms.no_second_truck(self, earlier.rider, earlier.driver, id)
     }
 
     turn = @take_turn(id, calls, around)
-    prove every earlier in @payments { fares.has_bought_a_ride(self, earlier) }
+    prove every earlier in @payments { terms.has_bought_a_ride(self, earlier) }
     @refunds.extend(turn.refunds)
     paid = turn.payment else continue
     @payments.push(paid)
@@ -393,31 +361,18 @@ fn Town.move_trucks(edit self, around: Surroundings) {
   }
 }
 
-// Whether a driver has touched no other truck, nobody in one, and nobody's destination.
-spec fn has_kept_to_own_truck(before: Town, after: Town, id: DriverId) -> Bool {
-  (every other: DriverId {
-    other == id or identical(after.drivers[other], before.drivers[other])
-  })
-    and every rider: RiderId {
-      (was, now) = (before.people[rider], after.people[rider])
-      is_in_another =
-        was.doing == :riding and truck.seats_held(before.drivers[id].truck.riders, rider) == 0
-      now.destination() == was.destination() and if is_in_another { identical(now, was) }
-    }
-}
-
 fn Town.take_turn(edit self, id: DriverId, calls: [Call], around: Surroundings) -> Turn {
   spec before = old self
-  claim has_kept_to_own_truck(before, self, id)
+  claim terms.has_kept_to_own_truck(before, self, id)
   claim truck.has_only_driven(before.drivers[id].truck, @drivers[id].truck, before.closed, calls)
-  claim fares.has_let_off_arrivals(before.drivers[id].truck, @drivers[id].truck, @people)
-  claim fares.is_turn_paid_for(before, self, id, result.payment, result.refunds)
+  claim terms.has_let_off_arrivals(before.drivers[id].truck, @drivers[id].truck, @people)
+  claim terms.is_turn_paid_for(before, self, id, result.payment, result.refunds)
   claim if @people[viewer].has_called_off() { result.payment?.rider != viewer }
-  claim fares.has_refunded(
+  claim terms.has_refunded(
     before.drivers[id].truck,
     @drivers[id].truck,
     @people,
-    fares.listed(result.payment),
+    terms.listed(result.payment),
     result.refunds,
   )
 
@@ -426,8 +381,8 @@ fn Town.take_turn(edit self, id: DriverId, calls: [Call], around: Surroundings) 
   prove if @drivers[id].is_moving() { identical(@drivers[id].truck, before.drivers[id].truck) }
   if @drivers[id].is_moving() { return Turn { refunds: @drive(id, calls, around) } }
   refunds = @plan(id, false, around)
-  prove has_kept_to_own_truck(before, self, id)
-  prove fares.has_refunded(before.drivers[id].truck, @drivers[id].truck, @people, [], refunds)
+  prove terms.has_kept_to_own_truck(before, self, id)
+  prove terms.has_refunded(before.drivers[id].truck, @drivers[id].truck, @people, [], refunds)
   Turn { refunds, payment: @stand(id) }
 }
 
@@ -459,19 +414,19 @@ fn Town.calls(self) -> List<Call> {
 fn Town.drive(edit self, id: DriverId, calls: [Call], around: Surroundings) -> List<Payment> {
   spec before = old self
   proved require @drivers[id].is_moving()
-  proved require fares.has_let_off_arrivals(@drivers[id].truck, @drivers[id].truck, @people)
-  claim has_kept_to_own_truck(before, self, id)
+  proved require terms.has_let_off_arrivals(@drivers[id].truck, @drivers[id].truck, @people)
+  claim terms.has_kept_to_own_truck(before, self, id)
   claim truck.has_only_driven(before.drivers[id].truck, @drivers[id].truck, before.closed, calls)
-  claim fares.is_turn_paid_for(before, self, id, none, result)
-  claim fares.has_refunded(before.drivers[id].truck, @drivers[id].truck, @people, [], result)
-  claim fares.has_let_off_arrivals(before.drivers[id].truck, @drivers[id].truck, @people)
+  claim terms.is_turn_paid_for(before, self, id, none, result)
+  claim terms.has_refunded(before.drivers[id].truck, @drivers[id].truck, @people, [], result)
+  claim terms.has_let_off_arrivals(before.drivers[id].truck, @drivers[id].truck, @people)
 
   arrival = @drivers[id].drive(@closed, calls) else return []
   @marks.brush(arrival.street, id, @drivers[id].truck.riders.size + arrival.set_down.size)
   set_down(edit @people, arrival.set_down, @drivers[id].truck.corner, around, edit @rng)
   @let_off(id, around)
   if @drivers[id].truck.route.is_empty() { @drivers[id].shop(edit @money) }
-  prove fares.has_refunded(before.drivers[id].truck, @drivers[id].truck, @people, [], [])
+  prove terms.has_refunded(before.drivers[id].truck, @drivers[id].truck, @people, [], [])
   @plan(id, true, around)
 }
 
@@ -480,7 +435,7 @@ fn Town.let_off(edit self, id: DriverId, around: Surroundings) {
   spec before = old self
   spec was = before.drivers[id].truck
   proved require @drivers[id].truck.progress == 0
-  claim has_kept_to_own_truck(before, self, id)
+  claim terms.has_kept_to_own_truck(before, self, id)
   claim if @drivers[id].is_moving() { identical(@drivers[id].truck, was) }
   claim @drivers[id].truck.riders
     == was.riders.filter(rider => before.people[rider.id].destination() != was.corner)
@@ -501,10 +456,10 @@ fn Town.plan(
 ) -> List<Payment> {
   spec before = old self
   proved require @drivers[id].truck.progress == 0
-  proved require fares.has_let_off_arrivals(@drivers[id].truck, @drivers[id].truck, @people)
-  claim has_kept_to_own_truck(before, self, id)
-  claim fares.is_turn_paid_for(before, self, id, none, result)
-  claim fares.has_refunded(before.drivers[id].truck, @drivers[id].truck, @people, [], result)
+  proved require terms.has_let_off_arrivals(@drivers[id].truck, @drivers[id].truck, @people)
+  claim terms.has_kept_to_own_truck(before, self, id)
+  claim terms.is_turn_paid_for(before, self, id, none, result)
+  claim terms.has_refunded(before.drivers[id].truck, @drivers[id].truck, @people, [], result)
   claim if not before.drivers[id].is_moving() { not @drivers[id].is_moving() }
 
   stranded = @drivers[id].plan(edit @money, @closed, has_just_arrived, edit @rng)
@@ -535,8 +490,8 @@ fn refunds_for(riders: [Rider], driver: DriverId) -> List<Payment> {
 fn Town.stand(edit self, id: DriverId) -> Payment? {
   spec before = old self
   proved require not @drivers[id].is_moving()
-  claim has_kept_to_own_truck(before, self, id)
-  claim fares.is_turn_paid_for(before, self, id, result, [])
+  claim terms.has_kept_to_own_truck(before, self, id)
+  claim terms.is_turn_paid_for(before, self, id, result, [])
   spec was = before.drivers[id].truck
   claim truck.is_unmoved(was, @drivers[id].truck)
   claim if result is some(paid) {
@@ -550,8 +505,8 @@ fn Town.stand(edit self, id: DriverId) -> Payment? {
 
   // Boarding makes no difference to who has been put off.
   claim every rider: Rider {
-    fares.is_put_off(rider, @drivers[id].truck, @people, fares.listed(result))
-      == fares.is_put_off(rider, was, before.people, [])
+    terms.is_put_off(rider, @drivers[id].truck, @people, terms.listed(result))
+      == terms.is_put_off(rider, was, before.people, [])
   }
 
   if @drivers[id].can_pick_up() and @pick_up(id) is some(paid) { return paid }

@@ -1,10 +1,41 @@
-// What it means for the town's fares and refunds to match its rides. Only the town's claims use
-// this.
+// The terms that the town's claims are written in. None of this ever runs, and it's kept apart from
+// the code that it judges, so that one slip can't change both.
 import ./driver { Driver }
 import ./person { Person }
 import ./purses { DriverId, Fare, Purses, RiderId }
-import ./town { Payment, Town }
+import ./town { Payment, Town, viewer }
 import ./truck { Rider, Truck, heads_toward, is_worth_riding }
+
+// ## Seats
+
+pub spec fn seats_held(drivers: [Driver], id: RiderId) -> Int {
+  drivers.sum(driver => truck.seats_held(driver.truck.riders, id))
+}
+
+// Someone who has a seat in one truck has none in any other.
+pub proof fn no_second_truck(town: Town, id: RiderId, own: DriverId, other: DriverId) {
+  require own != other and truck.seats_held(town.drivers[own].truck.riders, id) > 0
+  claim truck.seats_held(town.drivers[other].truck.riders, id) == 0
+}
+
+// Whether a driver has touched no other truck, nobody in one, and nobody's destination.
+pub spec fn has_kept_to_own_truck(before: Town, after: Town, id: DriverId) -> Bool {
+  (every other: DriverId {
+    other == id or identical(after.drivers[other], before.drivers[other])
+  })
+    and every rider: RiderId {
+      (was, now) = (before.people[rider], after.people[rider])
+      is_in_another =
+        was.doing == :riding and truck.seats_held(before.drivers[id].truck.riders, rider) == 0
+      now.destination() == was.destination() and if is_in_another { identical(now, was) }
+    }
+}
+
+// ## Paying
+
+pub spec fn is_nobody_poorer(before: Purses, after: Purses) -> Bool {
+  every id: RiderId { after.riders[id] >= before.riders[id] }
+}
 
 pub spec fn paid_by(payments: [Payment], id: RiderId) -> Int {
   payments.sum(paid => if paid.rider == id { paid.fare } else { 0 })
@@ -137,4 +168,26 @@ pub spec fn has_refunded(
 // Nobody has two seats, so with `has_refunded` this means that nobody gets two refunds.
 pub spec fn has_no_repeats(refunds: [Payment]) -> Bool {
   every refund: Payment { refunds.count(other => other == refund) <= 1 }
+}
+
+// ## The viewer
+
+// Whether a viewer who has called off isn't waving and has paid nothing, and if they were away, has
+// stayed away and earned nothing.
+pub spec fn has_kept_out(before: Town, after: Town) -> Bool {
+  (had, has) = (before.money.riders[viewer], after.money.riders[viewer])
+  after.people[viewer].call() is none
+    and has >= had
+    and if before.people[viewer].doing == :away {
+      after.people[viewer].doing == :away and has == had
+    }
+}
+
+// The viewer is told that any market will pay them. So if they're standing at one, they have enough
+// for any ride, unless the till is empty.
+pub spec fn is_viewer_paid(town: Town) -> Bool {
+  you = town.people[viewer]
+  if you.doing is :waving(_) | :arrived and town.markets.has(you.corner) and town.money.till > 0 {
+    every fare: Fare { town.money.riders[viewer] >= fare }
+  }
 }
