@@ -108,6 +108,10 @@ pub fn Driver.let_off(edit self, arrived: [RiderId]) -> List<Rider> {
   leaving
 }
 
+// When a driver plans. Someone who has `just_arrived` has heard the calls at this corner afresh,
+// and someone who's `still_standing` has learned nothing new.
+pub type Occasion = just_arrived | still_standing
+
 // Finds a route if the truck needs one, and returns any riders whom barriers have cut off from
 // their stops, and who get their fares back. An empty truck that has just arrived also thinks again
 // if it can't help a crowd.
@@ -115,7 +119,7 @@ pub fn Driver.plan(
   edit self,
   edit money: Purses,
   closed: Set<StreetId>,
-  has_just_arrived: Bool,
+  occasion: Occasion,
   edit rng: Rng,
 ) -> List<Rider> {
   proved require @truck.progress == 0 and money.drivers[@truck.driver] == @savings()
@@ -151,7 +155,7 @@ pub fn Driver.plan(
     }
   }
 
-  if @truck.route.is_empty() or (has_just_arrived and @is_missing_a_crowd()) {
+  if @truck.route.is_empty() or (occasion == :just_arrived and @is_missing_a_crowd()) {
     _ = @truck.set_route(rounds.choose(@truck, @habit, closed, edit rng))
     @habit = @truck.corner
   }

@@ -76,7 +76,7 @@ test "an empty truck turns to take a crowd where it wants to go" (seed: u8) {
   var driver = driver_who_heard(crowd(8, "Pechè", "Lakwa")), rng = random.new(seed)
   var money = Purses.new()
   expect driver.truck.stop_for(at("Lakwa")) is none
-  _ = driver.plan(edit money, Set(), true, edit rng)
+  _ = driver.plan(edit money, Set(), :just_arrived, edit rng)
   expect driver.truck.stop_for(at("Lakwa")) is not none
 }
 
@@ -114,15 +114,15 @@ test "a driver takes riders round a barrier, and sets down those who are cut off
   _ = driver.pick_up(edit money, 1, crowd(1, "Pechè", "Kannòt")[0])
   _ = driver.pick_up(edit money, 2, crowd(1, "Pechè", "Anbouchi")[0])
   closed = Set.of([street_from("Pechè", "Kannòt"), street_from("Kannòt", "Waf")])
-  expect driver.plan(edit money, closed, false, edit rng).map(rider => rider.id) == [1]
+  expect driver.plan(edit money, closed, :still_standing, edit rng).map(rider => rider.id) == [1]
   expect (money.riders[1], money.riders[2], money.drivers[0], driver.takings) == (8, 7, 1, 1)
   expect driver.truck.route.first() == at("Kokoye") and driver.truck.route.last() == at("Anbouchi")
 }
 
 test "a truck that's shut in waits until a street opens" {
   var driver = driver_who_heard([]), money = Purses.new(), rng = random.new(1)
-  _ = driver.plan(edit money, Set.of(city.exits[at("Pechè")]), false, edit rng)
+  _ = driver.plan(edit money, Set.of(city.exits[at("Pechè")]), :still_standing, edit rng)
   expect driver.doing == :stuck
-  _ = driver.plan(edit money, Set(), false, edit rng)
+  _ = driver.plan(edit money, Set(), :still_standing, edit rng)
   expect driver.can_pick_up() and not driver.truck.route.is_empty()
 }

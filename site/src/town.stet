@@ -4,7 +4,7 @@ import ./advice { Advice, Asker, advise }
 import ./city { CornerId, StreetId, corner_named }
 import ./clock { ticks_per_second }
 import ./departures { Departures }
-import ./driver { Driver }
+import ./driver { Driver, Occasion }
 import ./marks { Marks }
 import ./notebook { Call }
 import ./person { Person, Surroundings }
@@ -380,7 +380,7 @@ fn Town.take_turn(edit self, id: DriverId, calls: [Call], around: Surroundings) 
   if @drivers[id].truck.progress == 0 { @let_off(id, around) }
   prove if @drivers[id].is_moving() { identical(@drivers[id].truck, before.drivers[id].truck) }
   if @drivers[id].is_moving() { return Turn { refunds: @drive(id, calls, around) } }
-  refunds = @plan(id, false, around)
+  refunds = @plan(id, :still_standing, around)
   prove terms.has_kept_to_own_truck(before, self, id)
   prove terms.has_refunded(before.drivers[id].truck, @drivers[id].truck, @people, [], refunds)
   Turn { refunds, payment: @stand(id) }
@@ -427,7 +427,7 @@ fn Town.drive(edit self, id: DriverId, calls: [Call], around: Surroundings) -> L
   @let_off(id, around)
   if @drivers[id].truck.route.is_empty() { @drivers[id].shop(edit @money) }
   prove terms.has_refunded(before.drivers[id].truck, @drivers[id].truck, @people, [], [])
-  @plan(id, true, around)
+  @plan(id, :just_arrived, around)
 }
 
 // Lets off whoever is bound for the truck's corner.
@@ -448,12 +448,7 @@ fn Town.let_off(edit self, id: DriverId, around: Surroundings) {
 
 // Returns the refunds of anyone who's put off. Those who have arrived must be off already, since
 // they get none.
-fn Town.plan(
-  edit self,
-  id: DriverId,
-  has_just_arrived: Bool,
-  around: Surroundings,
-) -> List<Payment> {
+fn Town.plan(edit self, id: DriverId, occasion: Occasion, around: Surroundings) -> List<Payment> {
   spec before = old self
   proved require @drivers[id].truck.progress == 0
   proved require terms.has_let_off_arrivals(@drivers[id].truck, @drivers[id].truck, @people)
@@ -462,7 +457,7 @@ fn Town.plan(
   claim terms.has_refunded(before.drivers[id].truck, @drivers[id].truck, @people, [], result)
   claim if not before.drivers[id].is_moving() { not @drivers[id].is_moving() }
 
-  stranded = @drivers[id].plan(edit @money, @closed, has_just_arrived, edit @rng)
+  stranded = @drivers[id].plan(edit @money, @closed, occasion, edit @rng)
   set_down(edit @people, stranded, @drivers[id].truck.corner, around, edit @rng)
   prove every rider: RiderId { truck.seats_held(stranded, rider) <= 1 }
   refunds_for(stranded, id)
