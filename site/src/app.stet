@@ -46,13 +46,7 @@ view Page() {
     session.move_view(motion, width, height)
   }
 
-  <main
-    class="light"
-    on.mount={presses.stop_strays()}
-    on.pointerdown={presses.begin(event)}
-    on.pointerup={presses.end(event)}
-    on.keydown={press(event)}
-  >
+  <presses.Main class="light" on.keydown={press(event)}>
     <City/>
     if session.has_gpu == true { <Names/> }
     <Signboard/>
@@ -75,7 +69,7 @@ view Page() {
     if session.sheet == :guide { <Guide on.close={session.open(none)}/> }
     <ToastList/>
     <Tooltips/>
-  </main>
+  </presses.Main>
 }
 
 view City() {
@@ -92,7 +86,7 @@ view City() {
     role="img"
     aria-label="A hillside city above a bay, where painted trucks pick up people on foot."
     on.mount={session.attach(element)}
-    on.pointerdown={if presses.begin(event) and event.button == 0 { @pointers.press(event) }}
+    on.pointerdown={if event.button == 0 and not presses.is_stray(event) { @pointers.press(event) }}
     on.pointermove={move(event)}
     on.pointerup={if @pointers.lift(event) { session.tap(event) }}
     on.pointerleave={session.stop_pointing()}

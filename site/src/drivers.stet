@@ -1,9 +1,8 @@
 // The views of the drivers: a card for the one who's being followed, and a table of them all.
 import icons { Icon }
 import extra/data_table { column }
-import widgets/dialog { Dialog }
 import ./liveries
-import ./presses
+import ./presses { Dialog }
 import ./purses { DriverId }
 import ./report { Profile }
 import ./session
@@ -13,7 +12,12 @@ pub view DriverCard(driver: Profile) {
     <h2>
       <Swatch id={driver.id}/>
       <span>{driver.motto}</span>
-      <button class="ghost icon small" aria-label="Stop following" on.click={session.follow(none)}>
+      <button
+        class="ghost icon small"
+        aria-label="Stop following"
+        data-goes-away=""
+        on.click={session.follow(none)}
+      >
         <Icon name={icons.x}/>
       </button>
     </h2>
@@ -42,12 +46,7 @@ pub view DriverTable(on.close) {
     on.close()
   }
 
-  <Dialog
-    class="fleet"
-    aria-label="Drivers"
-    on.pointerdown={presses.begin(event)}
-    on.close={on.close()}
-  >
+  <Dialog class="fleet" aria-label="Drivers" on.close={on.close()}>
     <h2>"Drivers"</h2>
     <p>"Pick one to see the city as they know it."</p>
     <data_table.Table table={@fleet} label="Drivers" cards={false}>

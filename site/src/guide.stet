@@ -1,8 +1,7 @@
 // The page that explains what's in the picture.
-import widgets/dialog { Dialog }
 import widgets/shortcuts
 import ./commands
-import ./presses
+import ./presses { Dialog }
 
 table Sight | title: Str          | meaning: Str {
   stops     | "Flowering corners" | "People walk to where they've been picked up before. The more pickups a corner has, the more it blooms."
@@ -22,12 +21,7 @@ table Step | title: Str        | meaning: Str {
 }
 
 pub view Guide(on.close) {
-  <Dialog
-    class="guide"
-    aria-label="What you're seeing"
-    on.pointerdown={presses.begin(event)}
-    on.close={on.close()}
-  >
+  <Dialog class="guide" aria-label="What you're seeing" on.close={on.close()}>
     // The focus begins here, since on the Close button it would scroll the guide to its end.
     <h2 tabindex="-1" autofocus>"What you're seeing"</h2>
     <p>"These are tap-taps, like Haiti's. Nobody has planned a stop or a route for them."</p>

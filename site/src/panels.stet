@@ -124,12 +124,15 @@ pub view TripCard(trip: Trip) {
         <button
           class="ghost icon small"
           aria-label="Close your trip"
+          data-goes-away=""
           on.click={session.close_trip()}
         >
           <Icon name={icons.x}/>
         </button>
       } else if not trip.is_called_off {
-        <button class="call-off" on.click={session.call_off()}>"Call it off"</button>
+        <button class="call-off" data-goes-away="" on.click={session.call_off()}>
+          "Call it off"
+        </button>
       }
     </h2>
     <p role="status">{trip.news}</p>
@@ -137,7 +140,7 @@ pub view TripCard(trip: Trip) {
       <div class="advice">
         <span>{advice}</span>
         if trip.can_take_advice {
-          <button on.click={session.take_advice()}>"Take advice"</button>
+          <button data-goes-away="" on.click={session.take_advice()}>"Take advice"</button>
         }
       </div>
     }
