@@ -10,7 +10,4 @@ limits site
   only site/src/driver may use site/src/truck.Truck.new
   only site/src/truck may use site/src/notebook.Notebook.new
 
-  // Any other dialog would let the second half of a double click through.
-  only site/src/presses may use widgets/dialog.Dialog
-
 ui site/

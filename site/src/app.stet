@@ -2,6 +2,7 @@
 import browser
 import extra/gestures
 import extra/zoomable/buttons as zoom
+import widgets/dialog
 import widgets/shortcuts
 import widgets/toasts { ToastList }
 import widgets/tooltips { Tooltips }
@@ -30,6 +31,9 @@ claim never uses Purses.new except [Town.new]
 claim never uses Truck.new except [Town.new]
 claim never uses Notebook.new except [Town.new]
 claim never uses Town.new except [World.new]
+
+// Any other dialog would let the second half of a double click through.
+claim never uses dialog.Dialog except [presses.Dialog]
 
 view Page() {
   var keys = shortcuts.Listener()
