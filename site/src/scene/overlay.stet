@@ -46,13 +46,8 @@ fn draw_hand(edit pass: RenderPass, hand: Hand, trucks: [TapTap], light: Dayligh
 fn draw_viewer(edit pass: RenderPass, scene: Scene, town: Town, light: Daylight) {
   (you, parasol) = (town.people[viewer], scene.parasol(town) else return)
   if you.doing != :arrived {
-    layer(
-      edit pass,
-      [roads.place_of(you.destination())],
-      viewer_signs.quad,
-      viewer_signs.paint_flag,
-      light,
-    )
+    flag = roads.place_of(you.destination())
+    layer(edit pass, [flag], viewer_signs.quad, viewer_signs.paint_flag, light)
   }
 
   // The signpost stands to one side, where the parasol won't hide it.
